@@ -1,0 +1,17 @@
+# Notes
+
+## Open questions about the spec
+- The spec speaks of "bindings that only older choices could reach". This is read as: reachable
+  only from choices that were saved before the binding was made, or from nowhere. A choice that was
+  saved after a binding sees it bound, and so keeps it.
+- The spec doesn't say who starts a collection. Here the engine does, since only it knows its roots.
+- The spec doesn't mention an occurs check. There is none, as in most Prologs, so terms can be cyclic.
+
+## Rules that must always hold
+1. My search gives the same answers in the same order, whenever collections happen.
+2. Every choice that I saved comes back just as I saved it, unless I cut it.
+3. A binding is reset early only if no state that would see it bound can reach it.
+4. Backtracking frees exactly the cells above that choice's boundary, wherever collections moved it.
+5. A collection leaves no cell that no state can reach, and no trail entry that no state needs.
+6. A unification always ends, and one that fails changes nothing.
+7. A term that I held across a collection or a backtrack is refused, and never read as another.

@@ -1,0 +1,3 @@
+# termheap
+
+A term heap for logic engines, with unification, choice points and a compacting collector.
