@@ -3,6 +3,7 @@
 pub module
 
 import ./cell { Cell, resolve }
+import ./unifier { Unifier, binding_for }
 
 // The name of an atom or a compound. The engine decides what each number stands for.
 pub type Name = cell.Name
@@ -23,6 +24,8 @@ pub type View = variable(Size) | integer(Integer) | atom(Name) | compound(Name, 
 pub type TermHeap {
   // Oldest first.
   cells: List<Cell> = [],
+
+  unifier: Unifier = Unifier.new(),
 }
 
 pub fn Term.atom(name: Name) -> Term { Term { cell: Cell.functor(name, 0) } }
@@ -79,6 +82,18 @@ pub fn TermHeap.argument(self, term: Term, index: Int) -> Term {
   }
 
   @term_of(@cells[value.address() + 1 + index])
+}
+
+// Binds variables so that two terms become equal, and returns true. If that can't be done, it
+// returns false and changes nothing. There's no occurs check, so a term can become cyclic.
+pub fn TermHeap.unify(edit self, a: Term, b: Term) -> Bool {
+  left = @value_of(a)
+  right = @value_of(b)
+  if left == right { return true }
+  if left.is_compound() and right.is_compound() { return @unifier.unify(edit @cells, left, right) }
+  (address, value) = binding_for(left, right) else return false
+  @cells[address] = value
+  true
 }
 
 fn TermHeap.term_of(self, held: Cell) -> Term { Term { cell: held } }

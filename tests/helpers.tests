@@ -30,3 +30,10 @@ fn show_term(heap: TermHeap, term: Term, depth: Int, edit variables: List<Int>) 
     }
   }
 }
+
+// Makes a list of the items, as l(first, l(second, … end)).
+pub fn list_of(edit heap: TermHeap, items: [Term], end: Term) -> Term {
+  var list = end
+  for item in reverse items { list = heap.compound('l', [item, list]) }
+  list
+}
