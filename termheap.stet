@@ -3,6 +3,7 @@
 pub module
 
 import ./cell { Cell, resolve }
+import ./choice { Choice }
 import ./unifier { Unifier, binding_for }
 
 // The name of an atom or a compound. The engine decides what each number stands for.
@@ -14,8 +15,9 @@ pub type Arity = cell.Arity
 // A signed integer of 62 bits.
 pub type Integer = cell.Integer
 
-// An atom, an integer, or a handle for a variable or a compound in one TermHeap.
-pub type Term { cell: Cell }
+// An atom, an integer, or a handle for a variable or a compound in one TermHeap. A handle expires
+// at the heap's next backtrack, and using it after that panics.
+pub type Term { cell: Cell, epoch: Int = 0 }
 
 // What a term is, once its bindings have been followed. An unbound variable comes with its address,
 // which tells it from the others, and is lower if the variable is older.
@@ -24,6 +26,18 @@ pub type View = variable(Size) | integer(Integer) | atom(Name) | compound(Name, 
 pub type TermHeap {
   // Oldest first.
   cells: List<Cell> = [],
+
+  // The addresses of the bound variables that a backtrack has to reset, in the order of binding.
+  trail: List<Size> = [],
+
+  // Oldest first.
+  choices: List<Choice> = [],
+
+  // The roots of all the choices, end to end.
+  saved_roots: List<Cell> = [],
+
+  // Counts the times that handles have expired.
+  epoch: Int = 0,
 
   unifier: Unifier = Unifier.new(),
 }
@@ -36,6 +50,23 @@ pub fn TermHeap.new() -> TermHeap { TermHeap {} }
 
 // The number of cells in use. A variable takes one, and a compound takes its arity plus one.
 pub fn TermHeap.size(self) -> Size { @cells.size }
+
+// The number of bindings that are remembered for backtracking.
+pub fn TermHeap.trail_size(self) -> Size { @trail.size }
+
+pub fn TermHeap.choice_count(self) -> Size { @choices.size }
+
+// The size that the heap will have after backtracking to a choice. The oldest choice is 0.
+pub fn TermHeap.boundary(self, choice: Size) -> Size {
+  require choice < @choice_count()
+
+  @choices[choice].boundary
+}
+
+// Whether a term may still be used. Atoms and integers never expire.
+pub fn TermHeap.is_current(self, term: Term) -> Bool {
+  term.epoch == @epoch or not term.cell.is_pointer()
+}
 
 // Makes an unbound variable.
 pub fn TermHeap.variable(edit self) -> Term {
@@ -90,12 +121,66 @@ pub fn TermHeap.unify(edit self, a: Term, b: Term) -> Bool {
   left = @value_of(a)
   right = @value_of(b)
   if left == right { return true }
-  if left.is_compound() and right.is_compound() { return @unifier.unify(edit @cells, left, right) }
+  if left.is_compound() and right.is_compound() { return @unify_compounds(left, right) }
   (address, value) = binding_for(left, right) else return false
   @cells[address] = value
+  if address < @newest_boundary() { @trail.push(address) }
   true
 }
 
-fn TermHeap.term_of(self, held: Cell) -> Term { Term { cell: held } }
+fn TermHeap.unify_compounds(edit self, left: Cell, right: Cell) -> Bool {
+  if not @unifier.unify(edit @cells, left, right) { return false }
+  boundary = @newest_boundary()
+  for address in @unifier.bound {
+    if address < boundary { @trail.push(address) }
+  }
 
-fn TermHeap.value_of(self, term: Term) -> Cell { resolve(@cells, term.cell) }
+  true
+}
+
+// A variable at or above this needs no trail entry, since any backtrack frees it.
+fn TermHeap.newest_boundary(self) -> Size { @choices.last()?.boundary else 0 }
+
+// Saves the current state, with the terms that the engine will need when it comes back. The
+// alternative is any number that tells the engine what to try then, such as a clause's index.
+pub fn TermHeap.push_choice(edit self, alternative: Int, roots: [Term]) {
+  @choices.push(Choice {
+    boundary: @cells.size,
+    trail_start: @trail.size,
+    roots_start: @saved_roots.size,
+    alternative,
+  })
+
+  for root in roots { @saved_roots.push(@cell_of(root)) }
+}
+
+// Goes back to the newest choice and removes it. It replaces `roots` with the terms that the choice
+// saved, and returns its alternative. If there's no choice, it returns none and changes nothing.
+pub fn TermHeap.backtrack(edit self, edit roots: List<Term>) -> Int? {
+  newest = try @choices.pop()
+  for address in @trail[newest.trail_start..] { @cells[address] = Cell.reference(address) }
+  @trail.truncate(newest.trail_start)
+  @cells.truncate(newest.boundary)
+
+  @epoch += 1
+  roots.clear()
+  for root in @saved_roots[newest.roots_start..] { roots.push(@term_of(root)) }
+  @saved_roots.truncate(newest.roots_start)
+  newest.alternative
+}
+
+// Commits to the current state by dropping all but the oldest `keep` choices. Bindings stay.
+pub fn TermHeap.cut(edit self, keep: Size) {
+  oldest_dropped = @choices.get(keep) else return
+  @saved_roots.truncate(oldest_dropped.roots_start)
+  @choices.truncate(keep)
+}
+
+fn TermHeap.term_of(self, held: Cell) -> Term { Term { cell: held, epoch: @epoch } }
+
+fn TermHeap.cell_of(self, term: Term) -> Cell {
+  if not @is_current(term) { panic("the term has expired: keep it among the roots") }
+  term.cell
+}
+
+fn TermHeap.value_of(self, term: Term) -> Cell { resolve(@cells, @cell_of(term)) }
