@@ -1,0 +1,136 @@
+// Compares a TermHeap with a model that has no trail and frees nothing. Each of the model's choices
+// is a whole copy of its state.
+
+import ./helpers { show }
+import ./steps { Machine, Step, random_steps, register_count }
+
+// A node's number is its position in the model's list. A constant is the text that shows it.
+type Node = variable | constant(Text) | compound(List<Int>)
+
+type State {
+  bindings: Map<Int, Int> = Map(),
+  registers: List<Int> = List.filled(register_count, 0),
+}
+
+type Model {
+  nodes: List<Node> = [:constant("a")],
+  state: State = State {},
+  choices: List<(Int, State)> = [],
+}
+
+fn Model.add(edit self, take node: Node) -> Int {
+  @nodes.push(node)
+  @nodes.size - 1
+}
+
+fn Model.set(edit self, register: Int, take node: Node) { @state.registers[register] = @add(node) }
+
+fn Model.walk(self, node: Int) -> Int {
+  if @state.bindings.get(node) is some(value) { @walk(value) } else { node }
+}
+
+fn Model.unify(edit self, left: Int, right: Int, edit assumed: Set<(Int, Int)>) -> Bool {
+  a = @walk(left)
+  b = @walk(right)
+  if a == b or assumed.has((a, b)) { return true }
+  assumed.add((a, b))
+  match (@nodes[a], @nodes[b]) {
+    (:variable, :variable) => @state.bindings[max(a, b)] = min(a, b)
+    (:variable, _) => @state.bindings[a] = b
+    (_, :variable) => @state.bindings[b] = a
+    (:compound(xs), :compound(ys)) if xs.size == ys.size => {
+      for i, x in xs {
+        if not @unify(x, ys[i], edit assumed) { return false }
+      }
+    }
+    (:constant(x), :constant(y)) => return x == y
+    else => return false
+  }
+
+  true
+}
+
+fn Model.run(edit self, step: Step, alternative: Int) -> Int? {
+  before = @state
+  match step {
+    :variable(to) => @set(to, :variable)
+    :atom(to, n) => @set(to, :constant("{Char('a' + u8(n))}"))
+    :integer(to, n) => @set(to, :constant("{n}"))
+    :pair(to, a, b) => @set(to, :compound([before.registers[a], before.registers[b]]))
+    :fresh(to, arity) => {
+      arguments = List.filled_by(arity, _ => @add(:variable))
+      @set(to, if arity == 0 { :constant("f") } else { :compound(arguments) })
+    }
+    :argument(to, from, index) => {
+      if @nodes[@walk(before.registers[from])] is :compound(xs) and index < xs.size {
+        @state.registers[to] = xs[index]
+      }
+    }
+    :unify(a, b) => {
+      var assumed = Set<(Int, Int)>()
+      if @unify(before.registers[a], before.registers[b], edit assumed) { return 1 }
+      @state = before
+      return 0
+    }
+    :push_choice(first) => {
+      registers = before.registers[first..] + List.filled(first, 0)
+      @choices.push((alternative, State { ..before, registers }))
+    }
+    :backtrack => {
+      (resumed, saved) = try @choices.pop()
+      @state = saved
+      return resumed
+    }
+    :cut(count) => for _ in 0..count { @choices.pop() }
+  }
+
+  none
+}
+
+fn Model.show(self, start: Int, depth: Int, edit variables: List<Int>) -> Text {
+  node = @walk(start)
+  match @nodes[node] {
+    :variable => {
+      variables.push_unique(node)
+      "_{variables.find(node) else panic("it was just added")}"
+    }
+    :constant(text) => text
+    :compound(_) if depth == 0 => "…"
+    :compound(xs) => "f({xs.map(x => @show(x, depth - 1, edit variables)).join(",")})"
+  }
+}
+
+fn expect_same_state(machine: Machine, model: Model) {
+  var variables = List<Int>()
+  texts = model.state.registers.map(node => model.show(node, 4, edit variables))
+  expect show(machine.heap, machine.registers, 4) == texts.join(" ")
+  expect machine.heap.choice_count() == model.choices.size
+
+  // An engine may sort variables by age, so their order is part of its answers.
+  nodes = model.state.registers.map(node => model.walk(node))
+  views = machine.registers.map(term => machine.heap.view(term))
+  for i, a in views {
+    for j, b in views {
+      if (a, b) is (:variable(x), :variable(y)) { expect (x < y) == (nodes[i] < nodes[j]) }
+    }
+  }
+}
+
+// Runs the steps on both, and then backtracks through all the choices that are left.
+fn expect_same_search(steps: [Step]) {
+  var machine = Machine {}, model = Model {}
+  pushes = steps.count(step => step is :push_choice(_))
+  for at, step in steps + List.filled(pushes, Step.backtrack) {
+    count = machine.heap.choice_count()
+    boundary = if count > 0 { machine.heap.boundary(count - 1) } else { machine.heap.size() }
+    expect machine.run(step, at) == model.run(step, at)
+    if step is :backtrack { expect machine.heap.size() == boundary }
+    expect_same_state(machine, model)
+  }
+}
+
+test "a short search agrees with the model" (steps: List<Step>) { expect_same_search(steps) }
+
+test "a long search agrees with the model" (seed: Int) {
+  expect_same_search(random_steps(seed, 300))
+}
