@@ -1,0 +1,35 @@
+fn expect_same_as_flags(cell_count: Size, ranges: [(Int, Int)]) {
+  var marks = Marks.new(cell_count), flags = List.filled(cell_count, false)
+  for (first, last) in ranges {
+    if first == last { marks.add(first) } else { marks.add_range(first, last) }
+    for address in first..=last { flags[address] = true }
+  }
+
+  expect every address in 0..cell_count { marks.has(address) == flags[address] }
+
+  forwarding = marks.into_forwarding()
+  expect every address in 0..cell_count + 1 {
+    forwarding.new_address(address) == flags[..address].count(flag => flag)
+  }
+
+  gap = flags.find(false) else cell_count
+  var moving = List<Int>(), expected = List<Int>()
+  forwarding.each_moving(address => moving.push(address))
+  for address in gap..cell_count {
+    if flags[address] { expected.push(address) }
+  }
+
+  expect forwarding.first_gap == gap and moving == expected
+}
+
+test "marks agree with a list of flags" (ends: List<(u8, u8)>) {
+  expect_same_as_flags(256, ends.map(((a, b)) => (Int(min(a, b)), Int(max(a, b)))))
+}
+
+test "a range can start and end on either side of a word's edge" {
+  first = each(0, 1, 63, 64, 65)
+  last = each(65, 127, 128, 191, 192)
+  expect_same_as_flags(each(last + 1, last + 2), [(first, last)])
+}
+
+test "there can be no cells, or no marks" { expect_same_as_flags(each(0, 1, 64), []) }
