@@ -40,6 +40,9 @@ pub fn Cell.value(self) -> Integer { Int(self) >> 2 }
 pub fn Cell.name(self) -> Name { u32.wrap(Int(self) >> 2) }
 pub fn Cell.arity(self) -> Arity { Int(self) >> 34 }
 
+// The same kind of pointer, to another address.
+pub fn Cell.with_address(self, address: Size) -> Cell { tagged(address, @tag()) }
+
 // Follows references until it reaches an unbound variable, or a cell that isn't a reference.
 pub fn resolve(cells: [Cell], start: Cell) -> Cell {
   var cell = start

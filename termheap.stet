@@ -4,7 +4,10 @@ pub module
 
 import ./cell { Cell, resolve }
 import ./choice { Choice }
+import ./marks { Forwarding, Marks }
 import ./unifier { Unifier, binding_for }
+
+part collector
 
 // The name of an atom or a compound. The engine decides what each number stands for.
 pub type Name = cell.Name
@@ -16,7 +19,7 @@ pub type Arity = cell.Arity
 pub type Integer = cell.Integer
 
 // An atom, an integer, or a handle for a variable or a compound in one TermHeap. A handle expires
-// at the heap's next backtrack, and using it after that panics.
+// at the heap's next backtrack or collection, and using it after that panics.
 pub type Term { cell: Cell, epoch: Int = 0 }
 
 // What a term is, once its bindings have been followed. An unbound variable comes with its address,

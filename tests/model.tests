@@ -82,6 +82,7 @@ fn Model.run(edit self, step: Step, alternative: Int) -> Int? {
       return resumed
     }
     :cut(count) => for _ in 0..count { @choices.pop() }
+    :collect => {}
   }
 
   none
@@ -131,6 +132,9 @@ fn expect_same_search(steps: [Step]) {
 
 test "a short search agrees with the model" (steps: List<Step>) { expect_same_search(steps) }
 
-test "a long search agrees with the model" (seed: Int) {
-  expect_same_search(random_steps(seed, 300))
+test "a long search agrees with the model, whenever collections happen" (seed: Int) {
+  sometimes = random_steps(seed, 300)
+  expect_same_search(sometimes)
+  expect_same_search(sometimes.filter(step => step is not :collect))
+  expect_same_search(sometimes.flat_map(step => List<Step>() + [step, :collect]))
 }

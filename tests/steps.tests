@@ -20,6 +20,7 @@ pub type Step =
   | push_choice(Register)  // It saves the registers from this one on.
   | backtrack
   | cut(Few)  // It drops this many choices.
+  | collect
 
 // Generated lists are short, so this makes the long ones, which build deep stacks of choices.
 pub fn random_steps(seed: Int, count: Size) -> List<Step> {
@@ -28,7 +29,7 @@ pub fn random_steps(seed: Int, count: Size) -> List<Step> {
     a = rng.below(register_count)
     b = rng.below(register_count)
     few = rng.below(3)
-    match rng.below(32) {
+    match rng.below(34) {
       0..=3 => Step.variable(a)
       4 => :atom(a, few)
       5 => :integer(a, few)
@@ -38,7 +39,8 @@ pub fn random_steps(seed: Int, count: Size) -> List<Step> {
       18..=24 => :unify(a, b)
       25..=28 => :push_choice(a)
       29..=30 => :backtrack
-      else => :cut(few)
+      31 => :cut(few)
+      else => :collect
     }
   })
 }
@@ -69,6 +71,7 @@ pub fn Machine.run(edit self, step: Step, alternative: Int) -> Int? {
       return resumed
     }
     :cut(count) => @heap.cut(max(@heap.choice_count() - count, 0))
+    :collect => @heap.collect(edit @registers)
   }
 
   none
