@@ -1,18 +1,23 @@
-// The collector. It marks what each state can reach, and then slides the marked cells down. They
-// keep their order, so each choice's cells stay below its boundary.
+// The collector. It marks from the current state and then from each older choice, resetting the
+// bindings that nobody can see as it goes. Then it slides the marked cells down. They keep their
+// order, so each choice's cells stay below its boundary.
 
 part of termheap
 
 // What one collection did.
-pub data Collection { cells_freed: Size }
+pub data Collection {
+  cells_freed: Size,
+
+  // The bindings that a backtrack would have had to undo, and that were undone early.
+  bindings_reset: Size,
+}
 
 // Frees the cells that neither `roots` nor any choice can reach, and updates `roots` to match. All
 // other handles expire.
 pub fn TermHeap.collect(edit self, edit roots: [Term]) -> ignorable Collection {
-  var marks = Marks.new(@cells.size), pending = List<Cell>()
-  for root in roots { mark_from(@cells, @cell_of(root), edit marks, edit pending) }
-  for root in @saved_roots { mark_from(@cells, root, edit marks, edit pending) }
-  @drop_needless_trail(marks)
+  var marks = Marks.new(@cells.size)
+  bindings_reset = @mark_and_reset(roots, edit marks)
+  @drop_needless_trail()
 
   size_before = @cells.size
   forwarding = marks.into_forwarding()
@@ -22,7 +27,37 @@ pub fn TermHeap.collect(edit self, edit roots: [Term]) -> ignorable Collection {
   for edit root in @saved_roots { root = forwarded(root, forwarding) }
   @epoch += 1
   for edit root in roots { root = @term_of(forwarded(root.cell, forwarding)) }
-  Collection { cells_freed: size_before - @cells.size }
+  Collection { cells_freed: size_before - @cells.size, bindings_reset }
+}
+
+// Marks what each state can reach, newest first, and returns how many bindings it reset.
+//
+// A binding that was made after a choice is seen only by the states that are newer than that
+// choice. When the choice's turn comes those have all been marked, so if the variable isn't, nobody
+// can read its value. It has to be reset before the choice is marked, or the choice would keep the
+// value alive.
+fn TermHeap.mark_and_reset(edit self, roots: [Term], edit marks: Marks) -> Size {
+  var pending = List<Cell>()
+  for root in roots { mark_from(@cells, @cell_of(root), edit marks, edit pending) }
+
+  var trail_end = @trail.size, roots_end = @saved_roots.size, reset_count: Size = 0
+  for saved in reverse @choices {
+    for address in @trail[saved.trail_start..trail_end] {
+      if address < saved.boundary and not marks.has(address) {
+        @cells[address] = Cell.reference(address)
+        reset_count += 1
+      }
+    }
+
+    for root in @saved_roots[saved.roots_start..roots_end] {
+      mark_from(@cells, root, edit marks, edit pending)
+    }
+
+    trail_end = saved.trail_start
+    roots_end = saved.roots_start
+  }
+
+  reset_count
 }
 
 // Marks all that a root leads to. A reference keeps only the cell that it points at, so a variable
@@ -50,16 +85,16 @@ fn mark_from(cells: [Cell], root: Cell, edit marks: Marks, edit pending: List<Ce
   }
 }
 
-// Drops the entries for dead cells, and those that a cut left behind: the ones that are older than
-// every choice, or whose cells their choice would free anyway.
-fn TermHeap.drop_needless_trail(edit self, marks: Marks) {
+// Drops the entries for bindings that were reset, and those that a cut left behind: the ones that
+// are older than every choice, or whose cells their choice would free anyway.
+fn TermHeap.drop_needless_trail(edit self) {
   var kept: Size = 0
   for index in 0..@choices.size {
     end = @choices.get(index + 1)?.trail_start else @trail.size
     edit saved = @choices[index]
     for at in replace(edit saved.trail_start, kept)..end {
       address = @trail[at]
-      if address < saved.boundary and marks.has(address) {
+      if address < saved.boundary and @cells[address] != Cell.reference(address) {
         @trail[kept] = address
         kept += 1
       }

@@ -1,0 +1,105 @@
+// Compares the collector, word for word, with a plain one that's written from the spec. The plain
+// one rebuilds each state whole, and searches each by itself, so it doesn't depend on any marking
+// order.
+
+import ./tests/steps { Machine, Step, random_steps }
+
+// What a state sees: the first `trail_size` bindings on the trail, and the cells in `reached`.
+type Sight { trail_size: Int, reached: Set<Int> }
+
+fn sight_of(heap: TermHeap, trail_size: Int, roots: [Cell]) -> Sight {
+  var cells = copy heap.cells, reached = Set<Int>()
+  for address in heap.trail[trail_size..] { cells[address] = Cell.reference(address) }
+  for root in roots { reach(cells, root, edit reached) }
+  Sight { trail_size, reached }
+}
+
+fn reach(cells: [Cell], from: Cell, edit reached: Set<Int>) {
+  if not from.is_pointer() { return }
+  count = if from.is_compound() { cells[from.address()].arity() + 1 } else { 1 }
+  for address in from.address()..from.address() + count {
+    if reached.has(address) { continue }
+    reached.add(address)
+    reach(cells, cells[address], edit reached)
+  }
+}
+
+fn plain_collect(heap: TermHeap, edit roots: List<Cell>) -> (TermHeap, Collection) {
+  var sights: List<Sight> = [sight_of(heap, heap.trail.size, roots)]
+  for index, saved in heap.choices {
+    end = heap.choices.get(index + 1)?.roots_start else heap.saved_roots.size
+    own = sight_of(heap, saved.trail_start, heap.saved_roots[saved.roots_start..end])
+    expect own.reached.all(address => address < saved.boundary)
+    sights.push(own)
+  }
+
+  // The positions in the trail that are still needed.
+  var cells = copy heap.cells, needed = List<Int>(), bindings_reset: Size = 0
+  for at, address in heap.trail {
+    undoer = heap.choices.last_where(saved => saved.trail_start <= at) else continue
+    if address >= undoer.boundary { continue }
+    if sights.any(sight => at < sight.trail_size and sight.reached.has(address)) {
+      needed.push(at)
+    } else {
+      cells[address] = Cell.reference(address)
+      bindings_reset += 1
+    }
+  }
+
+  live = List
+    .filled_by(cells.size, address => address)
+    .filter(address => sights.any(sight => sight.reached.has(address)))
+  roots = roots.map(root => moved(root, live))
+  collected = TermHeap {
+    cells: live.map(address => moved(cells[address], live)),
+    trail: needed.map(at => count_below(heap.trail[at], live)),
+    choices: heap.choices.map(saved => Choice {
+      ..saved,
+      boundary: count_below(saved.boundary, live),
+      trail_start: count_below(saved.trail_start, needed),
+    }),
+    saved_roots: heap.saved_roots.map(root => moved(root, live)),
+  }
+
+  (collected, Collection { cells_freed: cells.size - live.size, bindings_reset })
+}
+
+fn count_below(limit: Int, numbers: [Int]) -> Size { numbers.count(number => number < limit) }
+
+fn moved(held: Cell, live: [Int]) -> Cell {
+  if not held.is_pointer() { return held }
+  address = live.find(held.address()) else panic("a live cell points to a dead one")
+  if held.is_compound() { Cell.compound(address) } else { Cell.reference(address) }
+}
+
+// Collects a copy of the machine after every step, and returns how many bindings that reset.
+fn expect_plain_collections(steps: [Step]) -> Int {
+  var machine = Machine {}, resets = 0
+  for at, step in steps {
+    _ = machine.run(step, at)
+    var expected_roots = machine.registers.map(term => term.cell)
+    (expected, report) = plain_collect(machine.heap, edit expected_roots)
+
+    var heap = copy machine.heap, roots = copy machine.registers
+    expect heap.collect(edit roots) == report
+    expect roots.map(term => term.cell) == expected_roots
+    expect heap.cells == expected.cells and heap.trail == expected.trail
+    expect heap.choices == expected.choices and heap.saved_roots == expected.saved_roots
+    resets += report.bindings_reset
+  }
+
+  resets
+}
+
+test "a short search is collected as the plain collector would" (steps: List<Step>) {
+  _ = expect_plain_collections(steps)
+}
+
+test "a long search is collected as the plain collector would" (seed: Int) {
+  _ = expect_plain_collections(random_steps(seed, 200))
+}
+
+test "a search whose marks span many words is too, and it does reset bindings early" {
+  steps = random_steps(each(1..=3), 1000).filter(step => step is not :collect)
+  expect expect_plain_collections(steps) > 100
+}
