@@ -12,6 +12,10 @@ pub data Collection {
   bindings_reset: Size,
 }
 
+// Whether the heap has grown enough to pay for a collection. An engine that collects whenever this
+// is true spends amortized constant time on each cell that it makes.
+pub fn TermHeap.is_collection_due(self) -> Bool { @cells.size >= @due_size }
+
 // Frees the cells that neither `roots` nor any choice can reach, and updates `roots` to match. All
 // other handles expire.
 pub fn TermHeap.collect(edit self, edit roots: [Term]) -> ignorable Collection {
@@ -27,6 +31,10 @@ pub fn TermHeap.collect(edit self, edit roots: [Term]) -> ignorable Collection {
   for edit root in @saved_roots { root = forwarded(root, forwarding) }
   @epoch += 1
   for edit root in roots { root = @term_of(forwarded(root.cell, forwarding)) }
+
+  // Choices and roots count too, since a collection visits each even if they hold no cells.
+  work = @cells.size + @choices.size + @saved_roots.size + roots.size
+  @due_size = @cells.size + max(work, @min_growth)
   Collection { cells_freed: size_before - @cells.size, bindings_reset }
 }
 

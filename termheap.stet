@@ -42,6 +42,10 @@ pub type TermHeap {
   // Counts the times that handles have expired.
   epoch: Int = 0,
 
+  // The least that the heap grows by between collections, and the size at which the next is due.
+  min_growth: Size,
+  due_size: Int,
+
   unifier: Unifier = Unifier.new(),
 }
 
@@ -49,7 +53,10 @@ pub fn Term.atom(name: Name) -> Term { Term { cell: Cell.functor(name, 0) } }
 
 pub fn Term.integer(value: Integer) -> Term { Term { cell: Cell.integer(value) } }
 
-pub fn TermHeap.new() -> TermHeap { TermHeap {} }
+// Makes an empty heap. `min_growth` is the fewest new cells that make a collection due.
+pub fn TermHeap.new(min_growth: Size = 1 << 16) -> TermHeap {
+  TermHeap { min_growth, due_size: min_growth }
+}
 
 // The number of cells in use. A variable takes one, and a compound takes its arity plus one.
 pub fn TermHeap.size(self) -> Size { @cells.size }

@@ -51,6 +51,7 @@ fn plain_collect(heap: TermHeap, edit roots: List<Cell>) -> (TermHeap, Collectio
     .filter(address => sights.any(sight => sight.reached.has(address)))
   roots = roots.map(root => moved(root, live))
   collected = TermHeap {
+    ..heap,
     cells: live.map(address => moved(cells[address], live)),
     trail: needed.map(at => count_below(heap.trail[at], live)),
     choices: heap.choices.map(saved => Choice {
