@@ -1,0 +1,149 @@
+// A depth-first Prolog engine on a TermHeap.
+//
+// Its whole state is two roots: the goals that are left, and the query's answer. The goals are a
+// term too, $goals(Goal, CutLevel, Rest), where CutLevel is how many choices a cut there keeps.
+
+import termheap { Integer, Name, Term, TermHeap }
+import ./syntax { Known, Pattern, Program }
+
+const goals_root = 0
+const answer_root = 1
+
+pub type Collecting = off | when_due | at_every_step
+pub type RunError = not_callable | not_an_integer | overflow
+
+pub data Outcome { answers: List<Text> = [], peak_cells: Size = 0, bindings_reset: Size = 0 }
+
+type Engine {
+  heap: TermHeap,
+  roots: List<Term>,
+
+  // The variables of the clause that's being tried. No collection happens while they're in use.
+  variables: List<Term?> = [],
+}
+
+// Finds every answer to query(Answer).
+pub fn solve(program: Program, query: Name, collecting: Collecting) -> Outcome {
+  var heap = TermHeap.new(min_growth: 256)
+  answer = heap.variable()
+  goal = heap.compound(query, [answer])
+  done = Term.atom(Known.empty_list.number())
+  goals = heap.compound(Known.goals.number(), [goal, Term.integer(0), done])
+
+  var engine = Engine { heap, roots: [goals, answer] }, outcome = Outcome {}, clause_index = 0
+  loop {
+    outcome.peak_cells = max(outcome.peak_cells, engine.heap.size())
+    if engine.should_collect(collecting) {
+      outcome.bindings_reset += engine.heap.collect(edit engine.roots).bindings_reset
+    }
+
+    if engine.heap.view(engine.roots[goals_root]) is :atom(_) {
+      outcome.answers.push(engine.show(program, engine.roots[answer_root]))
+    } else if engine.step(program, clause_index) {
+      clause_index = 0
+      continue
+    }
+
+    clause_index = engine.heap.backtrack(edit engine.roots) else return outcome
+  }
+}
+
+fn Engine.should_collect(self, collecting: Collecting) -> Bool {
+  match collecting {
+    :off => false
+    :when_due => @heap.is_collection_due()
+    :at_every_step => true
+  }
+}
+
+// Tries the first goal, with the given clause unless it's built in. Returns false to backtrack.
+fn Engine.step(edit self, program: Program, clause_index: Int) -> Bool {
+  goals = @roots[goals_root]
+  goal = @heap.argument(goals, 0)
+  (name, arity) = match @heap.view(goal) {
+    :atom(name) => (name, 0)
+    :compound(name, arity) => (name, arity)
+    else => fail RunError.not_callable
+  }
+
+  if program.clauses.get(name) is some(clauses) {
+    cut_level = @heap.choice_count()
+    if clause_index + 1 < clauses.size { @heap.push_choice(clause_index + 1, @roots) }
+    return @enter(clauses[clause_index], goals, cut_level)
+  }
+
+  @roots[goals_root] = @heap.argument(goals, 2)
+  if name == Known.cut.number() {
+    @heap.cut(@integer_at(goals, 1))
+    true
+  } else if name == Known.less.number() and arity == 2 {
+    @integer_at(goal, 0) < @integer_at(goal, 1)
+  } else if name == Known.plus.number() and arity == 3 {
+    sum = Integer.of(@integer_at(goal, 0) + @integer_at(goal, 1)) else fail RunError.overflow
+    @heap.unify(@heap.argument(goal, 2), Term.integer(sum))
+  } else {
+    fail RunError.not_callable
+  }
+}
+
+// Unifies the first goal with a clause's head, and replaces it with the clause's body.
+fn Engine.enter(edit self, clause: syntax.Clause, goals: Term, cut_level: Size) -> Bool {
+  @variables.clear()
+  @variables.grow_to(clause.variable_count, none)
+  head = @build(clause.head)
+  if not @heap.unify(head, @heap.argument(goals, 0)) { return false }
+
+  var rest = @heap.argument(goals, 2)
+  for pattern in reverse clause.body {
+    goal = @build(pattern)
+    rest = @heap.compound(Known.goals.number(), [goal, Term.integer(cut_level), rest])
+  }
+
+  @roots[goals_root] = rest
+  true
+}
+
+fn Engine.build(edit self, pattern: Pattern) -> Term {
+  match pattern {
+    :variable(index) => {
+      variable = @variables[index] else @heap.variable()
+      @variables[index] = variable
+      variable
+    }
+    :integer(value) => Term.integer(value)
+    :compound(name, patterns) => {
+      arguments = patterns.map(argument => @build(argument))
+      @heap.compound(name, arguments)
+    }
+  }
+}
+
+fn Engine.integer_at(self, term: Term, index: Int) -> Integer {
+  :integer(value) = @heap.view(@heap.argument(term, index)) else fail RunError.not_an_integer
+  value
+}
+
+// Writes an answer, which mustn't be cyclic. Every unbound variable is shown as _.
+fn Engine.show(self, program: Program, term: Term) -> Text {
+  match @heap.view(term) {
+    :variable(_) => "_"
+    :integer(value) => "{value}"
+    :atom(name) => program.names[name]
+    :compound(name, _) if name == Known.pair.number() => @show_list(program, term)
+    :compound(name, arity) => {
+      arguments = List.filled_by(arity, index => @show(program, @heap.argument(term, index)))
+      "{program.names[name]}({arguments.join(", ")})"
+    }
+  }
+}
+
+fn Engine.show_list(self, program: Program, list: Term) -> Text {
+  var items = List<Text>(), rest = list
+  while @heap.view(rest) == :compound(Known.pair.number(), 2) {
+    items.push(@show(program, @heap.argument(rest, 0)))
+    rest = @heap.argument(rest, 1)
+  }
+
+  if @heap.view(rest) == :atom(Known.empty_list.number()) { return "[{items.join(", ")}]" }
+  "[{items.join(", ")} | {@show(program, rest)}]"
+}
