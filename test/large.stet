@@ -1,0 +1,138 @@
+// Runs heaps of millions of cells, in the shapes that are hardest on a collector. It checks each
+// result, and prints how long the part that matters took.
+
+import random
+import termheap { Term, TermHeap }
+
+const n = 4_000_000
+
+fn check(holds: Bool, what: Str) {
+  if not holds { panic("wrong: {what}") }
+}
+
+fn timed(title: Str, work: fn()) {
+  start = Clock.monotonic()
+  work()
+  Console.print("{title.pad_end(58)} {(Clock.monotonic() - start).micros() / 1000} ms")
+}
+
+// Makes a term that's n levels deep on one side, with as much garbage between its cells.
+fn spine(edit heap: TermHeap, side: Int) -> Term {
+  var term = Term.atom('n')
+  for level in 0..n {
+    _ = heap.fresh_compound('z', 4)
+    var arguments = [heap.compound('g', [Term.integer(level)]); 2]
+    arguments[side] = term
+    term = heap.compound('f', arguments)
+  }
+
+  term
+}
+
+fn deep_terms(side: Int, title: Str) {
+  var heap = TermHeap.new()
+  var roots = [spine(edit heap, side)]
+  timed("collect a {title}, 20M of 40M cells live", () => { heap.collect(edit roots) })
+  check(heap.size() == 5 * n, "live cells")
+  twin = spine(edit heap, side)
+  timed("unify it with a copy", () => check(heap.unify(roots[0], twin), "the copy"))
+}
+
+// A ring whose links also point at random places, so that marking and forwarding miss the cache.
+fn tangle() {
+  var heap = TermHeap.new(), rng = random.new(1)
+  nodes = List.filled_by(n, _ => {
+    _ = heap.variable()
+    heap.fresh_compound('f', 2)
+  })
+
+  for at, node in nodes {
+    check(heap.unify(heap.argument(node, 0), nodes[rng.below(n)]), "a random link")
+    check(heap.unify(heap.argument(node, 1), nodes[(at + 1) % n]), "the next link")
+  }
+
+  var roots = [nodes[0]]
+  timed("collect a random graph, 12M of 16M cells live", () => { heap.collect(edit roots) })
+  check(heap.size() == 3 * n, "live cells")
+}
+
+// Each choice holds a variable that's bound after it. The next choice holds every second one too.
+fn many_choices() {
+  var heap = TermHeap.new(), roots = List<Term>(), seen = Term.atom('n')
+  for level in 0..n {
+    x = heap.variable()
+    heap.push_choice(level, [x, seen])
+    value = heap.compound('g', [Term.integer(level)])
+    check(heap.unify(x, value), "a binding")
+    seen = if level % 2 == 0 { x } else { Term.atom('n') }
+  }
+
+  timed("collect under 4M choices, with 2M early resets", () => {
+    check(heap.collect(edit roots).bindings_reset == n / 2, "early resets")
+  })
+
+  timed("backtrack through them all", () => {
+    for level in reverse 0..n {
+      check(heap.backtrack(edit roots) == level, "the alternative")
+      check(heap.size() == level + 1 + 2 * ((level + 1) / 2), "the boundary")
+      check(heap.view(roots[0]) is :variable(_), "the binding is undone")
+      if level % 2 == 1 {
+        check(heap.view(heap.argument(roots[1], 0)) == :integer(level - 1), "the kept binding")
+      }
+    }
+  })
+}
+
+fn wide_compound() {
+  var heap = TermHeap.new(), roots = List<Term>()
+  heap.push_choice(0, [])
+  _ = heap.variable()
+  roots.push(heap.fresh_compound('f', 5 * n))
+  timed("collect one compound of 20M variables", () => { heap.collect(edit roots) })
+  check(heap.view(heap.argument(roots[0], 5 * n - 1)) == :variable(5 * n), "the last variable")
+  timed("backtrack over it", () => check(heap.backtrack(edit roots) == 0, "the alternative"))
+  check(heap.size() == 0, "the boundary")
+}
+
+fn stream() {
+  var heap = TermHeap.new(), peak = 0
+  var roots = [heap.variable()]
+  heap.push_choice(0, roots)
+  timed("stream 160M cells past an old choice", () => {
+    for item in 0..10 * n {
+      rest = heap.variable()
+      link = heap.compound('l', [Term.integer(item), rest])
+      check(heap.unify(roots[0], link), "a link")
+      roots[0] = rest
+      if heap.is_collection_due() {
+        peak = max(peak, heap.size())
+        heap.collect(edit roots)
+      }
+    }
+  })
+
+  check(0 < peak < 66_000 and heap.size() < 66_000, "the peak")
+}
+
+fn shallow_search() {
+  var heap = TermHeap.new()
+  var roots: List<Term> = [heap.fresh_compound('f', 2)]
+  timed("save, build, unify and backtrack 20M times", () => {
+    for attempt in 0..5 * n {
+      heap.push_choice(attempt, roots)
+      guess = heap.compound('f', [Term.integer(attempt), Term.atom('a')])
+      check(heap.unify(roots[0], guess), "a guess")
+      check(heap.backtrack(edit roots) == attempt, "the alternative")
+    }
+  })
+}
+
+fn main() {
+  deep_terms(1, "list")
+  deep_terms(0, "left-deep tree")
+  tangle()
+  many_choices()
+  wide_compound()
+  stream()
+  shallow_search()
+}
