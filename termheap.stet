@@ -87,6 +87,8 @@ pub fn TermHeap.variable(edit self) -> Term {
 
 // Makes name(arguments…), which is an atom if there are no arguments.
 pub fn TermHeap.compound(edit self, name: Name, arguments: [Term]) -> Term {
+  require Arity.of(arguments.size) is not none
+
   if arguments.is_empty() { return Term.atom(name) }
   address = @cells.size
   @cells.push(Cell.functor(name, arguments.size))
@@ -154,6 +156,10 @@ fn TermHeap.newest_boundary(self) -> Size { @choices.last()?.boundary else 0 }
 // Saves the current state, with the terms that the engine will need when it comes back. The
 // alternative is any number that tells the engine what to try then, such as a clause's index.
 pub fn TermHeap.push_choice(edit self, alternative: Int, roots: [Term]) {
+  claim @choice_count() == old @choice_count() + 1 and @boundary(old @choice_count()) == @size()
+  claim @choices[..old @choice_count()] == old @choices
+  claim @cells == old @cells and @trail == old @trail
+
   @choices.push(Choice {
     boundary: @cells.size,
     trail_start: @trail.size,
@@ -167,6 +173,26 @@ pub fn TermHeap.push_choice(edit self, alternative: Int, roots: [Term]) {
 // Goes back to the newest choice and removes it. It replaces `roots` with the terms that the choice
 // saved, and returns its alternative. If there's no choice, it returns none and changes nothing.
 pub fn TermHeap.backtrack(edit self, edit roots: List<Term>) -> Int? {
+  claim if (old @choices).last() is some(saved) {
+    result == saved.alternative
+      and @choices == (old @choices)[..old @choice_count() - 1]
+      and @size() == min(old @size(), saved.boundary)
+  } else {
+    result is none and identical(self, old self) and roots == old roots
+  }
+
+  // Of the cells that remain, those trailed since the choice are unbound, and no other changes.
+  claim if (old @choices).last() is some(saved) {
+    every address, held in @cells {
+      held
+        == if (old @trail)[saved.trail_start..].has(address) {
+          Cell.reference(address)
+        } else {
+          (old @cells)[address]
+        }
+    }
+  }
+
   newest = try @choices.pop()
   for address in @trail[newest.trail_start..] { @cells[address] = Cell.reference(address) }
   @trail.truncate(newest.trail_start)
@@ -181,6 +207,9 @@ pub fn TermHeap.backtrack(edit self, edit roots: List<Term>) -> Int? {
 
 // Commits to the current state by dropping all but the oldest `keep` choices. Bindings stay.
 pub fn TermHeap.cut(edit self, keep: Size) {
+  claim @choices == (old @choices).first_items(keep)
+  claim @cells == old @cells and @trail == old @trail
+
   oldest_dropped = @choices.get(keep) else return
   @saved_roots.truncate(oldest_dropped.roots_start)
   @choices.truncate(keep)
