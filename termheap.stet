@@ -2,6 +2,7 @@
 
 pub module
 
+import hint
 import ./cell { Cell, resolve }
 import ./choice { Choice }
 import ./marks { Forwarding, Marks }
@@ -129,7 +130,7 @@ pub fn TermHeap.argument(self, term: Term, index: Int) -> Term {
 
 // Binds variables so that two terms become equal, and returns true. If that can't be done, it
 // returns false and changes nothing. There's no occurs check, so a term can become cyclic.
-pub fn TermHeap.unify(edit self, a: Term, b: Term) -> Bool {
+pub inline fn TermHeap.unify(edit self, a: Term, b: Term) -> Bool {
   left = @value_of(a)
   right = @value_of(b)
   if left == right { return true }
@@ -141,6 +142,7 @@ pub fn TermHeap.unify(edit self, a: Term, b: Term) -> Bool {
 }
 
 fn TermHeap.unify_compounds(edit self, left: Cell, right: Cell) -> Bool {
+  hint.no_inline()  // This keeps unify small enough to inline.
   if not @unifier.unify(edit @cells, left, right) { return false }
   boundary = @newest_boundary()
   for address in @unifier.bound {
