@@ -129,6 +129,7 @@ fn Engine.show(self, program: Program, term: Term) -> Text {
     :variable(_) => "_"
     :integer(value) => "{value}"
     :atom(name) => program.names[name]
+    // allow(may-not-terminate): no query in programs.pl has a cyclic answer.
     :compound(name, _) if name == Known.pair.number() => @show_list(program, term)
     :compound(name, arity) => {
       arguments = List.filled_by(arity, index => @show(program, @heap.argument(term, index)))

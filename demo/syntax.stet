@@ -49,6 +49,7 @@ fn Parser.add_clause(edit self) {
 }
 
 fn Parser.terms(edit self) -> List<Pattern> {
+  // allow(may-not-terminate): each level reads a bracket, and the source is the demo's own.
   var terms: List<Pattern> = [@term()]
   while @scanner.eat_token(",") { terms.push(@term()) }
   terms
