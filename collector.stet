@@ -84,8 +84,9 @@ fn mark_from(cells: [Cell], root: Cell, edit marks: Marks, edit pending: List<Ce
       // The last argument is pushed first, so that a long list doesn't pile up its heads.
       last = address + cells[address].arity()
       marks.add_range(address, last)
-      for argument in reverse cells[address + 1..last + 1] {
-        if argument.is_pointer() { pending.push(argument) }
+      for at in reverse address + 1..last + 1 {
+        argument = cells[at]
+        if argument.is_pointer() and argument != Cell.reference(at) { pending.push(argument) }
       }
     }
 
