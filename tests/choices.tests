@@ -31,6 +31,16 @@ test "only a variable that's older than the newest choice is trailed" {
   expect heap.unify(older, atom('a')) and heap.trail_size() == 1
 }
 
+test "the same goes for the variables inside compounds" {
+  var heap = TermHeap.new()
+  older = heap.variable()
+  heap.push_choice(0, [])
+  newer = heap.variable()
+  variables = heap.compound('f', [older, newer])
+  values = heap.compound('f', [atom('a'), atom('b')])
+  expect heap.unify(variables, values) and heap.trail_size() == 1
+}
+
 test "a cut keeps its bindings, and an older choice still undoes them" {
   var heap = TermHeap.new(), roots = List<Term>()
   x = heap.variable()
