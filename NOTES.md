@@ -15,3 +15,11 @@
 5. A collection leaves no cell that no state can reach, and no trail entry that no state needs.
 6. A unification always ends, and one that fails changes nothing.
 7. A term that I held across a collection or a backtrack is refused, and never read as another.
+
+## Other rules
+- Of two unbound variables, the newer is bound to the older. A collection changes their addresses, but
+  never their order.
+- A compound with no arguments is an atom.
+- A cut that asks to keep more choices than there are does nothing.
+- With no choice left, `backtrack` changes nothing, and no term expires.
+- Freed cells are reused, but the heap keeps its largest allocation until it's dropped.
