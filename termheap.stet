@@ -2,7 +2,6 @@
 
 pub module
 
-import hint
 import ./cell { Cell, resolve }
 import ./choice { Choice }
 import ./marks { Forwarding, Marks }
@@ -142,7 +141,6 @@ pub inline fn TermHeap.unify(edit self, a: Term, b: Term) -> Bool {
 }
 
 fn TermHeap.unify_compounds(edit self, left: Cell, right: Cell) -> Bool {
-  hint.no_inline()  // This keeps unify small enough to inline.
   if not @unifier.unify(edit @cells, left, right) { return false }
   boundary = @newest_boundary()
   for address in @unifier.bound {
