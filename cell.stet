@@ -1,9 +1,13 @@
-// One word of the heap. Its low two bits say what the other 62 hold:
+// One word of the heap. Its fields, from the highest bits down, are one of:
 //
-//     0  reference  the address of another cell, or its own if it's an unbound variable
-//     1  compound   the address of a functor, which is followed by one cell for each argument
-//     2  integer    the number
-//     3  functor    a name in 32 bits, and the arity above it. With no arguments, it's an atom
+//     reference  address, 000, 0    another cell, or itself if it's an unbound variable
+//     compound   address, count, 0  a functor, which is followed by one cell for each argument
+//     integer    value, 01
+//     functor    arity / 256, name, arity % 256, 11    with no arguments, it's an atom
+//
+// A compound's count is its arity, or 7 if that's more. So the collector can usually mark what a
+// pointer keeps without reading it. A functor's arity is split so that common ones are small
+// numbers.
 
 pub type Cell = distinct Int
 
@@ -11,40 +15,47 @@ pub type Name = u32
 pub type Arity = Int where 0 <= it < 1 << 29
 pub type Integer = Int where -(1 << 61) <= it < 1 << 61
 
-const reference_tag = 0
-const compound_tag = 1
-const integer_tag = 2
-const functor_tag = 3
+pub const max_count = 7
 
-fn tagged(payload: Int, tag: Int) -> Cell { Cell(payload * 4 + tag) }
+pub inline fn Cell.reference(address: Size) -> Cell { Cell(address * 16) }
+pub inline fn Cell.integer(value: Integer) -> Cell { Cell(value * 4 + 1) }
 
-pub fn Cell.reference(address: Size) -> Cell { tagged(address, reference_tag) }
-pub fn Cell.compound(address: Size) -> Cell { tagged(address, compound_tag) }
-pub fn Cell.integer(value: Integer) -> Cell { tagged(value, integer_tag) }
-
-pub fn Cell.functor(name: Name, arity: Arity) -> Cell {
-  tagged((arity << 32) + Int(name), functor_tag)
+pub inline fn Cell.compound(address: Size, arity: Arity) -> Cell {
+  Cell(address * 16 + min(arity, max_count) * 2)
 }
 
-fn Cell.tag(self) -> Int { Int(self) & 3 }
+pub inline fn Cell.functor(name: Name, arity: Arity) -> Cell {
+  Cell(((arity >> 8) << 42) + (Int(name) << 10) + (arity & 255) * 4 + 3)
+}
 
-pub fn Cell.is_reference(self) -> Bool { @tag() == reference_tag }
-pub fn Cell.is_compound(self) -> Bool { @tag() == compound_tag }
-pub fn Cell.is_integer(self) -> Bool { @tag() == integer_tag }
+pub inline fn Cell.is_reference(self) -> Bool { Int(self) & 15 == 0 }
+pub inline fn Cell.is_compound(self) -> Bool { @is_pointer() and not @is_reference() }
+pub inline fn Cell.is_integer(self) -> Bool { Int(self) & 3 == 1 }
 
 // Whether this is a reference or a compound, which are the cells that have an address.
-pub fn Cell.is_pointer(self) -> Bool { @tag() <= compound_tag }
+pub inline fn Cell.is_pointer(self) -> Bool { Int(self) & 1 == 0 }
 
-pub fn Cell.address(self) -> Int { Int(self) >> 2 }
-pub fn Cell.value(self) -> Integer { Int(self) >> 2 }
-pub fn Cell.name(self) -> Name { u32.wrap(Int(self) >> 2) }
-pub fn Cell.arity(self) -> Arity { Int(self) >> 34 }
+pub inline fn Cell.address(self) -> Int { Int(self) >> 4 }
+pub inline fn Cell.count(self) -> Int { (Int(self) >> 1) & 7 }
+pub inline fn Cell.value(self) -> Integer { Int(self) >> 2 }
+pub inline fn Cell.name(self) -> Name { u32.wrap(Int(self) >> 10) }
+pub inline fn Cell.arity(self) -> Arity { ((Int(self) >> 42) << 8) + ((Int(self) >> 2) & 255) }
 
-// The same kind of pointer, to another address.
-pub fn Cell.with_address(self, address: Size) -> Cell { tagged(address, @tag()) }
+// For a pointer, whether its count covers all that it keeps, within the 64 cells from `base`.
+pub inline fn Cell.stays_in(self, base: Size) -> Bool {
+  offset = u64.wrap(Int(self) -% (base <<% 4))
+  count = offset & 14
+  (offset | (offset +% count * 8) | (((count + 2) & 16) * 64)) < 64 * 16
+}
+
+// All ones for a pointer, and 0 for any other cell.
+pub inline fn Cell.pointer_mask(self) -> Int { (Int(self) & 1) - 1 }
+
+// The same kind of pointer, to a lower address.
+pub inline fn Cell.lowered(self, distance: Int) -> Cell { Cell(Int(self) -% (distance <<% 4)) }
 
 // Follows references until it reaches an unbound variable, or a cell that isn't a reference.
-pub fn resolve(cells: [Cell], start: Cell) -> Cell {
+pub inline fn resolve(cells: [Cell], start: Cell) -> Cell {
   var cell = start
   while cell.is_reference() {
     next = cells[cell.address()]
@@ -65,7 +76,11 @@ pub proof fn functors_read_back(name: Name, arity: Arity) {
   claim Cell.functor(name, arity).name() == name and Cell.functor(name, arity).arity() == arity
 }
 
-pub proof fn pointers_read_back(address: Size) {
+pub proof fn pointers_read_back(address: Size, arity: Arity) {
+  require arity > 0
+
   claim Cell.reference(address).is_reference() and Cell.reference(address).address() == address
-  claim Cell.compound(address).is_compound() and Cell.compound(address).address() == address
+  claim Cell.compound(address, arity).is_compound()
+  claim Cell.compound(address, arity).address() == address
+  claim Cell.compound(address, arity).count() == min(arity, max_count)
 }

@@ -20,17 +20,19 @@ pub fn TermHeap.is_collection_due(self) -> Bool { @cells.size >= @due_size }
 // other handles expire.
 pub fn TermHeap.collect(edit self, edit roots: [Term]) -> ignorable Collection {
   var marks = Marks.new(@cells.size)
+  size_before = @cells.size
+  @cells.grow_to((size_before / block_size + 1) * block_size, Cell.integer(0))
   bindings_reset = @mark_and_reset(roots, edit marks)
   @drop_needless_trail()
 
-  size_before = @cells.size
   forwarding = marks.into_forwarding()
-  slide(edit @cells, forwarding)
+  size = forwarding.slide(edit @cells)
+  @cells.truncate(size)
   for edit address in @trail { address = forwarding.new_address(address) }
   for edit saved in @choices { saved.boundary = forwarding.new_address(saved.boundary) }
-  for edit root in @saved_roots { root = forwarded(root, forwarding) }
+  for edit root in @saved_roots { root = forwarding.moved(root) }
   @epoch += 1
-  for edit root in roots { root = @term_of(forwarded(root.cell, forwarding)) }
+  for edit root in roots { root = @term_of(forwarding.moved(root.cell)) }
 
   // Choices and roots count too, since a collection visits each even if they hold no cells.
   work = @cells.size + @choices.size + @saved_roots.size + roots.size
@@ -45,53 +47,30 @@ pub fn TermHeap.collect(edit self, edit roots: [Term]) -> ignorable Collection {
 // can read its value. It has to be reset before the choice is marked, or the choice would keep the
 // value alive.
 fn TermHeap.mark_and_reset(edit self, roots: [Term], edit marks: Marks) -> Size {
-  var pending = List<Cell>()
-  for root in roots { mark_from(@cells, @cell_of(root), edit marks, edit pending) }
+  for root in roots {
+    if @cell_of(root).is_pointer() { marks.add_target(@cells, root.cell) }
+  }
 
   var trail_end = @trail.size, roots_end = @saved_roots.size, reset_count: Size = 0
   for saved in reverse @choices {
     for address in @trail[saved.trail_start..trail_end] {
-      if address < saved.boundary and not marks.has(address) {
-        @cells[address] = Cell.reference(address)
-        reset_count += 1
-      }
+      if address >= saved.boundary or marks.has(address) { continue }
+      marks.finish(@cells)
+      if marks.has(address) { continue }
+      @cells[address] = Cell.reference(address)
+      reset_count += 1
     }
 
     for root in @saved_roots[saved.roots_start..roots_end] {
-      mark_from(@cells, root, edit marks, edit pending)
+      if root.is_pointer() { marks.add_target(@cells, root) }
     }
 
     trail_end = saved.trail_start
     roots_end = saved.roots_start
   }
 
+  marks.finish(@cells)
   reset_count
-}
-
-// Marks all that a root leads to. A reference keeps only the cell that it points at, so a variable
-// can outlive the compound that it was made in. `pending` is scratch space, and is left empty.
-fn mark_from(cells: [Cell], root: Cell, edit marks: Marks, edit pending: List<Cell>) {
-  var next = root
-  loop {
-    if next.is_pointer() and not marks.has(next.address()) {
-      address = next.address()
-      if next.is_reference() {
-        marks.add(address)
-        next = cells[address]
-        continue
-      }
-
-      // The last argument is pushed first, so that a long list doesn't pile up its heads.
-      last = address + cells[address].arity()
-      marks.add_range(address, last)
-      for at in reverse address + 1..last + 1 {
-        argument = cells[at]
-        if argument.is_pointer() and argument != Cell.reference(at) { pending.push(argument) }
-      }
-    }
-
-    next = pending.pop() else return
-  }
 }
 
 // Drops the entries for bindings that were reset, and those that a cut left behind: the ones that
@@ -111,21 +90,4 @@ fn TermHeap.drop_needless_trail(edit self) {
   }
 
   @trail.truncate(kept)
-}
-
-// Moves the marked cells down over the gaps, and updates the pointers in them.
-fn slide(edit cells: List<Cell>, forwarding: Forwarding) {
-  var size = forwarding.first_gap
-  for edit staying in cells[..size] { staying = forwarded(staying, forwarding) }
-  forwarding.each_moving(address => {
-    cells[size] = forwarded(cells[address], forwarding)
-    size += 1
-  })
-
-  cells.truncate(size)
-}
-
-inline fn forwarded(held: Cell, forwarding: Forwarding) -> Cell {
-  if not held.is_pointer() or held.address() < forwarding.first_gap { return held }
-  held.with_address(forwarding.new_address(held.address()))
 }

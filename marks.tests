@@ -1,25 +1,24 @@
 fn expect_same_as_flags(cell_count: Size, ranges: [(Int, Int)]) {
   var marks = Marks.new(cell_count), flags = List.filled(cell_count, false)
   for (first, last) in ranges {
-    if first == last { marks.add(first) } else { marks.add_range(first, last) }
+    marks.add_range(first, last)
     for address in first..=last { flags[address] = true }
   }
 
   expect every address in 0..cell_count { marks.has(address) == flags[address] }
 
+  marks.points_up.fill(true)
   forwarding = marks.into_forwarding()
   expect every address in 0..cell_count + 1 {
     forwarding.new_address(address) == flags[..address].count(flag => flag)
   }
 
-  gap = flags.find(false) else cell_count
-  var moving = List<Int>(), expected = List<Int>()
-  forwarding.each_moving(address => moving.push(address))
-  for address in gap..cell_count {
-    if flags[address] { expected.push(address) }
-  }
-
-  expect forwarding.first_gap == gap and moving == expected
+  // Each cell refers to the next marked one, which has to be its neighbor after the slide.
+  live = List.filled_by(cell_count, address => address).filter(address => flags[address])
+  var cells = List.filled(cell_count + block_size, Cell.integer(0))
+  for at, address in live { cells[address] = Cell.reference(live[(at + 1) % live.size]) }
+  size = forwarding.slide(edit cells)
+  expect cells[..size] == List.filled_by(live.size, at => Cell.reference((at + 1) % live.size))
 }
 
 test "marks agree with a list of flags" (ends: List<(u8, u8)>) {

@@ -4,7 +4,7 @@ pub module
 
 import ./cell { Cell, resolve }
 import ./choice { Choice }
-import ./marks { Forwarding, Marks }
+import ./marks { Marks, block_size }
 import ./unifier { Unifier, binding_for }
 
 part collector
@@ -96,7 +96,7 @@ pub fn TermHeap.compound(edit self, name: Name, arguments: [Term]) -> Term {
   // Storing a variable's value, and not the variable, lets the variable's cell be collected. It's
   // safe because any backtrack that undoes the binding also frees this compound.
   for argument in arguments { @cells.push(@value_of(argument)) }
-  @term_of(Cell.compound(address))
+  @term_of(Cell.compound(address, arguments.size))
 }
 
 // Makes name(_, …, _), which is an atom if the arity is 0. Its variables take no extra cells.
@@ -105,7 +105,7 @@ pub fn TermHeap.fresh_compound(edit self, name: Name, arity: Arity) -> Term {
   address = @cells.size
   @cells.push(Cell.functor(name, arity))
   for offset in 1..=arity { @cells.push(Cell.reference(address + offset)) }
-  @term_of(Cell.compound(address))
+  @term_of(Cell.compound(address, arity))
 }
 
 pub fn TermHeap.view(self, term: Term) -> View {

@@ -70,7 +70,7 @@ fn count_below(limit: Int, numbers: [Int]) -> Size { numbers.count(number => num
 fn moved(held: Cell, live: [Int]) -> Cell {
   if not held.is_pointer() { return held }
   address = live.find(held.address()) else panic("a live cell points to a dead one")
-  if held.is_compound() { Cell.compound(address) } else { Cell.reference(address) }
+  if held.is_compound() { Cell.compound(address, held.count()) } else { Cell.reference(address) }
 }
 
 // Collects a copy of the machine after every step, and returns how many bindings that reset.

@@ -56,7 +56,7 @@ inline fn Unifier.unify_arguments(edit self, edit cells: [Cell], a: Cell, b: Cel
   functor = cells[from]
   if functor != cells[to] { return false }
   @merges.push(Merge { address: from, functor })
-  cells[from] = Cell.compound(to)
+  cells[from] = Cell.compound(to, 1)
 
   // The last argument is pushed first, so that a long list doesn't pile up its heads.
   for offset in reverse 1..functor.arity() + 1 {

@@ -1,0 +1,22 @@
+import random
+
+test "the set agrees with a list, in a tree of any height" (seed: Int) {
+  count = each(1, 63, 64, 65, 4095, 4096, 4097, 300_000)
+  var blocks = BlockSet.new(count), members = List<Size>(), rng = random.new(seed)
+  for _ in 0..100 {
+    block = if rng.below(2) == 0 { rng.below(count) } else { rng.choice(members) else count - 1 }
+    if rng.below(2) == 0 {
+      is_added = rng.below(4) > 0
+      blocks.add_if(block, is_added)
+      if is_added { members.push_unique(block) }
+    } else {
+      blocks.remove(block)
+      members.retain(member => member != block)
+    }
+
+    for from in [0, block, rng.below(count)] {
+      expected = members.filter(member => member < from).max() else members.max()
+      expect blocks.next_below(from) == expected
+    }
+  }
+}
