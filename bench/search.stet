@@ -5,9 +5,13 @@
 
 import termheap { Name, Term, TermHeap }
 
+// A regular search repeats a few dozen steps, as a small program would, so its branches are easy to
+// predict. big_ints logs integers that need more than 32 bits.
 table Search | live_cells: Int | is_updated: Bool | peak_choices: Int {
   small      | 4_000           | true             | 60
+  regular    | 4_000           | true             | 60
   medium     | 200_000         | true             | 60
+  big_ints   | 200_000         | true             | 60
   deep       | 50_000          | true             | 100_000
   large      | 5_000_000       | true             | 60
   steady     | 5_000_000       | false            | 60
@@ -66,9 +70,9 @@ fn Engine.random_fact(edit self) -> Term {
 }
 
 fn Engine.new_tree(edit self, height: Int) -> Term {
-  decreases height
-
   if height <= 0 { return @random_fact() }
+
+  // allow(may-not-terminate): the height goes down, and starts below 20.
   left = @new_tree(height - 1)
   right = @new_tree(height - 1)
   @heap.compound(branch, [left, right])
@@ -76,10 +80,10 @@ fn Engine.new_tree(edit self, height: Int) -> Term {
 
 // Copies the path to one leaf, and puts a new fact there.
 fn Engine.updated(edit self, tree: Term, height: Int, path: Int) -> Term {
-  decreases height
-
   if height <= 0 { return @random_fact() }
   var children = [@heap.argument(tree, 0), @heap.argument(tree, 1)]
+
+  // allow(may-not-terminate): the height goes down, and starts below 20.
   children[path & 1] = @updated(children[path & 1], height - 1, path >> 1)
   @heap.compound(branch, children)
 }
@@ -118,8 +122,17 @@ fn Engine.resolve(edit self, goal: Term, bits: Int) -> Bool {
   true
 }
 
+// Unifies the live list with [Fact | _].
+fn Engine.match_list(edit self) -> Bool {
+  item = @random_fact()
+  rest = @heap.variable()
+  pattern = @heap.compound(link, [item, rest])
+  @heap.unify(@heap.argument(@roots[store_root], 1), pattern)
+}
+
 fn Engine.step(edit self, number: Int, is_updated: Bool) -> Bool {
   bits = @random_bits()
+  if (bits >> 34) & 15 == 0 { @record(Int(@match_list())) }
   goal = if bits & 127 == 0 { @leaf(@random_bits()) } else { @roots[2 + (bits >> 7) % 6] }
   if not @resolve(goal, bits >> 16) { return false }
   @roots[2 + number % 6] = @random_fact()
@@ -160,10 +173,13 @@ fn run(search: Search, steps: Int) {
   started = Clock.monotonic()
   var engine = start(search), collecting = 0s, collections = 0, resets = 0, peak = 0
 
+  first_number = if search is :big_ints { 1 << 40 } else { 0 }
+
   // The choices below `kept` stay for a long time, and the others are soon backtracked to or cut.
   var kept: Size = 0
   for number in 0..steps {
-    succeeded = engine.step(number, search.is_updated)
+    if search is :regular and number % 48 == 0 { engine.seed = 7 }
+    succeeded = engine.step(number + first_number, search.is_updated)
     bits = engine.random_bits()
     count = engine.heap.choice_count()
     if not succeeded and count > kept {
