@@ -36,7 +36,7 @@ pub inline fn Cell.is_integer(self) -> Bool { Int(self) & 3 == 1 }
 pub inline fn Cell.is_pointer(self) -> Bool { Int(self) & 1 == 0 }
 
 pub inline fn Cell.address(self) -> Int { Int(self) >> 4 }
-pub inline fn Cell.count(self) -> Int { (Int(self) >> 1) & 7 }
+pub inline fn Cell.count(self) -> Size { (Int(self) >> 1) & 7 }
 pub inline fn Cell.value(self) -> Integer { Int(self) >> 2 }
 pub inline fn Cell.name(self) -> Name { u32.wrap(Int(self) >> 10) }
 pub inline fn Cell.arity(self) -> Arity { ((Int(self) >> 42) << 8) + ((Int(self) >> 2) & 255) }
@@ -51,20 +51,11 @@ pub inline fn Cell.stays_in(self, base: Size) -> Bool {
 // All ones for a pointer, and 0 for any other cell.
 pub inline fn Cell.pointer_mask(self) -> Int { (Int(self) & 1) - 1 }
 
+// All ones for a reference, and 0 for any other cell.
+pub inline fn Cell.reference_mask(self) -> Int { ((Int(self) & 15) - 1) >> 63 }
+
 // The same kind of pointer, to a lower address.
 pub inline fn Cell.lowered(self, distance: Int) -> Cell { Cell(Int(self) -% (distance <<% 4)) }
-
-// Follows references until it reaches an unbound variable, or a cell that isn't a reference.
-pub inline fn resolve(cells: [Cell], start: Cell) -> Cell {
-  var cell = start
-  while cell.is_reference() {
-    next = cells[cell.address()]
-    if next == cell { break }
-    cell = next
-  }
-
-  cell
-}
 
 pub proof fn integers_read_back(value: Integer) {
   claim Cell.integer(value).is_integer() and not Cell.integer(value).is_pointer()

@@ -21,16 +21,16 @@ pub fn TermHeap.is_collection_due(self) -> Bool { @cells.size >= @due_size }
 pub fn TermHeap.collect(edit self, edit roots: [Term]) -> ignorable Collection {
   var marks = Marks.new(@cells.size)
   size_before = @cells.size
-  @cells.grow_to((size_before / block_size + 1) * block_size, Cell.integer(0))
+  @cells.make_room(block_size)
   bindings_reset = @mark_and_reset(roots, edit marks)
   @drop_needless_trail()
 
   forwarding = marks.into_forwarding()
-  size = forwarding.slide(edit @cells)
-  @cells.truncate(size)
-  for edit address in @trail { address = forwarding.new_address(address) }
+  @cells.size = forwarding.slide(edit @cells.words)
+  for edit address in @unifier.trail { address = forwarding.new_address(address) }
   for edit saved in @choices { saved.boundary = forwarding.new_address(saved.boundary) }
   for edit root in @saved_roots { root = forwarding.moved(root) }
+  @note_newest_boundary()
   @epoch += 1
   for edit root in roots { root = @term_of(forwarding.moved(root.cell)) }
 
@@ -48,28 +48,28 @@ pub fn TermHeap.collect(edit self, edit roots: [Term]) -> ignorable Collection {
 // value alive.
 fn TermHeap.mark_and_reset(edit self, roots: [Term], edit marks: Marks) -> Size {
   for root in roots {
-    if @cell_of(root).is_pointer() { marks.add_target(@cells, root.cell) }
+    if @cell_of(root).is_pointer() { marks.add_target(@cells.words, root.cell) }
   }
 
-  var trail_end = @trail.size, roots_end = @saved_roots.size, reset_count: Size = 0
+  var trail_end = @unifier.trail.size, roots_end = @saved_roots.size, reset_count: Size = 0
   for saved in reverse @choices {
-    for address in @trail[saved.trail_start..trail_end] {
+    for address in @unifier.trail[saved.trail_start..trail_end] {
       if address >= saved.boundary or marks.has(address) { continue }
-      marks.finish(@cells)
+      marks.finish(@cells.words)
       if marks.has(address) { continue }
-      @cells[address] = Cell.reference(address)
+      @cells.unbind(address)
       reset_count += 1
     }
 
     for root in @saved_roots[saved.roots_start..roots_end] {
-      if root.is_pointer() { marks.add_target(@cells, root) }
+      if root.is_pointer() { marks.add_target(@cells.words, root) }
     }
 
     trail_end = saved.trail_start
     roots_end = saved.roots_start
   }
 
-  marks.finish(@cells)
+  marks.finish(@cells.words)
   reset_count
 }
 
@@ -78,16 +78,16 @@ fn TermHeap.mark_and_reset(edit self, roots: [Term], edit marks: Marks) -> Size 
 fn TermHeap.drop_needless_trail(edit self) {
   var kept: Size = 0
   for index in 0..@choices.size {
-    end = @choices.get(index + 1)?.trail_start else @trail.size
+    end = @choices.get(index + 1)?.trail_start else @unifier.trail.size
     edit saved = @choices[index]
     for at in replace(edit saved.trail_start, kept)..end {
-      address = @trail[at]
-      if address < saved.boundary and @cells[address] != Cell.reference(address) {
-        @trail[kept] = address
+      address = @unifier.trail[at]
+      if address < saved.boundary and @cells.get(address) != Cell.reference(address) {
+        @unifier.trail[kept] = address
         kept += 1
       }
     }
   }
 
-  @trail.truncate(kept)
+  @unifier.trail.truncate(kept)
 }

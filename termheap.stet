@@ -2,10 +2,11 @@
 
 pub module
 
-import ./cell { Cell, resolve }
+import ./cell { Cell }
+import ./cells { Cells }
 import ./choice { Choice }
 import ./marks { Marks, block_size }
-import ./unifier { Unifier, binding_for }
+import ./unifier { Unifier }
 
 part collector
 
@@ -20,18 +21,18 @@ pub type Integer = cell.Integer
 
 // An atom, an integer, or a handle for a variable or a compound in one TermHeap. A handle expires
 // at the heap's next backtrack or collection, and using it after that panics.
-pub type Term { cell: Cell, epoch: Int = 0 }
+pub type Term { cell: Cell, epoch: Int = no_epoch }
+
+// A constant's epoch. It's negative, and a heap's never is, so one test passes both constants and
+// current handles.
+const no_epoch = -1
 
 // What a term is, once its bindings have been followed. An unbound variable comes with its address,
 // which tells it from the others, and is lower if the variable is older.
 pub type View = variable(Size) | integer(Integer) | atom(Name) | compound(Name, Arity)
 
 pub type TermHeap {
-  // Oldest first.
-  cells: List<Cell> = [],
-
-  // The addresses of the bound variables that a backtrack has to reset, in the order of binding.
-  trail: List<Size> = [],
+  cells: Cells = Cells.new(),
 
   // Oldest first.
   choices: List<Choice> = [],
@@ -62,7 +63,7 @@ pub fn TermHeap.new(min_growth: Size = 1 << 16) -> TermHeap {
 pub fn TermHeap.size(self) -> Size { @cells.size }
 
 // The number of bindings that are remembered for backtracking.
-pub fn TermHeap.trail_size(self) -> Size { @trail.size }
+pub fn TermHeap.trail_size(self) -> Size { @unifier.trail.size }
 
 pub fn TermHeap.choice_count(self) -> Size { @choices.size }
 
@@ -74,57 +75,43 @@ pub fn TermHeap.boundary(self, choice: Size) -> Size {
 }
 
 // Whether a term may still be used. Atoms and integers never expire.
-pub fn TermHeap.is_current(self, term: Term) -> Bool {
-  term.epoch == @epoch or not term.cell.is_pointer()
-}
+pub fn TermHeap.is_current(self, term: Term) -> Bool { term.is_valid_in(@epoch) }
 
 // Makes an unbound variable.
-pub fn TermHeap.variable(edit self) -> Term {
-  variable = Cell.reference(@cells.size)
-  @cells.push(variable)
-  @term_of(variable)
-}
+pub inline fn TermHeap.variable(edit self) -> Term { @handle(@cells.add_variable()) }
 
 // Makes name(arguments…), which is an atom if there are no arguments.
-pub fn TermHeap.compound(edit self, name: Name, arguments: [Term]) -> Term {
+pub inline fn TermHeap.compound(edit self, name: Name, arguments: [Term]) -> Term {
   require Arity.of(arguments.size) is not none
 
   if arguments.is_empty() { return Term.atom(name) }
-  address = @cells.size
-  @cells.push(Cell.functor(name, arguments.size))
-
-  // Storing a variable's value, and not the variable, lets the variable's cell be collected. It's
-  // safe because any backtrack that undoes the binding also frees this compound.
-  for argument in arguments { @cells.push(@value_of(argument)) }
-  @term_of(Cell.compound(address, arguments.size))
+  epoch = @epoch
+  @handle(@cells.add_compound(name, arguments.size, index => arguments[index].cell_in(epoch)))
 }
 
 // Makes name(_, …, _), which is an atom if the arity is 0. Its variables take no extra cells.
-pub fn TermHeap.fresh_compound(edit self, name: Name, arity: Arity) -> Term {
-  if arity == 0 { return Term.atom(name) }
-  address = @cells.size
-  @cells.push(Cell.functor(name, arity))
-  for offset in 1..=arity { @cells.push(Cell.reference(address + offset)) }
-  @term_of(Cell.compound(address, arity))
+pub inline fn TermHeap.fresh_compound(edit self, name: Name, arity: Arity) -> Term {
+  if arity == 0 { Term.atom(name) } else { @handle(@cells.add_fresh_compound(name, arity)) }
 }
 
-pub fn TermHeap.view(self, term: Term) -> View {
+pub inline fn TermHeap.view(self, term: Term) -> View {
   value = @value_of(term)
   if value.is_reference() { return :variable(value.address()) }
-  if value.is_integer() { return :integer(value.value()) }
-  if not value.is_compound() { return :atom(value.name()) }
-  functor = @cells[value.address()]
-  :compound(functor.name(), functor.arity())
+  if value.is_pointer() {
+    return :compound(@cells.get(value.address()).name(), @cells.arity_of(value))
+  }
+
+  if value.is_integer() { :integer(value.value()) } else { :atom(value.name()) }
 }
 
 // Returns a compound's argument, counting from 0. Panics if the term has no such argument.
-pub fn TermHeap.argument(self, term: Term, index: Int) -> Term {
+pub inline fn TermHeap.argument(self, term: Term, index: Int) -> Term {
   value = @value_of(term)
-  if not (value.is_compound() and 0 <= index < @cells[value.address()].arity()) {
+  if not (value.is_pointer() and 0 <= index < @cells.arity_of(value)) {
     panic("the term has no such argument")
   }
 
-  @term_of(@cells[value.address() + 1 + index])
+  @term_of(@cells.get(value.address() + 1 + index))
 }
 
 // Binds variables so that two terms become equal, and returns true. If that can't be done, it
@@ -132,71 +119,60 @@ pub fn TermHeap.argument(self, term: Term, index: Int) -> Term {
 pub inline fn TermHeap.unify(edit self, a: Term, b: Term) -> Bool {
   left = @value_of(a)
   right = @value_of(b)
-  if left == right { return true }
-  if left.is_compound() and right.is_compound() { return @unify_compounds(left, right) }
-  (address, value) = binding_for(left, right) else return false
-  @cells[address] = value
-  if address < @newest_boundary() { @trail.push(address) }
-  true
+  @unifier.unify(edit @cells, left, right)
 }
 
-fn TermHeap.unify_compounds(edit self, left: Cell, right: Cell) -> Bool {
-  if not @unifier.unify(edit @cells, left, right) { return false }
-  boundary = @newest_boundary()
-  for address in @unifier.bound {
-    if address < boundary { @trail.push(address) }
-  }
-
-  true
+inline fn TermHeap.note_newest_boundary(edit self) {
+  @unifier.boundary = @choices.last()?.boundary else 0
 }
-
-// A variable at or above this needs no trail entry, since any backtrack frees it.
-fn TermHeap.newest_boundary(self) -> Size { @choices.last()?.boundary else 0 }
 
 // Saves the current state, with the terms that the engine will need when it comes back. The
 // alternative is any number that tells the engine what to try then, such as a clause's index.
 pub fn TermHeap.push_choice(edit self, alternative: Int, roots: [Term]) {
-  claim @choice_count() == old @choice_count() + 1 and @boundary(old @choice_count()) == @size()
-  claim @choices[..old @choice_count()] == old @choices
-  claim @cells == old @cells and @trail == old @trail
+  tested claim @choice_count() == old @choice_count() + 1
+    and @boundary(old @choice_count()) == @size()
+  tested claim @choices[..old @choice_count()] == old @choices
+  tested claim @cells == old @cells and @unifier.trail == old @unifier.trail
 
   @choices.push(Choice {
     boundary: @cells.size,
-    trail_start: @trail.size,
+    trail_start: @unifier.trail.size,
     roots_start: @saved_roots.size,
     alternative,
   })
 
+  @unifier.boundary = @cells.size
   for root in roots { @saved_roots.push(@cell_of(root)) }
 }
 
 // Goes back to the newest choice and removes it. It replaces `roots` with the terms that the choice
 // saved, and returns its alternative. If there's no choice, it returns none and changes nothing.
 pub fn TermHeap.backtrack(edit self, edit roots: List<Term>) -> Int? {
-  claim if (old @choices).last() is some(saved) {
+  tested claim if (old @choices).last() is some(saved) {
     result == saved.alternative
       and @choices == (old @choices)[..old @choice_count() - 1]
-      and @size() == min(old @size(), saved.boundary)
+      and @size() == saved.boundary
   } else {
     result is none and identical(self, old self) and roots == old roots
   }
 
   // Of the cells that remain, those trailed since the choice are unbound, and no other changes.
-  claim if (old @choices).last() is some(saved) {
-    every address, held in @cells {
-      held
-        == if (old @trail)[saved.trail_start..].has(address) {
+  tested claim if (old @choices).last() is some(saved) {
+    every address in 0..@size() {
+      @cells.get(address)
+        == if (old @unifier.trail)[saved.trail_start..].has(address) {
           Cell.reference(address)
         } else {
-          (old @cells)[address]
+          (old @cells).get(address)
         }
     }
   }
 
   newest = try @choices.pop()
-  for address in @trail[newest.trail_start..] { @cells[address] = Cell.reference(address) }
-  @trail.truncate(newest.trail_start)
-  @cells.truncate(newest.boundary)
+  for address in @unifier.trail[newest.trail_start..] { @cells.unbind(address) }
+  @unifier.trail.truncate(newest.trail_start)
+  @cells.size = newest.boundary
+  @note_newest_boundary()
 
   @epoch += 1
   roots.clear()
@@ -207,19 +183,28 @@ pub fn TermHeap.backtrack(edit self, edit roots: List<Term>) -> Int? {
 
 // Commits to the current state by dropping all but the oldest `keep` choices. Bindings stay.
 pub fn TermHeap.cut(edit self, keep: Size) {
-  claim @choices == (old @choices).first_items(keep)
-  claim @cells == old @cells and @trail == old @trail
+  tested claim @choices == (old @choices).first_items(keep)
+  tested claim @cells == old @cells and @unifier.trail == old @unifier.trail
 
   oldest_dropped = @choices.get(keep) else return
   @saved_roots.truncate(oldest_dropped.roots_start)
   @choices.truncate(keep)
+  @note_newest_boundary()
 }
 
-fn TermHeap.term_of(self, held: Cell) -> Term { Term { cell: held, epoch: @epoch } }
+inline fn TermHeap.handle(self, pointer: Cell) -> Term { Term { cell: pointer, epoch: @epoch } }
 
-fn TermHeap.cell_of(self, term: Term) -> Cell {
-  if not @is_current(term) { panic("the term has expired: keep it among the roots") }
-  term.cell
+inline fn TermHeap.term_of(self, held: Cell) -> Term {
+  Term { cell: held, epoch: if held.is_pointer() { @epoch } else { no_epoch } }
 }
 
-fn TermHeap.value_of(self, term: Term) -> Cell { resolve(@cells, @cell_of(term)) }
+inline fn Term.is_valid_in(self, epoch: Int) -> Bool { @epoch ^ epoch <= 0 }
+
+inline fn Term.cell_in(self, epoch: Int) -> Cell {
+  if not @is_valid_in(epoch) { panic("the term has expired: keep it among the roots") }
+  @cell
+}
+
+inline fn TermHeap.cell_of(self, term: Term) -> Cell { term.cell_in(@epoch) }
+
+inline fn TermHeap.value_of(self, term: Term) -> Cell { @cells.resolve(@cell_of(term)) }

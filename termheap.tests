@@ -7,9 +7,19 @@ import ./tests/steps { Machine, Step, random_steps }
 // What a state sees: the first `trail_size` bindings on the trail, and the cells in `reached`.
 type Sight { trail_size: Int, reached: Set<Int> }
 
+fn cells_of(heap: TermHeap) -> List<Cell> { List.filled_by(heap.size(), at => heap.cells.get(at)) }
+
+// What a collection should leave.
+type Contents {
+  cells: List<Cell>,
+  trail: List<Size>,
+  choices: List<Choice>,
+  saved_roots: List<Cell>,
+}
+
 fn sight_of(heap: TermHeap, trail_size: Int, roots: [Cell]) -> Sight {
-  var cells = copy heap.cells, reached = Set<Int>()
-  for address in heap.trail[trail_size..] { cells[address] = Cell.reference(address) }
+  var cells = cells_of(heap), reached = Set<Int>()
+  for address in heap.unifier.trail[trail_size..] { cells[address] = Cell.reference(address) }
   for root in roots { reach(cells, root, edit reached) }
   Sight { trail_size, reached }
 }
@@ -24,8 +34,8 @@ fn reach(cells: [Cell], from: Cell, edit reached: Set<Int>) {
   }
 }
 
-fn plain_collect(heap: TermHeap, edit roots: List<Cell>) -> (TermHeap, Collection) {
-  var sights: List<Sight> = [sight_of(heap, heap.trail.size, roots)]
+fn plain_collect(heap: TermHeap, edit roots: List<Cell>) -> (Contents, Collection) {
+  var sights: List<Sight> = [sight_of(heap, heap.unifier.trail.size, roots)]
   for index, saved in heap.choices {
     end = heap.choices.get(index + 1)?.roots_start else heap.saved_roots.size
     own = sight_of(heap, saved.trail_start, heap.saved_roots[saved.roots_start..end])
@@ -34,8 +44,8 @@ fn plain_collect(heap: TermHeap, edit roots: List<Cell>) -> (TermHeap, Collectio
   }
 
   // The positions in the trail that are still needed.
-  var cells = copy heap.cells, needed = List<Int>(), bindings_reset: Size = 0
-  for at, address in heap.trail {
+  var cells = cells_of(heap), needed = List<Int>(), bindings_reset: Size = 0
+  for at, address in heap.unifier.trail {
     undoer = heap.choices.last_where(saved => saved.trail_start <= at) else continue
     if address >= undoer.boundary { continue }
     if sights.any(sight => at < sight.trail_size and sight.reached.has(address)) {
@@ -50,10 +60,9 @@ fn plain_collect(heap: TermHeap, edit roots: List<Cell>) -> (TermHeap, Collectio
     .filled_by(cells.size, address => address)
     .filter(address => sights.any(sight => sight.reached.has(address)))
   roots = roots.map(root => moved(root, live))
-  collected = TermHeap {
-    ..heap,
+  collected = Contents {
     cells: live.map(address => moved(cells[address], live)),
-    trail: needed.map(at => count_below(heap.trail[at], live)),
+    trail: needed.map(at => count_below(heap.unifier.trail[at], live)),
     choices: heap.choices.map(saved => Choice {
       ..saved,
       boundary: count_below(saved.boundary, live),
@@ -84,7 +93,7 @@ fn expect_plain_collections(steps: [Step]) -> Int {
     var heap = copy machine.heap, roots = copy machine.registers
     expect heap.collect(edit roots) == report
     expect roots.map(term => term.cell) == expected_roots
-    expect heap.cells == expected.cells and heap.trail == expected.trail
+    expect cells_of(heap) == expected.cells and heap.unifier.trail == expected.trail
     expect heap.choices == expected.choices and heap.saved_roots == expected.saved_roots
     resets += report.bindings_reset
   }

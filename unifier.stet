@@ -1,18 +1,27 @@
 // Unification, without recursion and without an occurs check.
 //
-// Once two compounds are known to have the same functor, one's functor cell is overwritten with a
-// pointer to the other until the call ends. No pair is then compared twice, so cyclic terms unify,
-// and shared subterms don't take exponential time.
+// Once two compounds have been matched, one's functor cell is overwritten with a pointer to the
+// other until the call ends. No pair is then compared twice, so cyclic terms unify, and shared
+// subterms don't take exponential time. Most calls match only one pair, and so merge nothing.
 
-import ./cell { Cell, resolve }
+import ./cell { Cell }
+import ./cells { Cells }
 
 // A functor cell that has to be put back.
-type Merge { address: Size, functor: Cell }
+type Merge { address: Int, functor: Cell }
 
-// Scratch space, which is kept so that a unification seldom allocates.
+// The bindings that may have to be undone, and scratch space that's kept so that a unification
+// seldom allocates.
 pub type Unifier {
-  // The variables that the last call bound.
-  pub readonly bound: List<Size> = [],
+  // The addresses of the bound variables that a backtrack has to reset, in the order of binding.
+  pub trail: List<Size> = [],
+
+  // The newest choice's boundary. A variable at or above it needs no trail entry, since any
+  // backtrack frees it.
+  pub boundary: Size = 0,
+
+  // The variables that this call has bound without a trail entry.
+  untrailed: List<Size> = [],
 
   pending: List<(Cell, Cell)> = [],
   merges: List<Merge> = [],
@@ -20,69 +29,98 @@ pub type Unifier {
 
 pub fn Unifier.new() -> Unifier { Unifier {} }
 
+// Unifies two resolved cells. If it returns false, nothing has changed.
+pub inline fn Unifier.unify(edit self, edit cells: Cells, a: Cell, b: Cell) -> Bool {
+  if a == b { return true }
+  (variable, value) = binding_for(a, b)
+    else return a.is_pointer() and b.is_pointer() and @unify_compounds(edit cells, a, b)
+  cells.set(variable.address(), value)
+  if variable.address() < @boundary { @trail.push(variable.address()) }
+  true
+}
+
 // Given two different resolved cells, returns the variable to bind and its value, or none if
 // neither is a variable. Of two variables the newer is bound, since it's less likely to need a
 // trail entry, and a long search then builds no chain from an old variable through all the later
 // ones.
-pub fn binding_for(a: Cell, b: Cell) -> (Size, Cell)? {
-  if a.is_reference() and not (b.is_reference() and b > a) { return (a.address(), b) }
-  if b.is_reference() { (b.address(), a) } else { none }
+inline fn binding_for(a: Cell, b: Cell) -> (Cell, Cell)? {
+  if a.is_reference() and not (b.is_reference() and b > a) { return (a, b) }
+  if b.is_reference() { (b, a) } else { none }
 }
 
-// Unifies two compounds. If it returns false, the cells are as they were.
-pub fn Unifier.unify(edit self, edit cells: [Cell], a: Cell, b: Cell) -> Bool {
-  @bound.clear()
-  var is_unified = @unify_arguments(edit cells, a, b)
-  while is_unified and @pending.pop() is some((left, right)) {
-    is_unified = @unify_arguments(edit cells, left, right)
-  }
-
-  for merge in @merges { cells[merge.address] = merge.functor }
-  @merges.clear()
-  if not is_unified {
-    for address in @bound { cells[address] = Cell.reference(address) }
-    @bound.clear()
-    @pending.clear()
-  }
-
+fn Unifier.unify_compounds(edit self, edit cells: Cells, a: Cell, b: Cell) -> Bool {
+  if cells.get(a.address()) != cells.get(b.address()) { return false }
+  trail_start = @trail.size
+  @untrailed.clear()
+  is_unified = @unify_arguments(edit cells, a.address(), b.address(), cells.arity_of(a))
+    and (@pending.is_empty() or @unify_pending(edit cells, a.address(), b.address()))
+  if not is_unified { @undo(edit cells, trail_start) }
   is_unified
 }
 
 // Unifies the arguments of two compounds, but leaves those that are both compounds in `pending`.
-inline fn Unifier.unify_arguments(edit self, edit cells: [Cell], a: Cell, b: Cell) -> Bool {
-  from = representative(edit cells, a.address())
-  to = representative(edit cells, b.address())
-  if from == to { return true }
-  functor = cells[from]
-  if functor != cells[to] { return false }
-  @merges.push(Merge { address: from, functor })
-  cells[from] = Cell.compound(to, 1)
-
+inline fn Unifier.unify_arguments(
+  edit self,
+  edit cells: Cells,
+  a: Int,
+  b: Int,
+  arity: Size,
+) -> Bool {
   // The last argument is pushed first, so that a long list doesn't pile up its heads.
-  for offset in reverse 1..functor.arity() + 1 {
-    left = resolve(cells, cells[from + offset])
-    right = resolve(cells, cells[to + offset])
+  for offset in reverse 1..arity + 1 {
+    left = cells.resolve(cells.get(a + offset))
+    right = cells.resolve(cells.get(b + offset))
     if left == right { continue }
-    if left.is_compound() and right.is_compound() {
+    if binding_for(left, right) is some((variable, value)) {
+      address = variable.address()
+      cells.set(address, value)
+      if address < @boundary { @trail.push(address) } else { @untrailed.push(address) }
+    } else if left.is_pointer() and right.is_pointer() {
       @pending.push((left, right))
     } else {
-      (address, value) = binding_for(left, right) else return false
-      cells[address] = value
-      @bound.push(address)
+      return false
     }
   }
 
   true
 }
 
+// Goes on from the compounds at `a` and `b`, whose arguments have been matched.
+fn Unifier.unify_pending(edit self, edit cells: Cells, a: Int, b: Int) -> Bool {
+  var from = a, to = b, is_unified = true
+  while is_unified and @pending.pop() is some((left, right)) {
+    if from != to {
+      @merges.push(Merge { address: from, functor: cells.get(from) })
+      cells.set(from, Cell.reference(to))
+    }
+
+    from = representative(edit cells, left.address())
+    to = representative(edit cells, right.address())
+    functor = cells.get(from)
+    is_unified = from == to
+      or (functor == cells.get(to) and @unify_arguments(edit cells, from, to, functor.arity()))
+  }
+
+  for merge in @merges { cells.set(merge.address, merge.functor) }
+  @merges.clear()
+  is_unified
+}
+
+fn Unifier.undo(edit self, edit cells: Cells, trail_start: Size) {
+  for address in @untrailed { cells.unbind(address) }
+  for address in @trail[trail_start..] { cells.unbind(address) }
+  @trail.truncate(trail_start)
+  @pending.clear()
+}
+
 // Follows merges to the compound that still has its functor. It shortens the path as it goes, or
 // one compound that's matched with many would take quadratic time.
-fn representative(edit cells: [Cell], start: Int) -> Int {
+inline fn representative(edit cells: Cells, start: Int) -> Int {
   var address = start
-  while cells[address].is_compound() {
-    next = cells[address].address()
-    if cells[next].is_compound() { cells[address] = cells[next] }
-    address = cells[address].address()
+  while cells.get(address).is_pointer() {
+    next = cells.get(cells.get(address).address())
+    if next.is_pointer() { cells.set(address, next) }
+    address = cells.get(address).address()
   }
 
   address

@@ -43,3 +43,30 @@ test "an argument that isn't there is refused, and not read from the next term" 
   (term, index) = each((f, -1), (f, 1), (x, 0), (atom('a'), 0), (Term.integer(1), 0))
   expect tasks.isolated(() => heap.argument(term, index)) fails tasks.StopReport { .. }
 }
+
+test "a compound of any arity holds its arguments' values, wherever it falls in the heap's buffer" {
+  var heap = TermHeap.new()
+  arity = each(1, 2, 3, 4, 5, 6, 7, 8, 255, 256, 257)
+  x = heap.variable()
+  expect heap.unify(x, atom('a'))
+  arguments = List.filled_by(arity, at => if at % 2 == 0 { x } else { Term.integer(at) })
+  while heap.size() < 3000 {
+    start = heap.size()
+    built = heap.compound('f', arguments)
+    fresh = heap.fresh_compound('f', arity)
+    expect heap.view(built) == :compound('f', arity) and heap.view(fresh) == heap.view(built)
+    expect heap.size() == start + 2 * (arity + 1)
+    for at, argument in arguments {
+      expect heap.view(heap.argument(built, at)) == heap.view(argument)
+      expect heap.view(heap.argument(fresh, at)) == :variable(start + arity + 2 + at)
+    }
+  }
+}
+
+test "a constant never expires, even one that was read from the heap" {
+  var heap = TermHeap.new(), roots = List<Term>()
+  pair = heap.compound('f', [atom('a'), Term.integer(3)])
+  constants = [heap.argument(pair, 0), heap.argument(pair, 1)]
+  heap.collect(edit roots)
+  expect not heap.is_current(pair) and show(heap, constants) == "a 3"
+}
