@@ -41,21 +41,14 @@ pub inline fn Cell.value(self) -> Integer { Int(self) >> 2 }
 pub inline fn Cell.name(self) -> Name { u32.wrap(Int(self) >> 10) }
 pub inline fn Cell.arity(self) -> Arity { ((Int(self) >> 42) << 8) + ((Int(self) >> 2) & 255) }
 
-// For a pointer, whether its count covers all that it keeps, within the 64 cells from `base`.
-pub inline fn Cell.stays_in(self, base: Size) -> Bool {
-  offset = u64.wrap(Int(self) -% (base <<% 4))
-  count = offset & 14
-  (offset | (offset +% count * 8) | (((count + 2) & 16) * 64)) < 64 * 16
-}
-
 // All ones for a pointer, and 0 for any other cell.
 pub inline fn Cell.pointer_mask(self) -> Int { (Int(self) & 1) - 1 }
 
-// All ones for a reference, and 0 for any other cell.
-pub inline fn Cell.reference_mask(self) -> Int { ((Int(self) & 15) - 1) >> 63 }
+// A reference's address. For any other cell, it's larger than every address.
+pub inline fn Cell.referent(self) -> u64 { u64.wrap(Int(self)).rotate_right(4) }
 
 // The same kind of pointer, to a lower address.
-pub inline fn Cell.lowered(self, distance: Int) -> Cell { Cell(Int(self) -% (distance <<% 4)) }
+pub inline fn Cell.lowered_by(self, distance: Int) -> Cell { Cell(Int(self) -% (distance <<% 4)) }
 
 pub proof fn integers_read_back(value: Integer) {
   claim Cell.integer(value).is_integer() and not Cell.integer(value).is_pointer()

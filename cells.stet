@@ -1,44 +1,58 @@
 // The heap's cells, oldest first, in a buffer that has room for more.
+//
+// They start as narrow words. The first time that one doesn't fit, they all become wide, and stay
+// so. One of the two buffers is always empty, so testing an address also tells which is in use.
 
 import ./cell { Arity, Cell, Name, max_count }
+import ./word { Narrow, Word, can_hold, max_narrow_size, resolve_in, unbind_in }
 
 // The buffer grows by this much at a time. Its list's capacity still doubles, but memory that's
 // never written to costs nothing.
 const growth = 1024
 
+// Enough words for a small compound, which is one whose arity is below `max_count`.
+const small_room = 8
+
 pub type Cells {
-  pub words: List<Cell> = [],
+  pub narrow: List<Narrow> = [],
+  pub wide: List<Cell> = [],
 
   // The words from here on are free.
   pub size: Size = 0,
-}
+} where narrow.size <= max_narrow_size
 
 pub fn Cells.new() -> Cells { Cells {} }
 
-pub inline fn Cells.get(self, address: Int) -> Cell { @words[address] }
+pub inline fn Cells.is_wide(self) -> Bool { not @wide.is_empty() }
 
-pub inline fn Cells.set(edit self, address: Int, value: Cell) { @words[address] = value }
-
-pub inline fn Cells.unbind(edit self, address: Size) { @words[address] = Cell.reference(address) }
-
-// Follows references until it reaches an unbound variable, or a cell that isn't a reference.
-pub inline fn Cells.resolve(self, start: Cell) -> Cell {
-  var held = start
-  while held.is_reference() {
-    next = @get(held.address())
-    if next == held { break }
-    held = next
-  }
-
-  held
+pub inline fn Cells.get(self, address: Int) -> Cell {
+  if 0 <= address < @narrow.size { @narrow[address].cell() } else { @wide[address] }
 }
 
-// The same, for a cell that's seldom a bound variable. It doesn't branch on which kind of cell it
-// is, which is hard to predict. There has to be a word at address 0.
-inline fn Cells.resolve_new(self, start: Cell) -> Cell {
-  mask = start.reference_mask()
-  next = @get(start.address() & mask)
-  if (Int(next) ^ Int(start)) & mask == 0 { start } else { @resolve(next) }
+pub inline fn Cells.set(edit self, address: Int, value: Cell) {
+  if 0 <= address < @narrow.size and can_hold<Narrow>(value) {
+    @narrow[address] = Narrow.holding(value)
+  } else {
+    @widen()
+    @wide[address] = value
+  }
+}
+
+pub inline fn Cells.unbind(edit self, address: Size) {
+  if address < @narrow.size {
+    unbind_in(edit @narrow, address)
+  } else {
+    unbind_in(edit @wide, address)
+  }
+}
+
+pub inline fn Cells.resolve(self, start: Cell) -> Cell {
+  if not start.is_reference() { return start }
+  if 0 <= start.address() < @narrow.size {
+    resolve_in(@narrow, start)
+  } else {
+    resolve_in(@wide, start)
+  }
 }
 
 // The arity of the compound that a pointer points at, which is 0 for a reference.
@@ -47,45 +61,58 @@ pub inline fn Cells.arity_of(self, pointer: Cell) -> Arity {
 }
 
 // Makes sure that `count` words are free.
-pub fn Cells.make_room(edit self, count: Size) {
-  if @size + count > @words.size { @words.grow_to(@size + count + growth, Cell.reference(0)) }
+pub inline fn Cells.make_room(edit self, count: Size) {
+  if @size + count > @narrow.size and @size + count > @wide.size {
+    @grow_to(@size + count + growth)
+  }
 }
+
+fn Cells.grow_to(edit self, size: Size) {
+  if @is_wide() or size > max_narrow_size {
+    @widen()
+    @wide.grow_to(size, Cell.reference(0))
+  } else {
+    @narrow.grow_to(size, Narrow(0))
+  }
+}
+
+inline fn Cells.widen(edit self) {
+  if not @is_wide() { @copy_to_wide() }
+}
+
+fn Cells.copy_to_wide(edit self) { @wide = @narrow.take().map(word => word.cell()) }
 
 pub inline fn Cells.add_variable(edit self) -> Cell {
   address = @size
-  if address < @words.size {
-    @words[address] = Cell.reference(address)
+  variable = Cell.reference(address)
+  if address < @narrow.size {
+    @narrow[address] = Narrow.holding(variable)
   } else {
     @make_room(1)
     @unbind(address)
   }
 
   @size = address + 1
-  Cell.reference(address)
+  variable
 }
 
-// Adds a compound whose arguments are new variables.
+// Adds a compound of one or more arguments, which are new variables.
 pub inline fn Cells.add_fresh_compound(edit self, name: Name, arity: Arity) -> Cell {
-  address = @size
-  if arity >= max_count or address + 8 > @words.size { return @add_any_fresh_compound(name, arity) }
+  functor = Cell.functor(name, arity)
+  if arity >= max_count {
+    @put_large_fresh(functor)
+  } else {
+    @make_room(small_room)
+    if not put_small_fresh(edit @narrow, @size, functor) {
+      @widen()
+      _ = put_small_fresh(edit @wide, @size, functor)
+    }
+  }
 
-  // Writing more variables than are needed is quicker than a loop whose length varies.
-  for offset in 1..max_count { @words[address + offset] = Cell.reference(address + offset) }
-  @words[address] = Cell.functor(name, arity)
-  @size = address + 1 + arity
-  Cell.compound(address, arity)
+  @keep_compound(arity)
 }
 
-fn Cells.add_any_fresh_compound(edit self, name: Name, arity: Arity) -> Cell {
-  @make_room(1 + arity)
-  address = @size
-  @set(address, Cell.functor(name, arity))
-  for offset in 1..=arity { @unbind(address + offset) }
-  @size = address + 1 + arity
-  Cell.compound(address, arity)
-}
-
-// Adds a compound, whose arguments are the values of `argument(0)` and so on.
+// Adds a compound of one or more arguments, which are the values of `argument(0)` and so on.
 //
 // Storing a variable's value, and not the variable, lets the variable's cell be collected. It's
 // safe because any backtrack that undoes the binding also frees this compound.
@@ -95,29 +122,74 @@ pub inline fn Cells.add_compound(
   arity: Arity,
   argument: fn(Int) -> Cell,
 ) -> Cell {
-  address = @size
-  if arity >= max_count or address + 8 > @words.size {
-    return @add_any_compound(name, arity, argument)
+  functor = Cell.functor(name, arity)
+  if arity >= max_count {
+    @put_large(functor, argument)
+  } else {
+    @make_room(small_room)
+    if not put_small(edit @narrow, @size, functor, arity, argument) {
+      @widen()
+      _ = put_small(edit @wide, @size, functor, arity, argument)
+    }
   }
 
-  // This is unrolled by hand, so that a caller's literal arguments never have to be stored in an
-  // array.
-  @words[address + 1] = @resolve_new(argument(0))
-  if arity > 1 { @words[address + 2] = @resolve_new(argument(1)) }
-  if arity > 2 { @words[address + 3] = @resolve_new(argument(2)) }
-  if arity > 3 { @words[address + 4] = @resolve_new(argument(3)) }
-  if arity > 4 { @words[address + 5] = @resolve_new(argument(4)) }
-  if arity > 5 { @words[address + 6] = @resolve_new(argument(5)) }
-  @words[address] = Cell.functor(name, arity)
+  @keep_compound(arity)
+}
+
+// Takes the compound that has been put in the free words into the heap.
+inline fn Cells.keep_compound(edit self, arity: Arity) -> Cell {
+  address = @size
   @size = address + 1 + arity
   Cell.compound(address, arity)
 }
 
-fn Cells.add_any_compound(edit self, name: Name, arity: Arity, argument: fn(Int) -> Cell) -> Cell {
-  @make_room(1 + arity)
-  address = @size
-  @set(address, Cell.functor(name, arity))
-  for index in 0..arity { @set(address + 1 + index, @resolve(argument(index))) }
-  @size = address + 1 + arity
-  Cell.compound(address, arity)
+fn Cells.put_large_fresh(edit self, functor: Cell) {
+  @make_room(1 + functor.arity())
+  @set(@size, functor)
+  for offset in 1..=functor.arity() { @unbind(@size + offset) }
+}
+
+fn Cells.put_large(edit self, functor: Cell, argument: fn(Int) -> Cell) {
+  @make_room(1 + functor.arity())
+  @set(@size, functor)
+  for index in 0..functor.arity() { @set(@size + 1 + index, @resolve(argument(index))) }
+}
+
+// Returns false if these words aren't in use, or are too narrow. Writing more variables than are
+// needed is quicker than a loop whose length varies.
+inline fn put_small_fresh<W: Word>(edit words: [W], address: Size, functor: Cell) -> Bool {
+  if address + small_room > words.size or not can_hold<W>(functor) { return false }
+  for offset in 0..small_room { unbind_in(edit words, address + offset) }
+  words[address] = W.holding(functor)
+  true
+}
+
+// Returns false if these words aren't in use, or are too narrow. It's unrolled by hand, so that a
+// caller's literal arguments never have to be put in an array.
+inline fn put_small<W: Word>(
+  edit words: [W],
+  address: Size,
+  functor: Cell,
+  arity: Arity,
+  argument: fn(Int) -> Cell,
+) -> Bool {
+  if address + small_room > words.size or not can_hold<W>(functor) { return false }
+  words[address] = W.holding(functor)
+  put_argument(edit words, address + 1, argument(0))
+    and (arity <= 1 or put_argument(edit words, address + 2, argument(1)))
+    and (arity <= 2 or put_argument(edit words, address + 3, argument(2)))
+    and (arity <= 3 or put_argument(edit words, address + 4, argument(3)))
+    and (arity <= 4 or put_argument(edit words, address + 5, argument(4)))
+    and (arity <= 5 or put_argument(edit words, address + 6, argument(5)))
+}
+
+// Few arguments are bound variables or too wide, and one test finds both. It reads the cell that
+// the argument refers to, or else the one just written, since a branch on which would be hard to
+// predict.
+inline fn put_argument<W: Word>(edit words: [W], address: Size, argument: Cell) -> Bool {
+  words[address] = W.truncating(argument)
+  if words[Int(min(argument.referent(), u64(address)))].cell() == argument { return true }
+  if not can_hold<W>(argument) { return false }
+  words[address] = W.holding(resolve_in(words, argument))
+  true
 }

@@ -26,7 +26,7 @@ pub fn TermHeap.collect(edit self, edit roots: [Term]) -> ignorable Collection {
   @drop_needless_trail()
 
   forwarding = marks.into_forwarding()
-  @cells.size = forwarding.slide(edit @cells.words)
+  forwarding.slide(edit @cells)
   for edit address in @unifier.trail { address = forwarding.new_address(address) }
   for edit saved in @choices { saved.boundary = forwarding.new_address(saved.boundary) }
   for edit root in @saved_roots { root = forwarding.moved(root) }
@@ -48,28 +48,28 @@ pub fn TermHeap.collect(edit self, edit roots: [Term]) -> ignorable Collection {
 // value alive.
 fn TermHeap.mark_and_reset(edit self, roots: [Term], edit marks: Marks) -> Size {
   for root in roots {
-    if @cell_of(root).is_pointer() { marks.add_target(@cells.words, root.cell) }
+    if @cell_of(root).is_pointer() { marks.add_target(@cells, root.cell) }
   }
 
   var trail_end = @unifier.trail.size, roots_end = @saved_roots.size, reset_count: Size = 0
   for saved in reverse @choices {
     for address in @unifier.trail[saved.trail_start..trail_end] {
       if address >= saved.boundary or marks.has(address) { continue }
-      marks.finish(@cells.words)
+      marks.finish(@cells)
       if marks.has(address) { continue }
       @cells.unbind(address)
       reset_count += 1
     }
 
     for root in @saved_roots[saved.roots_start..roots_end] {
-      if root.is_pointer() { marks.add_target(@cells.words, root) }
+      if root.is_pointer() { marks.add_target(@cells, root) }
     }
 
     trail_end = saved.trail_start
     roots_end = saved.roots_start
   }
 
-  marks.finish(@cells.words)
+  marks.finish(@cells)
   reset_count
 }
 

@@ -6,6 +6,8 @@
 import masks { bitmask_x64 }
 import ./block_set { BlockSet }
 import ./cell { Cell, max_count }
+import ./cells { Cells }
+import ./word { Word }
 
 pub const block_size = 64
 
@@ -51,11 +53,11 @@ pub inline fn Marks.has(self, address: Int) -> Bool {
 
 // Marks the cells that a pointer points at. A reference keeps only one cell, so a variable can
 // outlive the compound that it was made in.
-pub inline fn Marks.add_target(edit self, cells: [Cell], pointer: Cell) {
+pub inline fn Marks.add_target(edit self, cells: Cells, pointer: Cell) {
   first = pointer.address()
   count = pointer.count()
   if count == max_count {
-    if not @has(first) { @add_range(first, first + cells[first].arity()) }
+    if not @has(first) { @add_range(first, first + cells.get(first).arity()) }
     return
   }
 
@@ -89,26 +91,40 @@ inline fn Marks.add_span(edit self, block: Size, span: u64) {
 // Marks all that the marked cells lead to. `cells` has to hold whole blocks.
 //
 // Most pointers lead down, so sweeping down finds most of a block's marks before it's scanned.
-pub simd fn Marks.finish(edit self, cells: [Cell]) {
+pub fn Marks.finish(edit self, cells: Cells) {
+  if cells.is_wide() { @sweep(cells, cells.wide) } else { @sweep(cells, cells.narrow) }
+}
+
+simd fn Marks.sweep<W: Word>(edit self, cells: Cells, words: [W]) {
   var block: Size = 0
   loop {
     previous = block
     block = @waiting.next_below(block) else return
     if 0 < previous - block <= 8 {
-      for at in (block - 8) * block_size..(previous - 8) * block_size by 8 { cells.prefetch(at) }
+      for at in (block - 8) * block_size..(previous - 8) * block_size by 16 { words.prefetch(at) }
     }
 
-    @scan(cells, block)
+    @scan(cells, words, block)
     @waiting.remove(block)
   }
 }
 
-inline fn Marks.scan(edit self, cells: [Cell], block: Size) {
+// Given a pointer's offset from a block, whether its count covers all that it keeps, inside the
+// block.
+inline fn stays_in_block(offset: u32) -> Bool {
+  count = offset & 14
+  (offset | (offset +% count * 8) | (((count + 2) & 16) * 64)) < block_size * 16
+}
+
+inline fn Marks.scan<W: Word>(edit self, cells: Cells, words: [W], block: Size) {
   base = block * block_size
-  own = cells[base..base + block_size]
-  pointers =
-    bitmask_x64(k => own[k].is_pointer()) & bitmask_x64(k => own[k] != Cell.reference(base + k))
-  inner = pointers & bitmask_x64(k => own[k].stays_in(base))
+  own = words[base..base + block_size]
+  pointers = bitmask_x64(k => {
+    offset = own[k].offset_from(base)
+    (offset & 1 == 0) & (offset != u32(k * 16))
+  })
+
+  inner = pointers & bitmask_x64(k => stays_in_block(own[k].offset_from(base)))
   var marked = @words[block], scanned = @scanned[block]
 
   // On the first visit to a block that's likely to be dense, it's quicker to try every pointer from
@@ -119,7 +135,7 @@ inline fn Marks.scan(edit self, cells: [Cell], block: Size) {
       at = (63 - untried.leading_zeros()) & 63
       untried ^= bit_of(at)
       scanned |= marked & bit_of(at)
-      marked |= span_of(own[at]) & (0 -% ((marked >> at) & 1))
+      marked |= span_of(own[at].cell()) & (0 -% ((marked >> at) & 1))
     }
   }
 
@@ -129,14 +145,14 @@ inline fn Marks.scan(edit self, cells: [Cell], block: Size) {
     while left != 0 {
       at = left.trailing_zeros() & 63
       left &= left - 1
-      left |= span_of(own[at]) & inner & ~marked
-      marked |= span_of(own[at])
+      left |= span_of(own[at].cell()) & inner & ~marked
+      marked |= span_of(own[at].cell())
     }
 
     @words[block] = marked
     var leaving = marked & pointers & ~inner & ~scanned
     while leaving != 0 {
-      pointer = own[leaving.trailing_zeros() & 63]
+      pointer = own[leaving.trailing_zeros() & 63].cell()
       leaving &= leaving - 1
       highest = max(highest, pointer.address())
       @add_target(cells, pointer)
@@ -169,17 +185,25 @@ pub inline fn Forwarding.new_address(self, address: Int) -> Size {
 
 pub inline fn Forwarding.moved(self, held: Cell) -> Cell {
   address = held.address() & held.pointer_mask()
-  held.lowered(address - @new_address(address))
+  held.lowered_by(address - @new_address(address))
 }
 
-// Moves the marked cells down over the gaps, updates the pointers in them, and returns their count.
-pub simd fn Forwarding.slide(self, edit cells: [Cell]) -> Size {
+// Moves the marked cells down over the gaps, and updates the pointers in them.
+pub fn Forwarding.slide(self, edit cells: Cells) {
+  cells.size = if cells.is_wide() {
+    @slide_words(edit cells.wide)
+  } else {
+    @slide_words(edit cells.narrow)
+  }
+}
+
+simd fn Forwarding.slide_words<W: Word>(self, edit cells: [W]) -> Size {
   var block: Size = 0, size: Size = 0
   while block < @words.size {
     if @words[block] != u64.max_value() {
       var left = @words[block]
       while left != 0 {
-        cells[size] = @moved(cells[block * block_size + left.trailing_zeros()])
+        cells[size] = W.holding(@moved(cells[block * block_size + left.trailing_zeros()].cell()))
         size += 1
         left &= left - 1
       }
@@ -193,25 +217,23 @@ pub simd fn Forwarding.slide(self, edit cells: [Cell]) -> Size {
     start = block * block_size
     var end_block = block + 1
     while @words[end_block] == u64.max_value() { end_block += 1 }
-    end = end_block * block_size
+    limit = u32(min((end_block - block) * block_size * 16, 1 << 31))
     distance = start - size
     for full in block..end_block {
       if start > 0 or @points_up[full] {
         base = full * block_size
         source = cells[base..base + block_size]
-        var row = [Cell.reference(0); 64]
+        var row = [source[0]; 64]
         var leaving = bitmask_x64(k => {
-          source[k].is_pointer()
-            & ((source[k] < Cell.reference(start)) | (source[k] >= Cell.reference(end)))
+          offset = source[k].offset_from(start)
+          (offset & 1 == 0) & (offset >= limit)
         })
 
-        for k in 0..64 {
-          row[k] = source[k].lowered(distance & source[k].pointer_mask())
-        }
+        for k in 0..64 { row[k] = source[k].lowered(distance) }
 
         while leaving != 0 {
           at = leaving.trailing_zeros() & 63
-          row[at] = @moved(source[at])
+          row[at] = W.holding(@moved(source[at].cell()))
           leaving &= leaving - 1
         }
 

@@ -15,10 +15,16 @@ fn expect_same_as_flags(cell_count: Size, ranges: [(Int, Int)]) {
 
   // Each cell refers to the next marked one, which has to be its neighbor after the slide.
   live = List.filled_by(cell_count, address => address).filter(address => flags[address])
-  var cells = List.filled(cell_count + block_size, Cell.integer(0))
-  for at, address in live { cells[address] = Cell.reference(live[(at + 1) % live.size]) }
-  size = forwarding.slide(edit cells)
-  expect cells[..size] == List.filled_by(live.size, at => Cell.reference((at + 1) % live.size))
+  var cells = Cells.new()
+  cells.make_room(cell_count + block_size)
+  if each(false, true) { cells.set(0, Cell.integer(1 << 40)) }
+  for at, address in live {
+    cells.set(address, Cell.reference(live[(at + 1) % live.size]))
+  }
+
+  forwarding.slide(edit cells)
+  expect cells.size == live.size
+  expect every at in 0..live.size { cells.get(at) == Cell.reference((at + 1) % live.size) }
 }
 
 test "marks agree with a list of flags" (ends: List<(u8, u8)>) {

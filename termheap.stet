@@ -23,6 +23,8 @@ pub type Integer = cell.Integer
 // at the heap's next backtrack or collection, and using it after that panics.
 pub type Term { cell: Cell, epoch: Int = no_epoch }
 
+type Epoch = Int where it >= 0
+
 // A constant's epoch. It's negative, and a heap's never is, so one test passes both constants and
 // current handles.
 const no_epoch = -1
@@ -41,7 +43,7 @@ pub type TermHeap {
   saved_roots: List<Cell> = [],
 
   // Counts the times that handles have expired.
-  epoch: Int = 0,
+  epoch: Epoch = 0,
 
   // The least that the heap grows by between collections, and the size at which the next is due.
   min_growth: Size,
@@ -198,9 +200,9 @@ inline fn TermHeap.term_of(self, held: Cell) -> Term {
   Term { cell: held, epoch: if held.is_pointer() { @epoch } else { no_epoch } }
 }
 
-inline fn Term.is_valid_in(self, epoch: Int) -> Bool { @epoch ^ epoch <= 0 }
+inline fn Term.is_valid_in(self, epoch: Epoch) -> Bool { @epoch ^ epoch <= 0 }
 
-inline fn Term.cell_in(self, epoch: Int) -> Cell {
+inline fn Term.cell_in(self, epoch: Epoch) -> Cell {
   if not @is_valid_in(epoch) { panic("the term has expired: keep it among the roots") }
   @cell
 }

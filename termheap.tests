@@ -113,3 +113,12 @@ test "a search whose marks span many words is too, and it does reset bindings ea
   steps = random_steps(each(1..=3), 1000).filter(step => step is not :collect)
   expect expect_plain_collections(steps) > 100
 }
+
+test "the cells stay narrow for as long as they fit" {
+  var heap = TermHeap.new()
+  _ = heap.compound((1 << 21) - 1, [Term.integer((1 << 29) - 1), Term.integer(-(1 << 29))])
+  _ = heap.fresh_compound('f', 255)
+  expect not heap.cells.is_wide()
+  _ = heap.fresh_compound('f', 256)
+  expect heap.cells.is_wide() and heap.cells.narrow.is_empty()
+}

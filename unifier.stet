@@ -6,6 +6,7 @@
 
 import ./cell { Cell }
 import ./cells { Cells }
+import ./word { Word, arity_in, resolve_in, unbind_in }
 
 // A functor cell that has to be put back.
 type Merge { address: Int, functor: Cell }
@@ -32,8 +33,12 @@ pub fn Unifier.new() -> Unifier { Unifier {} }
 // Unifies two resolved cells. If it returns false, nothing has changed.
 pub inline fn Unifier.unify(edit self, edit cells: Cells, a: Cell, b: Cell) -> Bool {
   if a == b { return true }
-  (variable, value) = binding_for(a, b)
-    else return a.is_pointer() and b.is_pointer() and @unify_compounds(edit cells, a, b)
+  (variable, value) = binding_for(a, b) else {
+    if not (a.is_pointer() and b.is_pointer()) { return false }
+    if cells.is_wide() { return @unify_compounds(edit cells.wide, a, b) }
+    return @unify_compounds(edit cells.narrow, a, b)
+  }
+
   cells.set(variable.address(), value)
   if variable.address() < @boundary { @trail.push(variable.address()) }
   true
@@ -48,32 +53,32 @@ inline fn binding_for(a: Cell, b: Cell) -> (Cell, Cell)? {
   if b.is_reference() { (b, a) } else { none }
 }
 
-fn Unifier.unify_compounds(edit self, edit cells: Cells, a: Cell, b: Cell) -> Bool {
-  if cells.get(a.address()) != cells.get(b.address()) { return false }
+fn Unifier.unify_compounds<W: Word>(edit self, edit cells: [W], a: Cell, b: Cell) -> Bool {
+  if cells[a.address()].cell() != cells[b.address()].cell() { return false }
   trail_start = @trail.size
   @untrailed.clear()
-  is_unified = @unify_arguments(edit cells, a.address(), b.address(), cells.arity_of(a))
+  is_unified = @unify_arguments(edit cells, a.address(), b.address(), arity_in(cells, a))
     and (@pending.is_empty() or @unify_pending(edit cells, a.address(), b.address()))
   if not is_unified { @undo(edit cells, trail_start) }
   is_unified
 }
 
 // Unifies the arguments of two compounds, but leaves those that are both compounds in `pending`.
-inline fn Unifier.unify_arguments(
+inline fn Unifier.unify_arguments<W: Word>(
   edit self,
-  edit cells: Cells,
+  edit cells: [W],
   a: Int,
   b: Int,
   arity: Size,
 ) -> Bool {
   // The last argument is pushed first, so that a long list doesn't pile up its heads.
   for offset in reverse 1..arity + 1 {
-    left = cells.resolve(cells.get(a + offset))
-    right = cells.resolve(cells.get(b + offset))
+    left = resolve_in(cells, cells[a + offset].cell())
+    right = resolve_in(cells, cells[b + offset].cell())
     if left == right { continue }
     if binding_for(left, right) is some((variable, value)) {
       address = variable.address()
-      cells.set(address, value)
+      cells[address] = W.holding(value)
       if address < @boundary { @trail.push(address) } else { @untrailed.push(address) }
     } else if left.is_pointer() and right.is_pointer() {
       @pending.push((left, right))
@@ -86,41 +91,41 @@ inline fn Unifier.unify_arguments(
 }
 
 // Goes on from the compounds at `a` and `b`, whose arguments have been matched.
-fn Unifier.unify_pending(edit self, edit cells: Cells, a: Int, b: Int) -> Bool {
+fn Unifier.unify_pending<W: Word>(edit self, edit cells: [W], a: Int, b: Int) -> Bool {
   var from = a, to = b, is_unified = true
   while is_unified and @pending.pop() is some((left, right)) {
     if from != to {
-      @merges.push(Merge { address: from, functor: cells.get(from) })
-      cells.set(from, Cell.reference(to))
+      @merges.push(Merge { address: from, functor: cells[from].cell() })
+      cells[from] = W.holding(Cell.reference(to))
     }
 
     from = representative(edit cells, left.address())
     to = representative(edit cells, right.address())
-    functor = cells.get(from)
+    functor = cells[from].cell()
     is_unified = from == to
-      or (functor == cells.get(to) and @unify_arguments(edit cells, from, to, functor.arity()))
+      or (functor == cells[to].cell() and @unify_arguments(edit cells, from, to, functor.arity()))
   }
 
-  for merge in @merges { cells.set(merge.address, merge.functor) }
+  for merge in @merges { cells[merge.address] = W.holding(merge.functor) }
   @merges.clear()
   is_unified
 }
 
-fn Unifier.undo(edit self, edit cells: Cells, trail_start: Size) {
-  for address in @untrailed { cells.unbind(address) }
-  for address in @trail[trail_start..] { cells.unbind(address) }
+fn Unifier.undo<W: Word>(edit self, edit cells: [W], trail_start: Size) {
+  for address in @untrailed { unbind_in(edit cells, address) }
+  for address in @trail[trail_start..] { unbind_in(edit cells, address) }
   @trail.truncate(trail_start)
   @pending.clear()
 }
 
 // Follows merges to the compound that still has its functor. It shortens the path as it goes, or
 // one compound that's matched with many would take quadratic time.
-inline fn representative(edit cells: Cells, start: Int) -> Int {
+inline fn representative<W: Word>(edit cells: [W], start: Int) -> Int {
   var address = start
-  while cells.get(address).is_pointer() {
-    next = cells.get(cells.get(address).address())
-    if next.is_pointer() { cells.set(address, next) }
-    address = cells.get(address).address()
+  while cells[address].cell().is_pointer() {
+    next = cells[cells[address].cell().address()].cell()
+    if next.is_pointer() { cells[address] = W.holding(next) }
+    address = cells[address].cell().address()
   }
 
   address

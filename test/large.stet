@@ -94,6 +94,28 @@ fn wide_compound() {
   check(heap.size() == 0, "the boundary")
 }
 
+// Cells of 4 bytes have 2^27 addresses, and this list goes past the last of them.
+fn outgrow_narrow_cells() {
+  var heap = TermHeap.new(), list = Term.atom('n')
+  length = (1 << 27) / 6 + 1000
+  _ = heap.variable()
+  timed("build a list of 134M cells, which widens them", () => {
+    for item in 0..length {
+      number = Term.integer(item)
+      list = heap.compound('l', [list, number, number, number, number])
+    }
+  })
+
+  var roots = [list]
+  timed("collect it", () => check(heap.collect(edit roots).cells_freed == 1, "freed cells"))
+  for item in reverse 0..length {
+    check(heap.view(heap.argument(roots[0], 4)) == :integer(item), "an item")
+    roots[0] = heap.argument(roots[0], 0)
+  }
+
+  check(heap.view(roots[0]) == :atom('n'), "the list's end")
+}
+
 fn stream() {
   var heap = TermHeap.new(), peak = 0
   var roots = [heap.variable()]
@@ -133,6 +155,7 @@ fn main() {
   tangle()
   many_choices()
   wide_compound()
+  outgrow_narrow_cells()
   stream()
   shallow_search()
 }

@@ -1,0 +1,78 @@
+// The two widths that a cell can be stored in. A narrow word is the same number as its cell, so it
+// holds addresses below 2^27, integers of 30 bits, names below 2^21 and arities below 256.
+
+import ./cell { Arity, Cell, max_count }
+
+pub type Narrow = distinct i32
+
+// The most cells that narrow pointers can tell apart.
+pub const max_narrow_size = 1 << 27
+
+// The last two members work in the word's own width, so that a vector holds as many as it can.
+pub trait Word: Plain {
+  // `holding` panics if the cell doesn't fit, and `truncating` then returns some other word.
+  holding(held: Cell) -> Self
+  truncating(held: Cell) -> Self
+  cell(self) -> Cell
+
+  // The word less a reference to `base`, which keeps its low four bits. If that's negative or
+  // doesn't fit, the result is at least 2^31.
+  offset_from(self, base: Size) -> u32
+
+  // The word with its address lowered, if it's a pointer. The result is only meaningful if the
+  // address is at least `distance`.
+  lowered(self, distance: Size) -> Self
+}
+
+pub Narrow is Word {
+  inline fn truncating(held: Cell) -> Narrow { Narrow(i32.wrap(Int(held))) }
+  inline fn holding(held: Cell) -> Narrow { Narrow(i32(Int(held))) }
+  inline fn cell(self) -> Cell { Cell(Int(i32(self))) }
+  inline fn offset_from(self, base: Size) -> u32 { u32.wrap(i32(self)) -% u32.wrap(base * 16) }
+
+  inline fn lowered(self, distance: Size) -> Narrow {
+    Narrow(i32(self) -% (i32.wrap(distance * 16) & ((i32(self) & 1) - 1)))
+  }
+}
+
+pub Cell is Word {
+  inline fn truncating(held: Cell) -> Cell { held }
+  inline fn holding(held: Cell) -> Cell { held }
+  inline fn cell(self) -> Cell { self }
+
+  inline fn offset_from(self, base: Size) -> u32 {
+    offset = u64.wrap(Int(self) -% base * 16)
+    u32.wrap(if offset < 1 << 31 { offset } else { offset | (1 << 31) })
+  }
+
+  inline fn lowered(self, distance: Size) -> Cell {
+    Cell(Int(self) -% ((distance * 16) & @pointer_mask()))
+  }
+}
+
+pub inline fn can_hold<W: Word>(held: Cell) -> Bool { W.truncating(held).cell() == held }
+
+// Follows references until it reaches an unbound variable, or a cell that isn't a reference.
+pub inline fn resolve_in<W: Word>(words: [W], start: Cell) -> Cell {
+  var held = start
+  while held.is_reference() {
+    next = words[held.address()].cell()
+    if next == held { break }
+    held = next
+  }
+
+  held
+}
+
+// The arity of the compound that a pointer points at, which is 0 for a reference.
+pub inline fn arity_in<W: Word>(words: [W], pointer: Cell) -> Arity {
+  if pointer.count() < max_count {
+    pointer.count()
+  } else {
+    words[pointer.address()].cell().arity()
+  }
+}
+
+pub inline fn unbind_in<W: Word>(edit words: [W], address: Size) {
+  words[address] = W.holding(Cell.reference(address))
+}
