@@ -19,18 +19,15 @@ pub fn TermHeap.is_collection_due(self) -> Bool { @cells.size >= @due_size }
 // Frees the cells that neither `roots` nor any choice can reach, and updates `roots` to match. All
 // other handles expire.
 pub fn TermHeap.collect(edit self, edit roots: [Term]) -> ignorable Collection {
-  var marks = Marks.new(@cells.size)
   size_before = @cells.size
   @cells.make_room(block_size)
+  var marks = Marks.new(size_before)
   bindings_reset = @mark_and_reset(roots, edit marks)
   @drop_needless_trail()
 
   forwarding = marks.into_forwarding()
   forwarding.slide(edit @cells)
-  for edit address in @unifier.trail { address = forwarding.new_address(address) }
-  for edit saved in @choices { saved.boundary = forwarding.new_address(saved.boundary) }
-  for edit root in @saved_roots { root = forwarding.moved(root) }
-  @note_newest_boundary()
+  @forward_choices(forwarding)
   @epoch += 1
   for edit root in roots { root = @term_of(forwarding.moved(root.cell)) }
 
@@ -46,30 +43,34 @@ pub fn TermHeap.collect(edit self, edit roots: [Term]) -> ignorable Collection {
 // choice. When the choice's turn comes those have all been marked, so if the variable isn't, nobody
 // can read its value. It has to be reset before the choice is marked, or the choice would keep the
 // value alive.
+//
+// Most choices have no binding whose fate is in doubt, so their roots are left to be marked in one
+// batch when one does.
 fn TermHeap.mark_and_reset(edit self, roots: [Term], edit marks: Marks) -> Size {
-  for root in roots {
-    if @cell_of(root).is_pointer() { marks.add_target(@cells, root.cell) }
-  }
+  marks.mark_from(@cells, roots.map(root => @cell_of(root)))
 
-  var trail_end = @unifier.trail.size, roots_end = @saved_roots.size, reset_count: Size = 0
+  // The saved roots from `newer_start` on belong to newer choices, and those from `marked_start` on
+  // have been marked.
+  var newer_start = @saved_roots.size, marked_start = @saved_roots.size
+  var trail_end = @unifier.trail.size, reset_count: Size = 0
   for saved in reverse @choices {
     for address in @unifier.trail[saved.trail_start..trail_end] {
       if address >= saved.boundary or marks.has(address) { continue }
-      marks.finish(@cells)
-      if marks.has(address) { continue }
+      if newer_start < marked_start {
+        marks.mark_from(@cells, @saved_roots[newer_start..marked_start])
+        marked_start = newer_start
+        if marks.has(address) { continue }
+      }
+
       @cells.unbind(address)
       reset_count += 1
     }
 
-    for root in @saved_roots[saved.roots_start..roots_end] {
-      if root.is_pointer() { marks.add_target(@cells, root) }
-    }
-
     trail_end = saved.trail_start
-    roots_end = saved.roots_start
+    newer_start = saved.roots_start
   }
 
-  marks.finish(@cells)
+  marks.mark_from(@cells, @saved_roots[..marked_start])
   reset_count
 }
 
@@ -90,4 +91,16 @@ fn TermHeap.drop_needless_trail(edit self) {
   }
 
   @unifier.trail.truncate(kept)
+}
+
+// Updates the boundaries, roots and trail. The choices below the first gap hold only cells that
+// stay.
+fn TermHeap.forward_choices(edit self, forwarding: Forwarding) {
+  staying = @choices.partition_point(saved => saved.boundary <= forwarding.first_gap)
+  oldest = @choices.get(staying) else return
+  (trail_start, roots_start) = (oldest.trail_start, oldest.roots_start)
+  for edit address in @unifier.trail[trail_start..] { address = forwarding.new_address(address) }
+  for edit root in @saved_roots[roots_start..] { root = forwarding.moved(root) }
+  for edit saved in @choices[staying..] { saved.boundary = forwarding.new_address(saved.boundary) }
+  @note_newest_boundary()
 }

@@ -1,4 +1,4 @@
-// One mark bit for each cell, and the addresses that the marked cells will slide down to.
+// One mark bit for each cell, and the search that sets them.
 //
 // The cells are taken in blocks of 64, so that a block's marks are one word. Following the pointers
 // inside a block is then arithmetic on that word, with no branch on what each cell holds.
@@ -7,13 +7,17 @@ import masks { bitmask_x64 }
 import ./block_set { BlockSet }
 import ./cell { Cell, max_count }
 import ./cells { Cells }
+import ./forwarding { Forwarding, block_size }
 import ./word { Word }
 
-pub const block_size = 64
+// How far below the sweep, in blocks, the cells are fetched into the cache. That's only done while
+// the sweep's steps are short, or most of what's fetched would be garbage.
+const prefetch_distance = 24
+const max_prefetch_step = 16
 
 pub type Marks {
   // A word for each block.
-  words: List<u64>,
+  bits: List<u64>,
 
   // The marked cells whose pointers have been followed, and the blocks that have any others.
   scanned: List<u64>,
@@ -21,26 +25,16 @@ pub type Marks {
 
   // Whether each block has a marked pointer to a later block.
   points_up: List<Bool>,
+
+  // Scratch space, for what each cell of the block that's being scanned would mark in it.
+  spans: [u64; block_size] = [0; block_size],
 }
 
-// A marked cell's new address is the number of marked cells below it. This counts them in constant
-// time, so the cells need no forwarding pointers, and the heap is compacted in one pass.
-pub type Forwarding {
-  pub readonly words: List<u64>,
-  pub readonly points_up: List<Bool>,
-
-  // For each block, the number of marks in the blocks before it.
-  counts: List<u64>,
-}
-
-inline fn bit_of(address: Int) -> u64 { u64(1) << (address & 63) }
-
-// There's a bit for the address just past the last cell too, since a boundary can be there, and an
-// empty block after that.
+// There's a bit for the address just past the last cell too, since a boundary can be there.
 pub fn Marks.new(cell_count: Size) -> Marks {
-  blocks = cell_count / block_size + 2
+  blocks = cell_count / block_size + 1
   Marks {
-    words: List.filled(blocks, 0),
+    bits: List.filled(blocks, 0),
     scanned: List.filled(blocks, 0),
     waiting: BlockSet.new(blocks),
     points_up: List.filled(blocks, false),
@@ -48,30 +42,117 @@ pub fn Marks.new(cell_count: Size) -> Marks {
 }
 
 pub inline fn Marks.has(self, address: Int) -> Bool {
-  (@words[address >> 6] & bit_of(address)) != 0
+  (@bits[address >> 6] >> (address & 63)) & 1 != 0
 }
+
+// Marks all that the roots lead to. The cells' buffer has to have a block's worth of free words.
+pub fn Marks.mark_from(edit self, cells: Cells, roots: [Cell]) {
+  if cells.is_wide() { @sweep(cells.wide, roots) } else { @sweep(cells.narrow, roots) }
+}
+
+pub inline fn Marks.into_forwarding(take self) -> Forwarding {
+  Forwarding.new(take @bits, take @points_up, scratch: take @scanned)
+}
+
+// Most pointers lead down, so sweeping down finds most of a block's marks before it's scanned.
+simd fn Marks.sweep<W: Word>(edit self, words: [W], roots: [Cell]) {
+  for root in roots {
+    if root.is_pointer() { @add_target(words, root) }
+  }
+
+  var block: Size = 0
+  while @waiting.next_below(block) is some(next) {
+    if 0 < block - next <= max_prefetch_step {
+      for ahead in next - prefetch_distance..block - prefetch_distance {
+        for offset in 0..block_size by 16 { words.prefetch(ahead * block_size + offset) }
+      }
+    }
+
+    block = next
+    @scan(words, block)
+    @waiting.remove(block)
+  }
+}
+
+// Follows the pointers in a block's marked cells, until all that's left to follow is in other
+// blocks.
+inline fn Marks.scan<W: Word>(edit self, words: [W], block: Size) {
+  base = block * block_size
+  own = words[base..base + block_size]
+  pointers = bitmask_x64(k => is_edge(own[k].offset_from(base), k))
+  inner = pointers & bitmask_x64(k => ends_before(own[k].offset_from(base), block_size))
+  var marked = @bits[block], scanned = @scanned[block], covered = marked
+  for k in 0..block_size {
+    offset = own[k].offset_from(base)
+    @spans[k] = span_of(Int((offset >> 4) & 63), Int((offset >> 1) & 7))
+    covered |= if (offset & 1 == 0) & ends_before(offset, k) { @spans[k] } else { 0 }
+  }
+
+  // If every cell from the top down to some point is marked, or is kept by a pointer above it, then
+  // all of those are live. That settles most blocks of an old list or tree at once.
+  if ~covered & (~covered +% 1) == 0 {
+    marked = covered
+    scanned |= covered & inner & bitmask_x64(k => ends_before(own[k].offset_from(base), k))
+  }
+
+  var highest = 0
+  loop {
+    var left = marked & inner & ~scanned
+    while left != 0 {
+      span = @spans[left.trailing_zeros() & 63]
+      left = (left & (left - 1)) | (span & inner & ~marked)
+      marked |= span
+    }
+
+    @bits[block] = marked
+    var leaving = marked & pointers & ~inner & ~scanned
+    while leaving != 0 {
+      pointer = own[leaving.trailing_zeros() & 63].cell()
+      leaving &= leaving - 1
+      highest = max(highest, pointer.address())
+      @add_target(words, pointer)
+    }
+
+    // Those may have marked more of this block, as by a compound that starts in the one below.
+    scanned = marked
+    marked = @bits[block]
+    if marked & pointers & ~scanned == 0 { break }
+  }
+
+  @scanned[block] = marked
+  @points_up[block] |= highest >= base + block_size
+}
+
+// Given the offset of a block's cell `k`, whether it points at another cell.
+inline fn is_edge(offset: u32, k: Int) -> Bool { (offset & 1 == 0) & (offset != u32(k * 16)) }
+
+// Given a pointer's offset from a block, whether its count covers all that it keeps, and that lies
+// in the block's first `end` cells.
+inline fn ends_before(offset: u32, end: Int) -> Bool {
+  count = (offset >> 1) & 7
+  (count < max_count) & ((offset >> 4) + count < u32(end))
+}
+
+// The marks for a block's cell `first` and the next `count`, as far as they're in the block.
+inline fn span_of(first: Int, count: Int) -> u64 { ((u64(2) << count) - 1) <<% first }
 
 // Marks the cells that a pointer points at. A reference keeps only one cell, so a variable can
 // outlive the compound that it was made in.
-pub inline fn Marks.add_target(edit self, cells: Cells, pointer: Cell) {
+inline fn Marks.add_target<W: Word>(edit self, words: [W], pointer: Cell) {
   first = pointer.address()
   count = pointer.count()
   if count == max_count {
-    if not @has(first) { @add_range(first, first + cells.get(first).arity()) }
+    if not @has(first) { @add_range(first, first + words[first].cell().arity()) }
     return
   }
 
-  @add_span(first >> 6, span_of(pointer))
+  @add_span(first >> 6, span_of(first & 63, count))
   if (first & 63) + count >= block_size {
-    @add_span((first >> 6) + 1, (u64(2) << ((first + count) & 63)) - 1)
+    @add_span((first >> 6) + 1, span_of(0, (first + count) & 7))
   }
 }
 
-// The marks that a pointer's count covers in its target's block.
-inline fn span_of(pointer: Cell) -> u64 {
-  ((u64(2) << pointer.count()) - 1) <<% (pointer.address() & 63)
-}
-
+// Marks the cells from `first` to `last`, including both.
 fn Marks.add_range(edit self, first: Size, last: Size) {
   var span = u64.max_value() <<% (first & 63)
   for block in (first >> 6)..(last >> 6) {
@@ -83,168 +164,7 @@ fn Marks.add_range(edit self, first: Size, last: Size) {
 }
 
 inline fn Marks.add_span(edit self, block: Size, span: u64) {
-  before = @words[block]
-  @words[block] = before | span
+  before = @bits[block]
+  @bits[block] = before | span
   @waiting.add_if(block, span & ~before != 0)
-}
-
-// Marks all that the marked cells lead to. `cells` has to hold whole blocks.
-//
-// Most pointers lead down, so sweeping down finds most of a block's marks before it's scanned.
-pub fn Marks.finish(edit self, cells: Cells) {
-  if cells.is_wide() { @sweep(cells, cells.wide) } else { @sweep(cells, cells.narrow) }
-}
-
-simd fn Marks.sweep<W: Word>(edit self, cells: Cells, words: [W]) {
-  var block: Size = 0
-  loop {
-    previous = block
-    block = @waiting.next_below(block) else return
-    if 0 < previous - block <= 8 {
-      for at in (block - 8) * block_size..(previous - 8) * block_size by 16 { words.prefetch(at) }
-    }
-
-    @scan(cells, words, block)
-    @waiting.remove(block)
-  }
-}
-
-// Given a pointer's offset from a block, whether its count covers all that it keeps, inside the
-// block.
-inline fn stays_in_block(offset: u32) -> Bool {
-  count = offset & 14
-  (offset | (offset +% count * 8) | (((count + 2) & 16) * 64)) < block_size * 16
-}
-
-inline fn Marks.scan<W: Word>(edit self, cells: Cells, words: [W], block: Size) {
-  base = block * block_size
-  own = words[base..base + block_size]
-  pointers = bitmask_x64(k => {
-    offset = own[k].offset_from(base)
-    (offset & 1 == 0) & (offset != u32(k * 16))
-  })
-
-  inner = pointers & bitmask_x64(k => stays_in_block(own[k].offset_from(base)))
-  var marked = @words[block], scanned = @scanned[block]
-
-  // On the first visit to a block that's likely to be dense, it's quicker to try every pointer from
-  // the top down, since reading the next one doesn't have to wait for the last one's result.
-  if scanned == 0 and @words[block + 1].count_ones() > 40 {
-    var untried = inner
-    while untried != 0 {
-      at = (63 - untried.leading_zeros()) & 63
-      untried ^= bit_of(at)
-      scanned |= marked & bit_of(at)
-      marked |= span_of(own[at].cell()) & (0 -% ((marked >> at) & 1))
-    }
-  }
-
-  var highest = 0
-  loop {
-    var left = marked & inner & ~scanned
-    while left != 0 {
-      at = left.trailing_zeros() & 63
-      left &= left - 1
-      left |= span_of(own[at].cell()) & inner & ~marked
-      marked |= span_of(own[at].cell())
-    }
-
-    @words[block] = marked
-    var leaving = marked & pointers & ~inner & ~scanned
-    while leaving != 0 {
-      pointer = own[leaving.trailing_zeros() & 63].cell()
-      leaving &= leaving - 1
-      highest = max(highest, pointer.address())
-      @add_target(cells, pointer)
-    }
-
-    // A compound that starts in the block below may end in this one.
-    scanned = marked
-    marked = @words[block]
-    if marked & pointers & ~scanned == 0 { break }
-  }
-
-  @scanned[block] = marked
-  @points_up[block] |= highest >= base + block_size
-}
-
-pub inline fn Marks.into_forwarding(take self) -> Forwarding {
-  var counts = take @scanned, total: u64 = 0
-  for block, word in @words {
-    counts[block] = total
-    total += u64(word.count_ones())
-  }
-
-  Forwarding { words: take @words, points_up: take @points_up, counts }
-}
-
-// The number of marked cells below an address.
-pub inline fn Forwarding.new_address(self, address: Int) -> Size {
-  Int(@counts[address >> 6]) + (@words[address >> 6] & (bit_of(address) - 1)).count_ones()
-}
-
-pub inline fn Forwarding.moved(self, held: Cell) -> Cell {
-  address = held.address() & held.pointer_mask()
-  held.lowered_by(address - @new_address(address))
-}
-
-// Moves the marked cells down over the gaps, and updates the pointers in them.
-pub fn Forwarding.slide(self, edit cells: Cells) {
-  cells.size = if cells.is_wide() {
-    @slide_words(edit cells.wide)
-  } else {
-    @slide_words(edit cells.narrow)
-  }
-}
-
-simd fn Forwarding.slide_words<W: Word>(self, edit cells: [W]) -> Size {
-  var block: Size = 0, size: Size = 0
-  while block < @words.size {
-    if @words[block] != u64.max_value() {
-      var left = @words[block]
-      while left != 0 {
-        cells[size] = W.holding(@moved(cells[block * block_size + left.trailing_zeros()].cell()))
-        size += 1
-        left &= left - 1
-      }
-
-      block += 1
-      continue
-    }
-
-    // A run of full blocks all moves by the same distance, so only pointers out of it are looked
-    // up.
-    start = block * block_size
-    var end_block = block + 1
-    while @words[end_block] == u64.max_value() { end_block += 1 }
-    limit = u32(min((end_block - block) * block_size * 16, 1 << 31))
-    distance = start - size
-    for full in block..end_block {
-      if start > 0 or @points_up[full] {
-        base = full * block_size
-        source = cells[base..base + block_size]
-        var row = [source[0]; 64]
-        var leaving = bitmask_x64(k => {
-          offset = source[k].offset_from(start)
-          (offset & 1 == 0) & (offset >= limit)
-        })
-
-        for k in 0..64 { row[k] = source[k].lowered(distance) }
-
-        while leaving != 0 {
-          at = leaving.trailing_zeros() & 63
-          row[at] = W.holding(@moved(source[at].cell()))
-          leaving &= leaving - 1
-        }
-
-        cells[size..size + block_size].copy_from(row)
-      }
-
-      size += block_size
-    }
-
-    block = end_block
-  }
-
-  size
 }

@@ -5,7 +5,8 @@ pub module
 import ./cell { Cell }
 import ./cells { Cells }
 import ./choice { Choice }
-import ./marks { Marks, block_size }
+import ./forwarding { Forwarding, block_size }
+import ./marks { Marks }
 import ./unifier { Unifier }
 
 part collector
