@@ -1,4 +1,4 @@
-// A set of block numbers that finds the next member below any number in a few steps, however large
+// A set of block numbers that finds the next one for a downward sweep in a few steps, however large
 // or sparse the set is.
 
 // A tree of bits. Each bit above the bottom row says whether a word in the row below has any set.
@@ -46,10 +46,12 @@ pub inline fn BlockSet.remove(edit self, block: Size) {
   }
 }
 
-// Returns the highest member below `block`, or else the highest of all.
-pub inline fn BlockSet.next_below(self, block: Size) -> Size? {
+// Returns the highest member below `block`, or else the highest of all. But it first looks that way
+// among the 64 blocks that share a word with `block`, so that a list that runs upward is quick too.
+pub inline fn BlockSet.next(self, block: Size) -> Size? {
   near = bits_below(@bottom, block)
   if near != 0 { return highest(block >> 6, near) }
+  if @bottom[block >> 6] != 0 { return highest(block >> 6, @bottom[block >> 6]) }
 
   var level = 0, word = block >> 6, bits: u64 = 0
   while level < @upper.size and bits == 0 {

@@ -47,8 +47,8 @@ pub inline fn Cell.pointer_mask(self) -> Int { (Int(self) & 1) - 1 }
 // A reference's address. For any other cell, it's larger than every address.
 pub inline fn Cell.referent(self) -> u64 { u64.wrap(Int(self)).rotate_right(4) }
 
-// The same kind of pointer, to a lower address.
-pub inline fn Cell.lowered_by(self, distance: Int) -> Cell { Cell(Int(self) -% (distance <<% 4)) }
+// A reference as a number, which is larger if its variable is newer. Any other cell's is negative.
+pub inline fn Cell.youth(self) -> Int { Int(self) | -(Int(self) & 15) }
 
 pub proof fn integers_read_back(value: Integer) {
   claim Cell.integer(value).is_integer() and not Cell.integer(value).is_pointer()

@@ -6,9 +6,9 @@
 import ./cell { Arity, Cell, Name, max_count }
 import ./word { Narrow, Word, can_hold, max_narrow_size, resolve_in, unbind_in }
 
-// The buffer grows by this much at a time. Its list's capacity still doubles, but memory that's
-// never written to costs nothing.
-const growth = 1024
+// The buffer grows by at most this much at a time. Its list's capacity still doubles, but memory
+// that's never written to costs nothing.
+const max_growth = 1024
 
 // Enough words for a small compound, which is one whose arity is below `max_count`.
 const small_room = 8
@@ -63,7 +63,7 @@ pub inline fn Cells.arity_of(self, pointer: Cell) -> Arity {
 // Makes sure that `count` words are free.
 pub inline fn Cells.make_room(edit self, count: Size) {
   if @size + count > @narrow.size and @size + count > @wide.size {
-    @grow_to(@size + count + growth)
+    @grow_to(@size + count + min(@size + small_room, max_growth))
   }
 }
 

@@ -1,12 +1,19 @@
 // The addresses that the marked cells slide down to, and the slide itself.
 
-import masks { bitmask_x64 }
-import ./cell { Cell }
+import masks { Lane64, bitmask_x16 }
 import ./cells { Cells }
 import ./word { Word }
 
 // The number of cells whose marks make one word.
 pub const block_size = 64
+
+// A bit for each cell of a block. Four masks of 16 compile to less than one of 64 does.
+pub inline fn block_mask(is_set: fn(Lane64) -> Bool) -> u64 {
+  u64(bitmask_x16(k => is_set(k)))
+    | (u64(bitmask_x16(k => is_set(k + 16))) << 16)
+    | (u64(bitmask_x16(k => is_set(k + 32))) << 32)
+    | (u64(bitmask_x16(k => is_set(k + 48))) << 48)
+}
 
 // How far ahead, in blocks, scattered live cells are fetched into the cache.
 const prefetch_distance = 32
@@ -18,7 +25,7 @@ pub type Forwarding {
   bits: List<u64>,
 
   // For each block, the number of marks in the blocks before it.
-  counts: List<u64>,
+  counts: List<Size>,
 
   // Whether each block has a marked pointer to a later block.
   points_up: List<Bool>,
@@ -27,16 +34,11 @@ pub type Forwarding {
   pub readonly first_gap: Size,
 } where counts.size == bits.size
 
-// `scratch` is a list as long as `bits`, whose memory is reused.
-pub fn Forwarding.new(
-  take bits: List<u64>,
-  take points_up: List<Bool>,
-  take scratch: List<u64>,
-) -> Forwarding {
-  var counts = take scratch, total: u64 = 0
+pub fn Forwarding.new(take bits: List<u64>, take points_up: List<Bool>) -> Forwarding {
+  var counts = List<Size>.filled(bits.size, 0), total: Size = 0
   for block, marks in bits {
     counts[block] = total
-    total += u64(marks.count_ones())
+    total += marks.count_ones()
   }
 
   block = end_of_run(bits, 0)
@@ -52,15 +54,15 @@ inline fn end_of_run(bits: [u64], start: Size) -> Size {
 }
 
 // The number of marked cells below an address.
-pub inline fn Forwarding.new_address(self, address: Int) -> Size {
+pub inline fn Forwarding.new_address(self, address: Int) -> Int {
   below = @bits[address >> 6] & ((u64(1) << (address & 63)) - 1)
-  Int(@counts[address >> 6]) + below.count_ones()
+  @counts[address >> 6] + below.count_ones()
 }
 
 // Updates a pointer, and leaves any other cell as it is, without a branch on which it is.
-pub inline fn Forwarding.moved(self, held: Cell) -> Cell {
-  address = held.address() & held.pointer_mask()
-  held.lowered_by(address - @new_address(address))
+pub inline fn Forwarding.moved<W: Word>(self, word: W) -> W {
+  address = word.cell().address() & word.cell().pointer_mask()
+  word.lowered(address - @new_address(address))
 }
 
 // Moves the marked cells down over the gaps, and updates the pointers in them.
@@ -90,7 +92,7 @@ simd fn Forwarding.slide_words<W: Word>(self, edit words: [W]) -> Size {
     }
 
     while left != 0 {
-      words[size] = W.holding(@moved(words[block * block_size + left.trailing_zeros()].cell()))
+      words[size] = @moved(words[block * block_size + left.trailing_zeros()])
       size += 1
       left &= left - 1
     }
@@ -105,7 +107,7 @@ simd fn Forwarding.slide_words<W: Word>(self, edit words: [W]) -> Size {
 // pointers that leave the run are looked up.
 inline fn Forwarding.slide_run<W: Word>(self, edit words: [W], first: Size, end: Size, to: Size) {
   start = first * block_size
-  distance: Size = start - to
+  distance = start - to
 
   // An offset stops being exact at 2^31, so a pointer that's further along is looked up too.
   end_offset = u32(min((end - first) * block_size * 16, 1 << 31))
@@ -116,14 +118,14 @@ inline fn Forwarding.slide_run<W: Word>(self, edit words: [W], first: Size, end:
     own = words[base..base + block_size]
     var row = [own[0]; block_size]
     for k in 0..block_size { row[k] = own[k].lowered(distance) }
-    var leaving = bitmask_x64(k => {
+    var leaving = block_mask(k => {
       offset = own[k].offset_from(start)
       (offset & 1 == 0) & (offset >= end_offset)
     })
 
     while leaving != 0 {
       at = leaving.trailing_zeros() & 63
-      row[at] = W.holding(@moved(own[at].cell()))
+      row[at] = @moved(own[at])
       leaving &= leaving - 1
     }
 

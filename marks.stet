@@ -3,15 +3,14 @@
 // The cells are taken in blocks of 64, so that a block's marks are one word. Following the pointers
 // inside a block is then arithmetic on that word, with no branch on what each cell holds.
 
-import masks { bitmask_x64 }
 import ./block_set { BlockSet }
 import ./cell { Cell, max_count }
 import ./cells { Cells }
-import ./forwarding { Forwarding, block_size }
+import ./forwarding { Forwarding, block_mask, block_size }
 import ./word { Word }
 
-// How far below the sweep, in blocks, the cells are fetched into the cache. That's only done while
-// the sweep's steps are short, or most of what's fetched would be garbage.
+// How far ahead of the sweep, in blocks, the cells are fetched into the cache. That's only done
+// while the sweep's steps are short, or most of what's fetched would be garbage.
 const prefetch_distance = 24
 const max_prefetch_step = 16
 
@@ -51,7 +50,8 @@ pub fn Marks.mark_from(edit self, cells: Cells, roots: [Cell]) {
 }
 
 pub inline fn Marks.into_forwarding(take self) -> Forwarding {
-  Forwarding.new(take @bits, take @points_up, scratch: take @scanned)
+  @scanned = []  // It's freed first, so that the forwarding's counts can have its memory.
+  Forwarding.new(take @bits, take @points_up)
 }
 
 // Most pointers lead down, so sweeping down finds most of a block's marks before it's scanned.
@@ -60,18 +60,38 @@ simd fn Marks.sweep<W: Word>(edit self, words: [W], roots: [Cell]) {
     if root.is_pointer() { @add_target(words, root) }
   }
 
-  var block: Size = 0
-  while @waiting.next_below(block) is some(next) {
-    if 0 < block - next <= max_prefetch_step {
-      for ahead in next - prefetch_distance..block - prefetch_distance {
+  var block: Size = @bits.size - 1
+  while @waiting.next(block) is some(next) {
+    if (next - block).abs() <= max_prefetch_step {
+      lead = if next < block { -prefetch_distance } else { prefetch_distance }
+      for ahead in min(block, next) + lead..max(block, next) + lead {
         for offset in 0..block_size by 16 { words.prefetch(ahead * block_size + offset) }
       }
     }
 
     block = next
-    @scan(words, block)
+    if not @revisit(words, block) { @scan(words, block) }
     @waiting.remove(block)
   }
+}
+
+// Follows a few new marks in a block that's been scanned before, one cell at a time, which is
+// quicker than another scan. Returns false if the block still needs one.
+inline fn Marks.revisit<W: Word>(edit self, words: [W], block: Size) -> Bool {
+  marked = @bits[block]
+  var left = marked & ~@scanned[block]
+  if left == marked or left.count_ones() > max_count { return false }
+  while left != 0 {
+    held = words[block * block_size + left.trailing_zeros()].cell()
+    left &= left - 1
+    if held.is_pointer() {
+      @add_target(words, held)
+      @points_up[block] |= held.address() >> 6 > block
+    }
+  }
+
+  @scanned[block] = marked
+  @bits[block] == marked
 }
 
 // Follows the pointers in a block's marked cells, until all that's left to follow is in other
@@ -79,8 +99,8 @@ simd fn Marks.sweep<W: Word>(edit self, words: [W], roots: [Cell]) {
 inline fn Marks.scan<W: Word>(edit self, words: [W], block: Size) {
   base = block * block_size
   own = words[base..base + block_size]
-  pointers = bitmask_x64(k => is_edge(own[k].offset_from(base), k))
-  inner = pointers & bitmask_x64(k => ends_before(own[k].offset_from(base), block_size))
+  pointers = block_mask(k => is_edge(own[k].offset_from(base), k))
+  inner = pointers & block_mask(k => ends_before(own[k].offset_from(base), block_size))
   var marked = @bits[block], scanned = @scanned[block], covered = marked
   for k in 0..block_size {
     offset = own[k].offset_from(base)
@@ -92,15 +112,17 @@ inline fn Marks.scan<W: Word>(edit self, words: [W], block: Size) {
   // all of those are live. That settles most blocks of an old list or tree at once.
   if ~covered & (~covered +% 1) == 0 {
     marked = covered
-    scanned |= covered & inner & bitmask_x64(k => ends_before(own[k].offset_from(base), k))
+    scanned |= covered & inner & block_mask(k => ends_before(own[k].offset_from(base), k))
   }
 
   var highest = 0
   loop {
     var left = marked & inner & ~scanned
     while left != 0 {
-      span = @spans[left.trailing_zeros() & 63]
-      left = (left & (left - 1)) | (span & inner & ~marked)
+      // Each step waits for the last one's marks, so it follows two pointers, one from each end.
+      last = (63 - left.leading_zeros()) & 63
+      span = @spans[left.trailing_zeros() & 63] | @spans[last]
+      left = (left & (left - 1) & ~(u64(1) << last)) | (span & inner & ~marked)
       marked |= span
     }
 

@@ -6,7 +6,7 @@
 
 import ./cell { Cell }
 import ./cells { Cells }
-import ./word { Word, arity_in, resolve_in, unbind_in }
+import ./word { Word, arity_in, unbind_in, value_at }
 
 // A functor cell that has to be put back.
 type Merge { address: Int, functor: Cell }
@@ -47,10 +47,14 @@ pub inline fn Unifier.unify(edit self, edit cells: Cells, a: Cell, b: Cell) -> B
 // Given two different resolved cells, returns the variable to bind and its value, or none if
 // neither is a variable. Of two variables the newer is bound, since it's less likely to need a
 // trail entry, and a long search then builds no chain from an old variable through all the later
-// ones.
+// ones. It doesn't branch on which side that is, since that's hard to predict.
 inline fn binding_for(a: Cell, b: Cell) -> (Cell, Cell)? {
-  if a.is_reference() and not (b.is_reference() and b > a) { return (a, b) }
-  if b.is_reference() { (b, a) } else { none }
+  newer = max(a.youth(), b.youth())
+  if newer < 0 {
+    none
+  } else {
+    (Cell(newer), if Cell(newer) == a { b } else { a })
+  }
 }
 
 fn Unifier.unify_compounds<W: Word>(edit self, edit cells: [W], a: Cell, b: Cell) -> Bool {
@@ -73,8 +77,8 @@ inline fn Unifier.unify_arguments<W: Word>(
 ) -> Bool {
   // The last argument is pushed first, so that a long list doesn't pile up its heads.
   for offset in reverse 1..arity + 1 {
-    left = resolve_in(cells, cells[a + offset].cell())
-    right = resolve_in(cells, cells[b + offset].cell())
+    left = value_at(cells, a + offset)
+    right = value_at(cells, b + offset)
     if left == right { continue }
     if binding_for(left, right) is some((variable, value)) {
       address = variable.address()

@@ -21,7 +21,7 @@ pub trait Word: Plain {
 
   // The word with its address lowered, if it's a pointer. The result is only meaningful if the
   // address is at least `distance`.
-  lowered(self, distance: Size) -> Self
+  lowered(self, distance: Int) -> Self
 }
 
 pub Narrow is Word {
@@ -30,8 +30,8 @@ pub Narrow is Word {
   inline fn cell(self) -> Cell { Cell(Int(i32(self))) }
   inline fn offset_from(self, base: Size) -> u32 { u32.wrap(i32(self)) -% u32.wrap(base * 16) }
 
-  inline fn lowered(self, distance: Size) -> Narrow {
-    Narrow(i32(self) -% (i32.wrap(distance * 16) & ((i32(self) & 1) - 1)))
+  inline fn lowered(self, distance: Int) -> Narrow {
+    Narrow(i32(self) -% (i32.wrap(distance <<% 4) & ((i32(self) & 1) - 1)))
   }
 }
 
@@ -45,8 +45,8 @@ pub Cell is Word {
     u32.wrap(if offset < 1 << 31 { offset } else { offset | (1 << 31) })
   }
 
-  inline fn lowered(self, distance: Size) -> Cell {
-    Cell(Int(self) -% ((distance * 16) & @pointer_mask()))
+  inline fn lowered(self, distance: Int) -> Cell {
+    Cell(Int(self) -% ((distance <<% 4) & @pointer_mask()))
   }
 }
 
@@ -62,6 +62,14 @@ pub inline fn resolve_in<W: Word>(words: [W], start: Cell) -> Cell {
   }
 
   held
+}
+
+// Resolves the cell at an address. A reference never leads to a higher address, so the first step
+// can be taken without a branch on whether the cell is one, and there's seldom a second.
+pub inline fn value_at<W: Word>(words: [W], address: Int) -> Cell {
+  source = min(words[address].cell().referent(), u64(address))
+  value = words[Int(source)].cell()
+  if value.referent() < source { resolve_in(words, value) } else { value }
 }
 
 // The arity of the compound that a pointer points at, which is 0 for a reference.

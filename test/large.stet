@@ -56,6 +56,27 @@ fn tangle() {
   check(heap.size() == 3 * n, "live cells")
 }
 
+// A list that's linked after its cells are made: from the oldest to the newest, as one that grows
+// at its open end is, or in a random order, so that a block of cells is never reached all at once.
+fn linked_later(is_shuffled: Bool, title: Str) {
+  var heap = TermHeap.new(), rng = random.new(1)
+  _ = heap.variable()
+  var links = List.filled_by(n, _ => heap.fresh_compound('l', 2))
+  if is_shuffled { rng.shuffle(edit links) }
+  for at, link in links {
+    check(heap.unify(heap.argument(link, 0), Term.integer(at)), "an item")
+    check(heap.unify(heap.argument(link, 1), links.get(at + 1) else Term.atom('n')), "a link")
+  }
+
+  var roots = [links[0]]
+  timed("collect a {title} list of 12M cells", () => { heap.collect(edit roots) })
+  check(heap.size() == 3 * n, "live cells")
+  for at in 0..n {
+    check(heap.view(heap.argument(roots[0], 0)) == :integer(at), "the order")
+    roots[0] = heap.argument(roots[0], 1)
+  }
+}
+
 // Each choice holds a variable that's bound after it. The next choice holds every second one too.
 fn many_choices() {
   var heap = TermHeap.new(), roots = List<Term>(), seen = Term.atom('n')
@@ -153,6 +174,8 @@ fn main() {
   deep_terms(1, "list")
   deep_terms(0, "left-deep tree")
   tangle()
+  linked_later(false, "forward")
+  linked_later(true, "shuffled")
   many_choices()
   wide_compound()
   outgrow_narrow_cells()
