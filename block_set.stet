@@ -20,6 +20,8 @@ pub fn BlockSet.new(block_count: Size) -> BlockSet {
   blocks
 }
 
+pub inline fn BlockSet.is_empty(self) -> Bool { (@upper.last() else @bottom)[0] == 0 }
+
 // Adds a block if `is_added`, without a branch on that.
 pub inline fn BlockSet.add_if(edit self, block: Size, is_added: Bool) {
   before = @bottom[block >> 6]

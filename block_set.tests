@@ -14,6 +14,7 @@ test "the set agrees with a list, in a tree of any height" (seed: Int) {
       members.retain(member => member != block)
     }
 
+    expect blocks.is_empty() == members.is_empty()
     for from in [0, block, rng.below(count)] {
       near = members.filter(member => member / 64 == from / 64)
       pool = if near.is_empty() { members } else { near }

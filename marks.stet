@@ -1,7 +1,8 @@
-// One mark bit for each cell, and the search that sets them.
+// One mark bit for each cell, and the marking that sets them.
 //
 // The cells are taken in blocks of 64, so that a block's marks are one word. Following the pointers
-// inside a block is then arithmetic on that word, with no branch on what each cell holds.
+// inside a block is then arithmetic on that word, with no branch on what each cell holds. A sweep
+// does that for most of the heap, and a plain search deals with the odd few cells.
 
 import ./block_set { BlockSet }
 import ./cell { Cell, max_count }
@@ -12,7 +13,10 @@ import ./word { Word }
 // How far ahead of the sweep, in blocks, the cells are fetched into the cache. That's only done
 // while the sweep's steps are short, or most of what's fetched would be garbage.
 const prefetch_distance = 24
-const max_prefetch_step = 16
+const max_short_step = 16
+
+// Up to about this many are quicker to follow one at a time than by a sweep.
+const few_pointers = 24
 
 pub type Marks {
   // A word for each block.
@@ -24,6 +28,9 @@ pub type Marks {
 
   // Whether each block has a marked pointer to a later block.
   points_up: List<Bool>,
+
+  // The pointers that a search has still to follow. It's empty between searches.
+  stack: List<Cell> = [],
 
   // Scratch space, for what each cell of the block that's being scanned would mark in it.
   spans: [u64; block_size] = [0; block_size],
@@ -46,7 +53,7 @@ pub inline fn Marks.has(self, address: Int) -> Bool {
 
 // Marks all that the roots lead to. The cells' buffer has to have a block's worth of free words.
 pub fn Marks.mark_from(edit self, cells: Cells, roots: [Cell]) {
-  if cells.is_wide() { @sweep(cells.wide, roots) } else { @sweep(cells.narrow, roots) }
+  if cells.is_wide() { @mark_words(cells.wide, roots) } else { @mark_words(cells.narrow, roots) }
 }
 
 pub inline fn Marks.into_forwarding(take self) -> Forwarding {
@@ -54,15 +61,27 @@ pub inline fn Marks.into_forwarding(take self) -> Forwarding {
   Forwarding.new(take @bits, take @points_up)
 }
 
-// Most pointers lead down, so sweeping down finds most of a block's marks before it's scanned.
-simd fn Marks.sweep<W: Word>(edit self, words: [W], roots: [Cell]) {
-  for root in roots {
-    if root.is_pointer() { @add_target(words, root) }
+inline fn Marks.mark_words<W: Word>(edit self, words: [W], roots: [Cell]) {
+  if roots.size <= few_pointers {
+    for root in roots {
+      if root.is_pointer() { @stack.push(root) }
+    }
+
+    @search(words, start_block: 0, steps: few_pointers)
+  } else {
+    for root in roots {
+      if root.is_pointer() { @add_target(words, root) }
+    }
   }
 
+  if not @waiting.is_empty() { @sweep(words) }
+}
+
+// Most pointers lead down, so sweeping down finds most of a block's marks before it's scanned.
+simd fn Marks.sweep<W: Word>(edit self, words: [W]) {
   var block: Size = @bits.size - 1
   while @waiting.next(block) is some(next) {
-    if (next - block).abs() <= max_prefetch_step {
+    if (next - block).abs() <= max_short_step {
       lead = if next < block { -prefetch_distance } else { prefetch_distance }
       for ahead in min(block, next) + lead..max(block, next) + lead {
         for offset in 0..block_size by 16 { words.prefetch(ahead * block_size + offset) }
@@ -75,23 +94,53 @@ simd fn Marks.sweep<W: Word>(edit self, words: [W], roots: [Cell]) {
   }
 }
 
-// Follows a few new marks in a block that's been scanned before, one cell at a time, which is
-// quicker than another scan. Returns false if the block still needs one.
+// Follows a few new marks in a block that's been scanned before, which is quicker than another
+// scan. Returns false if the block still needs one.
 inline fn Marks.revisit<W: Word>(edit self, words: [W], block: Size) -> Bool {
-  marked = @bits[block]
-  var left = marked & ~@scanned[block]
-  if left == marked or left.count_ones() > max_count { return false }
+  fresh = @bits[block] & ~@scanned[block]
+  if fresh == @bits[block] or fresh.count_ones() > max_count { return false }
+  @push_pointers(words, block, fresh)
+  @search(words, start_block: block, steps: 0)
+  @bits[block] == @scanned[block]
+}
+
+// Empties the stack by a depth-first search, which is quicker than a sweep for a few cells, or for
+// a chain that jumps about. After `steps` pointers it follows only such a chain, and leaves the
+// rest to the sweep.
+inline fn Marks.search<W: Word>(edit self, words: [W], start_block: Int, steps: Int) {
+  var steps_left = steps, last_block = start_block
+  while @stack.pop() is some(pointer) {
+    (first, count) = (pointer.address(), pointer.count())
+    if @has(first) { continue }
+    block = first >> 6
+    is_wanted =
+      steps_left > 0 or (@stack.is_empty() and (block - last_block).abs() > max_short_step)
+    if not is_wanted or count == max_count or (first & 63) + count >= block_size {
+      @add_target(words, pointer)
+      continue
+    }
+
+    steps_left -= 1
+    last_block = block
+    fresh = span_of(first & 63, count) & ~@bits[block]
+    @bits[block] |= fresh
+    @push_pointers(words, block, fresh)
+  }
+}
+
+// Scans some of a block's marked cells, by putting their pointers on the stack.
+inline fn Marks.push_pointers<W: Word>(edit self, words: [W], block: Size, cells: u64) {
+  @scanned[block] |= cells
+  var left = cells
   while left != 0 {
-    held = words[block * block_size + left.trailing_zeros()].cell()
+    address = block * block_size + left.trailing_zeros()
     left &= left - 1
-    if held.is_pointer() {
-      @add_target(words, held)
-      @points_up[block] |= held.address() >> 6 > block
+    held = words[address].cell()
+    if held.is_pointer() and held != Cell.reference(address) {
+      @stack.push(held)
+      if held.address() >> 6 > block { @points_up[block] = true }
     }
   }
-
-  @scanned[block] = marked
-  @bits[block] == marked
 }
 
 // Follows the pointers in a block's marked cells, until all that's left to follow is in other

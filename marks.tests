@@ -45,9 +45,9 @@ test "there can be no cells, or no marks" { expect_same_as_flags(each(0, 1, 64),
 
 // Makes compounds and variables, each mostly pointing at the one before it, so that whole blocks
 // are often live. One argument in `rarity` points anywhere, or at its own compound.
-fn any_cells(edit rng: Rng, rarity: Int) -> (List<Cell>, List<Cell>) {
+fn any_cells(edit rng: Rng, cell_count: Int, rarity: Int) -> (List<Cell>, List<Cell>) {
   var terms = List<Cell>(), arities = List<Int>(), size = 0
-  while size < 700 {
+  while size < cell_count {
     arity = if rng.below(rarity) == 0 { rng.below(100) } else { rng.below(7) }
     terms.push(if arity == 0 { Cell.reference(size) } else { Cell.compound(size, arity) })
     arities.push(arity)
@@ -85,16 +85,17 @@ fn mark_plainly(cells: [Cell], root: Cell, edit flags: [Bool]) {
 
 test "marking and sliding agree with a plain search, in dense and tangled heaps" (seed: Int) {
   var rng = random.new(seed), cells = Cells.new()
-  (plain, terms) = any_cells(edit rng, each(2, 10, 50, 1000))
+  (plain, terms) = any_cells(edit rng, each(700, 3000), each(2, 10, 50, 1000))
   cells.make_room(plain.size + block_size)
   if each(false, true) { cells.set(0, Cell.integer(1 << 40)) }
   for address, held in plain { cells.set(address, held) }
 
   var marks = Marks.new(plain.size), flags = List.filled(plain.size, false)
   for _ in 0..3 {
-    root = terms[rng.below(terms.size)]
-    marks.mark_from(cells, [root])
-    mark_plainly(plain, root, edit flags)
+    roots =
+      List.filled_by(if rng.below(4) == 0 { 30 } else { 1 }, _ => terms[rng.below(terms.size)])
+    marks.mark_from(cells, roots)
+    for root in roots { mark_plainly(plain, root, edit flags) }
     expect List.filled_by(plain.size, address => marks.has(address)) == flags
   }
 
