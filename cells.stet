@@ -4,7 +4,7 @@
 // so. One of the two buffers is always empty, so testing an address also tells which is in use.
 
 import ./cell { Arity, Cell, Name, max_count }
-import ./word { Narrow, Word, can_hold, max_narrow_size, resolve_in, unbind_in }
+import ./word { Narrow, Word, can_hold, max_narrow_size, resolve_in, unbind_each, unbind_in }
 
 // The buffer grows by at most this much at a time. Its list's capacity still doubles, but memory
 // that's never written to costs nothing.
@@ -19,11 +19,14 @@ pub type Cells {
 
   // The words from here on are free.
   pub size: Size = 0,
-} where narrow.size <= max_narrow_size
+} where narrow.size <= max_narrow_size and (narrow.is_empty() or wide.is_empty())
 
 pub fn Cells.new() -> Cells { Cells {} }
 
 pub inline fn Cells.is_wide(self) -> Bool { not @wide.is_empty() }
+
+// The addresses below this can be read, whether they're in use or free.
+pub spec fn Cells.word_count(self) -> Int { @narrow.size + @wide.size }
 
 pub inline fn Cells.get(self, address: Int) -> Cell {
   if 0 <= address < @narrow.size { @narrow[address].cell() } else { @wide[address] }
@@ -44,6 +47,10 @@ pub inline fn Cells.unbind(edit self, address: Size) {
   } else {
     unbind_in(edit @wide, address)
   }
+}
+
+pub inline fn Cells.unbind_all(edit self, addresses: [Size]) {
+  if @is_wide() { unbind_each(edit @wide, addresses) } else { unbind_each(edit @narrow, addresses) }
 }
 
 pub inline fn Cells.resolve(self, start: Cell) -> Cell {

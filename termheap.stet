@@ -132,10 +132,9 @@ inline fn TermHeap.note_newest_boundary(edit self) {
 // Saves the current state, with the terms that the engine will need when it comes back. The
 // alternative is any number that tells the engine what to try then, such as a clause's index.
 pub fn TermHeap.push_choice(edit self, alternative: Int, roots: [Term]) {
-  tested claim @choice_count() == old @choice_count() + 1
-    and @boundary(old @choice_count()) == @size()
-  tested claim @choices[..old @choice_count()] == old @choices
-  tested claim @cells == old @cells and @unifier.trail == old @unifier.trail
+  claim @choice_count() == old @choice_count() + 1 and @boundary(old @choice_count()) == @size()
+  claim @choices[..old @choice_count()] == old @choices
+  claim @cells == old @cells and @unifier.trail == old @unifier.trail
 
   @choices.push(Choice {
     boundary: @cells.size,
@@ -151,7 +150,7 @@ pub fn TermHeap.push_choice(edit self, alternative: Int, roots: [Term]) {
 // Goes back to the newest choice and removes it. It replaces `roots` with the terms that the choice
 // saved, and returns its alternative. If there's no choice, it returns none and changes nothing.
 pub fn TermHeap.backtrack(edit self, edit roots: List<Term>) -> Int? {
-  tested claim if (old @choices).last() is some(saved) {
+  claim if (old @choices).last() is some(saved) {
     result == saved.alternative
       and @choices == (old @choices)[..old @choice_count() - 1]
       and @size() == saved.boundary
@@ -159,9 +158,9 @@ pub fn TermHeap.backtrack(edit self, edit roots: List<Term>) -> Int? {
     result is none and identical(self, old self) and roots == old roots
   }
 
-  // Of the cells that remain, those trailed since the choice are unbound, and no other changes.
-  tested claim if (old @choices).last() is some(saved) {
-    every address in 0..@size() {
+  // The cells that were trailed since the choice are unbound, and no other word changes.
+  claim if (old @choices).last() is some(saved) {
+    every address in 0..(old @cells).word_count() {
       @cells.get(address)
         == if (old @unifier.trail)[saved.trail_start..].has(address) {
           Cell.reference(address)
@@ -172,7 +171,7 @@ pub fn TermHeap.backtrack(edit self, edit roots: List<Term>) -> Int? {
   }
 
   newest = try @choices.pop()
-  for address in @unifier.trail[newest.trail_start..] { @cells.unbind(address) }
+  @cells.unbind_all(@unifier.trail[newest.trail_start..])
   @unifier.trail.truncate(newest.trail_start)
   @cells.size = newest.boundary
   @note_newest_boundary()
@@ -186,8 +185,8 @@ pub fn TermHeap.backtrack(edit self, edit roots: List<Term>) -> Int? {
 
 // Commits to the current state by dropping all but the oldest `keep` choices. Bindings stay.
 pub fn TermHeap.cut(edit self, keep: Size) {
-  tested claim @choices == (old @choices).first_items(keep)
-  tested claim @cells == old @cells and @unifier.trail == old @unifier.trail
+  claim @choices == (old @choices).first_items(keep)
+  claim @cells == old @cells and @unifier.trail == old @unifier.trail
 
   oldest_dropped = @choices.get(keep) else return
   @saved_roots.truncate(oldest_dropped.roots_start)

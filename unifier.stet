@@ -6,7 +6,7 @@
 
 import ./cell { Cell }
 import ./cells { Cells }
-import ./word { Word, arity_in, unbind_in, value_at }
+import ./word { Word, arity_in, unbind_each, value_at }
 
 // A functor cell that has to be put back.
 type Merge { address: Int, functor: Cell }
@@ -116,8 +116,8 @@ fn Unifier.unify_pending<W: Word>(edit self, edit cells: [W], a: Int, b: Int) ->
 }
 
 fn Unifier.undo<W: Word>(edit self, edit cells: [W], trail_start: Size) {
-  for address in @untrailed { unbind_in(edit cells, address) }
-  for address in @trail[trail_start..] { unbind_in(edit cells, address) }
+  unbind_each(edit cells, @untrailed)
+  unbind_each(edit cells, @trail[trail_start..])
   @trail.truncate(trail_start)
   @pending.clear()
 }

@@ -1,7 +1,7 @@
 // The two widths that a cell can be stored in. A narrow word is the same number as its cell, so it
 // holds addresses below 2^27, integers of 30 bits, names below 2^21 and arities below 256.
 
-import ./cell { Arity, Cell, max_count }
+import ./cell { Arity, Cell, Integer, Name, max_count }
 
 pub type Narrow = distinct i32
 
@@ -83,4 +83,20 @@ pub inline fn arity_in<W: Word>(words: [W], pointer: Cell) -> Arity {
 
 pub inline fn unbind_in<W: Word>(edit words: [W], address: Size) {
   words[address] = W.holding(Cell.reference(address))
+}
+
+pub inline fn unbind_each<W: Word>(edit words: [W], addresses: [Size]) {
+  claim every at in 0..words.size {
+    words[at].cell() == if addresses.has(at) { Cell.reference(at) } else { (old words)[at].cell() }
+  }
+
+  for address in addresses { unbind_in(edit words, address) }
+}
+
+pub proof fn small_cells_are_narrow(address: Size, value: Integer, name: Name, arity: Arity) {
+  require address < max_narrow_size, -(1 << 29) <= value < 1 << 29, name < 1 << 21, arity < 256
+
+  claim can_hold<Narrow>(Cell.reference(address))
+    and can_hold<Narrow>(Cell.compound(address, arity))
+  claim can_hold<Narrow>(Cell.integer(value)) and can_hold<Narrow>(Cell.functor(name, arity))
 }
