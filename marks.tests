@@ -108,3 +108,13 @@ test "marking and sliding agree with a plain search, in dense and tangled heaps"
     if held.is_compound() { Cell.compound(moved, held.count()) } else { Cell.reference(moved) }
   })
 }
+
+test "a cell at a block's top keeps the compound that it's in, if it points at it" {
+  var cells = Cells.new(), marks = Marks.new(64)
+  cells.make_room(2 * block_size)
+  for address in 0..64 { cells.unbind(address) }
+  cells.set(61, Cell.functor(0, 2))
+  cells.set(63, Cell.compound(61, 2))
+  marks.mark_from(cells, List.filled(each(1, few_pointers + 1), Cell.reference(63)))
+  expect every address in 0..64 { marks.has(address) == (address >= 61) }
+}
