@@ -94,6 +94,8 @@ pub inline fn Cells.add_variable(edit self) -> Cell {
   variable = Cell.reference(address)
   if address < @narrow.size {
     @narrow[address] = Narrow.holding(variable)
+  } else if address < @wide.size {
+    @wide[address] = variable
   } else {
     @make_room(1)
     @unbind(address)
@@ -105,18 +107,16 @@ pub inline fn Cells.add_variable(edit self) -> Cell {
 
 // Adds a compound of one or more arguments, which are new variables.
 pub inline fn Cells.add_fresh_compound(edit self, name: Name, arity: Arity) -> Cell {
+  if arity >= max_count { return @add_large_fresh(name, arity) }
+  @make_room(small_room)
+  address = @size
   functor = Cell.functor(name, arity)
-  if arity >= max_count {
-    @put_large_fresh(functor)
-  } else {
-    @make_room(small_room)
-    if not put_small_fresh(edit @narrow, @size, functor) {
-      @widen()
-      _ = put_small_fresh(edit @wide, @size, functor)
-    }
+  if not put_small_fresh(edit @narrow, address, functor) {
+    @widen()
+    _ = put_small_fresh(edit @wide, address, functor)
   }
 
-  @keep_compound(arity)
+  @keep_compound(address, arity)
 }
 
 // Adds a compound of one or more arguments, which are the values of `argument(0)` and so on.
@@ -129,37 +129,36 @@ pub inline fn Cells.add_compound(
   arity: Arity,
   argument: fn(Int) -> Cell,
 ) -> Cell {
+  if arity >= max_count { return @add_large(name, arity, argument) }
+  @make_room(small_room)
+  address = @size
   functor = Cell.functor(name, arity)
-  if arity >= max_count {
-    @put_large(functor, argument)
-  } else {
-    @make_room(small_room)
-    if not put_small(edit @narrow, @size, functor, arity, argument) {
-      @widen()
-      _ = put_small(edit @wide, @size, functor, arity, argument)
-    }
+  if not put_small(edit @narrow, address, functor, arity, argument) {
+    @widen()
+    _ = put_small(edit @wide, address, functor, arity, argument)
   }
 
-  @keep_compound(arity)
+  @keep_compound(address, arity)
 }
 
-// Takes the compound that has been put in the free words into the heap.
-inline fn Cells.keep_compound(edit self, arity: Arity) -> Cell {
-  address = @size
+fn Cells.add_large_fresh(edit self, name: Name, arity: Arity) -> Cell {
+  @make_room(1 + arity)
+  @set(@size, Cell.functor(name, arity))
+  for offset in 1..=arity { @unbind(@size + offset) }
+  @keep_compound(@size, arity)
+}
+
+fn Cells.add_large(edit self, name: Name, arity: Arity, argument: fn(Int) -> Cell) -> Cell {
+  @make_room(1 + arity)
+  @set(@size, Cell.functor(name, arity))
+  for index in 0..arity { @set(@size + 1 + index, @resolve(argument(index))) }
+  @keep_compound(@size, arity)
+}
+
+// Takes the compound that has been put in the first free words into the heap.
+inline fn Cells.keep_compound(edit self, address: Size, arity: Arity) -> Cell {
   @size = address + 1 + arity
   Cell.compound(address, arity)
-}
-
-fn Cells.put_large_fresh(edit self, functor: Cell) {
-  @make_room(1 + functor.arity())
-  @set(@size, functor)
-  for offset in 1..=functor.arity() { @unbind(@size + offset) }
-}
-
-fn Cells.put_large(edit self, functor: Cell, argument: fn(Int) -> Cell) {
-  @make_room(1 + functor.arity())
-  @set(@size, functor)
-  for index in 0..functor.arity() { @set(@size + 1 + index, @resolve(argument(index))) }
 }
 
 // Returns false if these words aren't in use, or are too narrow. Writing more variables than are
