@@ -23,3 +23,5 @@
 - A cut that asks to keep more choices than there are does nothing.
 - With no choice left, `backtrack` changes nothing, and no term expires.
 - Freed cells are reused, but the heap keeps its largest allocation until it's dropped.
+- A heap whose cells have become 8 bytes keeps them so, even after the large value is collected. While
+  they're being widened, it holds both sizes at once.

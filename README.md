@@ -55,28 +55,47 @@ that made it, since that isn't checked.
 | `is_collection_due()` | Says whether the heap has about doubled since the last collection, and grown by at least the `min_growth` given to `new` (65,536 cells by default). |
 | `size()`, `trail_size()`, `choice_count()`, `boundary(choice)`, `is_current(term)` | Report on the heap. |
 
-A cell is 8 bytes, which gives integers 62 bits, names 32 and arities 29. A collection also takes two
-bits for each cell, and a stack of at most a word for each live one. Nothing recurses, so terms can be
-of any depth.
+Integers have 62 bits, names 32 and arities 29. A cell takes 4 bytes while the heap has held only
+integers of 30 bits, names below 2^21, arities below 256 and up to about 134 million cells. The first
+time that one of those is passed, every cell becomes 8 bytes, and nothing else changes. A collection
+also takes a little over two bits for each cell. Nothing recurses, so terms can be of any depth.
 
 demo/ is a small Prolog built on the package. Build it with `stet build demo/main.stet -o tmp/demo`,
 and run `tmp/demo`. One of its searches peaks at 371 cells, and at 5.6 million without the collector.
 
+## Speed
+bench/search.stet runs long searches, of 10 million steps that each build, unify and read a few terms.
+These times are from one shared machine, and include the benchmark's own work.
+
+| Search | Live cells | Time | Of which collecting | Peak memory |
+|-|-|-|-|-|
+| small | thousands | 2.2 s | 0.1 s | 1 MB |
+| medium | 300,000 | 2.5 s | 0.4 s | 4 MB |
+| deep, with 100,000 choices | 1.6 million | 3.0 s | 0.9 s | 26 MB |
+| large | 5 million | 2.7 s | 0.5 s | 48 MB |
+
+The collector works on 64 cells at a time, so it's fastest when a term's parts were made close
+together. It took 4 to 9 ns for each live cell of such a list, and 140 ns if the list's links were
+in a random order.
+
 ## What's proved
-- Integers, names, arities and addresses read back from a cell as they were put in.
+- Integers, names, arities and addresses read back from a cell as they were put in. Those within the
+  limits above fit in 4 bytes.
 - Saving a choice records the heap's size as its boundary. Saving and cutting change no cell, no trail
   entry and none of the other choices' boundaries.
 - Backtracking returns the newest choice's alternative, and frees exactly the cells at or above its
   recorded boundary. Of the rest, it unbinds those trailed since the choice, and changes no other.
 
 ## What's only tested
-The collector and unification aren't proved. Nor is it proved that the right bindings are trailed, that
-roots come back as they were saved, or that a collection moves boundaries to the right place.
+The collector and unification aren't proved. Nor is it proved that terms are built and widened
+correctly, that the right bindings are trailed, that roots come back as they were saved, or that a
+collection moves boundaries to the right place.
 - **Same answers, same order.** Random searches are compared after each step with a model that copies
   its state at each choice, with collections never, sometimes and always (tests/model.tests).
 - **Early reset and compaction.** Collections are compared word for word with a plain collector that
   searches each state separately, so freeing too much and too little both fail (termheap.tests).
-- **Size and speed.** test/large.stet checks and times heaps of tens of millions of cells. In an
-  optimized build, collecting took about 10 ns for each live cell of a list, and 90 ns in a random graph.
+- **The fast paths.** Long searches, with numbers of every size, give the same addresses and counts as a
+  plain heap does (tests/same_as_plain.tests). Marking is also compared with a plain search (marks.tests).
+- **Size.** test/large.stet checks and times heaps of up to 134 million cells.
 
 Expired terms, argument indexes and every access to the heap are checked at run time.
