@@ -29,6 +29,13 @@ pub inline fn Cells.is_wide(self) -> Bool { not @wide.is_empty() }
 pub spec fn Cells.word_count(self) -> Int { @narrow.size + @wide.size }
 
 pub inline fn Cells.get(self, address: Int) -> Cell {
+  require address < @size
+
+  @word(address)
+}
+
+// Reads a word that may be free.
+pub inline fn Cells.word(self, address: Int) -> Cell {
   if 0 <= address < @narrow.size { @narrow[address].cell() } else { @wide[address] }
 }
 
@@ -55,10 +62,10 @@ pub inline fn Cells.unbind_all(edit self, addresses: [Size]) {
 
 pub inline fn Cells.resolve(self, start: Cell) -> Cell {
   if not start.is_reference() { return start }
-  if 0 <= start.address() < @narrow.size {
-    resolve_in(@narrow, start)
+  if @size <= @narrow.size {
+    resolve_in(@narrow[..@size], start)
   } else {
-    resolve_in(@wide, start)
+    resolve_in(@wide[..@size], start)
   }
 }
 
@@ -196,6 +203,6 @@ inline fn put_argument<W: Word>(edit words: [W], address: Size, argument: Cell) 
   words[address] = W.truncating(argument)
   if words[Int(min(argument.referent(), u64(address)))].cell() == argument { return true }
   if not can_hold<W>(argument) { return false }
-  words[address] = W.holding(resolve_in(words, argument))
+  words[address] = W.holding(resolve_in(words[..address], argument))
   true
 }

@@ -23,6 +23,7 @@ pub fn TermHeap.collect(edit self, edit roots: [Term]) -> ignorable Collection {
   @cells.make_room(block_size)
   var marks = Marks.new(size_before)
   bindings_reset = @mark_and_reset(roots, edit marks)
+  if marks.has_any_from(size_before) { panic("a term leads past the heap's size") }
   @drop_needless_trail()
 
   forwarding = marks.into_forwarding()

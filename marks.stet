@@ -51,6 +51,11 @@ pub inline fn Marks.has(self, address: Int) -> Bool {
   (@bits[address >> 6] >> (address & 63)) & 1 != 0
 }
 
+// Whether an address in the last block is marked, or any after it.
+pub inline fn Marks.has_any_from(self, address: Size) -> Bool {
+  @bits[address >> 6] >> (address & 63) != 0
+}
+
 // Marks all that the roots lead to. The cells' buffer has to have a block's worth of free words.
 pub fn Marks.mark_from(edit self, cells: Cells, roots: [Cell]) {
   if cells.is_wide() { @mark_words(cells.wide, roots) } else { @mark_words(cells.narrow, roots) }

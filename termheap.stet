@@ -161,11 +161,11 @@ pub fn TermHeap.backtrack(edit self, edit roots: List<Term>) -> Int? {
   // The cells that were trailed since the choice are unbound, and no other word changes.
   claim if (old @choices).last() is some(saved) {
     every address in 0..(old @cells).word_count() {
-      @cells.get(address)
+      @cells.word(address)
         == if (old @unifier.trail)[saved.trail_start..].has(address) {
           Cell.reference(address)
         } else {
-          (old @cells).get(address)
+          (old @cells).word(address)
         }
     }
   }

@@ -35,8 +35,8 @@ pub inline fn Unifier.unify(edit self, edit cells: Cells, a: Cell, b: Cell) -> B
   if a == b { return true }
   (variable, value) = binding_for(a, b) else {
     if not (a.is_pointer() and b.is_pointer()) { return false }
-    if cells.is_wide() { return @unify_compounds(edit cells.wide, a, b) }
-    return @unify_compounds(edit cells.narrow, a, b)
+    if cells.is_wide() { return @unify_compounds(edit cells.wide[..cells.size], a, b) }
+    return @unify_compounds(edit cells.narrow[..cells.size], a, b)
   }
 
   cells.set(variable.address(), value)
