@@ -4,6 +4,9 @@
 - The spec speaks of "bindings that only older choices could reach". This is read as: reachable
   only from choices that were saved before the binding was made, or from nowhere. A choice that was
   saved after a binding sees it bound, and so keeps it.
+- Should a collection also drop the trail entry of a variable that only states newer than its binding
+  reach? No state will see that variable unbound, but the entry stays. The spec doesn't ask for it,
+  and finding those would take a second marking, oldest choice first. Each is for a cell that's live.
 - The spec doesn't say who starts a collection. Here the engine does, since only it knows its roots.
 - The spec doesn't mention an occurs check. There is none, as in most Prologs, so terms can be cyclic.
 
@@ -12,7 +15,8 @@
 2. Every choice that I saved comes back just as I saved it, unless I cut it.
 3. A binding is reset early only if no state that would see it bound can reach it.
 4. Backtracking frees exactly the cells above that choice's boundary, wherever collections moved it.
-5. A collection leaves no cell that no state can reach, and no trail entry that no state needs.
+5. A collection leaves no cell that no state can reach. It keeps a trail entry only if a state that
+   sees the binding can reach its variable, and the choice that would undo it is newer than that variable.
 6. A unification always ends, and one that fails changes nothing.
 7. A term that I held across a collection or a backtrack is refused, and never read as another.
 

@@ -43,13 +43,13 @@ fn plain_collect(heap: TermHeap, edit roots: List<Cell>) -> (Contents, Collectio
     sights.push(own)
   }
 
-  // The positions in the trail that are still needed.
-  var cells = cells_of(heap), needed = List<Int>(), bindings_reset: Size = 0
+  // The positions in the trail that are kept, by rule 5 in NOTES.md.
+  var cells = cells_of(heap), kept = List<Int>(), bindings_reset: Size = 0
   for at, address in heap.unifier.trail {
     undoer = heap.choices.last_where(saved => saved.trail_start <= at) else continue
     if address >= undoer.boundary { continue }
     if sights.any(sight => at < sight.trail_size and sight.reached.has(address)) {
-      needed.push(at)
+      kept.push(at)
     } else {
       cells[address] = Cell.reference(address)
       bindings_reset += 1
@@ -62,11 +62,11 @@ fn plain_collect(heap: TermHeap, edit roots: List<Cell>) -> (Contents, Collectio
   roots = roots.map(root => moved(root, live))
   collected = Contents {
     cells: live.map(address => moved(cells[address], live)),
-    trail: needed.map(at => count_below(heap.unifier.trail[at], live)),
+    trail: kept.map(at => count_below(heap.unifier.trail[at], live)),
     choices: heap.choices.map(saved => Choice {
       ..saved,
       boundary: count_below(saved.boundary, live),
-      trail_start: count_below(saved.trail_start, needed),
+      trail_start: count_below(saved.trail_start, kept),
     }),
     saved_roots: heap.saved_roots.map(root => moved(root, live)),
   }

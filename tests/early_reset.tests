@@ -64,3 +64,16 @@ test "one argument of a compound is reset while the current state keeps the othe
   expect show(heap, roots) == "a" and heap.trail_size() == 1
   expect heap.backtrack(edit roots) == 1 and show(heap, roots) == "f(_0,_1)"
 }
+
+test "a variable that only newer states reach keeps its trail entry, for as long as they do" {
+  var heap = TermHeap.new()
+  var roots: List<Term> = [heap.variable()]
+  heap.push_choice(1, [])
+  expect heap.unify(roots[0], atom('a'))
+  expect heap.collect(edit roots).bindings_reset == 0
+  expect heap.trail_size() == 1 and show(heap, roots) == "a"
+
+  roots.clear()
+  expect heap.collect(edit roots) == Collection { cells_freed: 1, bindings_reset: 1 }
+  expect heap.trail_size() == 0
+}
