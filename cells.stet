@@ -4,7 +4,9 @@
 // so. One of the two buffers is always empty, so testing an address also tells which is in use.
 
 import ./cell { Arity, Cell, Name, max_count }
-import ./word { Narrow, Word, can_hold, max_narrow_size, resolve_in, unbind_each, unbind_in }
+import ./word {
+  Narrow, Word, can_hold, cells_in, max_narrow_size, resolve_in, unbind_each, unbind_in,
+}
 
 // The buffer grows by at most this much at a time. Its list's capacity still doubles, but memory
 // that's never written to costs nothing.
@@ -27,6 +29,17 @@ pub inline fn Cells.is_wide(self) -> Bool { not @wide.is_empty() }
 
 // The addresses below this can be read, whether they're in use or free.
 pub spec fn Cells.word_count(self) -> Int { @narrow.size + @wide.size }
+
+// All of the buffer's words.
+pub spec fn Cells.words(self) -> [Cell] {
+  if @is_wide() { cells_in(@wide) } else { cells_in(@narrow) }
+}
+
+// Whether the size is within the buffer.
+pub spec fn Cells.is_valid(self) -> Bool { @size <= @word_count() }
+
+// The cells that are in use.
+pub spec fn Cells.contents(self) -> [Cell] { @words()[..min(@size, @word_count())] }
 
 pub inline fn Cells.get(self, address: Int) -> Cell {
   require address < @size

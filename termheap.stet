@@ -7,6 +7,8 @@ import ./cells { Cells }
 import ./choice { Choice }
 import ./forwarding { Forwarding, block_size }
 import ./marks { Marks }
+import ./model { Model }
+import ./state { State, is_term }
 import ./unifier { Unifier }
 
 part collector
@@ -53,12 +55,54 @@ pub type TermHeap {
   unifier: Unifier = Unifier.new(),
 }
 
-pub fn Term.atom(name: Name) -> Term { Term { cell: Cell.functor(name, 0) } }
+spec fn TermHeap.model(self) -> Model {
+  Model {
+    cells: @cells.contents(),
+    trail: @unifier.trail,
+    choices: @choices,
+    saved_roots: @saved_roots,
+  }
+}
 
-pub fn Term.integer(value: Integer) -> Term { Term { cell: Cell.integer(value) } }
+// A new heap is valid, and each call keeps it so if it's given only terms that the heap owns.
+pub spec fn TermHeap.is_valid(self) -> Bool {
+  @cells.is_valid()
+    and @model().is_valid()
+    and @unifier.is_idle()
+    and @unifier.boundary == @model().newest_boundary()
+}
+
+// A heap owns every constant, and each term that it returns until that expires.
+pub spec fn TermHeap.owns(self, term: Term) -> Bool {
+  is_term(@cells.contents(), term.cell)
+    and term.epoch == if term.cell.is_pointer() { @epoch } else { no_epoch }
+}
+
+pub spec fn TermHeap.owns_all(self, terms: [Term]) -> Bool {
+  every term in terms { @owns(term) }
+}
+
+// The current state, for an engine that holds these terms.
+spec fn TermHeap.state(self, roots: [Term]) -> State {
+  State { cells: @cells.contents(), roots: roots.map(root => root.cell) }
+}
+
+pub fn Term.atom(name: Name) -> Term {
+  claim every heap: TermHeap { heap.owns(result) }
+
+  Term { cell: Cell.functor(name, 0) }
+}
+
+pub fn Term.integer(value: Integer) -> Term {
+  claim every heap: TermHeap { heap.owns(result) }
+
+  Term { cell: Cell.integer(value) }
+}
 
 // Makes an empty heap. `min_growth` is the fewest new cells that make a collection due.
 pub fn TermHeap.new(min_growth: Size = 1 << 16) -> TermHeap {
+  claim result.is_valid() and result.size() == 0 and result.choice_count() == 0
+
   TermHeap { min_growth, due_size: min_growth }
 }
 
@@ -135,6 +179,13 @@ pub fn TermHeap.push_choice(edit self, alternative: Int, roots: [Term]) {
   claim @choice_count() == old @choice_count() + 1 and @boundary(old @choice_count()) == @size()
   claim @choices[..old @choice_count()] == old @choices
   claim @cells == old @cells and @unifier.trail == old @unifier.trail
+  claim if (old self).is_valid() and (old self).owns_all(roots) {
+    @is_valid()
+      and @model().keeps_choices((old self).model(), old @choice_count())
+      and @model().saved(old @choice_count()) == (old self).state(roots)
+  }
+
+  claim @choices[old @choice_count()].alternative == alternative and @epoch == old @epoch
 
   @choices.push(Choice {
     boundary: @cells.size,
@@ -144,7 +195,15 @@ pub fn TermHeap.push_choice(edit self, alternative: Int, roots: [Term]) {
   })
 
   @unifier.boundary = @cells.size
-  for root in roots { @saved_roots.push(@cell_of(root)) }
+  for done, root in roots {
+    invariant @saved_roots == old @saved_roots + roots[..done].map(each => each.cell)
+
+    @saved_roots.push(@cell_of(root))
+  }
+
+  proof if (old self).is_valid() and (old self).owns_all(roots) {
+    model.saving_keeps_choices((old self).model(), @model(), (old self).state(roots).roots)
+  }
 }
 
 // Goes back to the newest choice and removes it. It replaces `roots` with the terms that the choice
@@ -170,6 +229,16 @@ pub fn TermHeap.backtrack(edit self, edit roots: List<Term>) -> Int? {
     }
   }
 
+  // It comes back to just the state that the choice stands for, and the older ones stay.
+  claim if (old self).is_valid() and result is not none {
+    @is_valid()
+      and @owns_all(roots)
+      and @state(roots) == (old self).model().saved(@choice_count())
+      and @model().keeps_choices((old self).model(), @choice_count())
+  }
+
+  claim if result is not none { @epoch > old @epoch }
+
   newest = try @choices.pop()
   @cells.unbind_all(@unifier.trail[newest.trail_start..])
   @unifier.trail.truncate(newest.trail_start)
@@ -180,18 +249,29 @@ pub fn TermHeap.backtrack(edit self, edit roots: List<Term>) -> Int? {
   roots.clear()
   for root in @saved_roots[newest.roots_start..] { roots.push(@term_of(root)) }
   @saved_roots.truncate(newest.roots_start)
+  proof if (old self).is_valid() {
+    prove @cells.contents() == (old self).model().saved(@choices.size).cells
+    model.backtracking_keeps_choices((old self).model(), @model(), @choices.size)
+  }
+
   newest.alternative
 }
 
 // Commits to the current state by dropping all but the oldest `keep` choices. Bindings stay.
 pub fn TermHeap.cut(edit self, keep: Size) {
   claim @choices == (old @choices).first_items(keep)
-  claim @cells == old @cells and @unifier.trail == old @unifier.trail
+  claim @cells == old @cells and @unifier.trail == old @unifier.trail and @epoch == old @epoch
+  claim if (old self).is_valid() {
+    @is_valid() and @model().keeps_choices((old self).model(), @choice_count())
+  }
 
   oldest_dropped = @choices.get(keep) else return
   @saved_roots.truncate(oldest_dropped.roots_start)
   @choices.truncate(keep)
   @note_newest_boundary()
+  proof if (old self).is_valid() {
+    model.cutting_keeps_choices((old self).model(), @model(), keep)
+  }
 }
 
 inline fn TermHeap.handle(self, pointer: Cell) -> Term { Term { cell: pointer, epoch: @epoch } }

@@ -30,6 +30,9 @@ pub type Unifier {
 
 pub fn Unifier.new() -> Unifier { Unifier {} }
 
+// Whether no work is left over from an earlier call.
+pub spec fn Unifier.is_idle(self) -> Bool { @pending.is_empty() and @merges.is_empty() }
+
 // Unifies two resolved cells. If it returns false, nothing has changed.
 pub inline fn Unifier.unify(edit self, edit cells: Cells, a: Cell, b: Cell) -> Bool {
   if a == b { return true }

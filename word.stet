@@ -50,6 +50,9 @@ pub Cell is Word {
   }
 }
 
+// What some words hold, whichever their width.
+pub spec fn cells_in<W: Word>(words: [W]) -> [Cell] { words.map(word => word.cell()) }
+
 pub inline fn can_hold<W: Word>(held: Cell) -> Bool { W.truncating(held).cell() == held }
 
 // Follows references until it reaches an unbound variable, or a cell that isn't a reference.
