@@ -4,6 +4,7 @@
 // so. One of the two buffers is always empty, so testing an address also tells which is in use.
 
 import ./cell { Arity, Cell, Name, max_count }
+import ./state { adds_compound, has_value, resolved, unbound }
 import ./word {
   Narrow, Word, can_hold, cells_in, max_narrow_size, resolve_in, unbind_each, unbind_in,
 }
@@ -53,6 +54,9 @@ pub inline fn Cells.word(self, address: Int) -> Cell {
 }
 
 pub inline fn Cells.set(edit self, address: Int, value: Cell) {
+  claim 0 <= address < old @word_count() and @size == old @size
+  claim @words() == (old self).words().with_item_at(address, value)
+
   if 0 <= address < @narrow.size and can_hold<Narrow>(value) {
     @narrow[address] = Narrow.holding(value)
   } else {
@@ -62,6 +66,9 @@ pub inline fn Cells.set(edit self, address: Int, value: Cell) {
 }
 
 pub inline fn Cells.unbind(edit self, address: Size) {
+  claim address < old @word_count() and @size == old @size
+  claim @words() == (old self).words().with_item_at(address, unbound(address))
+
   if address < @narrow.size {
     unbind_in(edit @narrow, address)
   } else {
@@ -74,6 +81,8 @@ pub inline fn Cells.unbind_all(edit self, addresses: [Size]) {
 }
 
 pub inline fn Cells.resolve(self, start: Cell) -> Cell {
+  claim if has_value(@contents(), start) { result == resolved(@contents(), start) }
+
   if not start.is_reference() { return start }
   if @size <= @narrow.size {
     resolve_in(@narrow[..@size], start)
@@ -89,12 +98,17 @@ pub inline fn Cells.arity_of(self, pointer: Cell) -> Arity {
 
 // Makes sure that `count` words are free.
 pub inline fn Cells.make_room(edit self, count: Size) {
+  claim @size == old @size and @size + count <= @word_count()
+  claim (old self).words().is_prefix_of(@words())
+
   if @size + count > @narrow.size and @size + count > @wide.size {
     @grow_to(@size + count + min(@size + small_room, max_growth))
   }
 }
 
 fn Cells.grow_to(edit self, size: Size) {
+  claim @size == old @size and size <= @word_count() and (old self).words().is_prefix_of(@words())
+
   if @is_wide() or size > max_narrow_size {
     @widen()
     @wide.grow_to(size, Cell.reference(0))
@@ -104,12 +118,17 @@ fn Cells.grow_to(edit self, size: Size) {
 }
 
 inline fn Cells.widen(edit self) {
+  claim @size == old @size and @words() == (old self).words() and @narrow.is_empty()
+
   if not @is_wide() { @copy_to_wide() }
 }
 
 fn Cells.copy_to_wide(edit self) { @wide = @narrow.take().map(word => word.cell()) }
 
 pub inline fn Cells.add_variable(edit self) -> Cell {
+  claim @is_valid() and result == Cell.reference(old @size)
+  claim if (old self).is_valid() { @contents() == (old self).contents() + [result] }
+
   address = @size
   variable = Cell.reference(address)
   if address < @narrow.size {
@@ -125,8 +144,17 @@ pub inline fn Cells.add_variable(edit self) -> Cell {
   variable
 }
 
+pub spec fn Cells.has_added(self, before: Cells, name: Name, arity: Arity) -> Bool {
+  @is_valid() and adds_compound(before.contents(), @contents(), Cell.functor(name, arity))
+}
+
 // Adds a compound of one or more arguments, which are new variables.
 pub inline fn Cells.add_fresh_compound(edit self, name: Name, arity: Arity) -> Cell {
+  proved require arity > 0
+  claim result == Cell.compound(old @size, arity)
+  claim if (old self).is_valid() { @has_added(old self, name, arity) }
+  claim every address in old @size + 1..@size { @words().get(address) == unbound(address) }
+
   if arity >= max_count { return @add_large_fresh(name, arity) }
   @make_room(small_room)
   address = @size
@@ -149,6 +177,15 @@ pub inline fn Cells.add_compound(
   arity: Arity,
   argument: fn(Int) -> Cell,
 ) -> Cell {
+  proved require arity > 0
+  claim result == Cell.compound(old @size, arity)
+  claim if (old self).is_valid() { @has_added(old self, name, arity) }
+  claim every index in 0..arity {
+    if (old self).is_valid() and has_value((old self).contents(), argument(index)) {
+      @words().get(old @size + 1 + index) == resolved((old self).contents(), argument(index))
+    }
+  }
+
   if arity >= max_count { return @add_large(name, arity, argument) }
   @make_room(small_room)
   address = @size
@@ -162,16 +199,51 @@ pub inline fn Cells.add_compound(
 }
 
 fn Cells.add_large_fresh(edit self, name: Name, arity: Arity) -> Cell {
+  proved require arity > 0
+  claim result == Cell.compound(old @size, arity)
+  claim if (old self).is_valid() { @has_added(old self, name, arity) }
+  claim every address in old @size + 1..@size { @words().get(address) == unbound(address) }
+
   @make_room(1 + arity)
   @set(@size, Cell.functor(name, arity))
-  for offset in 1..=arity { @unbind(@size + offset) }
+  spec started = @words()
+  for index in 0..arity {
+    invariant @size == old @size and @word_count() == started.size
+    invariant every at in 0..started.size {
+      @words()[at] == if @size < at <= @size + index { unbound(at) } else { started[at] }
+    }
+
+    @unbind(@size + 1 + index)
+  }
+
   @keep_compound(@size, arity)
 }
 
 fn Cells.add_large(edit self, name: Name, arity: Arity, argument: fn(Int) -> Cell) -> Cell {
+  proved require arity > 0
+  claim result == Cell.compound(old @size, arity)
+  claim if (old self).is_valid() { @has_added(old self, name, arity) }
+  claim every index in 0..arity {
+    if (old self).is_valid() and has_value((old self).contents(), argument(index)) {
+      @words().get(old @size + 1 + index) == resolved((old self).contents(), argument(index))
+    }
+  }
+
   @make_room(1 + arity)
   @set(@size, Cell.functor(name, arity))
-  for index in 0..arity { @set(@size + 1 + index, @resolve(argument(index))) }
+  spec started = self
+  for index in 0..arity {
+    invariant @size == old @size and @word_count() == started.word_count()
+    invariant @contents() == started.contents() and @words()[@size] == Cell.functor(name, arity)
+    invariant every done in 0..index {
+      if has_value(started.contents(), argument(done)) {
+        @words()[@size + 1 + done] == resolved(started.contents(), argument(done))
+      }
+    }
+
+    @set(@size + 1 + index, @resolve(argument(index)))
+  }
+
   @keep_compound(@size, arity)
 }
 
@@ -184,6 +256,19 @@ inline fn Cells.keep_compound(edit self, address: Size, arity: Arity) -> Cell {
 // Returns false if these words aren't in use, or are too narrow. Writing more variables than are
 // needed is quicker than a loop whose length varies.
 inline fn put_small_fresh<W: Word>(edit words: [W], address: Size, functor: Cell) -> Bool {
+  spec before = cells_in(old words)
+  claim result == (address + small_room <= words.size and can_hold<W>(functor))
+  claim every at in 0..words.size {
+    words[at].cell()
+      == if not (result and address <= at < address + small_room) {
+        before[at]
+      } else if at == address {
+        functor
+      } else {
+        unbound(at)
+      }
+  }
+
   if address + small_room > words.size or not can_hold<W>(functor) { return false }
   for offset in 0..small_room { unbind_in(edit words, address + offset) }
   words[address] = W.holding(functor)
@@ -199,23 +284,46 @@ inline fn put_small<W: Word>(
   arity: Arity,
   argument: fn(Int) -> Cell,
 ) -> Bool {
+  spec older = cells_in(old words).first_items(address)
+  proved require 0 < arity < max_count
+  claim cells_in(words).first_items(address) == older
+  claim if address + small_room <= words.size and every held: Cell { can_hold<W>(held) } { result }
+  claim if result {
+    address + small_room <= words.size and words[address].cell() == functor
+  }
+
+  claim every index in 0..arity {
+    if result and has_value(older, argument(index)) {
+      words[address + 1 + index].cell() == resolved(older, argument(index))
+    }
+  }
+
   if address + small_room > words.size or not can_hold<W>(functor) { return false }
   words[address] = W.holding(functor)
-  put_argument(edit words, address + 1, argument(0))
-    and (arity <= 1 or put_argument(edit words, address + 2, argument(1)))
-    and (arity <= 2 or put_argument(edit words, address + 3, argument(2)))
-    and (arity <= 3 or put_argument(edit words, address + 4, argument(3)))
-    and (arity <= 4 or put_argument(edit words, address + 5, argument(4)))
-    and (arity <= 5 or put_argument(edit words, address + 6, argument(5)))
+  put_argument(edit words, address, 0, argument(0))
+    and (arity <= 1 or put_argument(edit words, address, 1, argument(1)))
+    and (arity <= 2 or put_argument(edit words, address, 2, argument(2)))
+    and (arity <= 3 or put_argument(edit words, address, 3, argument(3)))
+    and (arity <= 4 or put_argument(edit words, address, 4, argument(4)))
+    and (arity <= 5 or put_argument(edit words, address, 5, argument(5)))
 }
 
 // Few arguments are bound variables or too wide, and one test finds both. It reads the cell that
 // the argument refers to, or else the one just written, since a branch on which would be hard to
 // predict.
-inline fn put_argument<W: Word>(edit words: [W], address: Size, argument: Cell) -> Bool {
+inline fn put_argument<W: Word>(edit words: [W], start: Size, index: Size, argument: Cell) -> Bool {
+  spec older = cells_in(old words).first_items(start)
+  claim every at in 0..words.size { at == start + 1 + index or words[at] == (old words)[at] }
+  claim cells_in(words).first_items(start) == older
+  claim if every held: Cell { can_hold<W>(held) } { result }
+  claim if result and has_value(older, argument) {
+    words[start + 1 + index].cell() == resolved(older, argument)
+  }
+
+  address = start + 1 + index
   words[address] = W.truncating(argument)
   if words[Int(min(argument.referent(), u64(address)))].cell() == argument { return true }
   if not can_hold<W>(argument) { return false }
-  words[address] = W.holding(resolve_in(words[..address], argument))
+  words[address] = W.holding(resolve_in(words[..start], argument))
   true
 }

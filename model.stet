@@ -127,3 +127,11 @@ pub proof fn backtracking_keeps_choices(before: Model, after: Model, newest: Int
   claim after.keeps_choices(before, newest)
   claim after.is_valid()
 }
+
+pub proof fn adding_cells_keeps_choices(before: Model, after: Model) {
+  require before.is_valid(), is_well_formed(after.cells), before.cells.is_prefix_of(after.cells)
+  require after == Model { ..before, cells: after.cells }
+
+  claim after.keeps_choices(before, before.choices.size)
+  claim after.is_valid()
+}

@@ -62,3 +62,63 @@ pub spec fn is_well_formed(cells: [Cell]) -> Bool {
 pub spec fn State.is_well_formed(self) -> Bool {
   is_well_formed(@cells) and every root in @roots { is_term(@cells, root) }
 }
+
+// Follows references for as long as they lead down.
+pub spec fn resolved(cells: [Cell], term: Cell) -> Cell {
+  decreases if term.is_reference() { max(term.address(), 0) } else { 0 }
+
+  if not (term.is_reference() and 0 <= term.address() < cells.size) { return term }
+  next = cells[term.address()]
+  if next.is_reference() and 0 <= next.address() < term.address() {
+    resolved(cells, next)
+  } else {
+    next
+  }
+}
+
+// Whether a term is anything but a bound variable.
+pub spec fn is_value(cells: [Cell], term: Cell) -> Bool {
+  not term.is_reference() or (0 <= term.address() < cells.size and cells[term.address()] == term)
+}
+
+pub spec fn has_value(cells: [Cell], term: Cell) -> Bool { is_value(cells, resolved(cells, term)) }
+
+// Whether `cells` has a term wherever `layout` has a variable or an argument.
+pub spec fn holds_terms(layout: [Cell], cells: [Cell]) -> Bool {
+  cells.size == layout.size and every address in 0..layout.size {
+    is_header(layout[address]) or may_hold(layout, address, cells[address])
+  }
+}
+
+pub proof fn terms_have_values(layout: [Cell], cells: [Cell], term: Cell) {
+  require holds_terms(layout, cells), is_term(layout, term)
+  decreases if term.is_reference() { term.address() + 1 } else { 0 }
+  claim has_value(cells, term) and is_term(layout, resolved(cells, term))
+
+  if term.is_reference() and cells[term.address()] != term {
+    terms_have_values(layout, cells, cells[term.address()])
+  }
+}
+
+// Whether `after` is `before` and then a compound, whatever its arguments are.
+pub spec fn adds_compound(before: [Cell], after: [Cell], functor: Cell) -> Bool {
+  argument_count(functor) > 0
+    and after.size == before.size + 1 + argument_count(functor)
+    and after[..before.size] == before
+    and after[before.size] == functor
+}
+
+pub proof fn adding_a_variable_is_well_formed(before: [Cell]) {
+  require is_well_formed(before), before.size < 1 << 56
+  claim is_well_formed(before + [unbound(before.size)])
+}
+
+// Each argument can be a new variable, or an older term.
+pub proof fn adding_a_compound_is_well_formed(before: [Cell], after: [Cell], functor: Cell) {
+  require is_well_formed(before), adds_compound(before, after, functor), after.size <= 1 << 56
+  require every address in before.size + 1..after.size {
+    after[address] == unbound(address) or is_term(before, after[address])
+  }
+
+  claim is_well_formed(after)
+}

@@ -8,7 +8,7 @@ import ./choice { Choice }
 import ./forwarding { Forwarding, block_size }
 import ./marks { Marks }
 import ./model { Model }
-import ./state { State, is_term }
+import ./state { State, adds_compound, is_term, resolved, unbound }
 import ./unifier { Unifier }
 
 part collector
@@ -82,6 +82,25 @@ pub spec fn TermHeap.owns_all(self, terms: [Term]) -> Bool {
   every term in terms { @owns(term) }
 }
 
+// Whether this heap is valid, and differs from `before` only by new cells. So its choices stand for
+// the same states, and it still owns the same terms.
+spec fn TermHeap.extends(self, before: TermHeap) -> Bool {
+  @is_valid()
+    and before.cells.contents().is_prefix_of(@cells.contents())
+    and @model().keeps_choices(before.model(), before.choices.size)
+    and identical(self, TermHeap { ..before, cells: @cells })
+    and every term: Term {
+      if before.owns(term) { @owns(term) }
+    }
+}
+
+// Whether `term` is a new compound, which takes the cells that this heap has and `before` hadn't.
+spec fn TermHeap.has_made(self, before: TermHeap, term: Term, name: Name, arity: Arity) -> Bool {
+  @owns(term)
+    and term.cell == Cell.compound(before.size(), arity)
+    and adds_compound(before.cells.contents(), @cells.contents(), Cell.functor(name, arity))
+}
+
 // The current state, for an engine that holds these terms.
 spec fn TermHeap.state(self, roots: [Term]) -> State {
   State { cells: @cells.contents(), roots: roots.map(root => root.cell) }
@@ -125,20 +144,88 @@ pub fn TermHeap.boundary(self, choice: Size) -> Size {
 pub fn TermHeap.is_current(self, term: Term) -> Bool { term.is_valid_in(@epoch) }
 
 // Makes an unbound variable.
-pub inline fn TermHeap.variable(edit self) -> Term { @handle(@cells.add_variable()) }
+pub inline fn TermHeap.variable(edit self) -> Term {
+  claim if (old self).is_valid() {
+    @extends(old self)
+      and @owns(result)
+      and result.cell == unbound(old @size())
+      and @cells.contents() == (old @cells).contents() + [result.cell]
+  }
+
+  variable = @cells.add_variable()
+  proof if (old self).is_valid() {
+    state.adding_a_variable_is_well_formed((old @cells).contents())
+    model.adding_cells_keeps_choices((old self).model(), @model())
+  }
+
+  @handle(variable)
+}
 
 // Makes name(arguments…), which is an atom if there are no arguments.
 pub inline fn TermHeap.compound(edit self, name: Name, arguments: [Term]) -> Term {
   require Arity.of(arguments.size) is not none
+  spec is_usable = (old self).is_valid() and (old self).owns_all(arguments)
+  spec older = (old @cells).contents()
+  claim if arguments.is_empty() { result == Term.atom(name) and identical(self, old self) }
+  claim if is_usable and not arguments.is_empty() {
+    @extends(old self)
+      and @has_made(old self, result, name, arguments.size)
+      and every index, argument in arguments {
+        @cells.contents()[older.size + 1 + index] == resolved(older, argument.cell)
+      }
+  }
 
   if arguments.is_empty() { return Term.atom(name) }
   epoch = @epoch
-  @handle(@cells.add_compound(name, arguments.size, index => arguments[index].cell_in(epoch)))
+  pointer = @cells.add_compound(name, arguments.size, index => arguments[index].cell_in(epoch))
+  proof if is_usable {
+    prove every argument in arguments { argument.is_valid_in(epoch) }
+    prove every index, argument in arguments {
+      if state.has_value(older, argument.cell) {
+        @cells.words()[older.size + 1 + index] == resolved(older, argument.cell)
+      }
+    }
+
+    prove every argument in arguments {
+      state.has_value(older, argument.cell) and is_term(older, resolved(older, argument.cell))
+    } by {
+      state.terms_have_values(older, older, argument.cell)
+    }
+
+    state.adding_a_compound_is_well_formed(
+      older,
+      @cells.contents(),
+      Cell.functor(name, arguments.size),
+    )
+    model.adding_cells_keeps_choices((old self).model(), @model())
+  }
+
+  @handle(pointer)
 }
 
 // Makes name(_, …, _), which is an atom if the arity is 0. Its variables take no extra cells.
 pub inline fn TermHeap.fresh_compound(edit self, name: Name, arity: Arity) -> Term {
-  if arity == 0 { Term.atom(name) } else { @handle(@cells.add_fresh_compound(name, arity)) }
+  claim if arity == 0 { result == Term.atom(name) and identical(self, old self) }
+  claim if (old self).is_valid() and arity > 0 {
+    @extends(old self)
+      and @has_made(old self, result, name, arity)
+      and every address in old @size() + 1..@size() {
+        @cells.contents()[address] == unbound(address)
+      }
+  }
+
+  if arity == 0 { return Term.atom(name) }
+  pointer = @cells.add_fresh_compound(name, arity)
+  proof if (old self).is_valid() {
+    state.adding_a_compound_is_well_formed(
+      (old @cells).contents(),
+      @cells.contents(),
+      Cell.functor(name, arity),
+    )
+    model.adding_cells_keeps_choices((old self).model(), @model())
+  }
+
+  @handle(pointer)
 }
 
 pub inline fn TermHeap.view(self, term: Term) -> View {

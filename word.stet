@@ -2,6 +2,7 @@
 // holds addresses below 2^27, integers of 30 bits, names below 2^21 and arities below 256.
 
 import ./cell { Arity, Cell, Integer, Name, max_count }
+import ./state { has_value, resolved }
 
 pub type Narrow = distinct i32
 
@@ -57,8 +58,13 @@ pub inline fn can_hold<W: Word>(held: Cell) -> Bool { W.truncating(held).cell() 
 
 // Follows references until it reaches an unbound variable, or a cell that isn't a reference.
 pub inline fn resolve_in<W: Word>(words: [W], start: Cell) -> Cell {
+  spec cells = cells_in(words)
+  claim if has_value(cells, start) { result == resolved(cells, start) }
+
   var held = start
   while held.is_reference() {
+    invariant if has_value(cells, start) { resolved(cells, held) == resolved(cells, start) }
+
     next = words[held.address()].cell()
     if next == held { break }
     held = next
