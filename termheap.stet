@@ -101,6 +101,19 @@ spec fn TermHeap.has_made(self, before: TermHeap, term: Term, name: Name, arity:
     and adds_compound(before.cells.contents(), @cells.contents(), Cell.functor(name, arity))
 }
 
+// Whether `view` describes the value of a term in these cells.
+spec fn is_view_of(cells: [Cell], term: Cell, view: View) -> Bool {
+  value = resolved(cells, term)
+  match view {
+    :variable(address) => value == unbound(address) and cells.get(address) == value
+    :integer(number) => value == Cell.integer(number)
+    :atom(name) => value == Cell.functor(name, 0)
+    :compound(name, arity) => {
+      value.is_compound() and cells.get(value.address()) == Cell.functor(name, arity)
+    }
+  }
+}
+
 // The current state, for an engine that holds these terms.
 spec fn TermHeap.state(self, roots: [Term]) -> State {
   State { cells: @cells.contents(), roots: roots.map(root => root.cell) }
@@ -166,6 +179,7 @@ pub inline fn TermHeap.compound(edit self, name: Name, arguments: [Term]) -> Ter
   require Arity.of(arguments.size) is not none
   spec is_usable = (old self).is_valid() and (old self).owns_all(arguments)
   spec older = (old @cells).contents()
+  claim every argument in arguments { (old self).is_current(argument) }
   claim if arguments.is_empty() { result == Term.atom(name) and identical(self, old self) }
   claim if is_usable and not arguments.is_empty() {
     @extends(old self)
@@ -229,6 +243,9 @@ pub inline fn TermHeap.fresh_compound(edit self, name: Name, arity: Arity) -> Te
 }
 
 pub inline fn TermHeap.view(self, term: Term) -> View {
+  claim @is_current(term)
+  claim if @is_valid() and @owns(term) { is_view_of(@cells.contents(), term.cell, result) }
+
   value = @value_of(term)
   if value.is_reference() { return :variable(value.address()) }
   if value.is_pointer() {
@@ -240,6 +257,15 @@ pub inline fn TermHeap.view(self, term: Term) -> View {
 
 // Returns a compound's argument, counting from 0. Panics if the term has no such argument.
 pub inline fn TermHeap.argument(self, term: Term, index: Int) -> Term {
+  spec parent = resolved(@cells.contents(), term.cell)
+  claim @is_current(term)
+  claim if @is_valid() and @owns(term) {
+    parent.is_compound()
+      and 0 <= index < state.argument_count(@cells.contents()[parent.address()])
+      and result.cell == @cells.contents()[parent.address() + 1 + index]
+      and @owns(result)
+  }
+
   value = @value_of(term)
   if not (value.is_pointer() and 0 <= index < @cells.arity_of(value)) {
     panic("the term has no such argument")
@@ -272,6 +298,7 @@ pub fn TermHeap.push_choice(edit self, alternative: Int, roots: [Term]) {
       and @model().saved(old @choice_count()) == (old self).state(roots)
   }
 
+  claim every root in roots { @is_current(root) }
   claim @choices[old @choice_count()].alternative == alternative and @epoch == old @epoch
 
   @choices.push(Choice {
@@ -376,4 +403,15 @@ inline fn Term.cell_in(self, epoch: Epoch) -> Cell {
 
 inline fn TermHeap.cell_of(self, term: Term) -> Cell { term.cell_in(@epoch) }
 
-inline fn TermHeap.value_of(self, term: Term) -> Cell { @cells.resolve(@cell_of(term)) }
+inline fn TermHeap.value_of(self, term: Term) -> Cell {
+  spec cells = @cells.contents()
+  claim @is_current(term)
+  claim if @is_valid() and @owns(term) {
+    result == resolved(cells, term.cell)
+      and is_term(cells, result)
+      and state.is_value(cells, result)
+  }
+
+  proof if @is_valid() and @owns(term) { state.terms_have_values(cells, cells, term.cell) }
+  @cells.resolve(@cell_of(term))
+}
