@@ -2,7 +2,7 @@
 
 import ./cell { Cell }
 import ./choice { Choice }
-import ./state { State, is_header, is_term, is_well_formed, unbound }
+import ./state { State, holds_terms, is_header, is_term, is_well_formed, unbound }
 
 pub spec data Model {
   cells: List<Cell>,
@@ -134,4 +134,43 @@ pub proof fn adding_cells_keeps_choices(before: Model, after: Model) {
 
   claim after.keeps_choices(before, before.choices.size)
   claim after.is_valid()
+}
+
+// Whether the only cells that changed are variables that were unbound, and now hold terms. Those
+// below the boundary have been added to the trail, and no others.
+pub spec fn binds_and_trails(
+  before: [Cell],
+  after: [Cell],
+  old_trail: [Size],
+  trail: [Size],
+  boundary: Int,
+) -> Bool {
+  holds_terms(before, after)
+    and old_trail.is_prefix_of(trail)
+    and (every address in 0..before.size {
+      if after[address] != before[address] {
+        before[address] == unbound(address)
+          and (address >= boundary or is_trailed(trail, old_trail.size, address))
+      }
+    })
+    and every at in old_trail.size..trail.size {
+      trail[at] < min(boundary, before.size) and before[trail[at]] == unbound(trail[at])
+    }
+}
+
+pub proof fn binding_keeps_choices(before: Model, after: Model) {
+  require before.is_valid(),
+    after.choices == before.choices,
+    after.saved_roots == before.saved_roots
+  require binds_and_trails(
+    before.cells,
+    after.cells,
+    before.trail,
+    after.trail,
+    before.newest_boundary(),
+  )
+
+  claim after.keeps_choices(before, before.choices.size)
+  claim after.is_valid()
+  claim every term: Cell { is_term(after.cells, term) == is_term(before.cells, term) }
 }

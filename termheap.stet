@@ -277,9 +277,34 @@ pub inline fn TermHeap.argument(self, term: Term, index: Int) -> Term {
 // Binds variables so that two terms become equal, and returns true. If that can't be done, it
 // returns false and changes nothing. There's no occurs check, so a term can become cyclic.
 pub inline fn TermHeap.unify(edit self, a: Term, b: Term) -> Bool {
+  spec before = (old self).model()
+  spec is_usable = (old self).is_valid() and (old self).owns(a) and (old self).owns(b)
+  claim @is_current(a) and @is_current(b) and @epoch == old @epoch
+
+  // It only binds unbound variables, and every choice still stands for the same state.
+  claim if is_usable {
+    model.binds_and_trails(
+      before.cells,
+      @cells.contents(),
+      before.trail,
+      @unifier.trail,
+      before.newest_boundary(),
+    )
+      and @is_valid()
+      and @model().keeps_choices(before, before.choices.size)
+      and @choices == before.choices
+      and every term: Term {
+        if (old self).owns(term) { @owns(term) }
+      }
+  }
+
+  claim if is_usable and not result { @model() == before }
+
   left = @value_of(a)
   right = @value_of(b)
-  @unifier.unify(edit @cells, left, right)
+  is_unified = @unifier.unify(edit @cells, left, right)
+  proof if is_usable { model.binding_keeps_choices(before, @model()) }
+  is_unified
 }
 
 inline fn TermHeap.note_newest_boundary(edit self) {

@@ -6,7 +6,11 @@
 
 import ./cell { Cell }
 import ./cells { Cells }
-import ./word { Word, arity_in, unbind_each, value_at }
+import ./model { binds_and_trails, is_trailed }
+import ./state {
+  argument_count, holds_terms, is_header, is_term, is_value, is_well_formed, may_hold, unbound,
+}
+import ./word { Word, arity_in, cells_in, unbind_each, value_at }
 
 // A functor cell that has to be put back.
 type Merge { address: Int, functor: Cell }
@@ -26,6 +30,10 @@ pub type Unifier {
 
   pending: List<(Cell, Cell)> = [],
   merges: List<Merge> = [],
+
+  // The cells and the trail as they were when this call began.
+  first_cells: ProofOnly<List<Cell>> = proof_only([]),
+  first_trail: ProofOnly<List<Size>> = proof_only([]),
 }
 
 pub fn Unifier.new() -> Unifier { Unifier {} }
@@ -33,13 +41,98 @@ pub fn Unifier.new() -> Unifier { Unifier {} }
 // Whether no work is left over from an earlier call.
 pub spec fn Unifier.is_idle(self) -> Bool { @pending.is_empty() and @merges.is_empty() }
 
+// Whether each variable that this call has bound is listed, so that it can be unbound.
+spec fn Unifier.lists_bindings(self, cells: [Cell]) -> Bool {
+  opaque
+
+  holds_terms(@first_cells, cells)
+    and @first_trail.is_prefix_of(@trail)
+    and (every address in 0..cells.size {
+      if not is_header(@first_cells[address]) and cells[address] != @first_cells[address] {
+        if address < @boundary {
+          is_trailed(@trail, @first_trail.size, address)
+        } else {
+          @untrailed.has(address)
+        }
+      }
+    })
+    and (every at in @first_trail.size..@trail.size {
+      @trail[at] < min(@boundary, cells.size) and @first_cells[@trail[at]] == unbound(@trail[at])
+    })
+    and every address in @untrailed {
+      address < cells.size and @first_cells[address] == unbound(address)
+    }
+}
+
+// Whether each functor is in its place, or refers to a compound that has the same one.
+spec fn has_merges(first: [Cell], cells: [Cell], merges: [Merge]) -> Bool {
+  opaque
+
+  cells.size == first.size
+    and (every address in 0..cells.size {
+      if is_header(first[address]) and cells[address] != first[address] {
+        cells[address].is_reference()
+          and first.get(cells[address].address()) == first[address]
+          and any merge in merges { merge.address == address }
+      }
+    })
+    and every merge in merges {
+      first.get(merge.address) == merge.functor and is_header(merge.functor)
+    }
+}
+
+spec fn is_compound_in(cells: [Cell], term: Cell) -> Bool {
+  term.is_compound() and is_term(cells, term)
+}
+
+spec fn Unifier.is_under_way(self, cells: [Cell]) -> Bool {
+  is_well_formed(@first_cells)
+    and @lists_bindings(cells)
+    and has_merges(@first_cells, cells, @merges)
+    and every pair in @pending {
+      is_compound_in(@first_cells, pair.0) and is_compound_in(@first_cells, pair.1)
+    }
+}
+
+spec fn Unifier.continues(self, before: Unifier) -> Bool {
+  @first_cells == before.first_cells
+    and @first_trail == before.first_trail
+    and @boundary == before.boundary
+}
+
+spec fn have_same_functor(cells: [Cell], a: Int, b: Int) -> Bool {
+  0 <= a < cells.size and 0 <= b < cells.size and is_header(cells[a]) and cells[a] == cells[b]
+}
+
+pub spec fn Unifier.can_start(self, cells: [Cell], a: Cell, b: Cell) -> Bool {
+  @is_idle()
+    and is_well_formed(cells)
+    and is_term(cells, a)
+    and is_value(cells, a)
+    and is_term(cells, b)
+    and is_value(cells, b)
+}
+
 // Unifies two resolved cells. If it returns false, nothing has changed.
 pub inline fn Unifier.unify(edit self, edit cells: Cells, a: Cell, b: Cell) -> Bool {
+  spec before = (old cells).contents()
+  claim @boundary == old @boundary
+  claim if (old cells).is_valid() and (old self).can_start(before, a, b) {
+    @is_idle()
+      and cells.is_valid()
+      and binds_and_trails(before, cells.contents(), old @trail, @trail, @boundary)
+      and (result or (cells.contents() == before and @trail == old @trail))
+  }
+
   if a == b { return true }
   (variable, value) = binding_for(a, b) else {
     if not (a.is_pointer() and b.is_pointer()) { return false }
     if cells.is_wide() { return @unify_compounds(edit cells.wide[..cells.size], a, b) }
     return @unify_compounds(edit cells.narrow[..cells.size], a, b)
+  }
+
+  prove if (old self).can_start(before, a, b) {
+    before[variable.address()] == unbound(variable.address())
   }
 
   cells.set(variable.address(), value)
@@ -52,6 +145,15 @@ pub inline fn Unifier.unify(edit self, edit cells: Cells, a: Cell, b: Cell) -> B
 // trail entry, and a long search then builds no chain from an old variable through all the later
 // ones. It doesn't branch on which side that is, since that's hard to predict.
 inline fn binding_for(a: Cell, b: Cell) -> (Cell, Cell)? {
+  claim if result is some((variable, value)) {
+    (variable == a and value == b or variable == b and value == a)
+      and variable.is_reference()
+      and variable.address() >= 0
+      and not (value.is_reference() and value.address() > variable.address())
+  } else {
+    not (a.is_reference() and a.address() >= 0) and not (b.is_reference() and b.address() >= 0)
+  }
+
   newer = max(a.youth(), b.youth())
   if newer < 0 {
     none
@@ -61,11 +163,23 @@ inline fn binding_for(a: Cell, b: Cell) -> (Cell, Cell)? {
 }
 
 fn Unifier.unify_compounds<W: Word>(edit self, edit cells: [W], a: Cell, b: Cell) -> Bool {
+  spec before = cells_in(old cells)
+  spec is_usable = (old self).can_start(before, a, b) and a.is_compound() and b.is_compound()
+  claim @boundary == old @boundary
+  claim if is_usable {
+    @is_idle()
+      and binds_and_trails(before, cells_in(cells), old @trail, @trail, @boundary)
+      and (result or (cells_in(cells) == before and @trail == old @trail))
+  }
+
   if cells[a.address()].cell() != cells[b.address()].cell() { return false }
+  (@first_cells, @first_trail) = (proof_only(before), proof_only(@trail))
   trail_start = @trail.size
   @untrailed.clear()
+  prove if is_usable { @is_under_way(before) }
   is_unified = @unify_arguments(edit cells, a.address(), b.address(), arity_in(cells, a))
     and (@pending.is_empty() or @unify_pending(edit cells, a.address(), b.address()))
+  prove if is_usable { @is_under_way(cells_in(cells)) and @merges.is_empty() }
   if not is_unified { @undo(edit cells, trail_start) }
   is_unified
 }
@@ -78,17 +192,46 @@ inline fn Unifier.unify_arguments<W: Word>(
   b: Int,
   arity: Size,
 ) -> Bool {
+  spec is_usable = (old self).is_under_way(cells_in(old cells))
+    and have_same_functor(old @first_cells, a, b)
+    and arity == argument_count((old @first_cells)[a])
+  claim @continues(old self) and @merges == old @merges
+  claim if is_usable { @is_under_way(cells_in(cells)) }
+  claim every address in 0..cells.size {
+    if is_usable and is_header(@first_cells[address]) { cells[address] == (old cells)[address] }
+  }
+
   // The last argument is pushed first, so that a long list doesn't pile up its heads.
   for offset in reverse 1..arity + 1 {
+    invariant @continues(old self) and @merges == old @merges
+    invariant if is_usable { @is_under_way(cells_in(cells)) }
+    invariant every address in 0..cells.size {
+      if is_usable and is_header(@first_cells[address]) { cells[address] == (old cells)[address] }
+    }
+
+    proof if is_usable {
+      arguments_have_values(@first_cells, cells_in(cells), a, offset)
+      arguments_have_values(@first_cells, cells_in(cells), b, offset)
+    }
+
     left = value_at(cells, a + offset)
     right = value_at(cells, b + offset)
+    prove if is_usable {
+      is_term(@first_cells, left)
+        and is_value(cells_in(cells), left)
+        and is_term(@first_cells, right)
+        and is_value(cells_in(cells), right)
+    }
+
+    spec earlier = self
     if left == right { continue }
     if binding_for(left, right) is some((variable, value)) {
-      address = variable.address()
-      cells[address] = W.holding(value)
-      if address < @boundary { @trail.push(address) } else { @untrailed.push(address) }
+      @bind(edit cells, variable.address(), value)
     } else if left.is_pointer() and right.is_pointer() {
       @pending.push((left, right))
+      prove if is_usable { @lists_bindings(cells_in(cells)) } by {
+        unfold earlier.lists_bindings(cells_in(cells))
+      }
     } else {
       return false
     }
@@ -97,28 +240,108 @@ inline fn Unifier.unify_arguments<W: Word>(
   true
 }
 
+proof fn arguments_have_values(first: [Cell], cells: [Cell], compound: Int, offset: Int) {
+  require is_well_formed(first), holds_terms(first, cells), 0 <= compound < first.size
+  require 1 <= offset <= argument_count(first[compound])
+  claim compound + offset < first.size and word.leads_down(cells, compound + offset)
+  claim is_term(first, state.resolved(cells, cells[compound + offset]))
+
+  state.terms_have_values(first, cells, cells[compound + offset])
+}
+
+inline fn Unifier.bind<W: Word>(edit self, edit cells: [W], address: Int, value: Cell) {
+  spec before = cells_in(old cells)
+  claim @continues(old self) and @merges == old @merges and @pending == old @pending
+  claim 0 <= address < before.size and cells_in(cells) == before.with_item_at(address, value)
+  claim if (old self).is_under_way(before)
+      and before[address] == unbound(address)
+      and is_term(@first_cells, before[address])
+      and may_hold(@first_cells, address, value) {
+    @is_under_way(cells_in(cells))
+  }
+
+  cells[address] = W.holding(value)
+  if address < @boundary { @trail.push(address) } else { @untrailed.push(address) }
+}
+
 // Goes on from the compounds at `a` and `b`, whose arguments have been matched.
 fn Unifier.unify_pending<W: Word>(edit self, edit cells: [W], a: Int, b: Int) -> Bool {
+  spec is_usable = (old self).is_under_way(cells_in(old cells))
+    and (old @merges).is_empty()
+    and have_same_functor(old @first_cells, a, b)
+  claim @continues(old self) and @merges.is_empty() and (@pending.is_empty() or not result)
+  claim if is_usable { @is_under_way(cells_in(cells)) }
+
   var from = a, to = b, is_unified = true
   while is_unified and @pending.pop() is some((left, right)) {
-    if from != to {
-      @merges.push(Merge { address: from, functor: cells[from].cell() })
-      cells[from] = W.holding(Cell.reference(to))
+    invariant @continues(old self)
+    invariant if is_usable { @is_under_way(cells_in(cells)) }
+    invariant if is_usable and is_unified {
+      have_same_functor(@first_cells, from, to) and cells[from].cell() == @first_cells[from]
     }
 
-    from = representative(edit cells, left.address())
-    to = representative(edit cells, right.address())
+    if from != to { @merge(edit cells, from, to) }
+    from = @representative(edit cells, left.address())
+    to = @representative(edit cells, right.address())
     functor = cells[from].cell()
     is_unified = from == to
       or (functor == cells[to].cell() and @unify_arguments(edit cells, from, to, functor.arity()))
   }
 
-  for merge in @merges { cells[merge.address] = W.holding(merge.functor) }
-  @merges.clear()
+  @restore_functors(edit cells)
   is_unified
 }
 
+inline fn Unifier.merge<W: Word>(edit self, edit cells: [W], from: Int, to: Int) {
+  spec before = cells_in(old cells)
+  claim identical(self, Unifier { ..old self, merges: @merges })
+  claim 0 <= from < before.size and cells_in(cells) == before.with_item_at(from, unbound(to))
+  claim if (old self).is_under_way(before)
+      and have_same_functor(@first_cells, from, to)
+      and before[from] == @first_cells[from] {
+    @is_under_way(cells_in(cells))
+  }
+
+  @merges.push(Merge { address: from, functor: cells[from].cell() })
+  cells[from] = W.holding(Cell.reference(to))
+}
+
+inline fn Unifier.restore_functors<W: Word>(edit self, edit cells: [W]) {
+  spec before = cells_in(old cells)
+  spec is_usable = (old self).is_under_way(before)
+  claim identical(self, Unifier { ..old self, merges: [] })
+  claim if is_usable {
+    @is_under_way(cells_in(cells)) and every address in 0..cells.size {
+      is_header(@first_cells[address]) or cells[address].cell() == before[address]
+    }
+  }
+
+  for done, merge in @merges {
+    invariant every address in 0..cells.size {
+      if is_usable {
+        cells[address].cell()
+          == if any at in 0..done { @merges[at].address == address } {
+            @first_cells[address]
+          } else {
+            before[address]
+          }
+      }
+    }
+
+    cells[merge.address] = W.holding(merge.functor)
+  }
+
+  @merges.clear()
+}
+
 fn Unifier.undo<W: Word>(edit self, edit cells: [W], trail_start: Size) {
+  claim @boundary == old @boundary and @pending.is_empty() and @merges == old @merges
+  claim if (old self).is_under_way(cells_in(old cells))
+      and @merges.is_empty()
+      and trail_start == (old @first_trail).size {
+    cells_in(cells) == old @first_cells and @trail == old @first_trail
+  }
+
   unbind_each(edit cells, @untrailed)
   unbind_each(edit cells, @trail[trail_start..])
   @trail.truncate(trail_start)
@@ -127,13 +350,37 @@ fn Unifier.undo<W: Word>(edit self, edit cells: [W], trail_start: Size) {
 
 // Follows merges to the compound that still has its functor. It shortens the path as it goes, or
 // one compound that's matched with many would take quadratic time.
-inline fn representative<W: Word>(edit cells: [W], start: Int) -> Int {
+inline fn Unifier.representative<W: Word>(self, edit cells: [W], start: Int) -> Int {
+  spec before = cells_in(old cells)
+  spec is_usable = @is_under_way(before) and have_same_functor(@first_cells, start, start)
+  claim if is_usable {
+    @has_shortened(before, cells_in(cells)) and @is_under_way(cells_in(cells))
+  }
+
+  claim if is_usable {
+    have_same_functor(@first_cells, start, result) and cells[result].cell() == @first_cells[result]
+  }
+
   var address = start
   while cells[address].cell().is_pointer() {
+    invariant if is_usable {
+      @has_shortened(before, cells_in(cells))
+        and has_merges(@first_cells, cells_in(cells), @merges)
+        and have_same_functor(@first_cells, start, address)
+    }
+
     next = cells[cells[address].cell().address()].cell()
     if next.is_pointer() { cells[address] = W.holding(next) }
     address = cells[address].cell().address()
   }
 
   address
+}
+
+// Whether the only cells that changed are functors that had been merged.
+spec fn Unifier.has_shortened(self, before: [Cell], after: [Cell]) -> Bool {
+  after.size == before.size == @first_cells.size and every address in 0..before.size {
+    after[address] == before[address]
+      or (is_header(@first_cells[address]) and before[address].is_pointer())
+  }
 }

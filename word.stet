@@ -73,9 +73,18 @@ pub inline fn resolve_in<W: Word>(words: [W], start: Cell) -> Cell {
   held
 }
 
+pub spec fn leads_down(cells: [Cell], address: Int) -> Bool {
+  0 <= address < cells.size
+    and has_value(cells, cells[address])
+    and not (cells[address].is_reference() and cells[address].address() > address)
+}
+
 // Resolves the cell at an address. A reference never leads to a higher address, so the first step
 // can be taken without a branch on whether the cell is one, and there's seldom a second.
 pub inline fn value_at<W: Word>(words: [W], address: Int) -> Cell {
+  spec cells = cells_in(words)
+  claim if leads_down(cells, address) { result == resolved(cells, cells[address]) }
+
   source = min(words[address].cell().referent(), u64(address))
   value = words[Int(source)].cell()
   if value.referent() < source { resolve_in(words, value) } else { value }
