@@ -1,14 +1,18 @@
 // The addresses that the marked cells slide down to, and the slide itself.
 
 import masks { Lane64, bitmask_x16 }
+import ./cell { Cell }
 import ./cells { Cells }
-import ./word { Word }
+import ./compaction { has, is_compacted, is_marked, live_below, relocated }
+import ./word { Word, can_address, cells_in, is_offset, lowering_is_exact, offsets_are_exact }
 
 // The number of cells whose marks make one word.
 pub const block_size = 64
 
 // A bit for each cell of a block. Four masks of 16 compile to less than one of 64 does.
 pub inline fn block_mask(is_set: fn(Lane64) -> Bool) -> u64 {
+  claim every k in 0..block_size { has_bit(result, k) == is_set(k) }
+
   u64(bitmask_x16(k => is_set(k)))
     | (u64(bitmask_x16(k => is_set(k + 16))) << 16)
     | (u64(bitmask_x16(k => is_set(k + 32))) << 32)
@@ -32,22 +36,93 @@ pub type Forwarding {
 
   // Every cell below this is marked, and so stays where it is.
   pub readonly first_gap: Size,
+
+  // The marks, as a flag for each cell.
+  pub readonly live: ProofOnly<List<Bool>>,
 } where counts.size == bits.size
 
-pub fn Forwarding.new(take bits: List<u64>, take points_up: List<Bool>) -> Forwarding {
+pub spec fn has_same_marks(bits: [u64], live: [Bool]) -> Bool {
+  live.size < bits.size * block_size and every address in 0..bits.size * block_size {
+    is_marked(bits, address) == has(live, address)
+  }
+}
+
+pub spec fn Forwarding.is_valid(self) -> Bool {
+  has_same_marks(@bits, @live)
+    and (every block in 0..@bits.size { @counts[block] == live_below(@live, block * block_size) })
+    and every address in 0..@first_gap { has(@live, address) }
+}
+
+// Whether each live pointer leads into the heap, and its block is flagged if it leads to a later
+// one.
+pub spec fn notes_pointers(points_up: [Bool], cells: [Cell], live: [Bool]) -> Bool {
+  live.size <= cells.size and every address in 0..live.size {
+    if live[address] and cells[address].is_pointer() {
+      0 <= cells[address].address() < live.size
+        and (cells[address].address() >> 6 <= address >> 6 or has(points_up, address >> 6))
+    }
+  }
+}
+
+pub spec fn Forwarding.can_slide(self, cells: [Cell]) -> Bool {
+  @is_valid() and notes_pointers(@points_up, cells, @live)
+}
+
+pub fn Forwarding.new(
+  take bits: List<u64>,
+  take points_up: List<Bool>,
+  live: ProofOnly<List<Bool>>,
+) -> Forwarding {
+  spec is_usable = has_same_marks(old bits, live)
+  claim result.live == live and result.points_up == points_up
+  claim if is_usable { result.is_valid() }
+
   var counts = List<Size>.filled(bits.size, 0), total: Size = 0
   for block, marks in bits {
+    invariant counts.size == bits.size
+    invariant if is_usable {
+      total == live_below(live, block * block_size)
+        and every done in 0..block { counts[done] == live_below(live, done * block_size) }
+    }
+
+    proof if is_usable { marks_add_up(bits, live, block, block_size) }
     counts[block] = total
     total += marks.count_ones()
   }
 
   block = end_of_run(bits, 0)
   first_gap = block * block_size + (~bits[block]).trailing_zeros()
-  Forwarding { bits, counts, points_up, first_gap }
+  prove every address in 0..first_gap { is_marked(bits, address) }
+  Forwarding { bits, counts, points_up, first_gap, live }
+}
+
+spec fn ones_below(marks: u64, end: Int) -> Int {
+  if 0 <= end < 64 { (marks & ((u64(1) << end) - 1)).count_ones() } else { marks.count_ones() }
+}
+
+proof fn ones_add_up(marks: u64, end: Int) {
+  require 0 < end <= 64
+  claim ones_below(marks, end) == ones_below(marks, end - 1) + Int(has_bit(marks, end - 1))
+}
+
+proof fn marks_add_up(bits: [u64], live: [Bool], block: Int, end: Int) {
+  require has_same_marks(bits, live), 0 <= block < bits.size, 0 <= end <= block_size
+  decreases end
+  claim live_below(live, block * block_size + end)
+    == live_below(live, block * block_size) + ones_below(bits[block], end)
+
+  if end > 0 {
+    marks_add_up(bits, live, block, end - 1)
+    ones_add_up(bits[block], end)
+    prove is_marked(bits, block * block_size + end - 1) == has_bit(bits[block], end - 1)
+  }
 }
 
 // The first block from `start` on that isn't all marked.
 inline fn end_of_run(bits: [u64], start: Size) -> Size {
+  claim start <= result < bits.size and bits[result] != u64.max_value()
+  claim every block in start..result { bits[block] == u64.max_value() }
+
   start
     + (bits[start..].find_where(marks => marks != u64.max_value())
       else panic("the last bit is spare"))
@@ -55,32 +130,124 @@ inline fn end_of_run(bits: [u64], start: Size) -> Size {
 
 // The number of marked cells below an address.
 pub inline fn Forwarding.new_address(self, address: Int) -> Int {
+  claim if @is_valid() { result == live_below(@live, address) }
+
+  proof if @is_valid() and 0 <= address >> 6 < @bits.size {
+    marks_add_up(@bits, @live, address >> 6, address & 63)
+  }
+
   below = @bits[address >> 6] & ((u64(1) << (address & 63)) - 1)
   @counts[address >> 6] + below.count_ones()
 }
 
 // Updates a pointer, and leaves any other cell as it is, without a branch on which it is.
 pub inline fn Forwarding.moved<W: Word>(self, word: W) -> W {
+  claim if @is_valid() { result.cell() == relocated(@live, word.cell()) }
+
   address = word.cell().address() & word.cell().pointer_mask()
-  word.lowered(address - @new_address(address))
+  distance = address - @new_address(address)
+  proof if @is_valid() { lowering_is_exact(word, Size(distance)) }
+  word.lowered(distance)
 }
 
 // Moves the marked cells down over the gaps, and updates the pointers in them.
 pub fn Forwarding.slide(self, edit cells: Cells) {
+  spec before = (old cells).contents()
+  spec is_usable = (old cells).is_valid() and @can_slide(before) and @live.size == before.size
+  claim if is_usable {
+    cells.is_valid() and is_compacted(before, cells.contents(), @live)
+  }
+
   cells.size = if cells.is_wide() {
     @slide_words(edit cells.wide)
   } else {
     @slide_words(edit cells.narrow)
   }
+
+  prove every address in 0..before.size {
+    if is_usable and has(@live, address) { live_below(@live, address) < cells.size }
+  } by {
+    compaction.sliding_keeps_order(@live, address, before.size)
+  }
+}
+
+// Whether the live cells below `end` have been moved, and the words from there on are untouched.
+spec fn has_slid(before: [Cell], cells: [Cell], live: [Bool], end: Int) -> Bool {
+  opaque
+
+  cells.size == before.size and every address in 0..before.size {
+    if address >= end {
+      cells[address] == before[address]
+    } else {
+      not has(live, address) or cells[live_below(live, address)] == relocated(live, before[address])
+    }
+  }
+}
+
+// Moving a run of live cells overwrites neither those that have been moved, nor those still to be.
+proof fn sliding_goes_on(
+  before: [Cell],
+  cells: [Cell],
+  after: [Cell],
+  live: [Bool],
+  start: Int,
+  end: Int,
+) {
+  spec to = live_below(live, start)
+
+  require 0 <= start <= end <= before.size,
+    has_slid(before, cells, live, start),
+    after.size == cells.size
+  require every address in start..end { has(live, address) }
+  require every at in 0..after.size {
+    after[at]
+      == if to <= at < to + end - start {
+        relocated(live, cells[at - to + start])
+      } else {
+        cells[at]
+      }
+  }
+
+  claim has_slid(before, after, live, end) and live_below(live, end) == to + end - start
+
+  compaction.a_live_run_stays_together(live, start, end)
+  prove every address in 0..start { not has(live, address) or live_below(live, address) < to } by {
+    compaction.sliding_keeps_order(live, address, start)
+  }
+}
+
+proof fn sliding_skips_a_gap(before: [Cell], cells: [Cell], live: [Bool], start: Int, end: Int) {
+  require 0 <= start <= end, has_slid(before, cells, live, start)
+  require every address in start..end { not has(live, address) }
+  claim has_slid(before, cells, live, end) and live_below(live, end) == live_below(live, start)
+
+  compaction.a_gap_closes(live, start, end)
 }
 
 simd fn Forwarding.slide_words<W: Word>(self, edit words: [W]) -> Size {
+  spec before = cells_in(old words)
+  spec is_usable = @can_slide(before) and can_address<W>(before.size)
+  claim if is_usable {
+    result == live_below(@live, @live.size) and every address in 0..@live.size {
+      if @live[address] {
+        words[live_below(@live, address)].cell() == relocated(@live, before[address])
+      }
+    }
+  }
+
   var block: Size = 0, size: Size = 0
   while block < @bits.size {
+    invariant block <= @bits.size
+    invariant if is_usable {
+      has_slid(before, cells_in(words), @live, block * block_size)
+        and size == live_below(@live, block * block_size)
+    }
+
     var left = @bits[block]
     if left == u64.max_value() {
       end = end_of_run(@bits, block)
-      @slide_run(edit words, block, end, size)
+      prove every address in block * block_size..end * block_size { is_marked(@bits, address) }
+      @slide_run(edit words, block, end, size, proof_only(before))
       size += (end - block) * block_size
       block = end
       continue
@@ -91,13 +258,40 @@ simd fn Forwarding.slide_words<W: Word>(self, edit words: [W]) -> Size {
       words.prefetch(first * Int(ahead != 0))
     }
 
+    spec var next = block * block_size
     while left != 0 {
-      words[size] = @moved(words[block * block_size + left.trailing_zeros()])
+      invariant block * block_size <= next <= (block + 1) * block_size
+      invariant every address in block * block_size..(block + 1) * block_size {
+        has_bit(left, address & 63) == (address >= next and is_marked(@bits, address))
+      }
+
+      invariant if is_usable {
+        has_slid(before, cells_in(words), @live, next) and size == live_below(@live, next)
+      }
+
+      address = block * block_size + left.trailing_zeros()
+      spec cells = cells_in(words)
+      prove has_bit(left, address & 63)
+        and every gap in next..address { not has_bit(left, gap & 63) }
+      words[size] = @moved(words[address])
+      proof if is_usable {
+        sliding_skips_a_gap(before, cells, @live, next, address)
+        sliding_goes_on(before, cells, cells_in(words), @live, address, address + 1)
+      }
+
       size += 1
       left &= left - 1
+      spec next = address + 1
     }
 
     block += 1
+    proof if is_usable {
+      sliding_skips_a_gap(before, cells_in(words), @live, next, block * block_size)
+    }
+  }
+
+  proof if is_usable {
+    compaction.a_gap_closes(@live, @live.size, block * block_size)
   }
 
   size
@@ -105,30 +299,94 @@ simd fn Forwarding.slide_words<W: Word>(self, edit words: [W]) -> Size {
 
 // Moves a run of full blocks to the address `to`. They all move by the same distance, so only the
 // pointers that leave the run are looked up.
-inline fn Forwarding.slide_run<W: Word>(self, edit words: [W], first: Size, end: Size, to: Size) {
+inline fn Forwarding.slide_run<W: Word>(
+  self,
+  edit words: [W],
+  first: Size,
+  end: Size,
+  to: Size,
+  before: ProofOnly<List<Cell>>,
+) {
+  spec is_usable = @can_slide(before)
+    and can_address<W>(before.size)
+    and first <= end
+    and has_slid(before, cells_in(old words), @live, first * block_size)
+    and to == live_below(@live, first * block_size)
+    and every address in first * block_size..end * block_size { has(@live, address) }
+  claim if is_usable {
+    has_slid(before, cells_in(words), @live, end * block_size)
+      and live_below(@live, end * block_size) == to + (end - first) * block_size
+  }
+
   start = first * block_size
   distance = start - to
+  proof if is_usable {
+    compaction.a_live_run_stays_together(@live, start, end * block_size)
+  }
 
   // An offset stops being exact at 2^31, so a pointer that's further along is looked up too.
   end_offset = u32(min((end - first) * block_size * 16, 1 << 31))
   for block in first..end {
-    // A run at the bottom of the heap stays where it is, and so does all that's below each block.
-    if start == 0 and not @points_up[block] { continue }
+    invariant if is_usable { has_slid(before, cells_in(words), @live, block * block_size) }
+
     base = block * block_size
+    spec cells = cells_in(words)
+    prove if is_usable {
+      base + block_size <= @live.size
+        and every address in base..base + block_size { cells[address] == before[address] }
+    } by {
+      prove has(@live, base + block_size - 1)
+    }
+
+    // A run at the bottom of the heap stays where it is, and so does all that's below each block.
+    if start == 0 and not @points_up[block] {
+      proof if is_usable {
+        prove every address in base..base + block_size {
+          relocated(@live, cells[address]) == cells[address]
+        }
+
+        sliding_goes_on(before, cells, cells, @live, base, base + block_size)
+      }
+
+      continue
+    }
+
     own = words[base..base + block_size]
     var row = [own[0]; block_size]
-    for k in 0..block_size { row[k] = own[k].lowered(distance) }
+    for k in 0..block_size {
+      invariant every done in 0..k { row[done] == own[done].lowered(distance) }
+
+      row[k] = own[k].lowered(distance)
+    }
+
     var leaving = block_mask(k => {
       offset = own[k].offset_from(start)
       (offset & 1 == 0) & (offset >= end_offset)
     })
 
+    prove every k in 0..block_size {
+      if is_usable and not has_bit(leaving, k) { row[k].cell() == relocated(@live, own[k].cell()) }
+    } by {
+      prove own[k].cell() == before[base + k] and has(@live, base + k)
+      offsets_are_exact(own[k], start, before.size)
+      lowering_is_exact(own[k], Size(distance))
+    }
+
     while leaving != 0 {
+      invariant every k in 0..block_size {
+        if is_usable and not has_bit(leaving, k) {
+          row[k].cell() == relocated(@live, own[k].cell())
+        }
+      }
+
       at = leaving.trailing_zeros() & 63
       row[at] = @moved(own[at])
       leaving &= leaving - 1
     }
 
     words[base - distance..base - distance + block_size].copy_from(row)
+    proof if is_usable {
+      sliding_goes_on(before, cells, cells_in(words), @live, base, base + block_size)
+    }
   }
 }

@@ -7,6 +7,7 @@
 import ./block_set { BlockSet }
 import ./cell { Cell, max_count }
 import ./cells { Cells }
+import ./compaction { is_marked }
 import ./forwarding { Forwarding, block_mask, block_size }
 import ./word { Word }
 
@@ -34,6 +35,18 @@ pub type Marks {
 
   // Scratch space, for what each cell of the block that's being scanned would mark in it.
   spans: [u64; block_size] = [0; block_size],
+
+  cell_count: ProofOnly<Size>,
+}
+
+// The marks, as a flag for each cell.
+pub spec fn Marks.live(self) -> [Bool] {
+  opaque
+
+  claim result.size == @cell_count
+  claim every address in 0..@cell_count { result[address] == is_marked(@bits, address) }
+
+  range_list(0, @cell_count).map(address => is_marked(@bits, address))
 }
 
 // There's a bit for the address just past the last cell too, since a boundary can be there.
@@ -44,6 +57,7 @@ pub fn Marks.new(cell_count: Size) -> Marks {
     scanned: List.filled(blocks, 0),
     waiting: BlockSet.new(blocks),
     points_up: List.filled(blocks, false),
+    cell_count: proof_only(cell_count),
   }
 }
 
@@ -62,8 +76,9 @@ pub fn Marks.mark_from(edit self, cells: Cells, roots: [Cell]) {
 }
 
 pub inline fn Marks.into_forwarding(take self) -> Forwarding {
+  live: ProofOnly<List<Bool>> = proof_only(@live())
   @scanned = []  // It's freed first, so that the forwarding's counts can have its memory.
-  Forwarding.new(take @bits, take @points_up)
+  Forwarding.new(take @bits, take @points_up, live)
 }
 
 inline fn Marks.mark_words<W: Word>(edit self, words: [W], roots: [Cell]) {

@@ -54,6 +54,11 @@ pub Cell is Word {
 // What some words hold, whichever their width.
 pub spec fn cells_in<W: Word>(words: [W]) -> [Cell] { words.map(word => word.cell()) }
 
+// Whether words of this width can point at each of `count` cells.
+pub spec fn can_address<W: Word>(count: Int) -> Bool {
+  count <= 1 << 56 and can_hold<W>(state.unbound(count - 1))
+}
+
 pub inline fn can_hold<W: Word>(held: Cell) -> Bool { W.truncating(held).cell() == held }
 
 // Follows references until it reaches an unbound variable, or a cell that isn't a reference.
@@ -117,4 +122,28 @@ pub proof fn small_cells_are_narrow(address: Size, value: Integer, name: Name, a
   claim can_hold<Narrow>(Cell.reference(address))
     and can_hold<Narrow>(Cell.compound(address, arity))
   claim can_hold<Narrow>(Cell.integer(value)) and can_hold<Narrow>(Cell.functor(name, arity))
+}
+
+// An offset is even only for a pointer. It's exact if it's below 2^31, as a nearby target's is.
+pub spec fn is_offset(offset: u32, held: Cell, base: Int) -> Bool {
+  (offset & 1 == 0) == held.is_pointer()
+    and (not held.is_pointer()
+      or held.address() < 0
+      or if 0 <= held.address() - base < 1 << 27 {
+        offset == Int(held) - base * 16
+      } else {
+        offset >= 1 << 31
+      })
+}
+
+pub proof fn offsets_are_exact<W: Word>(word: W, base: Size, count: Int) {
+  require base < count, can_address<W>(count)
+  claim is_offset(word.offset_from(base), word.cell(), base)
+}
+
+pub proof fn lowering_is_exact<W: Word>(word: W, distance: Size) {
+  claim if not word.cell().is_pointer() { word.lowered(distance).cell() == word.cell() }
+  claim if word.cell().is_pointer() and distance <= word.cell().address() {
+    Int(word.lowered(distance).cell()) == Int(word.cell()) - distance * 16
+  }
 }
