@@ -7,9 +7,13 @@
 import ./block_set { BlockSet }
 import ./cell { Cell, max_count }
 import ./cells { Cells }
-import ./compaction { is_marked }
+import ./compaction { has, is_marked }
 import ./forwarding { Forwarding, block_mask, block_size }
-import ./word { Word }
+import ./reach { has_targets, is_closed, reached, reaches }
+import ./state { State, argument_count, is_term, is_well_formed, unbound }
+import ./word { Word, can_address, cells_in, is_offset, offsets_are_exact }
+
+part proofs/marks
 
 // How far ahead of the sweep, in blocks, the cells are fetched into the cache. That's only done
 // while the sweep's steps are short, or most of what's fetched would be garbage.
@@ -37,6 +41,7 @@ pub type Marks {
   spans: [u64; block_size] = [0; block_size],
 
   cell_count: ProofOnly<Size>,
+  scope: ProofOnly<Scope> = proof_only(Scope { cells: [], wanted: [] }),
 }
 
 // The marks, as a flag for each cell.
@@ -62,6 +67,8 @@ pub fn Marks.new(cell_count: Size) -> Marks {
 }
 
 pub inline fn Marks.has(self, address: Int) -> Bool {
+  claim result == is_marked(@bits, address)
+
   (@bits[address >> 6] >> (address & 63)) & 1 != 0
 }
 
@@ -128,15 +135,33 @@ inline fn Marks.revisit<W: Word>(edit self, words: [W], block: Size) -> Bool {
 // a chain that jumps about. After `steps` pointers it follows only such a chain, and leaves the
 // rest to the sweep.
 inline fn Marks.search<W: Word>(edit self, words: [W], start_block: Int, steps: Int) {
+  spec is_usable = (old self).is_under_way(words)
+  claim @continues(old self) and @stack.is_empty()
+  claim if is_usable {
+    @is_under_way(words) and every pointer in old @stack { @will_mark(pointer) }
+  }
+
   var steps_left = steps, last_block = start_block
-  while @stack.pop() is some(pointer) {
+  loop {
+    invariant @continues(old self)
+    invariant if is_usable {
+      @is_under_way(words) and every first in old @stack { @will_mark(first) }
+    }
+
+    spec before = self
+    pointer = @stack.pop() else break
     (first, count) = (pointer.address(), pointer.count())
-    if @has(first) { continue }
+    if @has(first) {
+      proof if is_usable { popping_a_pointer(before, self, pointer) }
+      continue
+    }
+
     block = first >> 6
     is_wanted =
       steps_left > 0 or (@stack.is_empty() and (block - last_block).abs() > max_short_step)
     if not is_wanted or count == max_count or (first & 63) + count >= block_size {
       @add_target(words, pointer)
+      proof if is_usable { popping_a_pointer(before, self, pointer) }
       continue
     }
 
@@ -144,16 +169,52 @@ inline fn Marks.search<W: Word>(edit self, words: [W], start_block: Int, steps: 
     last_block = block
     fresh = span_of(first & 63, count) & ~@bits[block]
     @bits[block] |= fresh
+    proof if is_usable {
+      marking_a_target(@scope, before.bits, @bits, pointer)
+      popping_a_pointer(before, self, pointer)
+    }
+
     @push_pointers(words, block, fresh)
   }
 }
 
 // Scans some of a block's marked cells, by putting their pointers on the stack.
 inline fn Marks.push_pointers<W: Word>(edit self, words: [W], block: Size, cells: u64) {
+  spec is_usable = (old @scope).is_in(words)
+    and (old self).is_consistent()
+    and block < old @bits.size
+    and cells & ~(old @bits)[block] == 0
+  claim identical(self, Marks {
+    ..old self,
+    scanned: @scanned,
+    stack: @stack,
+    points_up: @points_up,
+  })
+
+  claim block < old @scanned.size
+    and @scanned == (old @scanned).with_item_at(block, (old @scanned)[block] | cells)
+  claim (old @stack).is_prefix_of(@stack)
+  claim if is_usable { @is_consistent() }
+
   @scanned[block] |= cells
   var left = cells
   while left != 0 {
+    invariant (old @stack).is_prefix_of(@stack) and left & ~cells == 0
+    invariant if is_usable {
+      (every pointer in @stack { @scope.wants(pointer) })
+        and every at in 0..@bits.size * block_size {
+          if is_marked(@scanned, at) and not (at >> 6 == block and has_bit(left, at & 63)) {
+            @has_followed(at)
+          }
+        }
+    }
+
     address = block * block_size + left.trailing_zeros()
+    proof if is_usable {
+      prove is_marked(@bits, address)
+      a_wanted_cell_is_followed(@scope, address)
+    }
+
     left &= left - 1
     held = words[address].cell()
     if held.is_pointer() and held != Cell.reference(address) {
@@ -225,15 +286,28 @@ inline fn ends_before(offset: u32, end: Int) -> Bool {
 }
 
 // The marks for a block's cell `first` and the next `count`, as far as they're in the block.
-inline fn span_of(first: Int, count: Int) -> u64 { ((u64(2) << count) - 1) <<% first }
+inline fn span_of(first: Int, count: Int) -> u64 {
+  proved require 0 <= first < block_size, 0 <= count <= max_count
+  claim every k in 0..block_size { has_bit(result, k) == (first <= k <= first + count) }
+
+  ((u64(2) << count) - 1) <<% first
+}
 
 // Marks the cells that a pointer points at. A reference keeps only one cell, so a variable can
 // outlive the compound that it was made in.
 inline fn Marks.add_target<W: Word>(edit self, words: [W], pointer: Cell) {
+  spec is_usable =
+    (old @scope).is_in(words) and (old @scope).allows(old @bits) and (old @scope).wants(pointer)
+  claim @adds_to(old self, -1) and @spans == old @spans
+  claim if is_usable { @scope.allows(@bits) and is_marked(@bits, pointer.address()) }
+
+  proof if is_usable { a_target_is_allowed(@scope, pointer) }
   first = pointer.address()
   count = pointer.count()
   if count == max_count {
-    if not @has(first) { @add_range(first, first + words[first].cell().arity()) }
+    if @has(first) { return }
+    @add_range(first, first + words[first].cell().arity())
+    proof if is_usable { marking_a_target(@scope, old @bits, @bits, pointer) }
     return
   }
 
@@ -241,12 +315,27 @@ inline fn Marks.add_target<W: Word>(edit self, words: [W], pointer: Cell) {
   if (first & 63) + count >= block_size {
     @add_span((first >> 6) + 1, span_of(0, (first + count) & 7))
   }
+
+  proof if is_usable { marking_a_target(@scope, old @bits, @bits, pointer) }
 }
 
 // Marks the cells from `first` to `last`, including both.
 fn Marks.add_range(edit self, first: Size, last: Size) {
+  proved require first <= last
+  claim @adds_to(old self, -1) and @spans == old @spans
+  claim every address in 0..@bits.size * block_size {
+    is_marked(@bits, address) == (is_marked(old @bits, address) or first <= address <= last)
+  }
+
   var span = u64.max_value() <<% (first & 63)
   for block in (first >> 6)..(last >> 6) {
+    invariant @adds_to(old self, -1) and @spans == old @spans
+    invariant every k in 0..block_size { has_bit(span, k) == (block * block_size + k >= first) }
+    invariant every address in 0..@bits.size * block_size {
+      is_marked(@bits, address)
+        == (is_marked(old @bits, address) or first <= address < block * block_size)
+    }
+
     @add_span(block, span)
     span = u64.max_value()
   }
@@ -255,6 +344,12 @@ fn Marks.add_range(edit self, first: Size, last: Size) {
 }
 
 inline fn Marks.add_span(edit self, block: Size, span: u64) {
+  claim @adds_to(old self, -1) and @spans == old @spans
+  claim every address in 0..@bits.size * block_size {
+    is_marked(@bits, address)
+      == (is_marked(old @bits, address) or (address >> 6 == block and has_bit(span, address & 63)))
+  }
+
   before = @bits[block]
   @bits[block] = before | span
   @waiting.add_if(block, span & ~before != 0)

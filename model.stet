@@ -81,7 +81,7 @@ pub spec fn Model.is_valid(self) -> Bool {
   @is_ordered()
     and @has_sound_trail()
     and is_well_formed(@cells)
-    and every choice in 0..@choices.size { @saved(choice).is_well_formed() }
+    and every choice in 0..@choices.size { @saved(choice).is_valid() }
 }
 
 // Whether the oldest `count` choices stand for the same states as they did, and say to try the

@@ -59,7 +59,7 @@ pub spec fn is_well_formed(cells: [Cell]) -> Bool {
   }
 }
 
-pub spec fn State.is_well_formed(self) -> Bool {
+pub spec fn State.is_valid(self) -> Bool {
   is_well_formed(@cells) and every root in @roots { is_term(@cells, root) }
 }
 
