@@ -227,53 +227,182 @@ inline fn Marks.push_pointers<W: Word>(edit self, words: [W], block: Size, cells
 // Follows the pointers in a block's marked cells, until all that's left to follow is in other
 // blocks.
 inline fn Marks.scan<W: Word>(edit self, words: [W], block: Size) {
+  spec is_usable = (old self).is_under_way(words) and (old @stack).is_empty()
+  claim @continues(old self) and @stack == old @stack
+  claim if is_usable { @is_under_way(words) and @has_scanned(block) }
+
   base = block * block_size
   own = words[base..base + block_size]
   pointers = block_mask(k => is_edge(own[k].offset_from(base), k))
   inner = pointers & block_mask(k => ends_before(own[k].offset_from(base), block_size))
-  var marked = @bits[block], scanned = @scanned[block], covered = marked
-  for k in 0..block_size {
-    offset = own[k].offset_from(base)
-    @spans[k] = span_of(Int((offset >> 4) & 63), Int((offset >> 1) & 7))
-    covered |= if (offset & 1 == 0) & ends_before(offset, k) { @spans[k] } else { 0 }
+  settled = @settle(own, block, inner)
+  sketch: ProofOnly<Block> = proof_only(Block { number: block, pointers, inner, spans: @spans })
+  prove every k in 0..block_size {
+    if is_usable { @scope.fits(sketch, k) }
+  } by {
+    offsets_are_exact(own[k], base, words.size)
+    offsets_describe_cells(@scope, sketch, k, own[k].offset_from(base))
   }
 
-  // If every cell from the top down to some point is marked, or is kept by a pointer above it, then
-  // all of those are live. That settles most blocks of an old list or tree at once.
-  if ~covered & (~covered +% 1) == 0 {
-    marked = covered
-    scanned |= covered & inner & block_mask(k => ends_before(own[k].offset_from(base), k))
-  }
-
-  var highest = 0
+  proof if is_usable { settling_a_block(old self, self, sketch, settled) }
+  var scanned = @scanned[block] | settled, highest = 0
   loop {
-    var left = marked & inner & ~scanned
-    while left != 0 {
-      // Each step waits for the last one's marks, so it follows two pointers, one from each end.
-      last = (63 - left.leading_zeros()) & 63
-      span = @spans[left.trailing_zeros() & 63] | @spans[last]
-      left = (left & (left - 1) & ~(u64(1) << last)) | (span & inner & ~marked)
-      marked |= span
+    invariant @adds_to(old self, block) and @spans == sketch.spans
+    invariant if is_usable {
+      @scope.allows(@bits) and @has_followed_in(block, scanned, highest)
     }
 
-    @bits[block] = marked
-    var leaving = marked & pointers & ~inner & ~scanned
-    while leaving != 0 {
-      pointer = own[leaving.trailing_zeros() & 63].cell()
-      leaving &= leaving - 1
-      highest = max(highest, pointer.address())
-      @add_target(words, pointer)
+    spec before = self
+    spec lower = highest
+    marked = @spread(block, inner & ~scanned, sketch)
+    spec spread = self
+    leaving = marked & pointers & ~inner & ~scanned
+    highest = max(highest, @follow_out(words, own, block, leaving, sketch))
+    proof if is_usable {
+      more_marks_keep_it_followed(before, self, block, scanned, lower, highest)
+      more_marks_keep_it_followed(spread, self, block, marked & inner & ~scanned, 0, highest)
+      other_cells_lead_nowhere(self, sketch, highest)
+      prove @has_followed_in(block, leaving, highest)
+      prove marked & ~@bits[block] == 0 by { words_only_gain_marks(@bits, spread.bits, block) }
+      prove @has_followed_in(block, marked, highest)
     }
 
     // Those may have marked more of this block, as by a compound that starts in the one below.
     scanned = marked
-    marked = @bits[block]
-    if marked & pointers & ~scanned == 0 { break }
+    if @bits[block] & pointers & ~scanned == 0 { break }
   }
 
-  @scanned[block] = marked
+  prove if is_usable { @has_followed_in(block, @bits[block], highest) }
+  spec last = self
+  @scanned[block] = @bits[block]
   @points_up[block] |= highest >= base + block_size
+  proof if is_usable { finishing_a_scan(old self, last, self, block, highest) }
 }
+
+// Works out a block's spans. If every cell from its top down to some point is marked, or is kept by
+// a pointer above it, then all of those are live. That settles most blocks of an old list or tree
+// at once. Returns the pointers that this has followed.
+inline fn Marks.settle<W: Word>(edit self, own: [W], block: Size, inner: u64) -> u64 {
+  proved require own.size == block_size, block < 1 << 50
+  proved require every k in 0..block_size {
+    offset = own[k].offset_from(block * block_size)
+    has_bit(inner, k) == (is_edge(offset, k) and ends_before(offset, block_size))
+  }
+
+  claim identical(self, Marks { ..old self, bits: @bits, spans: @spans })
+  claim block < old @bits.size and @bits == (old @bits).with_item_at(block, @bits[block])
+  claim every k in 0..block_size { @spans[k] == span_at(own[k].offset_from(block * block_size)) }
+  claim is_covered_from_above(inner, @spans, (old @bits)[block], @bits[block])
+  claim result & ~(@bits[block] & inner) == 0 and has_spans(@bits[block], @spans, result)
+
+  base = block * block_size
+  var covered = @bits[block]
+  for k in 0..block_size {
+    invariant @bits[block] & ~covered == 0
+    invariant every done in 0..k {
+      @spans[done] == span_at(own[done].offset_from(base))
+        and (not points_down(own[done].offset_from(base), done) or @spans[done] & ~covered == 0)
+    }
+
+    invariant every at in 0..block_size {
+      if has_bit(covered, at) and not has_bit(@bits[block], at) {
+        any done in at + 1..k {
+          points_down(own[done].offset_from(base), done) and has_bit(@spans[done], at)
+        }
+      }
+    }
+
+    offset = own[k].offset_from(base)
+    @spans[k] = span_at(offset)
+    covered |= if points_down(offset, k) { @spans[k] } else { 0 }
+  }
+
+  if ~covered & (~covered +% 1) != 0 { return 0 }
+  proof a_top_run_has_no_gaps(covered)
+  @bits[block] = covered
+  covered & inner & block_mask(k => ends_before(own[k].offset_from(base), k))
+}
+
+// Follows the marked cells among `inner`, which point inside their block, and returns its marks.
+inline fn Marks.spread(edit self, block: Size, inner: u64, sketch: ProofOnly<Block>) -> u64 {
+  spec is_usable = (old self).is_scanning(block, sketch) and inner & ~sketch.inner == 0
+  claim @adds_to(old self, block) and @spans == old @spans
+  claim block < @bits.size and result == @bits[block]
+  claim if is_usable {
+    @scope.allows(@bits) and @has_followed_in(block, result & inner, 0)
+  }
+
+  var marked = @bits[block], left = marked & inner
+  while left != 0 {
+    invariant @bits[block] & ~marked == 0 and left & ~(marked & inner) == 0
+    invariant has_spans(marked, @spans, marked & inner & ~left)
+    invariant if is_usable { @scope.allows(@bits.with_item_at(block, marked)) }
+
+    // Each step waits for the last one's marks, so it follows two pointers, one from each end.
+    (first, last) = (left.trailing_zeros() & 63, (63 - left.leading_zeros()) & 63)
+    prove has_bit(left, first) and has_bit(left, last)
+    proof if is_usable {
+      following_an_inner_pointer(@scope, sketch, @bits, marked, first)
+      following_an_inner_pointer(@scope, sketch, @bits, marked | @spans[first], last)
+    }
+
+    span = @spans[first] | @spans[last]
+    left = (left & (left - 1) & ~(u64(1) << last)) | (span & inner & ~marked)
+    marked |= span
+  }
+
+  @bits[block] = marked
+  proof if is_usable { inner_pointers_are_followed(self, sketch, marked & inner) }
+  marked
+}
+
+// Marks the targets of some of a block's marked pointers, and returns the highest of those.
+inline fn Marks.follow_out<W: Word>(
+  edit self,
+  words: [W],
+  own: [W],
+  block: Size,
+  pointers: u64,
+  sketch: ProofOnly<Block>,
+) -> Int {
+  spec is_usable = (old self).is_scanning(block, sketch)
+    and (old @scope).is_in(words)
+    and pointers & ~((old @bits)[block] & sketch.pointers) == 0
+  proved require (block + 1) * block_size <= words.size
+  proved require own == words[block * block_size..(block + 1) * block_size]
+  claim @adds_to(old self, -1) and @spans == old @spans
+  claim if is_usable {
+    @scope.allows(@bits) and @has_followed_in(block, pointers, result)
+  }
+
+  var left = pointers, highest = 0
+  while left != 0 {
+    invariant @adds_to(old self, -1) and @spans == old @spans and left & ~pointers == 0
+    invariant if is_usable {
+      @scope.allows(@bits) and @has_followed_in(block, pointers & ~left, highest)
+    }
+
+    k = left.trailing_zeros() & 63
+    proof if is_usable {
+      prove has_bit(left, k) and is_marked(old @bits, block * block_size + k)
+      a_wanted_cell_is_followed(@scope, block * block_size + k)
+      prove @scope.fits(sketch, k)
+    }
+
+    pointer = own[k].cell()
+    left &= left - 1
+    highest = max(highest, pointer.address())
+    @add_target(words, pointer)
+  }
+
+  highest
+}
+
+// Given a pointer's offset from a block, the marks that it would add there.
+inline fn span_at(offset: u32) -> u64 { span_of(Int((offset >> 4) & 63), Int((offset >> 1) & 7)) }
+
+// Given the offset of a block's cell `k`, whether it keeps only cells below it in that block.
+inline fn points_down(offset: u32, k: Int) -> Bool { (offset & 1 == 0) & ends_before(offset, k) }
 
 // Given the offset of a block's cell `k`, whether it points at another cell.
 inline fn is_edge(offset: u32, k: Int) -> Bool { (offset & 1 == 0) & (offset != u32(k * 16)) }

@@ -138,3 +138,264 @@ proof fn popping_a_pointer(before: Marks, after: Marks, pointer: Cell) {
     if before.will_mark(other) { after.will_mark(other) }
   }
 }
+
+spec fn Marks.has_scanned(self, block: Int) -> Bool {
+  every address in block * block_size..(block + 1) * block_size {
+    if is_marked(@bits, address) { is_marked(@scanned, address) }
+  }
+}
+
+// What a scan works out about a block's cells, before it knows which of them are live.
+spec data Block { number: Size, pointers: u64, inner: u64, spans: [u64; block_size] }
+
+// Whether that's right about the block's cell `k`. An unwanted cell may hold anything.
+spec fn Scope.fits(self, block: Block, k: Int) -> Bool {
+  base = block.number * block_size
+  if not (0 <= k < block_size and base + k < @cells.size and has(@wanted, base + k)) { return true }
+  held = @cells[base + k]
+  has_bit(block.pointers, k) == (held.is_pointer() and held != unbound(base + k))
+    and if has_bit(block.inner, k) {
+      @wants(held)
+        and held.address() >> 6 == block.number
+        and held.address() + argument_count(@cells[held.address()]) < base + block_size
+        and every at in 0..block_size { has_bit(block.spans[k], at) == @keeps(held, base + at) }
+    } else {
+      true
+    }
+}
+
+spec fn Scope.describes(self, block: Block) -> Bool {
+  every k in 0..block_size { @fits(block, k) }
+}
+
+proof fn offsets_describe_cells(scope: Scope, block: Block, k: Int, offset: u32) {
+  spec base = block.number * block_size
+
+  require scope.is_valid(), 0 <= k < block_size
+  require if base + k < scope.cells.size { is_offset(offset, scope.cells[base + k], base) }
+  require has_bit(block.pointers, k) == is_edge(offset, k)
+  require has_bit(block.inner, k) == (is_edge(offset, k) and ends_before(offset, block_size))
+  require block.spans[k] == span_at(offset)
+
+  claim scope.fits(block, k)
+
+  if has(scope.wanted, base + k) { a_wanted_cell_is_followed(scope, base + k) }
+}
+
+proof fn following_an_inner_pointer(scope: Scope, block: Block, bits: [u64], marked: u64, k: Int) {
+  spec before = bits.with_item_at(block.number, marked)
+
+  require scope.is_valid(), scope.describes(block), block.number < bits.size, scope.allows(before)
+  require 0 <= k < block_size, has_bit(marked, k), has_bit(block.inner, k)
+
+  claim scope.allows(bits.with_item_at(block.number, marked | block.spans[k]))
+
+  address = block.number * block_size + k
+  prove is_marked(before, address) and scope.fits(block, k)
+  marking_a_target(
+    scope,
+    before,
+    bits.with_item_at(block.number, marked | block.spans[k]),
+    scope.cells[address],
+  )
+}
+
+// Whether `marks` has the span of each of some cells.
+spec fn has_spans(marks: u64, spans: [u64; block_size], cells: u64) -> Bool {
+  every k in 0..block_size {
+    if has_bit(cells, k) { spans[k] & ~marks == 0 }
+  }
+}
+
+proof fn a_top_run_has_no_gaps(cells: u64) {
+  require ~cells & (~cells +% 1) == 0
+  claim every high in 0..block_size {
+    every low in 0..high {
+      if has_bit(cells, low) { has_bit(cells, high) }
+    }
+  }
+}
+
+// Whether the covered cells are the marked ones, and some that covered pointers above them keep.
+spec fn is_covered_from_above(
+  inner: u64,
+  spans: [u64; block_size],
+  marked: u64,
+  covered: u64,
+) -> Bool {
+  marked & ~covered == 0 and every at in 0..block_size {
+    if has_bit(covered, at) and not has_bit(marked, at) {
+      any k in at + 1..block_size {
+        has_bit(spans[k], at)
+          and has_bit(covered, k)
+          and has_bit(inner, k)
+          and spans[k] & ~covered == 0
+      }
+    }
+  }
+}
+
+proof fn covered_cells_from(scope: Scope, block: Block, bits: [u64], covered: u64, start: Int) {
+  spec base = block.number * block_size
+
+  require scope.is_valid(), scope.describes(block), block.number < bits.size, scope.allows(bits)
+  require is_covered_from_above(block.inner, block.spans, bits[block.number], covered),
+    0 <= start <= block_size
+  decreases block_size - start
+
+  claim every at in start..block_size {
+    if has_bit(covered, at) {
+      has(scope.wanted, base + at)
+        and (has_bit(bits[block.number], at)
+          or every argument in at + 1..at + 1 + argument_count(scope.cells[base + at]) {
+            has_bit(covered, argument)
+          })
+    }
+  }
+
+  if start < block_size {
+    covered_cells_from(scope, block, bits, covered, start + 1)
+    prove is_marked(bits, base + start) == has_bit(bits[block.number], start)
+    prove every k in start + 1..block_size {
+      if has_bit(covered, k)
+          and has_bit(block.inner, k)
+          and has_bit(block.spans[k], start)
+          and block.spans[k] & ~covered == 0 {
+        has(scope.wanted, base + start)
+          and every argument in start + 1..start + 1 + argument_count(scope.cells[base + start]) {
+            has_bit(covered, argument)
+          }
+      }
+    } by {
+      prove scope.fits(block, k)
+      a_target_is_allowed(scope, scope.cells[base + k])
+    }
+  }
+}
+
+// Whether some cells of the block that's being scanned lead only to marked ones, and no higher than
+// has been noted.
+spec fn Marks.has_followed_in(self, block: Int, cells: u64, highest: Int) -> Bool {
+  every k in 0..block_size {
+    if has_bit(cells, k) { @has_followed_up_to(block * block_size + k, highest) }
+  }
+}
+
+spec fn Marks.has_followed_up_to(self, address: Int, highest: Int) -> Bool {
+  opaque
+
+  is_marked(@bits, address) and address < @scope.cells.size and {
+    held = @scope.cells[address]
+    not held.is_pointer()
+      or is_marked(@bits, held.address())
+        and (held.address() >> 6 <= address >> 6
+          or held.address() <= highest
+          or has(@points_up, address >> 6))
+  }
+}
+
+spec fn Marks.is_scanning(self, block: Size, sketch: Block) -> Bool {
+  @scope.is_valid()
+    and @scope.allows(@bits)
+    and @scope.describes(sketch)
+    and sketch.number == block
+    and block < @bits.size
+    and @spans == sketch.spans
+}
+
+proof fn inner_pointers_are_followed(marks: Marks, block: Block, cells: u64) {
+  require marks.is_scanning(block.number, block),
+    cells & ~(marks.bits[block.number] & block.inner) == 0
+  require has_spans(marks.bits[block.number], block.spans, cells)
+  claim marks.has_followed_in(block.number, cells, 0)
+
+  base = block.number * block_size
+  prove every k in 0..block_size {
+    if has_bit(cells, k) { marks.has_followed_up_to(base + k, 0) }
+  } by {
+    prove is_marked(marks.bits, base + k) and marks.scope.fits(block, k)
+    a_target_is_allowed(marks.scope, marks.scope.cells[base + k])
+    prove has_bit(block.spans[k], marks.scope.cells[base + k].address() - base)
+  }
+}
+
+proof fn other_cells_lead_nowhere(marks: Marks, block: Block, highest: Int) {
+  require marks.is_scanning(block.number, block)
+  claim marks.has_followed_in(block.number, marks.bits[block.number] & ~block.pointers, highest)
+
+  base = block.number * block_size
+  prove every k in 0..block_size {
+    if has_bit(marks.bits[block.number] & ~block.pointers, k) {
+      marks.has_followed_up_to(base + k, highest)
+    }
+  } by {
+    prove is_marked(marks.bits, base + k) and marks.scope.fits(block, k)
+  }
+}
+
+proof fn more_marks_keep_it_followed(
+  before: Marks,
+  after: Marks,
+  block: Int,
+  cells: u64,
+  low: Int,
+  high: Int,
+) {
+  require before.has_followed_in(block, cells, low), low <= high
+  require after.continues(before), after.points_up == before.points_up
+  claim after.has_followed_in(block, cells, high)
+}
+
+proof fn words_only_gain_marks(bits: [u64], earlier: [u64], block: Size) {
+  require has_all(bits, earlier), block < bits.size
+  claim earlier[block] & ~bits[block] == 0
+
+  prove every k in 0..block_size {
+    if has_bit(earlier[block], k) { has_bit(bits[block], k) }
+  } by {
+    prove is_marked(earlier, block * block_size + k)
+  }
+}
+
+proof fn settling_a_block(before: Marks, after: Marks, block: Block, settled: u64) {
+  spec number = block.number
+
+  require before.scope.is_valid(),
+    before.is_consistent(),
+    before.stack.is_empty(),
+    before.scope.describes(block)
+  require identical(after, Marks { ..before, bits: after.bits, spans: block.spans })
+  require number < before.bits.size, after.bits.size == before.bits.size
+  require after.bits == before.bits.with_item_at(number, after.bits[number])
+  require is_covered_from_above(block.inner, block.spans, before.bits[number], after.bits[number])
+  require settled & ~(after.bits[number] & block.inner) == 0,
+    has_spans(after.bits[number], block.spans, settled)
+
+  claim after.scope.allows(after.bits)
+  claim after.has_followed_in(number, after.scanned[number] | settled, 0)
+
+  covered_cells_from(before.scope, block, before.bits, after.bits[number], 0)
+  prove after.scope.allows(after.bits)
+  inner_pointers_are_followed(after, block, settled)
+  prove every k in 0..block_size {
+    if has_bit(before.scanned[number], k) { after.has_followed_up_to(number * block_size + k, 0) }
+  } by {
+    prove is_marked(before.scanned, number * block_size + k)
+  }
+}
+
+proof fn finishing_a_scan(first: Marks, last: Marks, after: Marks, block: Size, highest: Int) {
+  require first.is_consistent(),
+    first.awaits_the_rest(),
+    first.stack.is_empty(),
+    last.adds_to(first, block)
+  require block < last.bits.size, block < last.points_up.size
+  require last.scope.allows(last.bits), last.has_followed_in(block, last.bits[block], highest)
+  require identical(after, Marks { ..last, scanned: after.scanned, points_up: after.points_up })
+  require after.scanned == last.scanned.with_item_at(block, last.bits[block])
+  require after.points_up == last.points_up.with_item_at(
+    block,
+    last.points_up[block] or highest >= (block + 1) * block_size,
+  )
+  claim after.is_consistent() and after.awaits_the_rest() and after.has_scanned(block)
+}
