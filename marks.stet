@@ -8,7 +8,7 @@ import ./block_set { BlockSet }
 import ./cell { Cell, max_count }
 import ./cells { Cells }
 import ./compaction { has, is_marked }
-import ./forwarding { Forwarding, block_mask, block_size }
+import ./forwarding { Forwarding, block_mask, block_size, has_same_marks, notes_pointers }
 import ./reach { has_targets, is_closed, reached, reaches }
 import ./state { State, argument_count, is_term, is_well_formed, unbound }
 import ./word { Word, can_address, cells_in, is_offset, offsets_are_exact }
@@ -54,8 +54,25 @@ pub spec fn Marks.live(self) -> [Bool] {
   range_list(0, @cell_count).map(address => is_marked(@bits, address))
 }
 
+// Whether marking is over for now: no marked cell leads to an unmarked one.
+pub spec fn Marks.is_finished(self, cells: [Cell]) -> Bool {
+  @cell_count == cells.size
+    and @stack.is_empty()
+    and @scanned.size == @bits.size
+    and has_all(@scanned, @bits)
+    and has_all(@bits, @scanned)
+    and has_same_marks(@bits, @live())
+    and is_closed(cells, @live())
+    and notes_pointers(@points_up, cells, @live())
+}
+
 // There's a bit for the address just past the last cell too, since a boundary can be there.
 pub fn Marks.new(cell_count: Size) -> Marks {
+  claim result.live().size == cell_count and every is_live in result.live() { not is_live }
+  claim every cells: List<Cell> {
+    if cells.size == cell_count { result.is_finished(cells) }
+  }
+
   blocks = cell_count / block_size + 1
   Marks {
     bits: List.filled(blocks, 0),
@@ -79,26 +96,59 @@ pub inline fn Marks.has_any_from(self, address: Size) -> Bool {
 
 // Marks all that the roots lead to. The cells' buffer has to have a block's worth of free words.
 pub fn Marks.mark_from(edit self, cells: Cells, roots: [Cell]) {
+  spec start = State { cells: cells.contents(), roots }
+  spec is_usable = cells.is_valid() and start.is_valid() and (old self).is_finished(start.cells)
+  claim if is_usable {
+    @is_finished(start.cells) and every address in 0..start.cells.size {
+      @live()[address] == ((old self).live()[address] or reaches(start, address))
+    }
+  }
+
+  @scope = proof_only(scope_for(start, @live()))
+  proof if is_usable { starting_to_mark(old self, self, start) }
   if cells.is_wide() { @mark_words(cells.wide, roots) } else { @mark_words(cells.narrow, roots) }
+  proof if is_usable { finishing_marking(old self, self, start) }
 }
 
 pub inline fn Marks.into_forwarding(take self) -> Forwarding {
+  claim result.live == @live()
+  claim every cells: List<Cell> {
+    if @is_finished(cells) { result.can_slide(cells) }
+  }
+
   live: ProofOnly<List<Bool>> = proof_only(@live())
   @scanned = []  // It's freed first, so that the forwarding's counts can have its memory.
   Forwarding.new(take @bits, take @points_up, live)
 }
 
 inline fn Marks.mark_words<W: Word>(edit self, words: [W], roots: [Cell]) {
+  spec is_usable = (old self).is_under_way(words)
+    and (old @stack).is_empty()
+    and every root in roots { not root.is_pointer() or (old @scope).wants(root) }
+  claim @continues(old self)
+  claim if is_usable {
+    @is_under_way(words) and @has_nothing_left() and @will_mark_all(roots)
+  }
+
   if roots.size <= few_pointers {
-    for root in roots {
+    for done, root in roots {
+      invariant if is_usable { @is_under_way(words) and @will_mark_all(roots[..done]) }
+
       if root.is_pointer() { @stack.push(root) }
     }
 
     @search(words, start_block: 0, steps: few_pointers)
   } else {
-    for root in roots {
+    for done, root in roots {
+      invariant @adds_to(old self, -1)
+      invariant if is_usable { @scope.allows(@bits) and @will_mark_all(roots[..done]) }
+
       if root.is_pointer() { @add_target(words, root) }
     }
+  }
+
+  prove if is_usable {
+    @is_under_way(words) and @stack.is_empty() and @will_mark_all(roots)
   }
 
   if not @waiting.is_empty() { @sweep(words) }
@@ -106,8 +156,15 @@ inline fn Marks.mark_words<W: Word>(edit self, words: [W], roots: [Cell]) {
 
 // Most pointers lead down, so sweeping down finds most of a block's marks before it's scanned.
 simd fn Marks.sweep<W: Word>(edit self, words: [W]) {
+  spec is_usable = (old self).is_under_way(words) and (old @stack).is_empty()
+  claim @continues(old self)
+  claim if is_usable { @is_under_way(words) and @has_nothing_left() }
+
   var block: Size = @bits.size - 1
   while @waiting.next(block) is some(next) {
+    invariant @continues(old self)
+    invariant if is_usable { @is_under_way(words) and @stack.is_empty() }
+
     if (next - block).abs() <= max_short_step {
       lead = if next < block { -prefetch_distance } else { prefetch_distance }
       for ahead in min(block, next) + lead..max(block, next) + lead {
@@ -124,6 +181,11 @@ simd fn Marks.sweep<W: Word>(edit self, words: [W]) {
 // Follows a few new marks in a block that's been scanned before, which is quicker than another
 // scan. Returns false if the block still needs one.
 inline fn Marks.revisit<W: Word>(edit self, words: [W], block: Size) -> Bool {
+  spec is_usable = (old self).is_under_way(words) and (old @stack).is_empty()
+  claim @continues(old self)
+  claim if is_usable { @is_under_way(words) and @stack.is_empty() }
+  claim if is_usable and result { @has_scanned(block) }
+
   fresh = @bits[block] & ~@scanned[block]
   if fresh == @bits[block] or fresh.count_ones() > max_count { return false }
   @push_pointers(words, block, fresh)

@@ -50,6 +50,12 @@ spec fn Marks.will_mark(self, pointer: Cell) -> Bool {
   is_marked(@bits, pointer.address()) or @stack.has(pointer)
 }
 
+spec fn Marks.will_mark_all(self, terms: [Cell]) -> Bool {
+  every term in terms { not term.is_pointer() or @will_mark(term) }
+}
+
+spec fn Marks.has_nothing_left(self) -> Bool { @stack.is_empty() and has_all(@scanned, @bits) }
+
 spec fn Marks.has_followed(self, address: Int) -> Bool {
   is_marked(@bits, address) and 0 <= address < @scope.cells.size and {
     held = @scope.cells[address]
@@ -96,6 +102,60 @@ spec fn Marks.adds_to(self, before: Marks, scanning: Int) -> Bool {
         address >> 6 == scanning or @waiting.has(address >> 6)
       }
     }
+}
+
+// The cells that are marked already, and those that a state reaches.
+spec fn scope_for(start: State, live: [Bool]) -> Scope {
+  opaque
+
+  claim result.cells == start.cells and result.wanted.size == start.cells.size
+  claim every address in 0..start.cells.size {
+    result.wanted[address] == (has(live, address) or reaches(start, address))
+  }
+
+  Scope {
+    cells: start.cells,
+    wanted: range_list(0, start.cells.size)
+      .map(address => has(live, address) or reaches(start, address)),
+  }
+}
+
+proof fn starting_to_mark(before: Marks, after: Marks, start: State) {
+  require start.is_valid(), before.is_finished(start.cells)
+  require identical(after, Marks { ..before, scope: after.scope }),
+    after.scope == scope_for(start, before.live())
+  claim after.scope.is_valid()
+  claim after.is_consistent() and after.awaits_the_rest()
+  claim every root in start.roots { not root.is_pointer() or after.scope.wants(root) }
+
+  reach.what_is_reached_is_closed(start)
+  prove every address: Int {
+    has(after.scope.wanted, address)
+      == (has(before.live(), address) or has(reached(start), address))
+  }
+
+  prove after.scope.allows(after.bits)
+}
+
+proof fn finishing_marking(before: Marks, after: Marks, start: State) {
+  require start.is_valid(),
+    before.is_finished(start.cells),
+    after.scope == scope_for(start, before.live())
+  require after.cell_count == before.cell_count, has_all(after.bits, before.bits)
+  require after.is_consistent(), after.has_nothing_left(), after.will_mark_all(start.roots)
+  claim after.is_finished(start.cells)
+  claim every address in 0..start.cells.size {
+    after.live()[address] == (before.live()[address] or reaches(start, address))
+  }
+
+  prove has_same_marks(after.bits, after.live())
+  prove every address in 0..start.cells.size {
+    if after.live()[address] { after.has_followed(address) }
+  }
+
+  prove is_closed(start.cells, after.live())
+
+  reach.nothing_else_is_reached(start, after.live())
 }
 
 proof fn a_wanted_cell_is_followed(scope: Scope, address: Int) {
