@@ -48,31 +48,128 @@ pub fn TermHeap.collect(edit self, edit roots: [Term]) -> ignorable Collection {
 // Most choices have no binding whose fate is in doubt, so their roots are left to be marked in one
 // batch when one does.
 fn TermHeap.mark_and_reset(edit self, roots: [Term], edit marks: Marks) -> Size {
-  marks.mark_from(@cells, roots.map(root => @cell_of(root)))
+  spec search = (old self).search(roots)
+  spec is_usable = (old self).is_valid()
+    and (old self).owns_all(roots)
+    and (old marks).is_finished(search.heap.cells)
+    and every is_live in (old marks).live() { not is_live }
+  claim identical(self, TermHeap { ..old self, cells: @cells }) and @cells.size == old @cells.size
+  claim every root in roots { @is_current(root) }
+  claim if is_usable {
+    @cells.is_valid()
+      and marks.is_finished(@cells.contents())
+      and marks.live() == search.live_from(0)
+      and search.is_marking(@cells.contents(), marks.live(), 0, 0)
+  }
+
+  current = roots.map(root => @cell_of(root))
+  prove current == search.roots
+  marks.mark_from(@cells, current)
+  proof if is_usable { collection.marking_starts(search, marks.live()) }
 
   // The saved roots from `newer_start` on belong to newer choices, and those from `marked_start` on
   // have been marked.
   var newer_start = @saved_roots.size, marked_start = @saved_roots.size
   var trail_end = @unifier.trail.size, reset_count: Size = 0
-  for saved in reverse @choices {
-    for address in @unifier.trail[saved.trail_start..trail_end] {
+  for choice, saved in reverse @choices {
+    invariant @cells.size == old @cells.size
+    invariant newer_start == search.roots_start(choice)
+      and trail_end == search.heap.trail_end(choice - 1)
+    invariant if is_usable { is_marking(search, @cells, marks, choice, marked_start) }
+
+    for checked, address in @unifier.trail[saved.trail_start..trail_end] {
+      invariant @cells.size == old @cells.size
+      invariant if is_usable {
+        is_marking(search, @cells, marks, choice + 1, marked_start)
+          and search.has_checked(@cells.contents(), marks.live(), choice, checked)
+      }
+
       if address >= saved.boundary or marks.has(address) { continue }
       if newer_start < marked_start {
-        marks.mark_from(@cells, @saved_roots[newer_start..marked_start])
+        @mark_saved_roots(
+          newer_start,
+          marked_start,
+          edit marks,
+          proof_only(search),
+          proof_only(choice + 1),
+        )
         marked_start = newer_start
         if marks.has(address) { continue }
       }
 
+      spec bound = @cells.contents()
+      proof if is_usable {
+        collection.resetting_a_binding(search, bound, marks.live(), choice + 1, address)
+      }
+
       @cells.unbind(address)
+      prove if is_usable {
+        @cells.contents() == bound.with_item_at(address, unbound(address))
+      }
+
       reset_count += 1
+    }
+
+    proof if is_usable {
+      collection.finishing_a_choice(search, @cells.contents(), marks.live(), choice, marked_start)
     }
 
     trail_end = saved.trail_start
     newer_start = saved.roots_start
   }
 
-  marks.mark_from(@cells, @saved_roots[..marked_start])
+  @mark_saved_roots(0, marked_start, edit marks, proof_only(search), proof_only(0))
+  proof if is_usable {
+    collection.newer_states_are_marked(search, @cells.contents(), marks.live(), 0)
+  }
+
   reset_count
+}
+
+spec fn is_marking(
+  search: Search,
+  cells: Cells,
+  marks: Marks,
+  newer: Int,
+  marked_start: Int,
+) -> Bool {
+  cells.is_valid()
+    and marks.is_finished(cells.contents())
+    and search.is_marking(cells.contents(), marks.live(), newer, marked_start)
+}
+
+inline fn TermHeap.mark_saved_roots(
+  self,
+  start: Size,
+  end: Size,
+  edit marks: Marks,
+  search: ProofOnly<Search>,
+  newer: ProofOnly<Int>,
+) {
+  spec is_usable = is_marking(search, @cells, old marks, newer, end)
+    and search.heap.saved_roots == @saved_roots
+    and start == search.roots_start(newer)
+  claim if is_usable {
+    is_marking(search, @cells, marks, newer, start) and every address in 0..@cells.size {
+      if (old marks).live()[address] { marks.live()[address] }
+    }
+  }
+
+  proof if is_usable {
+    collection.a_batch_is_valid(search, @cells.contents(), marks.live(), newer, end)
+  }
+
+  marks.mark_from(@cells, @saved_roots[start..end])
+  proof if is_usable {
+    collection.marking_a_batch(
+      search,
+      @cells.contents(),
+      (old marks).live(),
+      marks.live(),
+      newer,
+      end,
+    )
+  }
 }
 
 // Drops the entries for bindings that were reset, and those that a cut left behind: the ones that

@@ -38,6 +38,10 @@ pub spec fn Model.roots_end(self, choice: Int) -> Int {
   if 0 <= choice + 1 < @choices.size { @choices[choice + 1].roots_start } else { @saved_roots.size }
 }
 
+pub spec fn Model.trail_end(self, choice: Int) -> Int {
+  if 0 <= choice + 1 < @choices.size { @choices[choice + 1].trail_start } else { @trail.size }
+}
+
 // The state that backtracking to a choice would give.
 pub spec fn Model.saved(self, choice: Int) -> State {
   if not (0 <= choice < @choices.size) { return State { cells: [], roots: [] } }

@@ -5,6 +5,7 @@ pub module
 import ./cell { Cell }
 import ./cells { Cells }
 import ./choice { Choice }
+import ./collection { Search }
 import ./forwarding { Forwarding, block_size }
 import ./marks { Marks }
 import ./model { Model }
@@ -112,6 +113,10 @@ spec fn is_view_of(cells: [Cell], term: Cell, view: View) -> Bool {
       value.is_compound() and cells.get(value.address()) == Cell.functor(name, arity)
     }
   }
+}
+
+spec fn TermHeap.search(self, roots: [Term]) -> Search {
+  Search { heap: @model(), roots: roots.map(root => root.cell) }
 }
 
 // The current state, for an engine that holds these terms.

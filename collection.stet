@@ -1,0 +1,76 @@
+// What the claims mean by a collection. Nothing here is compiled.
+
+import ./cell { Cell }
+import ./compaction { has }
+import ./model { Model, is_trailed }
+import ./reach { has_targets, is_closed, reached }
+import ./state { State, is_header, is_term, is_well_formed, unbound }
+
+part proofs/early_reset
+
+// A heap, and the terms that its engine holds.
+pub spec data Search { heap: Model, roots: List<Cell> }
+
+pub spec fn Search.is_valid(self) -> Bool {
+  @heap.is_valid() and every root in @roots { is_term(@heap.cells, root) }
+}
+
+// The states are numbered from the oldest choice's, and the last is the current one.
+pub spec fn Search.state(self, number: Int) -> State {
+  if number < @heap.choices.size {
+    @heap.saved(number)
+  } else {
+    State { cells: @heap.cells, roots: @roots }
+  }
+}
+
+// The cells that are reached by the state `oldest`, or by a newer one. Each goes by what it sees.
+pub spec fn Search.live_from(self, oldest: Int) -> [Bool] {
+  opaque
+
+  claim result.size == @heap.cells.size
+  claim every address in 0..result.size {
+    result[address]
+      == any number in oldest..@heap.choices.size + 1 { has(reached(@state(number)), address) }
+  }
+
+  range_list(0, @heap.cells.size).map(address => {
+    any number in oldest..@heap.choices.size + 1 { has(reached(@state(number)), address) }
+  })
+}
+
+// Whether a backtrack to this state would unbind the address.
+pub spec fn Search.undoes(self, number: Int, address: Int) -> Bool {
+  0 <= number < @heap.choices.size
+    and address < @heap.choices[number].boundary
+    and is_trailed(@heap.trail, @heap.choices[number].trail_start, address)
+}
+
+pub spec fn only_unbinds(before: [Cell], after: [Cell]) -> Bool {
+  after.size == before.size and every address in 0..before.size {
+    after[address] == before[address]
+      or (after[address] == unbound(address) and not is_header(before[address]))
+  }
+}
+
+// Whether `cells` are the heap's, but for bindings that no state which sees them can reach.
+pub spec fn Search.allows_resets(self, cells: [Cell]) -> Bool {
+  opaque
+
+  only_unbinds(@heap.cells, cells) and every number in 0..@heap.choices.size + 1 {
+    every address in 0..cells.size {
+      if has(reached(@state(number)), address) {
+        cells[address] == @heap.cells[address] or @undoes(number, address)
+      }
+    }
+  }
+}
+
+// Whether every binding since a choice has been reset, unless a newer state reaches it.
+pub spec fn Search.has_reset_since(self, choice: Int, cells: [Cell]) -> Bool {
+  every address in 0..cells.size {
+    if @undoes(choice, address) {
+      cells[address] == unbound(address) or has(@live_from(choice + 1), address)
+    }
+  }
+}
