@@ -1,12 +1,13 @@
 // What the claims mean by a collection. Nothing here is compiled.
 
 import ./cell { Cell }
-import ./compaction { has }
+import ./choice { Choice }
+import ./compaction { has, live_below, origin }
 import ./model { Model, is_trailed }
 import ./reach { has_targets, is_closed, reached }
 import ./state { State, is_header, is_term, is_well_formed, unbound }
 
-part proofs/early_reset
+part proofs/early_reset, proofs/trail
 
 // A heap, and the terms that its engine holds.
 pub spec data Search { heap: Model, roots: List<Cell> }
@@ -73,4 +74,15 @@ pub spec fn Search.has_reset_since(self, choice: Int, cells: [Cell]) -> Bool {
       cells[address] == unbound(address) or has(@live_from(choice + 1), address)
     }
   }
+}
+
+// Whether a backtrack would undo this trail entry's binding, and not free its cell anyway.
+pub spec fn is_needed(heap: Model, at: Int) -> Bool {
+  0 <= at < heap.trail.size
+    and heap.cells.get(heap.trail[at]) != unbound(heap.trail[at])
+    and any saved in heap.choices { saved.trail_start <= at and heap.trail[at] < saved.boundary }
+}
+
+pub spec fn has_no_needless_trail(heap: Model) -> Bool {
+  every at in 0..heap.trail.size { is_needed(heap, at) }
 }

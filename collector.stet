@@ -175,12 +175,37 @@ inline fn TermHeap.mark_saved_roots(
 // Drops the entries for bindings that were reset, and those that a cut left behind: the ones that
 // are older than every choice, or whose cells their choice would free anyway.
 fn TermHeap.drop_needless_trail(edit self) {
+  spec before = (old self).model()
+  spec needed = collection.needed_entries(before)
+  spec is_usable = (old @cells).is_valid() and before.is_ordered()
+  claim @epoch == old @epoch and @cells == old @cells and @unifier.boundary == old @unifier.boundary
+  claim @unifier.is_idle() == (old @unifier).is_idle()
+  claim if is_usable { collection.drops_needless_trail(before, @model()) }
+
+  proof if is_usable { compaction.a_gap_closes(needed, 0, before.trail_end(-1)) }
   var kept: Size = 0
   for index in 0..@choices.size {
+    invariant @choices.size == before.choices.size and @choices[index..] == before.choices[index..]
+    invariant if is_usable {
+      is_sifting(before, @unifier.trail, before.trail_end(index - 1), kept)
+        and every done in 0..index {
+          @choices[done].trail_start == live_below(needed, before.choices[done].trail_start)
+            and before.choices[done]
+              == Choice { ..@choices[done], trail_start: before.choices[done].trail_start }
+        }
+    }
+
     end = @choices.get(index + 1)?.trail_start else @unifier.trail.size
     edit saved = @choices[index]
     for at in replace(edit saved.trail_start, kept)..end {
+      invariant if is_usable { is_sifting(before, @unifier.trail, at, kept) }
+
       address = @unifier.trail[at]
+      proof if is_usable { compaction.sliding_keeps_every_order(needed, at) }
+      prove if is_usable {
+        needed[at] == (address < saved.boundary and before.cells.get(address) != unbound(address))
+      }
+
       if address < saved.boundary and @cells.get(address) != Cell.reference(address) {
         @unifier.trail[kept] = address
         kept += 1
@@ -188,7 +213,17 @@ fn TermHeap.drop_needless_trail(edit self) {
     }
   }
 
+  proof if is_usable { compaction.sliding_keeps_every_order(needed, needed.size) }
   @unifier.trail.truncate(kept)
+}
+
+// Whether the needed entries below `end` are the trail's first `kept`, and the rest are untouched.
+spec fn is_sifting(before: Model, trail: [Size], end: Int, kept: Int) -> Bool {
+  trail.size == before.trail.size
+    and 0 <= end <= trail.size
+    and kept == live_below(collection.needed_entries(before), end)
+    and collection.has_needed_entries(before, trail, end)
+    and every at in end..trail.size { trail[at] == before.trail[at] }
 }
 
 // Updates the boundaries, roots and trail. The choices below the first gap hold only cells that

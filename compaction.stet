@@ -65,3 +65,27 @@ pub proof fn a_gap_closes(live: [Bool], low: Int, high: Int) {
 
   if low < high { a_gap_closes(live, low, high - 1) }
 }
+
+// The live cell below `end` that moves to an address.
+pub spec fn origin(live: [Bool], end: Int, address: Int) -> Int {
+  decreases max(end, 0)
+  claim if 0 <= address < live_below(live, end) {
+    0 <= result < end and has(live, result) and live_below(live, result) == address
+  }
+
+  if end <= 0 or live_below(live, end - 1) <= address {
+    end - 1
+  } else {
+    origin(live, end - 1, address)
+  }
+}
+
+pub proof fn sliding_keeps_every_order(live: [Bool], end: Int) {
+  claim every high in 0..end + 1 {
+    every low in 0..high {
+      live_below(live, low) + Int(has(live, low)) <= live_below(live, high)
+    }
+  } by {
+    sliding_keeps_order(live, low, high)
+  }
+}

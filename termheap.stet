@@ -6,6 +6,7 @@ import ./cell { Cell }
 import ./cells { Cells }
 import ./choice { Choice }
 import ./collection { Search }
+import ./compaction { live_below }
 import ./forwarding { Forwarding, block_size }
 import ./marks { Marks }
 import ./model { Model }
