@@ -2,12 +2,12 @@
 
 import ./cell { Cell }
 import ./choice { Choice }
-import ./compaction { has, live_below, origin }
+import ./compaction { has, is_compacted, live_below, origin, relocated }
 import ./model { Model, is_trailed }
 import ./reach { has_targets, is_closed, reached }
-import ./state { State, is_header, is_term, is_well_formed, unbound }
+import ./state { State, argument_count, is_header, is_term, is_well_formed, unbound }
 
-part proofs/early_reset, proofs/trail
+part proofs/early_reset, proofs/trail, proofs/relocation
 
 // A heap, and the terms that its engine holds.
 pub spec data Search { heap: Model, roots: List<Cell> }
@@ -85,4 +85,39 @@ pub spec fn is_needed(heap: Model, at: Int) -> Bool {
 
 pub spec fn has_no_needless_trail(heap: Model) -> Bool {
   every at in 0..heap.trail.size { is_needed(heap, at) }
+}
+
+// Whether `after` has all that `before` reaches, with nothing changed but the addresses.
+pub spec fn is_moved_copy(before: State, after: State, live: [Bool]) -> Bool {
+  after.roots == before.roots.map(root => relocated(live, root))
+    and after.cells.size == live_below(live, before.cells.size)
+    and every address in 0..before.cells.size {
+      if has(reached(before), address) {
+        has(live, address)
+          and after.cells.get(live_below(live, address)) == relocated(live, before.cells[address])
+      }
+    }
+}
+
+// Whether this is what collecting `before` should give.
+pub spec fn Search.is_collected(self, before: Search) -> Bool {
+  live = before.live_from(0)
+  count = before.heap.choices.size
+  @heap.choices.size == count
+    // Each state is as it was, and the heap has just the cells that one of them reaches.
+    and (every number in 0..count + 1 { is_moved_copy(before.state(number), @state(number), live) })
+    // A boundary goes down by the number of cells that were freed below it.
+    and (every choice, saved in @heap.choices {
+      saved.boundary == live_below(live, before.heap.choices[choice].boundary)
+        and saved.alternative == before.heap.choices[choice].alternative
+    })
+    // The trail has only bindings that a backtrack has to undo, and that a newer state reaches.
+    and has_no_needless_trail(@heap)
+    and every choice in 0..count {
+      every address in 0..live.size {
+        if live[address] and @undoes(choice, live_below(live, address)) {
+          has(before.live_from(choice + 1), address)
+        }
+      }
+    }
 }

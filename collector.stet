@@ -19,18 +19,34 @@ pub fn TermHeap.is_collection_due(self) -> Bool { @cells.size >= @due_size }
 // Frees the cells that neither `roots` nor any choice can reach, and updates `roots` to match. All
 // other handles expire.
 pub fn TermHeap.collect(edit self, edit roots: [Term]) -> ignorable Collection {
+  spec before = (old self).search(old roots)
+  spec is_usable = (old self).is_valid() and (old self).owns_all(old roots)
+  claim if is_usable {
+    @is_valid() and @owns_all(roots) and @search(roots).is_collected(before)
+  }
+
+  claim result.cells_freed == old @size() - @size()
+  claim @epoch > old @epoch and every root in old roots { (old self).is_current(root) }
+
   size_before = @cells.size
   @cells.make_room(block_size)
   var marks = Marks.new(size_before)
+  prove if is_usable { @model() == before.heap and @is_valid() and @owns_all(roots) }
   bindings_reset = @mark_and_reset(roots, edit marks)
   if marks.has_any_from(size_before) { panic("a term leads past the heap's size") }
+  spec reset = @model()
   @drop_needless_trail()
+  sifted: ProofOnly<Model> = proof_only(@model())
+  proof if is_usable { collection.a_sifted_heap_can_move(before, reset, sifted) }
 
   forwarding = marks.into_forwarding()
   forwarding.slide(edit @cells)
-  @forward_choices(forwarding)
+  @forward_choices(forwarding, sifted)
   @epoch += 1
   for edit root in roots { root = @term_of(forwarding.moved(root.cell)) }
+  proof if is_usable {
+    collection.collecting_keeps_every_state(before, reset, sifted, @search(roots))
+  }
 
   // Choices and roots count too, since a collection visits each even if they hold no cells.
   work = @cells.size + @choices.size + @saved_roots.size + roots.size
@@ -228,8 +244,27 @@ spec fn is_sifting(before: Model, trail: [Size], end: Int, kept: Int) -> Bool {
 
 // Updates the boundaries, roots and trail. The choices below the first gap hold only cells that
 // stay.
-fn TermHeap.forward_choices(edit self, forwarding: Forwarding) {
+fn TermHeap.forward_choices(edit self, forwarding: Forwarding, before: ProofOnly<Model>) {
+  spec live = forwarding.live
+  spec is_usable = forwarding.is_valid()
+    and collection.can_move(before, live)
+    and before.trail == old @unifier.trail
+    and before.choices == old @choices
+    and before.saved_roots == old @saved_roots
+    and old @unifier.boundary == before.newest_boundary()
+  claim @epoch == old @epoch
+    and @cells == old @cells
+    and @unifier.is_idle() == (old @unifier).is_idle()
+  claim if is_usable {
+    collection.is_forwarded(before, @model(), live)
+      and @unifier.boundary == @model().newest_boundary()
+  }
+
   staying = @choices.partition_point(saved => saved.boundary <= forwarding.first_gap)
+  proof if is_usable {
+    collection.older_choices_stay(before, live, forwarding.first_gap, staying)
+  }
+
   oldest = @choices.get(staying) else return
   (trail_start, roots_start) = (oldest.trail_start, oldest.roots_start)
   for edit address in @unifier.trail[trail_start..] { address = forwarding.new_address(address) }

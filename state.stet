@@ -19,7 +19,7 @@ pub spec fn is_header(held: Cell) -> Bool { argument_count(held) != 0 }
 
 // What an unbound variable at this address holds.
 pub spec fn unbound(address: Int) -> Cell {
-  Cell.reference(if 0 <= address <= 1 << 56 { address } else { 0 })
+  Cell(if 0 <= address <= 1 << 56 { address * 16 } else { 0 })
 }
 
 // Whether `term` is a constant, or points into `cells` at the kind of cell that it says it does.

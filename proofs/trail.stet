@@ -67,8 +67,6 @@ proof fn a_choice_undoes_the_same(before: Model, after: Model, choice: Int, addr
 }
 
 pub proof fn dropping_entries_keeps_choices(before: Model, after: Model) {
-  spec needed = needed_entries(before)
-
   require before.is_valid(), drops_needless_trail(before, after)
 
   claim every choice in 0..before.choices.size { after.saved(choice) == before.saved(choice) }
@@ -94,6 +92,7 @@ pub proof fn dropping_entries_keeps_choices(before: Model, after: Model) {
   }
 
   prove every choice in 0..before.choices.size { after.saved(choice) == before.saved(choice) }
+
   kept_entries_are_needed(before, after)
 }
 
