@@ -1,7 +1,7 @@
 // A set of block numbers that finds the next one for a downward sweep in a few steps, however large
 // or sparse the set is.
 
-import ./compaction { is_marked }
+import ./specs/compaction { is_marked }
 
 // A tree of bits. Each bit above the bottom row says whether a word in the row below has any set.
 pub type BlockSet {

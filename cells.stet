@@ -4,7 +4,7 @@
 // so. One of the two buffers is always empty, so testing an address also tells which is in use.
 
 import ./cell { Arity, Cell, Name, max_count }
-import ./state { adds_compound, has_value, resolved, unbound }
+import ./specs/state { adds_compound, has_value, resolved, unbound }
 import ./word {
   Narrow, Word, can_hold, cells_in, max_narrow_size, resolve_in, unbind_each, unbind_in,
 }

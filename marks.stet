@@ -7,10 +7,10 @@
 import ./block_set { BlockSet }
 import ./cell { Cell, max_count }
 import ./cells { Cells }
-import ./compaction { has, is_marked }
 import ./forwarding { Forwarding, block_mask, block_size, has_same_marks, notes_pointers }
-import ./reach { has_targets, is_closed, reached, reaches }
-import ./state { State, argument_count, is_term, is_well_formed, unbound }
+import ./specs/compaction { has, is_marked }
+import ./specs/reach { has_targets, is_closed, reached, reaches }
+import ./specs/state { State, argument_count, is_term, is_well_formed, unbound }
 import ./word { Word, can_address, cells_in, is_offset, offsets_are_exact }
 
 part proofs/marks

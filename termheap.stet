@@ -5,15 +5,15 @@ pub module
 import ./cell { Cell }
 import ./cells { Cells }
 import ./choice { Choice }
-import ./collection { Search }
-import ./compaction { live_below }
 import ./forwarding { Forwarding, block_size }
 import ./marks { Marks }
-import ./model { Model }
-import ./state { State, adds_compound, is_term, resolved, unbound }
+import ./specs/collection { Search }
+import ./specs/compaction { live_below }
+import ./specs/model { Model }
+import ./specs/state { State, adds_compound, is_term, resolved, unbound }
 import ./unifier { Unifier }
 
-part collector
+part claims, collector
 
 // The name of an atom or a compound. The engine decides what each number stands for.
 pub type Name = cell.Name
@@ -55,74 +55,6 @@ pub type TermHeap {
   due_size: Int,
 
   unifier: Unifier = Unifier.new(),
-}
-
-spec fn TermHeap.model(self) -> Model {
-  Model {
-    cells: @cells.contents(),
-    trail: @unifier.trail,
-    choices: @choices,
-    saved_roots: @saved_roots,
-  }
-}
-
-// A new heap is valid, and each call keeps it so if it's given only terms that the heap owns.
-pub spec fn TermHeap.is_valid(self) -> Bool {
-  @cells.is_valid()
-    and @model().is_valid()
-    and @unifier.is_idle()
-    and @unifier.boundary == @model().newest_boundary()
-}
-
-// A heap owns every constant, and each term that it returns until that expires.
-pub spec fn TermHeap.owns(self, term: Term) -> Bool {
-  is_term(@cells.contents(), term.cell)
-    and term.epoch == if term.cell.is_pointer() { @epoch } else { no_epoch }
-}
-
-pub spec fn TermHeap.owns_all(self, terms: [Term]) -> Bool {
-  every term in terms { @owns(term) }
-}
-
-// Whether this heap is valid, and differs from `before` only by new cells. So its choices stand for
-// the same states, and it still owns the same terms.
-spec fn TermHeap.extends(self, before: TermHeap) -> Bool {
-  @is_valid()
-    and before.cells.contents().is_prefix_of(@cells.contents())
-    and @model().keeps_choices(before.model(), before.choices.size)
-    and identical(self, TermHeap { ..before, cells: @cells })
-    and every term: Term {
-      if before.owns(term) { @owns(term) }
-    }
-}
-
-// Whether `term` is a new compound, which takes the cells that this heap has and `before` hadn't.
-spec fn TermHeap.has_made(self, before: TermHeap, term: Term, name: Name, arity: Arity) -> Bool {
-  @owns(term)
-    and term.cell == Cell.compound(before.size(), arity)
-    and adds_compound(before.cells.contents(), @cells.contents(), Cell.functor(name, arity))
-}
-
-// Whether `view` describes the value of a term in these cells.
-spec fn is_view_of(cells: [Cell], term: Cell, view: View) -> Bool {
-  value = resolved(cells, term)
-  match view {
-    :variable(address) => value == unbound(address) and cells.get(address) == value
-    :integer(number) => value == Cell.integer(number)
-    :atom(name) => value == Cell.functor(name, 0)
-    :compound(name, arity) => {
-      value.is_compound() and cells.get(value.address()) == Cell.functor(name, arity)
-    }
-  }
-}
-
-spec fn TermHeap.search(self, roots: [Term]) -> Search {
-  Search { heap: @model(), roots: roots.map(root => root.cell) }
-}
-
-// The current state, for an engine that holds these terms.
-spec fn TermHeap.state(self, roots: [Term]) -> State {
-  State { cells: @cells.contents(), roots: roots.map(root => root.cell) }
 }
 
 pub fn Term.atom(name: Name) -> Term {

@@ -6,11 +6,13 @@
 
 import ./cell { Cell }
 import ./cells { Cells }
-import ./model { binds_and_trails, is_trailed }
-import ./state {
+import ./specs/model { binds_and_trails, is_trailed }
+import ./specs/state {
   argument_count, holds_terms, is_header, is_term, is_value, is_well_formed, may_hold, unbound,
 }
 import ./word { Word, arity_in, cells_in, unbind_each, value_at }
+
+part proofs/unifier
 
 // A functor cell that has to be put back.
 type Merge { address: Int, functor: Cell }
@@ -40,69 +42,6 @@ pub fn Unifier.new() -> Unifier { Unifier {} }
 
 // Whether no work is left over from an earlier call.
 pub spec fn Unifier.is_idle(self) -> Bool { @pending.is_empty() and @merges.is_empty() }
-
-// Whether each variable that this call has bound is listed, so that it can be unbound.
-spec fn Unifier.lists_bindings(self, cells: [Cell]) -> Bool {
-  opaque
-
-  holds_terms(@first_cells, cells)
-    and @first_trail.is_prefix_of(@trail)
-    and (every address in 0..cells.size {
-      if not is_header(@first_cells[address]) and cells[address] != @first_cells[address] {
-        if address < @boundary {
-          is_trailed(@trail, @first_trail.size, address)
-        } else {
-          @untrailed.has(address)
-        }
-      }
-    })
-    and (every at in @first_trail.size..@trail.size {
-      @trail[at] < min(@boundary, cells.size) and @first_cells[@trail[at]] == unbound(@trail[at])
-    })
-    and every address in @untrailed {
-      address < cells.size and @first_cells[address] == unbound(address)
-    }
-}
-
-// Whether each functor is in its place, or refers to a compound that has the same one.
-spec fn has_merges(first: [Cell], cells: [Cell], merges: [Merge]) -> Bool {
-  opaque
-
-  cells.size == first.size
-    and (every address in 0..cells.size {
-      if is_header(first[address]) and cells[address] != first[address] {
-        cells[address].is_reference()
-          and first.get(cells[address].address()) == first[address]
-          and any merge in merges { merge.address == address }
-      }
-    })
-    and every merge in merges {
-      first.get(merge.address) == merge.functor and is_header(merge.functor)
-    }
-}
-
-spec fn is_compound_in(cells: [Cell], term: Cell) -> Bool {
-  term.is_compound() and is_term(cells, term)
-}
-
-spec fn Unifier.is_under_way(self, cells: [Cell]) -> Bool {
-  is_well_formed(@first_cells)
-    and @lists_bindings(cells)
-    and has_merges(@first_cells, cells, @merges)
-    and every pair in @pending {
-      is_compound_in(@first_cells, pair.0) and is_compound_in(@first_cells, pair.1)
-    }
-}
-
-spec fn Unifier.continues(self, before: Unifier) -> Bool {
-  @first_cells == before.first_cells
-    and @first_trail == before.first_trail
-    and @boundary == before.boundary
-}
-
-spec fn have_same_functor(cells: [Cell], a: Int, b: Int) -> Bool {
-  0 <= a < cells.size and 0 <= b < cells.size and is_header(cells[a]) and cells[a] == cells[b]
-}
 
 pub spec fn Unifier.can_start(self, cells: [Cell], a: Cell, b: Cell) -> Bool {
   @is_idle()
@@ -240,15 +179,6 @@ inline fn Unifier.unify_arguments<W: Word>(
   true
 }
 
-proof fn arguments_have_values(first: [Cell], cells: [Cell], compound: Int, offset: Int) {
-  require is_well_formed(first), holds_terms(first, cells), 0 <= compound < first.size
-  require 1 <= offset <= argument_count(first[compound])
-  claim compound + offset < first.size and word.leads_down(cells, compound + offset)
-  claim is_term(first, state.resolved(cells, cells[compound + offset]))
-
-  state.terms_have_values(first, cells, cells[compound + offset])
-}
-
 inline fn Unifier.bind<W: Word>(edit self, edit cells: [W], address: Int, value: Cell) {
   spec before = cells_in(old cells)
   claim @continues(old self) and @merges == old @merges and @pending == old @pending
@@ -375,12 +305,4 @@ inline fn Unifier.representative<W: Word>(self, edit cells: [W], start: Int) -> 
   }
 
   address
-}
-
-// Whether the only cells that changed are functors that had been merged.
-spec fn Unifier.has_shortened(self, before: [Cell], after: [Cell]) -> Bool {
-  after.size == before.size == @first_cells.size and every address in 0..before.size {
-    after[address] == before[address]
-      or (is_header(@first_cells[address]) and before[address].is_pointer())
-  }
 }

@@ -2,7 +2,7 @@
 // holds addresses below 2^27, integers of 30 bits, names below 2^21 and arities below 256.
 
 import ./cell { Arity, Cell, Integer, Name, max_count }
-import ./state { has_value, resolved }
+import ./specs/state { has_value, resolved }
 
 pub type Narrow = distinct i32
 

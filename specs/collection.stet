@@ -1,7 +1,7 @@
 // What the claims mean by a collection. Nothing here is compiled.
 
-import ./cell { Cell }
-import ./choice { Choice }
+import ../cell { Cell }
+import ../choice { Choice }
 import ./compaction { has, is_compacted, live_below, origin, relocated }
 import ./model { Model, is_trailed }
 import ./reach { has_targets, is_closed, reached }

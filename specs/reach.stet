@@ -1,6 +1,6 @@
 // What the claims mean by the cells that a state can reach. Nothing here is compiled.
 
-import ./cell { Cell }
+import ../cell { Cell }
 import ./compaction { has }
 import ./state { State, argument_count }
 

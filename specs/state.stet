@@ -1,7 +1,7 @@
 // What the claims mean by a state of a search: some cells, and the terms that the engine holds in
 // them. Nothing here is compiled.
 
-import ./cell { Cell, max_count }
+import ../cell { Cell, max_count }
 
 pub spec data State { cells: List<Cell>, roots: List<Cell> }
 

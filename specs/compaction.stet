@@ -1,6 +1,6 @@
 // What the claims mean by sliding the live cells down. Nothing here is compiled.
 
-import ./cell { Cell }
+import ../cell { Cell }
 
 // Whether an address is in a set, which has a flag for each.
 pub spec fn has(set: [Bool], address: Int) -> Bool { 0 <= address < set.size and set[address] }

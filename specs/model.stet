@@ -1,7 +1,7 @@
 // A heap as the claims see it, and the states that its choices stand for. Nothing here is compiled.
 
-import ./cell { Cell }
-import ./choice { Choice }
+import ../cell { Cell }
+import ../choice { Choice }
 import ./state { State, holds_terms, is_header, is_term, is_well_formed, unbound }
 
 pub spec data Model {
