@@ -10,6 +10,7 @@ import ./specs/model { binds_and_trails, is_trailed }
 import ./specs/state {
   argument_count, holds_terms, is_header, is_term, is_value, is_well_formed, may_hold, unbound,
 }
+import ./specs/tree { Probe, Solution, are_equal, compound_at, has_layout, is_unification, solves }
 import ./word { Word, arity_in, cells_in, unbind_each, value_at }
 
 part proofs/unifier
@@ -140,12 +141,32 @@ inline fn Unifier.unify_arguments<W: Word>(
     if is_usable and is_header(@first_cells[address]) { cells[address] == (old cells)[address] }
   }
 
+  claim if is_usable {
+    every probe: Probe {
+      is_wanted = (old self).is_confirmed(probe, cells_in(old cells))
+        and probe.finds_same_arguments(a, b, 1, arity)
+      if result {
+        @is_confirmed(probe, cells_in(cells)) == is_wanted
+      } else {
+        not (is_wanted and probe.path.size == 0 and has_layout(probe.cells, @first_cells))
+      }
+    }
+  }
+
   // The last argument is pushed first, so that a long list doesn't pile up its heads.
   for offset in reverse 1..arity + 1 {
     invariant @continues(old self) and @merges == old @merges
     invariant if is_usable { @is_under_way(cells_in(cells)) }
     invariant every address in 0..cells.size {
       if is_usable and is_header(@first_cells[address]) { cells[address] == (old cells)[address] }
+    }
+
+    invariant if is_usable {
+      every probe: Probe {
+        @is_confirmed(probe, cells_in(cells))
+          == ((old self).is_confirmed(probe, cells_in(old cells))
+            and probe.finds_same_arguments(a, b, offset, arity))
+      }
     }
 
     proof if is_usable {
@@ -155,25 +176,57 @@ inline fn Unifier.unify_arguments<W: Word>(
 
     left = value_at(cells, a + offset)
     right = value_at(cells, b + offset)
-    prove if is_usable {
-      is_term(@first_cells, left)
-        and is_value(cells_in(cells), left)
-        and is_term(@first_cells, right)
-        and is_value(cells_in(cells), right)
+    if not @unify_values(edit cells, left, right) { return false }
+  }
+
+  true
+}
+
+inline fn Unifier.unify_values<W: Word>(
+  edit self,
+  edit cells: [W],
+  left: Cell,
+  right: Cell,
+) -> Bool {
+  spec before = cells_in(old cells)
+  spec is_usable = (old self).is_under_way(before)
+    and is_term(old @first_cells, left)
+    and is_value(before, left)
+    and is_term(old @first_cells, right)
+    and is_value(before, right)
+  claim @continues(old self) and @merges == old @merges
+  claim if is_usable { @is_under_way(cells_in(cells)) }
+  claim every address in 0..cells.size {
+    if is_usable and is_header(@first_cells[address]) { cells[address] == (old cells)[address] }
+  }
+
+  claim if is_usable {
+    every probe: Probe {
+      if result {
+        @is_confirmed(probe, cells_in(cells))
+          == ((old self).is_confirmed(probe, before) and probe.finds_same(left, right))
+      } else {
+        not (probe.finds_same(left, right)
+          and probe.path.size == 0
+          and has_layout(probe.cells, @first_cells))
+      }
+    }
+  }
+
+  if left == right { return true }
+  if binding_for(left, right) is some((variable, value)) {
+    proof if is_usable {
+      prove variable == unbound(variable.address())
+      tree.a_binding_is_an_equation(@first_cells, before, variable.address(), value)
     }
 
-    spec earlier = self
-    if left == right { continue }
-    if binding_for(left, right) is some((variable, value)) {
-      @bind(edit cells, variable.address(), value)
-    } else if left.is_pointer() and right.is_pointer() {
-      @pending.push((left, right))
-      prove if is_usable { @lists_bindings(cells_in(cells)) } by {
-        unfold earlier.lists_bindings(cells_in(cells))
-      }
-    } else {
-      return false
-    }
+    @bind(edit cells, variable.address(), value)
+  } else if left.is_pointer() and right.is_pointer() {
+    @pending.push((left, right))
+    prove if is_usable { @lists_bindings(before) } by { unfold (old self).lists_bindings(before) }
+  } else {
+    proof if is_usable { tree.a_clash_shows_at_the_top(@first_cells, left, right) }
+    return false
   }
 
   true

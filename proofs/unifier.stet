@@ -79,5 +79,24 @@ proof fn arguments_have_values(first: [Cell], cells: [Cell], compound: Int, offs
   claim compound + offset < first.size and word.leads_down(cells, compound + offset)
   claim is_term(first, state.resolved(cells, cells[compound + offset]))
 
+  claim every probe: Probe {
+    if probe.confirms(first, cells) {
+      probe.finds_same(unbound(compound + offset), state.resolved(cells, cells[compound + offset]))
+    }
+  }
+
   state.terms_have_values(first, cells, cells[compound + offset])
+  prove every probe: Probe {
+    if probe.confirms(first, cells) {
+      probe.finds_same(cells[compound + offset], state.resolved(cells, cells[compound + offset]))
+    }
+  } by {
+    tree.resolving_keeps_the_tree(probe, first, cells, cells[compound + offset])
+  }
+}
+
+// Whether a probe agrees with the bindings so far, and finds each pending pair to be the same.
+spec fn Unifier.is_confirmed(self, probe: Probe, cells: [Cell]) -> Bool {
+  probe.confirms(@first_cells, cells)
+    and every pair in @pending { probe.finds_same(pair.0, pair.1) }
 }
