@@ -11,6 +11,7 @@ import ./specs/collection { Search }
 import ./specs/compaction { live_below }
 import ./specs/model { Model }
 import ./specs/state { State, adds_compound, is_term, resolved, unbound }
+import ./specs/tree { Probe, are_equal, is_unification }
 import ./unifier { Unifier }
 
 part claims, collector
@@ -238,10 +239,20 @@ pub inline fn TermHeap.unify(edit self, a: Term, b: Term) -> Bool {
 
   claim if is_usable and not result { @model() == before }
 
+  // It makes the terms equal if that can be done, and binds no more than that takes.
+  claim if is_usable and result { are_equal(@cells.contents(), a.cell, b.cell) }
+  claim if is_usable {
+    is_unification(before.cells, @cells.contents(), a.cell, b.cell, result)
+  }
+
   left = @value_of(a)
   right = @value_of(b)
   is_unified = @unifier.unify(edit @cells, left, right)
-  proof if is_usable { model.binding_keeps_choices(before, @model()) }
+  proof if is_usable {
+    model.binding_keeps_choices(before, @model())
+    tree.unifying_values_unifies_terms(before.cells, @cells.contents(), a.cell, b.cell, is_unified)
+  }
+
   is_unified
 }
 

@@ -13,7 +13,7 @@ import ./specs/state {
 import ./specs/tree { Probe, Solution, are_equal, compound_at, has_layout, is_unification, solves }
 import ./word { Word, arity_in, cells_in, unbind_each, value_at }
 
-part proofs/unifier
+part proofs/unifier, proofs/matching
 
 // A functor cell that has to be put back.
 type Merge { address: Int, functor: Cell }
@@ -56,26 +56,31 @@ pub spec fn Unifier.can_start(self, cells: [Cell], a: Cell, b: Cell) -> Bool {
 // Unifies two resolved cells. If it returns false, nothing has changed.
 pub inline fn Unifier.unify(edit self, edit cells: Cells, a: Cell, b: Cell) -> Bool {
   spec before = (old cells).contents()
+  spec is_usable = (old cells).is_valid() and (old self).can_start(before, a, b)
   claim @boundary == old @boundary
-  claim if (old cells).is_valid() and (old self).can_start(before, a, b) {
+  claim if is_usable {
     @is_idle()
       and cells.is_valid()
       and binds_and_trails(before, cells.contents(), old @trail, @trail, @boundary)
       and (result or (cells.contents() == before and @trail == old @trail))
+      and is_unification(before, cells.contents(), a, b, result)
   }
 
   if a == b { return true }
   (variable, value) = binding_for(a, b) else {
+    proof if is_usable and tree.clash(a, b) { a_clash_has_no_solution(before, a, b) }
     if not (a.is_pointer() and b.is_pointer()) { return false }
     if cells.is_wide() { return @unify_compounds(edit cells.wide[..cells.size], a, b) }
     return @unify_compounds(edit cells.narrow[..cells.size], a, b)
   }
 
-  prove if (old self).can_start(before, a, b) {
-    before[variable.address()] == unbound(variable.address())
+  cells.set(variable.address(), value)
+  proof if is_usable {
+    prove before[variable.address()] == unbound(variable.address())
+    prove cells.contents() == before.with_item_at(variable.address(), value)
+    one_binding_is_a_unification(before, variable, value)
   }
 
-  cells.set(variable.address(), value)
   if variable.address() < @boundary { @trail.push(variable.address()) }
   true
 }
@@ -110,15 +115,32 @@ fn Unifier.unify_compounds<W: Word>(edit self, edit cells: [W], a: Cell, b: Cell
     @is_idle()
       and binds_and_trails(before, cells_in(cells), old @trail, @trail, @boundary)
       and (result or (cells_in(cells) == before and @trail == old @trail))
+      and is_unification(before, cells_in(cells), a, b, result)
   }
 
+  proof if is_usable { equal_pointers_have_equal_parts(before, a, b) }
   if cells[a.address()].cell() != cells[b.address()].cell() { return false }
   (@first_cells, @first_trail) = (proof_only(before), proof_only(@trail))
   trail_start = @trail.size
   @untrailed.clear()
   prove if is_usable { @is_under_way(before) }
-  is_unified = @unify_arguments(edit cells, a.address(), b.address(), arity_in(cells, a))
-    and (@pending.is_empty() or @unify_pending(edit cells, a.address(), b.address()))
+  is_matched = @unify_arguments(edit cells, a.address(), b.address(), arity_in(cells, a))
+  spec matching = self
+  spec matched = cells_in(cells)
+  is_unified =
+    is_matched and (@pending.is_empty() or @unify_pending(edit cells, a.address(), b.address()))
+  proof if is_usable {
+    if is_matched and matching.pending.is_empty() {
+      one_match_is_enough(matching, matched, a.address(), b.address())
+    }
+
+    if is_matched {
+      matching_is_a_unification(matching, matched, self, cells_in(cells), a, b, is_unified)
+    } else {
+      a_mismatch_has_no_solution(before, a, b)
+    }
+  }
+
   prove if is_usable { @is_under_way(cells_in(cells)) and @merges.is_empty() }
   if not is_unified { @undo(edit cells, trail_start) }
   is_unified
@@ -254,25 +276,123 @@ fn Unifier.unify_pending<W: Word>(edit self, edit cells: [W], a: Int, b: Int) ->
     and have_same_functor(old @first_cells, a, b)
   claim @continues(old self) and @merges.is_empty() and (@pending.is_empty() or not result)
   claim if is_usable { @is_under_way(cells_in(cells)) }
+  claim if is_usable and (old self).has_matched(cells_in(old cells), a, b) {
+    @finishes(cells_in(cells), old self, cells_in(old cells), a, b, result)
+  }
 
+  spec start = Stage { unifier: self, cells: cells_in(cells), a, b }
+  spec var matches: List<(Int, Int)> = [(a, b)]
+  spec is_started = is_usable and @has_matched(cells_in(cells), a, b)
+  proof if is_started { matching_starts(start) }
   var from = a, to = b, is_unified = true
-  while is_unified and @pending.pop() is some((left, right)) {
+  while is_unified and not @pending.is_empty() {
     invariant @continues(old self)
     invariant if is_usable { @is_under_way(cells_in(cells)) }
     invariant if is_usable and is_unified {
       have_same_functor(@first_cells, from, to) and cells[from].cell() == @first_cells[from]
     }
 
-    if from != to { @merge(edit cells, from, to) }
-    from = @representative(edit cells, left.address())
-    to = @representative(edit cells, right.address())
-    functor = cells[from].cell()
-    is_unified = from == to
-      or (functor == cells[to].cell() and @unify_arguments(edit cells, from, to, functor.arity()))
+    invariant if is_started {
+      if is_unified {
+        start.leads_to(self, cells_in(cells), matches, from, to)
+      } else {
+        start.has_no_solution()
+      }
+    }
+
+    spec earlier = Stage { unifier: self, cells: cells_in(cells), a: from, b: to }
+    (from, to) = @next_pair(edit cells, from, to)
+    spec found = Stage { unifier: self, cells: cells_in(cells), a: from, b: to }
+    proof if is_started { finding_a_pair(start, earlier, found, matches) }
+    is_unified = @match_pair(edit cells, from, to)
+    proof if is_started {
+      if is_unified {
+        matching_a_pair(start, found, self, cells_in(cells), matches)
+      } else {
+        failing_to_match(start, found, matches)
+      }
+    }
+
+    spec matches = if from == to { matches } else { matches + [(from, to)] }
   }
 
+  spec merged = cells_in(cells)
+  spec last = self
   @restore_functors(edit cells)
+  proof if is_started {
+    same_bindings(@first_cells, merged, cells_in(cells))
+    if is_unified { matching_ends(start, last, merged, matches, from, to) }
+  }
+
   is_unified
+}
+
+// Merges the last pair of compounds, and returns those that now stand for the next pending pair.
+inline fn Unifier.next_pair<W: Word>(edit self, edit cells: [W], from: Int, to: Int) -> (Int, Int) {
+  spec earlier = Stage { unifier: old self, cells: cells_in(old cells), a: from, b: to }
+  spec is_usable = (old self).is_under_way(earlier.cells)
+    and have_same_functor(old @first_cells, from, to)
+    and earlier.cells[from] == (old @first_cells)[from]
+  claim @continues(old self)
+  claim if is_usable {
+    @is_under_way(cells_in(cells)) and @are_unmerged(cells_in(cells), result.0, result.1)
+  }
+
+  claim if is_usable {
+    takes_a_pair(earlier, Stage { unifier: self, cells: cells_in(cells), a: result.0, b: result.1 })
+  }
+
+  (left, right) = @pending.pop() else panic("a pair is pending")
+  prove if is_usable { @lists_bindings(earlier.cells) } by {
+    unfold (old self).lists_bindings(earlier.cells)
+  }
+
+  prove if is_usable {
+    @is_under_way(earlier.cells)
+      and is_compound_in(@first_cells, left)
+      and is_compound_in(@first_cells, right)
+      and tree.are_compounds(@first_cells, left.address(), right.address())
+  }
+
+  if from != to { @merge(edit cells, from, to) }
+  spec merged = cells_in(cells)
+  prove if is_usable {
+    @is_under_way(merged) and keeps_bindings(@first_cells, earlier.cells, merged)
+  }
+
+  a = @representative(edit cells, left.address())
+  spec shortened = cells_in(cells)
+  prove if is_usable {
+    @is_under_way(shortened)
+      and @has_shortened(merged, shortened)
+      and @are_unmerged(shortened, a, a)
+  }
+
+  b = @representative(edit cells, right.address())
+  proof if is_usable {
+    prove @has_shortened(shortened, cells_in(cells)) and @are_unmerged(cells_in(cells), a, b)
+    tracing_a_pair(earlier, Stage { unifier: self, cells: cells_in(cells), a, b }, left, right)
+  }
+
+  (a, b)
+}
+
+inline fn Unifier.match_pair<W: Word>(edit self, edit cells: [W], a: Int, b: Int) -> Bool {
+  spec found = Stage { unifier: old self, cells: cells_in(old cells), a, b }
+  spec is_usable =
+    (old self).is_under_way(found.cells) and (old self).are_unmerged(found.cells, a, b)
+  claim @continues(old self)
+  claim if is_usable {
+    @is_under_way(cells_in(cells)) and @are_unmerged(cells_in(cells), a, b)
+  }
+
+  claim if is_usable and result { @first_cells[a] == @first_cells[b] }
+  claim if is_usable {
+    if result { found.is_matched_by(self, cells_in(cells)) } else { found.is_mismatch() }
+  }
+
+  functor = cells[a].cell()
+  a == b or (functor == cells[b].cell() and @unify_arguments(edit cells, a, b, functor.arity()))
 }
 
 inline fn Unifier.merge<W: Word>(edit self, edit cells: [W], from: Int, to: Int) {
@@ -283,6 +403,12 @@ inline fn Unifier.merge<W: Word>(edit self, edit cells: [W], from: Int, to: Int)
       and have_same_functor(@first_cells, from, to)
       and before[from] == @first_cells[from] {
     @is_under_way(cells_in(cells))
+      and keeps_bindings(@first_cells, before, cells_in(cells))
+      and every probe: Probe {
+        if confirms_merges(probe, @first_cells, before) and finds_same_compounds(probe, from, to) {
+          confirms_merges(probe, @first_cells, cells_in(cells))
+        }
+      }
   }
 
   @merges.push(Merge { address: from, functor: cells[from].cell() })
@@ -294,9 +420,7 @@ inline fn Unifier.restore_functors<W: Word>(edit self, edit cells: [W]) {
   spec is_usable = (old self).is_under_way(before)
   claim identical(self, Unifier { ..old self, merges: [] })
   claim if is_usable {
-    @is_under_way(cells_in(cells)) and every address in 0..cells.size {
-      is_header(@first_cells[address]) or cells[address].cell() == before[address]
-    }
+    @is_under_way(cells_in(cells)) and keeps_bindings(@first_cells, before, cells_in(cells))
   }
 
   for done, merge in @merges {
@@ -344,12 +468,17 @@ inline fn Unifier.representative<W: Word>(self, edit cells: [W], start: Int) -> 
     have_same_functor(@first_cells, start, result) and cells[result].cell() == @first_cells[result]
   }
 
+  claim if is_usable {
+    finds_merged(@first_cells, before, cells_in(cells), start, result)
+  }
+
   var address = start
   while cells[address].cell().is_pointer() {
     invariant if is_usable {
       @has_shortened(before, cells_in(cells))
         and has_merges(@first_cells, cells_in(cells), @merges)
         and have_same_functor(@first_cells, start, address)
+        and finds_merged(@first_cells, before, cells_in(cells), start, address)
     }
 
     next = cells[cells[address].cell().address()].cell()

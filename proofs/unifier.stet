@@ -65,6 +65,12 @@ spec fn have_same_functor(cells: [Cell], a: Int, b: Int) -> Bool {
   0 <= a < cells.size and 0 <= b < cells.size and is_header(cells[a]) and cells[a] == cells[b]
 }
 
+spec fn Unifier.are_unmerged(self, cells: [Cell], a: Int, b: Int) -> Bool {
+  tree.are_compounds(@first_cells, a, b)
+    and cells.get(a) == @first_cells[a]
+    and cells.get(b) == @first_cells[b]
+}
+
 // Whether the only cells that changed are functors that had been merged.
 spec fn Unifier.has_shortened(self, before: [Cell], after: [Cell]) -> Bool {
   after.size == before.size == @first_cells.size and every address in 0..before.size {

@@ -220,3 +220,30 @@ pub proof fn equal_parts_make_equal_compounds(probe: Probe, layout: [Cell], a: I
   unfold at_path(probe.cells, compound_at(a), probe.path)
   unfold at_path(probe.cells, compound_at(b), probe.path)
 }
+
+pub proof fn unifying_values_unifies_terms(
+  before: [Cell],
+  after: [Cell],
+  a: Cell,
+  b: Cell,
+  is_unified: Bool,
+) {
+  require is_well_formed(before), is_well_formed(after), is_term(before, a), is_term(before, b)
+  require is_unification(before, after, resolved(before, a), resolved(before, b), is_unified)
+  claim is_unification(before, after, a, b, is_unified)
+  claim if is_unified { are_equal(after, a, b) }
+
+  prove every probe: Probe {
+    if probe.confirms(before, before) {
+      probe.finds_same(a, resolved(before, a)) and probe.finds_same(b, resolved(before, b))
+    }
+  } by {
+    resolving_keeps_the_tree(probe, before, before, a)
+    resolving_keeps_the_tree(probe, before, before, b)
+  }
+
+  prove is_unification(before, after, a, b, is_unified)
+
+  cells_solve_themselves(after)
+  prove solves(Solution { cells: after }.cells, after)
+}
