@@ -25,6 +25,12 @@ pub fn TermHeap.collect(edit self, edit roots: [Term]) -> ignorable Collection {
     @is_valid() and @owns_all(roots) and @search(roots).is_collected(before)
   }
 
+  claim if is_usable {
+    every number in 0..@choices.size + 1 {
+      look_the_same(before.state(number), @search(roots).state(number))
+    }
+  }
+
   claim result.cells_freed == old @size() - @size()
   claim @epoch > old @epoch and every root in old roots { (old self).is_current(root) }
 
@@ -46,6 +52,15 @@ pub fn TermHeap.collect(edit self, edit roots: [Term]) -> ignorable Collection {
   for edit root in roots { root = @term_of(forwarding.moved(root.cell)) }
   proof if is_usable {
     collection.collecting_keeps_every_state(before, reset, sifted, @search(roots))
+    prove every number in 0..@choices.size + 1 {
+      look_the_same(before.state(number), @search(roots).state(number))
+    } by {
+      appearance.a_moved_copy_looks_the_same(
+        before.state(number),
+        @search(roots).state(number),
+        before.live_from(0),
+      )
+    }
   }
 
   // Choices and roots count too, since a collection visits each even if they hold no cells.

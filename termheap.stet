@@ -7,6 +7,7 @@ import ./cells { Cells }
 import ./choice { Choice }
 import ./forwarding { Forwarding, block_size }
 import ./marks { Marks }
+import ./specs/appearance { look_the_same }
 import ./specs/collection { Search }
 import ./specs/compaction { live_below }
 import ./specs/model { Model }
