@@ -16,7 +16,7 @@ spec fn TermHeap.search(self, roots: [Term]) -> Search {
 }
 
 // The current state, for an engine that holds these terms.
-spec fn TermHeap.state(self, roots: [Term]) -> State {
+internal spec fn TermHeap.state(self, roots: [Term]) -> State {
   State { cells: @cells.contents(), roots: roots.map(root => root.cell) }
 }
 
@@ -37,6 +37,18 @@ pub spec fn TermHeap.owns(self, term: Term) -> Bool {
 pub spec fn TermHeap.owns_all(self, terms: [Term]) -> Bool {
   every term in terms { @owns(term) }
 }
+
+// The state that a choice stands for, and what it says to try then.
+internal spec fn TermHeap.saved(self, choice: Int) -> State { @model().saved(choice) }
+
+internal spec fn TermHeap.alternative(self, choice: Int) -> Int? {
+  @choices.get(choice)?.alternative
+}
+
+// Whether a term is a handle from before the latest backtrack or collection.
+internal spec fn TermHeap.has_expired(self, term: Term) -> Bool { 0 <= term.epoch < @epoch }
+
+internal spec fn Term.is_handle(self) -> Bool { @cell.is_pointer() }
 
 // Whether this heap is valid, and differs from `before` only by new cells. So its choices stand for
 // the same states, and it still owns the same terms.

@@ -1,0 +1,130 @@
+// Laws about whole searches. This file is only here for its proofs, and users can't import it.
+
+import ./specs/appearance { look_the_same }
+import ./termheap { Arity, Integer, Name, Term, TermHeap }
+
+// Any call that an engine can make. It holds its terms in a list, and a step adds the one it makes.
+pub type Step =
+  | atom(Name)
+  | integer(Integer)
+  | variable
+  | compound(Name, Size)  // Its arguments are the terms from this one on.
+  | fresh_compound(Name, Arity)
+  | argument(Size, Int)
+  | duplicate(Size)
+  | forget(Size)
+  | unify(Size, Size)
+  | push_choice(Int, Size)  // It saves the terms from this one on.
+  | backtrack
+  | cut(Size)
+  | collect
+
+// Takes a step, but neither backtracks to the oldest `keep` choices nor cuts them.
+pub fn take_step(edit heap: TermHeap, edit terms: List<Term>, step: Step, keep: Size) {
+  spec is_usable =
+    (old heap).is_valid() and (old heap).owns_all(old terms) and keep <= (old heap).choice_count()
+  claim if is_usable {
+    heap.is_valid() and heap.owns_all(terms) and keep <= heap.choice_count()
+  }
+
+  claim every choice in 0..keep {
+    if is_usable {
+      look_the_same((old heap).saved(choice), heap.saved(choice))
+        and heap.alternative(choice) == (old heap).alternative(choice)
+    }
+  }
+
+  claim every term: Term {
+    if (old heap).has_expired(term) { heap.has_expired(term) }
+  }
+
+  prove every choice in 0..keep { look_the_same(heap.saved(choice), heap.saved(choice)) } by {
+    appearance.a_state_looks_like_itself(heap.saved(choice))
+  }
+
+  match step {
+    :atom(name) => terms.push(Term.atom(name))
+    :integer(value) => terms.push(Term.integer(value))
+    :variable => terms.push(heap.variable())
+    :compound(name, first) => terms.push(heap.compound(name, terms[first..]))
+    :fresh_compound(name, arity) => terms.push(heap.fresh_compound(name, arity))
+    :argument(at, index) => terms.push(heap.argument(terms[at], index))
+    :duplicate(at) => terms.push(terms[at])
+    :forget(at) => _ = terms.remove(at)
+    :unify(a, b) => _ = heap.unify(terms[a], terms[b])
+    :push_choice(alternative, first) => heap.push_choice(alternative, terms[first..])
+    :backtrack => if heap.choice_count() > keep { _ = heap.backtrack(edit terms) }
+    :cut(count) => heap.cut(max(count, keep))
+    :collect => heap.collect(edit terms)
+  }
+}
+
+// An engine that uses only the terms that it was given last always has a valid heap.
+pub fn start_and_search(steps: [Step]) -> (TermHeap, List<Term>) {
+  claim result.0.is_valid() and result.0.owns_all(result.1)
+
+  var heap = TermHeap.new(), terms = List<Term>()
+  for step in steps {
+    invariant heap.is_valid() and heap.owns_all(terms)
+
+    take_step(edit heap, edit terms, step, keep: 0)
+  }
+
+  (heap, terms)
+}
+
+// A choice comes back just as it was saved, whatever happens meanwhile and whenever collections do.
+pub fn save_and_come_back(
+  edit heap: TermHeap,
+  edit terms: List<Term>,
+  alternative: Int,
+  steps: [Step],
+) -> Int? {
+  spec first = (old heap).state(old terms)
+  spec is_usable = (old heap).is_valid() and (old heap).owns_all(old terms)
+  claim if is_usable {
+    result == alternative and look_the_same(first, heap.state(terms))
+  }
+
+  choice = heap.choice_count()
+  heap.push_choice(alternative, terms)
+  proof appearance.a_state_looks_like_itself(first)
+  for step in steps {
+    invariant if is_usable {
+      heap.is_valid()
+        and heap.owns_all(terms)
+        and choice < heap.choice_count()
+        and heap.alternative(choice) == alternative
+        and look_the_same(first, heap.saved(choice))
+    }
+
+    spec earlier = heap.saved(choice)
+    take_step(edit heap, edit terms, step, keep: choice + 1)
+    proof if is_usable {
+      appearance.looks_carry_over(first, earlier, heap.saved(choice))
+    }
+  }
+
+  heap.cut(choice + 1)
+  heap.backtrack(edit terms)
+}
+
+// A handle that was held across a collection or a backtrack never becomes current again.
+pub fn hold_and_go_on(
+  edit heap: TermHeap,
+  edit terms: List<Term>,
+  held: Term,
+  is_collected: Bool,
+  steps: [Step],
+) {
+  spec expires =
+    (old heap).owns(held) and held.is_handle() and (is_collected or (old heap).choice_count() > 0)
+  claim if expires { not heap.is_current(held) }
+
+  if is_collected { heap.collect(edit terms) } else { _ = heap.backtrack(edit terms) }
+  for step in steps {
+    invariant if expires { heap.has_expired(held) }
+
+    take_step(edit heap, edit terms, step, keep: 0)
+  }
+}

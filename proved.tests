@@ -1,0 +1,41 @@
+// The laws are about calls that return, so this shows that a search of every kind of step does.
+
+import ./tests/helpers { show }
+
+const opening: List<Step> = [
+  :variable,
+  :fresh_compound('z', 9),
+  :forget(1),
+  :variable,
+  :compound('f', 0),
+]
+
+const detour: List<Step> = [
+  :atom('a'),
+  :integer(1 << 40),
+  :compound('f', 3),
+  :unify(2, 5),
+  :push_choice(2, 2),
+  :argument(2, 1),
+  :duplicate(0),
+  :collect,
+  :push_choice(3, 0),
+  :cut(2),
+  :backtrack,
+  :backtrack,
+  :collect,
+]
+
+test "a choice comes back as it was saved, after a step of every kind" {
+  var (heap, terms) = start_and_search(opening)
+  expect save_and_come_back(edit heap, edit terms, 1, detour) == 1
+  expect show(heap, terms) == "_0 _1 f(_0,_1)" and heap.size() == 5
+}
+
+test "a handle stays expired after a step of every kind" {
+  var (heap, terms) = start_and_search(opening)
+  heap.push_choice(0, terms)
+  held = terms[0]
+  hold_and_go_on(edit heap, edit terms, held, is_collected: each(false, true), steps: detour)
+  expect not heap.is_current(held)
+}
