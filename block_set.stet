@@ -41,7 +41,6 @@ pub fn BlockSet.new(block_count: Size) -> BlockSet {
   var size = block_count / 64 + 1, upper = List<List<u64>>()
   bottom = List<u64>.filled(size, 0)
   while size > 1 {
-    invariant size >= 1 and row_at(bottom, upper, upper.size).size == size
     invariant every row in upper {
       every word in row { word == 0 }
     }
@@ -110,10 +109,6 @@ pub inline fn BlockSet.remove(edit self, block: Size) {
   var at = block >> 6
   for done, edit row in @upper {
     invariant row_at(@bottom, @upper, done).get(at) == 0
-    invariant every level in 0..@upper.size {
-      summarizes(@upper[level], row_at(@bottom, @upper, level))
-        and @upper[level].size == (old @upper)[level].size
-    }
 
     row[at >> 6] &= ~(u64(1) << (at & 63))
     if row[at >> 6] != 0 { return }

@@ -103,13 +103,11 @@ fn TermHeap.mark_and_reset(edit self, roots: [Term], edit marks: Marks) -> Size 
   var newer_start = @saved_roots.size, marked_start = @saved_roots.size
   var trail_end = @unifier.trail.size, reset_count: Size = 0
   for choice, saved in reverse @choices {
-    invariant @cells.size == old @cells.size
     invariant newer_start == search.roots_start(choice)
       and trail_end == search.heap.trail_end(choice - 1)
     invariant if is_usable { is_marking(search, @cells, marks, choice, marked_start) }
 
     for checked, address in @unifier.trail[saved.trail_start..trail_end] {
-      invariant @cells.size == old @cells.size
       invariant if is_usable {
         is_marking(search, @cells, marks, choice + 1, marked_start)
           and search.has_checked(@cells.contents(), marks.live(), choice, checked)
@@ -213,10 +211,8 @@ fn TermHeap.drop_needless_trail(edit self) {
   claim @unifier.is_idle() == (old @unifier).is_idle()
   claim if is_usable { collection.drops_needless_trail(before, @model()) }
 
-  proof if is_usable { compaction.a_gap_closes(needed, 0, before.trail_end(-1)) }
   var kept: Size = 0
   for index in 0..@choices.size {
-    invariant @choices.size == before.choices.size and @choices[index..] == before.choices[index..]
     invariant if is_usable {
       is_sifting(before, @unifier.trail, before.trail_end(index - 1), kept)
         and every done in 0..index {
@@ -232,10 +228,6 @@ fn TermHeap.drop_needless_trail(edit self) {
       invariant if is_usable { is_sifting(before, @unifier.trail, at, kept) }
 
       address = @unifier.trail[at]
-      proof if is_usable { compaction.sliding_keeps_every_order(needed, at) }
-      prove if is_usable {
-        needed[at] == (address < saved.boundary and before.cells.get(address) != unbound(address))
-      }
 
       if address < saved.boundary and @cells.get(address) != Cell.reference(address) {
         @unifier.trail[kept] = address

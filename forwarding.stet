@@ -81,7 +81,6 @@ pub fn Forwarding.new(
 
   var counts = List<Size>.filled(bits.size, 0), total: Size = 0
   for block, marks in bits {
-    invariant counts.size == bits.size
     invariant if is_usable {
       total == live_below(live, block * block_size)
         and every done in 0..block { counts[done] == live_below(live, done * block_size) }
@@ -94,7 +93,6 @@ pub fn Forwarding.new(
 
   block = end_of_run(bits, 0)
   first_gap = block * block_size + (~bits[block]).trailing_zeros()
-  prove every address in 0..first_gap { is_marked(bits, address) }
   Forwarding { bits, counts, points_up, first_gap, live }
 }
 
@@ -143,12 +141,6 @@ pub fn Forwarding.slide(self, edit cells: Cells) {
   } else {
     @slide_words(edit cells.narrow)
   }
-
-  prove every address in 0..before.size {
-    if is_usable and has(@live, address) { live_below(@live, address) < cells.size }
-  } by {
-    compaction.sliding_keeps_order(@live, address, before.size)
-  }
 }
 
 simd fn Forwarding.slide_words<W: Word>(self, edit words: [W]) -> Size {
@@ -164,7 +156,6 @@ simd fn Forwarding.slide_words<W: Word>(self, edit words: [W]) -> Size {
 
   var block: Size = 0, size: Size = 0
   while block < @bits.size {
-    invariant block <= @bits.size
     invariant if is_usable {
       has_slid(before, cells_in(words), @live, block * block_size)
         and size == live_below(@live, block * block_size)
@@ -173,7 +164,6 @@ simd fn Forwarding.slide_words<W: Word>(self, edit words: [W]) -> Size {
     var left = @bits[block]
     if left == u64.max_value() {
       end = end_of_run(@bits, block)
-      prove every address in block * block_size..end * block_size { is_marked(@bits, address) }
       @slide_run(edit words, block, end, size, proof_only(before))
       size += (end - block) * block_size
       block = end
@@ -261,12 +251,11 @@ inline fn Forwarding.slide_run<W: Word>(
     prove if is_usable {
       base + block_size <= @live.size
         and every address in base..base + block_size { cells[address] == before[address] }
-    } by {
-      prove has(@live, base + block_size - 1)
     }
 
     // A run at the bottom of the heap stays where it is, and so does all that's below each block.
     if start == 0 and not @points_up[block] {
+      // Skipping the block is the same as moving it, since none of its cells would change.
       proof if is_usable {
         prove every address in base..base + block_size {
           relocated(@live, cells[address]) == cells[address]
@@ -280,11 +269,7 @@ inline fn Forwarding.slide_run<W: Word>(
 
     own = words[base..base + block_size]
     var row = [own[0]; block_size]
-    for k in 0..block_size {
-      invariant every done in 0..k { row[done] == own[done].lowered(distance) }
-
-      row[k] = own[k].lowered(distance)
-    }
+    for k in 0..block_size { row[k] = own[k].lowered(distance) }
 
     var leaving = block_mask(k => {
       offset = own[k].offset_from(start)

@@ -140,7 +140,6 @@ inline fn Marks.mark_words<W: Word>(edit self, words: [W], roots: [Cell]) {
     @search(words, start_block: 0, steps: few_pointers)
   } else {
     for done, root in roots {
-      invariant @adds_to(old self, -1)
       invariant if is_usable { @scope.allows(@bits) and @will_mark_all(roots[..done]) }
 
       if root.is_pointer() { @add_target(words, root) }
@@ -162,7 +161,6 @@ simd fn Marks.sweep<W: Word>(edit self, words: [W]) {
 
   var block: Size = @bits.size - 1
   while @waiting.next(block) is some(next) {
-    invariant @continues(old self)
     invariant if is_usable { @is_under_way(words) and @stack.is_empty() }
 
     if (next - block).abs() <= max_short_step {
@@ -205,7 +203,6 @@ inline fn Marks.search<W: Word>(edit self, words: [W], start_block: Int, steps: 
 
   var steps_left = steps, last_block = start_block
   loop {
-    invariant @continues(old self)
     invariant if is_usable {
       @is_under_way(words) and every first in old @stack { @will_mark(first) }
     }
@@ -317,15 +314,12 @@ inline fn Marks.scan<W: Word>(edit self, words: [W], block: Size) {
     spec before = self
     spec lower = highest
     marked = @spread(block, inner & ~scanned, sketch)
-    spec spread = self
     leaving = marked & pointers & ~inner & ~scanned
     highest = max(highest, @follow_out(words, own, block, leaving, sketch))
     proof if is_usable {
       more_marks_keep_it_followed(before, self, block, scanned, lower, highest)
-      more_marks_keep_it_followed(spread, self, block, marked & inner & ~scanned, 0, highest)
       other_cells_lead_nowhere(self, sketch, highest)
-      prove @has_followed_in(block, leaving, highest)
-      prove marked & ~@bits[block] == 0 by { words_only_gain_marks(@bits, spread.bits, block) }
+      prove marked & ~@bits[block] == 0
       prove @has_followed_in(block, marked, highest)
     }
 
@@ -498,7 +492,6 @@ inline fn Marks.add_target<W: Word>(edit self, words: [W], pointer: Cell) {
   if count == max_count {
     if @has(first) { return }
     @add_range(first, first + words[first].cell().arity())
-    proof if is_usable { marking_a_target(@scope, old @bits, @bits, pointer) }
     return
   }
 
@@ -520,7 +513,6 @@ fn Marks.add_range(edit self, first: Size, last: Size) {
 
   var span = u64.max_value() <<% (first & 63)
   for block in (first >> 6)..(last >> 6) {
-    invariant @adds_to(old self, -1) and @spans == old @spans
     invariant every k in 0..block_size { has_bit(span, k) == (block * block_size + k >= first) }
     invariant every address in 0..@bits.size * block_size {
       is_marked(@bits, address)

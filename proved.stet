@@ -38,10 +38,6 @@ pub fn take_step(edit heap: TermHeap, edit terms: List<Term>, step: Step, keep: 
     if (old heap).has_expired(term) { heap.has_expired(term) }
   }
 
-  prove every choice in 0..keep { look_the_same(heap.saved(choice), heap.saved(choice)) } by {
-    appearance.a_state_looks_like_itself(heap.saved(choice))
-  }
-
   match step {
     :atom(name) => terms.push(Term.atom(name))
     :integer(value) => terms.push(Term.integer(value))
@@ -64,11 +60,7 @@ pub fn start_and_search(steps: [Step]) -> (TermHeap, List<Term>) {
   claim result.0.is_valid() and result.0.owns_all(result.1)
 
   var heap = TermHeap.new(), terms = List<Term>()
-  for step in steps {
-    invariant heap.is_valid() and heap.owns_all(terms)
-
-    take_step(edit heap, edit terms, step, keep: 0)
-  }
+  for step in steps { take_step(edit heap, edit terms, step, keep: 0) }
 
   (heap, terms)
 }
@@ -88,7 +80,6 @@ pub fn save_and_come_back(
 
   choice = heap.choice_count()
   heap.push_choice(alternative, terms)
-  proof appearance.a_state_looks_like_itself(first)
   for step in steps {
     invariant if is_usable {
       heap.is_valid()

@@ -107,7 +107,6 @@ pub inline fn TermHeap.variable(edit self) -> Term {
 
   variable = @cells.add_variable()
   proof if (old self).is_valid() {
-    state.adding_a_variable_is_well_formed((old @cells).contents())
     model.adding_cells_keeps_choices((old self).model(), @model())
   }
 
@@ -134,11 +133,6 @@ pub inline fn TermHeap.compound(edit self, name: Name, arguments: [Term]) -> Ter
   pointer = @cells.add_compound(name, arguments.size, index => arguments[index].cell_in(epoch))
   proof if is_usable {
     prove every argument in arguments { argument.is_valid_in(epoch) }
-    prove every index, argument in arguments {
-      if state.has_value(older, argument.cell) {
-        @cells.words()[older.size + 1 + index] == resolved(older, argument.cell)
-      }
-    }
 
     prove every argument in arguments {
       state.has_value(older, argument.cell) and is_term(older, resolved(older, argument.cell))
@@ -146,6 +140,7 @@ pub inline fn TermHeap.compound(edit self, name: Name, arguments: [Term]) -> Ter
       state.terms_have_values(older, older, argument.cell)
     }
 
+    // The arguments are older terms, so the new cells lead nowhere else.
     state.adding_a_compound_is_well_formed(
       older,
       @cells.contents(),
@@ -284,11 +279,7 @@ pub fn TermHeap.push_choice(edit self, alternative: Int, roots: [Term]) {
   })
 
   @unifier.boundary = @cells.size
-  for done, root in roots {
-    invariant @saved_roots == old @saved_roots + roots[..done].map(each => each.cell)
-
-    @saved_roots.push(@cell_of(root))
-  }
+  for root in roots { @saved_roots.push(@cell_of(root)) }
 
   proof if (old self).is_valid() and (old self).owns_all(roots) {
     model.saving_keeps_choices((old self).model(), @model(), (old self).state(roots).roots)

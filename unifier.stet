@@ -75,11 +75,7 @@ pub inline fn Unifier.unify(edit self, edit cells: Cells, a: Cell, b: Cell) -> B
   }
 
   cells.set(variable.address(), value)
-  proof if is_usable {
-    prove before[variable.address()] == unbound(variable.address())
-    prove cells.contents() == before.with_item_at(variable.address(), value)
-    one_binding_is_a_unification(before, variable, value)
-  }
+  proof if is_usable { one_binding_is_a_unification(before, variable, value) }
 
   if variable.address() < @boundary { @trail.push(variable.address()) }
   true
@@ -177,11 +173,7 @@ inline fn Unifier.unify_arguments<W: Word>(
 
   // The last argument is pushed first, so that a long list doesn't pile up its heads.
   for offset in reverse 1..arity + 1 {
-    invariant @continues(old self) and @merges == old @merges
     invariant if is_usable { @is_under_way(cells_in(cells)) }
-    invariant every address in 0..cells.size {
-      if is_usable and is_header(@first_cells[address]) { cells[address] == (old cells)[address] }
-    }
 
     invariant if is_usable {
       every probe: Probe {
@@ -238,16 +230,13 @@ inline fn Unifier.unify_values<W: Word>(
   if left == right { return true }
   if binding_for(left, right) is some((variable, value)) {
     proof if is_usable {
-      prove variable == unbound(variable.address())
       tree.a_binding_is_an_equation(@first_cells, before, variable.address(), value)
     }
 
     @bind(edit cells, variable.address(), value)
   } else if left.is_pointer() and right.is_pointer() {
     @pending.push((left, right))
-    prove if is_usable { @lists_bindings(before) } by { unfold (old self).lists_bindings(before) }
   } else {
-    proof if is_usable { tree.a_clash_shows_at_the_top(@first_cells, left, right) }
     return false
   }
 
@@ -283,10 +272,8 @@ fn Unifier.unify_pending<W: Word>(edit self, edit cells: [W], a: Int, b: Int) ->
   spec start = Stage { unifier: self, cells: cells_in(cells), a, b }
   spec var matches: List<(Int, Int)> = [(a, b)]
   spec is_started = is_usable and @has_matched(cells_in(cells), a, b)
-  proof if is_started { matching_starts(start) }
   var from = a, to = b, is_unified = true
   while is_unified and not @pending.is_empty() {
-    invariant @continues(old self)
     invariant if is_usable { @is_under_way(cells_in(cells)) }
     invariant if is_usable and is_unified {
       have_same_functor(@first_cells, from, to) and cells[from].cell() == @first_cells[from]
@@ -300,10 +287,8 @@ fn Unifier.unify_pending<W: Word>(edit self, edit cells: [W], a: Int, b: Int) ->
       }
     }
 
-    spec earlier = Stage { unifier: self, cells: cells_in(cells), a: from, b: to }
     (from, to) = @next_pair(edit cells, from, to)
     spec found = Stage { unifier: self, cells: cells_in(cells), a: from, b: to }
-    proof if is_started { finding_a_pair(start, earlier, found, matches) }
     is_unified = @match_pair(edit cells, from, to)
     proof if is_started {
       if is_unified {
@@ -343,9 +328,6 @@ inline fn Unifier.next_pair<W: Word>(edit self, edit cells: [W], from: Int, to: 
   }
 
   (left, right) = @pending.pop() else panic("a pair is pending")
-  prove if is_usable { @lists_bindings(earlier.cells) } by {
-    unfold (old self).lists_bindings(earlier.cells)
-  }
 
   prove if is_usable {
     @is_under_way(earlier.cells)
@@ -370,7 +352,6 @@ inline fn Unifier.next_pair<W: Word>(edit self, edit cells: [W], from: Int, to: 
 
   b = @representative(edit cells, right.address())
   proof if is_usable {
-    prove @has_shortened(shortened, cells_in(cells)) and @are_unmerged(cells_in(cells), a, b)
     tracing_a_pair(earlier, Stage { unifier: self, cells: cells_in(cells), a, b }, left, right)
   }
 

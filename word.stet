@@ -68,8 +68,6 @@ pub inline fn resolve_in<W: Word>(words: [W], start: Cell) -> Cell {
 
   var held = start
   while held.is_reference() {
-    invariant if has_value(cells, start) { resolved(cells, held) == resolved(cells, start) }
-
     next = words[held.address()].cell()
     if next == held { break }
     held = next

@@ -20,7 +20,6 @@ proof fn marks_add_up(bits: [u64], live: [Bool], block: Int, end: Int) {
   if end > 0 {
     marks_add_up(bits, live, block, end - 1)
     ones_add_up(bits[block], end)
-    prove is_marked(bits, block * block_size + end - 1) == has_bit(bits[block], end - 1)
   }
 }
 
@@ -64,15 +63,10 @@ proof fn sliding_goes_on(
   claim has_slid(before, after, live, end) and live_below(live, end) == to + end - start
 
   compaction.a_live_run_stays_together(live, start, end)
-  prove every address in 0..start { not has(live, address) or live_below(live, address) < to } by {
-    compaction.sliding_keeps_order(live, address, start)
-  }
 }
 
 proof fn sliding_skips_a_gap(before: [Cell], cells: [Cell], live: [Bool], start: Int, end: Int) {
   require 0 <= start <= end, has_slid(before, cells, live, start)
   require every address in start..end { not has(live, address) }
   claim has_slid(before, cells, live, end) and live_below(live, end) == live_below(live, start)
-
-  compaction.a_gap_closes(live, start, end)
 }

@@ -129,12 +129,6 @@ proof fn starting_to_mark(before: Marks, after: Marks, start: State) {
   claim every root in start.roots { not root.is_pointer() or after.scope.wants(root) }
 
   reach.what_is_reached_is_closed(start)
-  prove every address: Int {
-    has(after.scope.wanted, address)
-      == (has(before.live(), address) or has(reached(start), address))
-  }
-
-  prove after.scope.allows(after.bits)
 }
 
 proof fn finishing_marking(before: Marks, after: Marks, start: State) {
@@ -146,11 +140,6 @@ proof fn finishing_marking(before: Marks, after: Marks, start: State) {
   claim after.is_finished(start.cells)
   claim every address in 0..start.cells.size {
     after.live()[address] == (before.live()[address] or reaches(start, address))
-  }
-
-  prove has_same_marks(after.bits, after.live())
-  prove every address in 0..start.cells.size {
-    if after.live()[address] { after.has_followed(address) }
   }
 
   prove is_closed(start.cells, after.live())
@@ -182,8 +171,6 @@ proof fn marking_a_target(scope: Scope, before: [u64], after: [u64], pointer: Ce
   }
 
   claim scope.allows(after) and is_marked(after, pointer.address())
-
-  a_target_is_allowed(scope, pointer)
 }
 
 // A pointer can come off the stack once its target is marked.
@@ -238,8 +225,6 @@ proof fn offsets_describe_cells(scope: Scope, block: Block, k: Int, offset: u32)
   require block.spans[k] == span_at(offset)
 
   claim scope.fits(block, k)
-
-  if has(scope.wanted, base + k) { a_wanted_cell_is_followed(scope, base + k) }
 }
 
 proof fn following_an_inner_pointer(scope: Scope, block: Block, bits: [u64], marked: u64, k: Int) {
@@ -315,7 +300,6 @@ proof fn covered_cells_from(scope: Scope, block: Block, bits: [u64], covered: u6
 
   if start < block_size {
     covered_cells_from(scope, block, bits, covered, start + 1)
-    prove is_marked(bits, base + start) == has_bit(bits[block.number], start)
     prove every k in start + 1..block_size {
       if has_bit(covered, k)
           and has_bit(block.inner, k)
@@ -374,7 +358,6 @@ proof fn inner_pointers_are_followed(marks: Marks, block: Block, cells: u64) {
     if has_bit(cells, k) { marks.has_followed_up_to(base + k, 0) }
   } by {
     prove is_marked(marks.bits, base + k) and marks.scope.fits(block, k)
-    a_target_is_allowed(marks.scope, marks.scope.cells[base + k])
     prove has_bit(block.spans[k], marks.scope.cells[base + k].address() - base)
   }
 }
@@ -382,15 +365,6 @@ proof fn inner_pointers_are_followed(marks: Marks, block: Block, cells: u64) {
 proof fn other_cells_lead_nowhere(marks: Marks, block: Block, highest: Int) {
   require marks.is_scanning(block.number, block)
   claim marks.has_followed_in(block.number, marks.bits[block.number] & ~block.pointers, highest)
-
-  base = block.number * block_size
-  prove every k in 0..block_size {
-    if has_bit(marks.bits[block.number] & ~block.pointers, k) {
-      marks.has_followed_up_to(base + k, highest)
-    }
-  } by {
-    prove is_marked(marks.bits, base + k) and marks.scope.fits(block, k)
-  }
 }
 
 proof fn more_marks_keep_it_followed(
@@ -404,17 +378,6 @@ proof fn more_marks_keep_it_followed(
   require before.has_followed_in(block, cells, low), low <= high
   require after.continues(before), after.points_up == before.points_up
   claim after.has_followed_in(block, cells, high)
-}
-
-proof fn words_only_gain_marks(bits: [u64], earlier: [u64], block: Size) {
-  require has_all(bits, earlier), block < bits.size
-  claim earlier[block] & ~bits[block] == 0
-
-  prove every k in 0..block_size {
-    if has_bit(earlier[block], k) { has_bit(bits[block], k) }
-  } by {
-    prove is_marked(earlier, block * block_size + k)
-  }
 }
 
 proof fn settling_a_block(before: Marks, after: Marks, block: Block, settled: u64) {

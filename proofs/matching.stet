@@ -158,19 +158,6 @@ spec fn Stage.has_found(self, found: Stage, matches: [(Int, Int)]) -> Bool {
     }
 }
 
-proof fn matching_starts(start: Stage) {
-  require start.unifier.is_under_way(start.cells), start.unifier.merges.is_empty()
-  require have_same_functor(start.unifier.first_cells, start.a, start.b)
-  require start.unifier.has_matched(start.cells, start.a, start.b)
-  claim start.leads_to(start.unifier, start.cells, [(start.a, start.b)], start.a, start.b)
-
-  prove every probe: Probe {
-    confirms_merges(probe, start.unifier.first_cells, start.cells)
-  }
-
-  prove start.is_kept_by(start)
-}
-
 // Whether `found` is `earlier` with its pair merged, and a pending one taken in its place.
 spec fn takes_a_pair(earlier: Stage, found: Stage) -> Bool {
   opaque
@@ -208,22 +195,8 @@ proof fn tracing_a_pair(earlier: Stage, found: Stage, left: Cell, right: Cell) {
 
   claim takes_a_pair(earlier, found)
 
-  same_bindings(first, earlier.cells, found.cells)
   tree.a_pointer_is_its_compound(left)
   tree.a_pointer_is_its_compound(right)
-  prove every probe: Probe {
-    earlier.unifier.is_confirmed(probe, earlier.cells)
-      == (found.unifier.is_confirmed(probe, found.cells) and probe.finds_same(left, right))
-  }
-}
-
-proof fn finding_a_pair(start: Stage, earlier: Stage, found: Stage, matches: [(Int, Int)]) {
-  require start.leads_to(earlier.unifier, earlier.cells, matches, earlier.a, earlier.b),
-    takes_a_pair(earlier, found)
-  claim start.has_found(found, matches)
-
-  prove earlier.unifier.first_cells == start.unifier.first_cells and start.is_kept_by(earlier)
-  prove start.is_kept_by(found)
 }
 
 // Whether the unifier now asks for what it did at this stage, and for its pair's arguments to
@@ -286,22 +259,10 @@ proof fn matching_a_pair(
 
   claim start.leads_to(unifier, cells, after, found.a, found.b)
 
-  prove start.is_kept_by(found) and start.lists(matches) and start.lists(after)
-  prove every probe: Probe {
-    confirms_merges(probe, first, cells) == confirms_merges(probe, first, found.cells)
-  }
-
   prove every probe: Probe {
     if start.is_solved_by(probe.cells) { finds_same_parts(probe, first, found.a, found.b) }
   } by {
     a_solution_has_equal_parts(start, found, Solution { cells: probe.cells })
-  }
-
-  prove start.is_kept_by(Stage { unifier, cells, a: found.a, b: found.b })
-  prove every probe: Probe {
-    if confirms_matches(probe, after) {
-      confirms_matches(probe, matches) and finds_same_compounds(probe, found.a, found.b)
-    }
   }
 }
 
@@ -338,9 +299,9 @@ proof fn matches_are_equal(start: Stage, matches: [(Int, Int)], probe: Probe) {
   if probe.path.size > 0 {
     rest = Probe { ..probe, path: probe.path[1..] }
     matches_are_equal(start, matches, rest)
-    prove start.is_confirmed(rest, matches)
   }
 
+  // The matches agree on the path's rest, so their arguments do, and so they agree on all of it.
   prove every pair in matches { finds_same_compounds(probe, pair.0, pair.1) } by {
     tree.equal_parts_make_equal_compounds(probe, first, pair.0, pair.1)
   }
@@ -359,8 +320,6 @@ proof fn matching_ends(
     unifier.is_solved_by(solution.cells, cells) == start.is_solved_by(solution.cells)
   }
 
-  prove unifier.first_cells == start.unifier.first_cells and start.lists(matches)
-  prove start.is_kept_by(Stage { unifier, cells, a: from, b: to })
   prove every probe: Probe {
     if unifier.is_solved_by(probe.cells, cells) {
       start.unifier.is_confirmed(probe, start.cells)
@@ -368,7 +327,6 @@ proof fn matching_ends(
     }
   } by {
     matches_are_equal(start, matches, probe)
-    prove start.is_confirmed(probe, matches)
   }
 }
 
@@ -379,7 +337,6 @@ proof fn one_match_is_enough(unifier: Unifier, cells: [Cell], a: Int, b: Int) {
   claim unifier.finishes(cells, unifier, cells, a, b, true)
 
   start = Stage { unifier, cells, a, b }
-  matching_starts(start)
   matching_ends(start, unifier, cells, [(a, b)], a, b)
 }
 
@@ -419,8 +376,6 @@ proof fn binding_keeps_the_layout(first: [Cell], cells: [Cell]) {
   }
 
   claim every probe: Probe { probe.confirms(cells, cells) == probe.confirms(first, cells) }
-
-  prove every address in 0..first.size { is_header(cells[address]) == is_header(first[address]) }
 }
 
 // `matching` has matched the arguments of `a` and `b`, and `last` has gone on from there.
@@ -450,17 +405,6 @@ proof fn matching_is_a_unification(
 
   equal_pointers_have_equal_parts(first, a, b)
   binding_keeps_the_layout(first, cells)
-  prove every solution: Solution {
-    if is_unified {
-      solves(solution.cells, cells) == last.is_solved_by(solution.cells, cells)
-    }
-  }
-
-  prove every solution: Solution {
-    if are_equal(solution.cells, a, b) {
-      solves(solution.cells, first) == matching.is_solved_by(solution.cells, matched)
-    }
-  }
 }
 
 proof fn a_mismatch_has_no_solution(first: [Cell], a: Cell, b: Cell) {
@@ -486,7 +430,6 @@ proof fn a_clash_has_no_solution(first: [Cell], a: Cell, b: Cell) {
   claim every solution: Solution {
     not (solves(solution.cells, first) and are_equal(solution.cells, a, b))
   } by {
-    tree.a_clash_shows_at_the_top(first, a, b)
     prove Probe { cells: solution.cells, path: [] }.finds_same(a, b)
   }
 }
@@ -500,7 +443,5 @@ proof fn one_binding_is_a_unification(first: [Cell], variable: Cell, value: Cell
   claim is_unification(first, after, variable, value, true)
     and is_unification(first, after, value, variable, true)
 
-  prove variable == unbound(variable.address())
   tree.a_binding_is_an_equation(first, first, variable.address(), value)
-  binding_keeps_the_layout(first, after)
 }

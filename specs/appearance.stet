@@ -43,8 +43,6 @@ pub spec fn look_the_same(a: State, b: State) -> Bool {
     }
 }
 
-pub proof fn a_state_looks_like_itself(seen: State) { claim look_the_same(seen, seen) }
-
 pub proof fn looks_carry_over(a: State, b: State, c: State) {
   require look_the_same(a, b), look_the_same(b, c)
   claim look_the_same(a, c)
@@ -69,11 +67,9 @@ proof fn a_moved_term_has_the_moved_value(before: State, after: State, live: [Bo
 
   if term.is_reference() {
     next = before.cells[term.address()]
-    prove state.may_hold(before.cells, term.address(), next) and is_reached(before, next)
     prove after.cells.get(relocated(live, term).address()) == relocated(live, next)
     if next.is_reference() and next != term {
       a_moved_term_has_the_moved_value(before, after, live, next)
-      compaction.sliding_keeps_order(live, next.address(), term.address())
     }
   }
 }
@@ -106,15 +102,11 @@ proof fn a_moved_term_has_the_moved_tree(
       and after.cells.get(live_below(live, start)) == functor
     if path.size > 0 and 0 <= path[0] < argument_count(functor) {
       address = start + 1 + path[0]
-      prove every at in start..address + 1 { has(reached(before), at) and has(live, at) }
       compaction.a_live_run_stays_together(live, start, address)
       prove relocated(live, unbound(address)) == unbound(live_below(live, start) + 1 + path[0])
       a_moved_term_has_the_moved_tree(before, after, live, unbound(address), path[1..])
     }
   }
-
-  unfold at_path(before.cells, term, path)
-  unfold at_path(after.cells, relocated(live, term), path)
 }
 
 pub proof fn a_moved_copy_looks_the_same(before: State, after: State, live: [Bool]) {

@@ -85,7 +85,5 @@ pub proof fn sliding_keeps_every_order(live: [Bool], end: Int) {
     every low in 0..high {
       live_below(live, low) + Int(has(live, low)) <= live_below(live, high)
     }
-  } by {
-    sliding_keeps_order(live, low, high)
   }
 }

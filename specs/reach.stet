@@ -81,8 +81,6 @@ pub proof fn what_is_reached_is_closed(state: State) {
 
   prove every root in state.roots {
     if root.is_pointer() { reaches(state, root.address()) }
-  } by {
-    some_steps_reach(state, root.address(), Steps { count: 0 })
   }
 
   prove every from in 0..state.cells.size {
@@ -97,8 +95,6 @@ pub proof fn what_is_reached_is_closed(state: State) {
     every to in from + 1..from + 1 + argument_count(state.cells[from]) {
       if reaches(state, from) { reaches(state, to) }
     }
-  } by {
-    a_step_reaches(state, from, to)
   }
 }
 
@@ -124,7 +120,6 @@ proof fn steps_stay_inside(state: State, set: [Bool], address: Int, steps: Int) 
       if reaches_in(state, from, steps - 1) { has(set, from) and reaches(state, from) }
     } by {
       steps_stay_inside(state, set, from, steps - 1)
-      some_steps_reach(state, from, Steps { count: steps - 1 })
     }
   }
 }

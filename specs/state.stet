@@ -108,11 +108,6 @@ pub spec fn adds_compound(before: [Cell], after: [Cell], functor: Cell) -> Bool 
     and after[before.size] == functor
 }
 
-pub proof fn adding_a_variable_is_well_formed(before: [Cell]) {
-  require is_well_formed(before), before.size < 1 << 56
-  claim is_well_formed(before + [unbound(before.size)])
-}
-
 // Each argument can be a new variable, or an older term.
 pub proof fn adding_a_compound_is_well_formed(before: [Cell], after: [Cell], functor: Cell) {
   require is_well_formed(before), adds_compound(before, after, functor), after.size <= 1 << 56

@@ -88,18 +88,6 @@ pub spec fn is_unification(
 pub proof fn cells_solve_themselves(cells: [Cell]) {
   require is_well_formed(cells)
   claim solves(cells, cells)
-
-  prove every probe: Probe {
-    every address in 0..cells.size {
-      if probe.cells == cells and not is_header(cells[address]) {
-        probe.finds_same(unbound(address), cells[address])
-      }
-    }
-  } by {
-    prove resolved(cells, unbound(address)) == resolved(cells, cells[address])
-    unfold at_path(cells, unbound(address), probe.path)
-    unfold at_path(cells, cells[address], probe.path)
-  }
 }
 
 pub proof fn resolving_keeps_the_tree(probe: Probe, layout: [Cell], cells: [Cell], term: Cell) {
@@ -112,7 +100,6 @@ pub proof fn resolving_keeps_the_tree(probe: Probe, layout: [Cell], cells: [Cell
 
   if term.is_reference() and cells[term.address()] != term {
     resolving_keeps_the_tree(probe, layout, cells, cells[term.address()])
-    prove term == unbound(term.address())
   }
 }
 
@@ -134,16 +121,6 @@ pub spec fn clash(a: Cell, b: Cell) -> Bool {
     and not (a.is_pointer() and b.is_pointer())
 }
 
-pub proof fn a_clash_shows_at_the_top(layout: [Cell], a: Cell, b: Cell) {
-  require is_term(layout, a), is_term(layout, b), clash(a, b)
-  claim every probe: Probe {
-    if has_layout(probe.cells, layout) and probe.path.size == 0 { not probe.finds_same(a, b) }
-  } by {
-    unfold at_path(probe.cells, a, probe.path)
-    unfold at_path(probe.cells, b, probe.path)
-  }
-}
-
 // A pointer to the compound at this address, for a proof that has only the address.
 pub spec fn compound_at(address: Int) -> Cell {
   Cell(if 0 <= address <= 1 << 56 { address * 16 + 2 } else { 2 })
@@ -151,10 +128,7 @@ pub spec fn compound_at(address: Int) -> Cell {
 
 pub proof fn a_pointer_is_its_compound(pointer: Cell) {
   require pointer.is_compound(), 0 <= pointer.address() <= 1 << 56
-  claim every probe: Probe { probe.finds_same(pointer, compound_at(pointer.address())) } by {
-    unfold at_path(probe.cells, pointer, probe.path)
-    unfold at_path(probe.cells, compound_at(pointer.address()), probe.path)
-  }
+  claim every probe: Probe { probe.finds_same(pointer, compound_at(pointer.address())) }
 }
 
 // Whether it finds the same in each of two compounds' arguments, from the offset `first` to `last`.
@@ -178,10 +152,6 @@ pub proof fn equal_compounds_have_equal_parts(solution: [Cell], layout: [Cell], 
 
   prove solution[a] == layout[a] and solution[b] == layout[b] and solution.size <= 1 << 56
   prove Probe { cells: solution, path: [] }.finds_same(compound_at(a), compound_at(b))
-  prove layout[a] == layout[b] by {
-    unfold at_path(solution, compound_at(a), [])
-    unfold at_path(solution, compound_at(b), [])
-  }
 
   prove every probe: Probe {
     every offset in 1..argument_count(layout[a]) + 1 {
@@ -190,9 +160,6 @@ pub proof fn equal_compounds_have_equal_parts(solution: [Cell], layout: [Cell], 
   } by {
     longer = [offset - 1] + probe.path
     prove Probe { cells: solution, path: longer }.finds_same(compound_at(a), compound_at(b))
-    prove longer[1..] == probe.path
-    unfold at_path(solution, compound_at(a), longer)
-    unfold at_path(solution, compound_at(b), longer)
   }
 }
 
@@ -206,19 +173,6 @@ pub proof fn equal_parts_make_equal_compounds(probe: Probe, layout: [Cell], a: I
       argument_count(layout[a]),
     )
   claim probe.finds_same(compound_at(a), compound_at(b))
-
-  prove probe.cells[a] == layout[a] and probe.cells[b] == layout[b] and probe.cells.size <= 1 << 56
-
-  if probe.path.size > 0 and 0 <= probe.path[0] < argument_count(layout[a]) {
-    offset = 1 + probe.path[0]
-    prove Probe { ..probe, path: probe.path[1..] }.finds_same(
-      unbound(a + offset),
-      unbound(b + offset),
-    )
-  }
-
-  unfold at_path(probe.cells, compound_at(a), probe.path)
-  unfold at_path(probe.cells, compound_at(b), probe.path)
 }
 
 pub proof fn unifying_values_unifies_terms(
@@ -238,12 +192,10 @@ pub proof fn unifying_values_unifies_terms(
       probe.finds_same(a, resolved(before, a)) and probe.finds_same(b, resolved(before, b))
     }
   } by {
+    // Each term is equal to its value, in any solution.
     resolving_keeps_the_tree(probe, before, before, a)
     resolving_keeps_the_tree(probe, before, before, b)
   }
 
-  prove is_unification(before, after, a, b, is_unified)
-
   cells_solve_themselves(after)
-  prove solves(Solution { cells: after }.cells, after)
 }

@@ -44,9 +44,6 @@ pub proof fn saved_roots_are_live(search: Search, oldest: Int) {
   if oldest < search.heap.choices.size {
     saved_roots_are_live(search, oldest + 1)
     a_state_is_valid(search, oldest)
-    prove every at in search.roots_start(oldest)..search.roots_start(oldest + 1) {
-      search.heap.saved_roots[at] == search.state(oldest).roots[at - search.roots_start(oldest)]
-    }
   }
 }
 
@@ -99,13 +96,6 @@ proof fn live_cells_lead_to_live_ones(search: Search, cells: [Cell], oldest: Int
     has(search.live_from(oldest), address)
       == (has(reached(search.state(oldest)), address) or has(search.live_from(oldest + 1), address))
   }
-
-  prove every address in 0..cells.size {
-    if has(reached(search.state(oldest)), address)
-        and not has(search.live_from(oldest + 1), address) {
-      cells[address] == search.state(oldest).cells[address]
-    }
-  }
 }
 
 pub spec fn Search.batch(self, cells: [Cell], newer: Int, marked_start: Int) -> State {
@@ -153,9 +143,6 @@ pub proof fn marking_a_batch(
   live_cells_lead_to_live_ones(search, cells, newer)
   reach.nothing_else_is_reached(batch, search.live_from(newer))
   reach.what_is_reached_is_closed(batch)
-  prove every at in search.roots_start(newer)..marked_start {
-    search.heap.saved_roots[at] == batch.roots[at - search.roots_start(newer)]
-  }
 }
 
 proof fn a_newer_state_is_marked(
@@ -207,11 +194,6 @@ pub proof fn resetting_a_binding(
   )
 
   newer_states_are_marked(search, cells, marks, newer)
-  prove every number in 0..newer {
-    if has(reached(search.state(number)), address) { search.undoes(number, address) }
-  }
-
-  prove search.allows_resets(cells.with_item_at(address, unbound(address)))
 }
 
 // Whether each binding in part of the trail has been reset, or is marked, or is above the boundary.
@@ -246,12 +228,4 @@ pub proof fn finishing_a_choice(
     search.heap.trail_end(choice) - search.heap.choices[choice].trail_start,
   )
   claim search.is_marking(cells, marks, choice, marked_start)
-
-  prove every address in 0..cells.size {
-    if search.undoes(choice + 1, address) {
-      cells[address] == unbound(address) or has(search.live_from(choice + 1), address)
-    }
-  }
-
-  prove search.has_reset_since(choice, cells)
 }

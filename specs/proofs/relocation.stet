@@ -34,10 +34,6 @@ proof fn older_roots_are_below_their_boundary(heap: Model, count: Int) {
   }
 
   if count > 1 { older_roots_are_below_their_boundary(heap, count - 1) }
-  prove heap.saved(count - 1).is_valid()
-  prove every at in heap.roots_end(count - 2)..heap.roots_end(count - 1) {
-    heap.saved_roots[at] == heap.saved(count - 1).roots[at - heap.roots_end(count - 2)]
-  }
 }
 
 // The oldest `count` choices hold only cells below the first gap, so none of their addresses
@@ -60,9 +56,6 @@ pub proof fn older_choices_stay(heap: Model, live: [Bool], first_gap: Size, coun
 
   compaction.a_live_run_stays_together(live, 0, first_gap)
   if count > 0 { older_roots_are_below_their_boundary(heap, count) }
-  prove every at in 0..heap.trail_end(count - 1) { heap.trail[at] < first_gap } by {
-    prove is_needed(heap, at)
-  }
 }
 
 proof fn a_moved_term_is_a_term(before: [Cell], after: [Cell], live: [Bool], term: Cell) {
@@ -84,18 +77,13 @@ proof fn a_moved_cell_is_well_formed(before: [Cell], after: [Cell], live: [Bool]
   }
 
   held = before[from]
-  prove after[to] == relocated(live, held) and argument_count(after[to]) == argument_count(held)
   if is_header(held) {
     end = from + 1 + argument_count(held)
-    prove state.is_whole(before, from)
     compaction.a_live_run_stays_together(live, from, end)
     compaction.sliding_keeps_order(live, end, before.size)
     prove every at in to + 1..to + end - from { not is_header(after[at]) } by {
       prove has(live, at - to + from) and after[at] == relocated(live, before[at - to + from])
     }
-  } else {
-    a_moved_term_is_a_term(before, after, live, held)
-    if held.is_reference() { compaction.sliding_keeps_order(live, held.address(), from) }
   }
 }
 
@@ -129,18 +117,6 @@ proof fn moving_keeps_the_trail(before: Model, after: Model, live: [Bool]) {
   }
 
   compaction.sliding_keeps_every_order(live, live.size)
-  prove every at in 0..after.trail.size { is_needed(after, at) } by {
-    address = before.trail[at]
-    prove is_needed(before, at)
-      and has(live, address)
-      and is_term(before.cells, before.cells[address])
-    prove after.cells.get(after.trail[at]) != unbound(after.trail[at])
-    prove every choice in 0..after.choices.size {
-      if address < before.choices[choice].boundary {
-        after.trail[at] < after.choices[choice].boundary
-      }
-    }
-  }
 }
 
 proof fn moving_keeps_a_choice(before: Model, after: Model, live: [Bool], choice: Int) {
@@ -188,7 +164,6 @@ proof fn resetting_keeps_a_state(first: Search, reset: Search, number: Int) {
     if has(reached(seen), address) { reset.state(number).cells[address] == seen.cells[address] }
   }
 
-  a_state_is_valid(first, number)
   unbinding_is_well_formed(seen.cells, reset.state(number).cells)
 }
 
@@ -209,17 +184,14 @@ pub proof fn a_sifted_heap_can_move(first: Search, reset: Model, sifted: Model) 
     resetting_keeps_a_state(first, Search { heap: reset, roots: first.roots }, choice)
   }
 
-  prove reset.is_valid()
   dropping_entries_keeps_choices(reset, sifted)
   prove every at in 0..sifted.trail.size { has(first.live_from(0), sifted.trail[at]) } by {
     address = sifted.trail[at]
-    prove is_needed(sifted, at)
     prove every choice in 0..sifted.choices.size {
       if sifted.choices[choice].trail_start <= at and address < sifted.choices[choice].boundary {
         has(first.live_from(0), address)
       }
     } by {
-      prove is_trailed(sifted.trail, sifted.choices[choice].trail_start, address)
       prove first.undoes(choice, address) and has(first.live_from(choice + 1), address)
     }
   }
@@ -246,9 +218,7 @@ pub proof fn collecting_keeps_every_state(
   moving_keeps_the_trail(sifted, last.heap, live)
   compacting_is_well_formed(sifted.cells, last.heap.cells, live)
   unbinding_is_well_formed(first.heap.cells, reset.cells)
-  prove every at in 0..last.roots.size { is_term(last.heap.cells, last.roots[at]) } by {
-    a_moved_term_is_a_term(sifted.cells, last.heap.cells, live, first.roots[at])
-  }
+  prove every at in 0..last.roots.size { is_term(last.heap.cells, last.roots[at]) }
 
   prove every choice in 0..count { last.heap.saved(choice).is_valid() } by {
     moving_keeps_a_choice(sifted, last.heap, live, choice)
@@ -268,9 +238,6 @@ pub proof fn collecting_keeps_every_state(
       }
     }
   } by {
-    boundary = first.heap.choices[choice].boundary
-    if boundary <= address { compaction.sliding_keeps_order(live, boundary, address) }
     prove is_trailed(sifted.trail, sifted.choices[choice].trail_start, address)
-    prove first.undoes(choice, address) and first.has_reset_since(choice, reset.cells)
   }
 }

@@ -91,8 +91,6 @@ pub proof fn dropping_entries_keeps_choices(before: Model, after: Model) {
     a_choice_undoes_the_same(before, after, choice, address)
   }
 
-  prove every choice in 0..before.choices.size { after.saved(choice) == before.saved(choice) }
-
   kept_entries_are_needed(before, after)
 }
 
