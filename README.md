@@ -40,7 +40,8 @@ fn main() {
 
 **A variable's or a compound's `Term` expires at each `collect` and `backtrack`.** Both hand back new
 ones in `roots`, and using an old one panics. No other call collects. Use a `Term` only with the heap
-that made it, since that isn't checked.
+that made it. One from another heap panics where it leads past this heap's size, but may otherwise be
+read as some other term, and then nothing below is promised.
 
 | Call | What it does |
 |-|-|
@@ -79,23 +80,44 @@ together. It took 4 to 9 ns for each live cell of such a list, and 140 ns if the
 in a random order.
 
 ## What's proved
-- Integers, names, arities and addresses read back from a cell as they were put in. Those within the
-  limits above fit in 4 bytes.
-- Saving a choice records the heap's size as its boundary. Saving and cutting change no cell, no trail
-  entry and none of the other choices' boundaries.
-- Backtracking returns the newest choice's alternative, and frees exactly the cells at or above its
-  recorded boundary. Of the rest, it unbinds those trailed since the choice, and changes no other.
+The proofs are of the tuned code, in both cell widths. They cover every call that returns, as long as
+each heap is given only its own terms. A *state* is the current one, or the one that a choice saved.
+
+- **No term leads outside the heap.** The size is within the buffer, and the boundaries are in order and
+  within the size. No state has a term that leads past its own boundary, or to the wrong kind of cell.
+- **Terms read back as they were built.** Building changes no older cell, even when it widens them all.
+  Integers, names, arities and addresses within the limits above fit in 4 bytes.
+- **Unification is right.** If it succeeds, the terms are equal, even cyclic ones, and it has bound no
+  more than that takes. It fails only if no bindings could make them equal, and then changes no cell, trail
+  entry or choice. It binds the newer of two variables, and trails just those below the newest boundary.
+- **A choice comes back as it was saved,** with its number and its roots, after any calls that don't remove
+  it. Only addresses can differ, and not their order.
+- **A collection changes nothing that a state can see.** Every path from a state's roots leads to the same
+  constant or functor as before, or to the same variable, and variables keep their order. So a binding is
+  reset early only if no state that would see it bound can reach it.
+- **A collection keeps exactly the cells that some state can reach.** It keeps a trail entry only if a
+  backtrack has to undo that binding, and a state that sees the binding can reach its variable.
+- **Backtracking frees exactly the cells at or above the choice's boundary.** That starts as the heap's
+  size, and each collection lowers it by the number of cells that it frees below it.
+- **An expired term is refused** by every call that takes one, and never becomes current again.
+
+The claims are on the calls in termheap.stet and collector.stet, and proved.stet has those about whole
+searches. claims.stet and specs/ define their words. The rest, and the folders named proofs, are steps.
 
 ## What's only tested
-The collector and unification aren't proved. Nor is it proved that terms are built and widened
-correctly, that the right bindings are trailed, that roots come back as they were saved, or that a
-collection moves boundaries to the right place.
-- **Same answers, same order.** Random searches are compared after each step with a model that copies
-  its state at each choice, with collections never, sometimes and always (tests/model.tests).
-- **Early reset and compaction.** Collections are compared word for word with a plain collector that
-  searches each state separately, so freeing too much and too little both fail (termheap.tests).
-- **The fast paths.** Long searches, with numbers of every size, give the same addresses and counts as a
-  plain heap does (tests/same_as_plain.tests). Marking is also compared with a plain search (marks.tests).
-- **Size.** test/large.stet checks and times heaps of up to 134 million cells.
+- **Same answers, same order.** It's proved that a collection leaves each state looking the same, but not
+  that the calls after it then give the same results as they would have without it. Random searches are
+  compared after each step with a model that copies its state at each choice, with collections never,
+  sometimes and always (tests/model.tests).
+- **That every call ends, and doesn't panic when it's used rightly.** That includes unifying cyclic terms
+  (tests/unify.tests). Long searches, with numbers of every size, also give the same addresses and counts
+  as a plain heap does (tests/same_as_plain.tests).
+- **The count of bindings reset.** Collections are compared word for word with a plain collector that
+  searches each state separately (termheap.tests).
+- **When a collection is due** (tests/pacing.tests), and that cells stay narrow while they fit.
+- **Size and speed.** test/large.stet checks and times heaps of up to 134 million cells.
 
-Expired terms, argument indexes and every access to the heap are checked at run time.
+## What's checked at run time
+Each call checks for expired terms, and `argument` checks its index. Following a term checks each address
+against the heap's size, and a collection panics if it marks a cell past that (tests/foreign.tests).
+A term that's only stored, in a compound or a choice, may not be checked until it's followed.

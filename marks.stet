@@ -89,7 +89,7 @@ pub inline fn Marks.has(self, address: Int) -> Bool {
   (@bits[address >> 6] >> (address & 63)) & 1 != 0
 }
 
-// Whether an address in the last block is marked, or any after it.
+// Whether there are marks at or after an address, in that address's block.
 pub inline fn Marks.has_any_from(self, address: Size) -> Bool {
   @bits[address >> 6] >> (address & 63) != 0
 }
