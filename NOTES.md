@@ -16,7 +16,7 @@
 3. A binding is reset early only if no state that would see it bound can reach it.
 4. Backtracking frees exactly the cells above that choice's boundary, wherever collections moved it.
 5. A collection leaves no cell that no state can reach. It keeps a trail entry only if a state that
-   sees the binding can reach its variable, and the choice that would undo it is newer than that variable.
+   sees the binding can reach its variable, and a backtrack would have to undo it.
 6. A unification always ends, and one that fails changes nothing.
 7. A term that I held across a collection or a backtrack is refused, and never read as another.
 

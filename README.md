@@ -88,8 +88,9 @@ each heap is given only its own terms. A *state* is the current one, or the one 
 - **Terms read back as they were built.** Building changes no older cell, even when it widens them all.
   Integers, names, arities and addresses within the limits above fit in 4 bytes.
 - **Unification is right.** If it succeeds, the terms are equal, even cyclic ones, and it has bound no
-  more than that takes. It fails only if no bindings could make them equal, and then changes no cell, trail
-  entry or choice. It binds the newer of two variables, and trails just those below the newest boundary.
+  more than that takes. It fails only if no bindings could make them equal, and then changes no cell,
+  trail entry or choice. Of two variables it binds the newer. It trails every binding below the newest
+  boundary, and none above it.
 - **A choice comes back as it was saved,** with its number and its roots, after any calls that don't remove
   it. Only addresses can differ, and not their order.
 - **A collection changes nothing that a state can see.** Every path from a state's roots leads to the same

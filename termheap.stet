@@ -60,13 +60,13 @@ pub type TermHeap {
 }
 
 pub fn Term.atom(name: Name) -> Term {
-  claim every heap: TermHeap { heap.owns(result) }
+  claim every heap: TermHeap { heap.owns(result) and heap.view(result) == :atom(name) }
 
   Term { cell: Cell.functor(name, 0) }
 }
 
 pub fn Term.integer(value: Integer) -> Term {
-  claim every heap: TermHeap { heap.owns(result) }
+  claim every heap: TermHeap { heap.owns(result) and heap.view(result) == :integer(value) }
 
   Term { cell: Cell.integer(value) }
 }
