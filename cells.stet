@@ -150,7 +150,7 @@ pub spec fn Cells.has_added(self, before: Cells, name: Name, arity: Arity) -> Bo
 
 // Adds a compound of one or more arguments, which are new variables.
 pub inline fn Cells.add_fresh_compound(edit self, name: Name, arity: Arity) -> Cell {
-  proved require arity > 0
+  require arity > 0
   claim result == Cell.compound(old @size, arity)
   claim if (old self).is_valid() { @has_added(old self, name, arity) }
   claim every address in old @size + 1..@size { @words().get(address) == unbound(address) }
@@ -177,7 +177,7 @@ pub inline fn Cells.add_compound(
   arity: Arity,
   argument: fn(Int) -> Cell,
 ) -> Cell {
-  proved require arity > 0
+  require arity > 0
   claim result == Cell.compound(old @size, arity)
   claim if (old self).is_valid() { @has_added(old self, name, arity) }
   claim every index in 0..arity {
@@ -199,7 +199,7 @@ pub inline fn Cells.add_compound(
 }
 
 fn Cells.add_large_fresh(edit self, name: Name, arity: Arity) -> Cell {
-  proved require arity > 0
+  require arity > 0
   claim result == Cell.compound(old @size, arity)
   claim if (old self).is_valid() { @has_added(old self, name, arity) }
   claim every address in old @size + 1..@size { @words().get(address) == unbound(address) }
@@ -220,7 +220,7 @@ fn Cells.add_large_fresh(edit self, name: Name, arity: Arity) -> Cell {
 }
 
 fn Cells.add_large(edit self, name: Name, arity: Arity, argument: fn(Int) -> Cell) -> Cell {
-  proved require arity > 0
+  require arity > 0
   claim result == Cell.compound(old @size, arity)
   claim if (old self).is_valid() { @has_added(old self, name, arity) }
   claim every index in 0..arity {
@@ -285,7 +285,7 @@ inline fn put_small<W: Word>(
   argument: fn(Int) -> Cell,
 ) -> Bool {
   spec older = cells_in(old words).first_items(address)
-  proved require 0 < arity < max_count
+  require 0 < arity < max_count
   claim cells_in(words).first_items(address) == older
   claim if address + small_room <= words.size and every held: Cell { can_hold<W>(held) } { result }
   claim if result {

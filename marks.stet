@@ -294,6 +294,7 @@ inline fn Marks.scan<W: Word>(edit self, words: [W], block: Size) {
   own = words[base..base + block_size]
   pointers = block_mask(k => is_edge(own[k].offset_from(base), k))
   inner = pointers & block_mask(k => ends_before(own[k].offset_from(base), block_size))
+  prove finds_inner(own, block, inner)
   settled = @settle(own, block, inner)
   sketch: ProofOnly<Block> = proof_only(Block { number: block, pointers, inner, spans: @spans })
   prove every k in 0..block_size {
@@ -339,17 +340,16 @@ inline fn Marks.scan<W: Word>(edit self, words: [W], block: Size) {
 // a pointer above it, then all of those are live. That settles most blocks of an old list or tree
 // at once. Returns the pointers that this has followed.
 inline fn Marks.settle<W: Word>(edit self, own: [W], block: Size, inner: u64) -> u64 {
-  proved require own.size == block_size, block < 1 << 50
-  proved require every k in 0..block_size {
-    offset = own[k].offset_from(block * block_size)
-    has_bit(inner, k) == (is_edge(offset, k) and ends_before(offset, block_size))
-  }
-
+  spec is_usable = finds_inner(own, block, inner)
   claim identical(self, Marks { ..old self, bits: @bits, spans: @spans })
   claim block < old @bits.size and @bits == (old @bits).with_item_at(block, @bits[block])
-  claim every k in 0..block_size { @spans[k] == span_at(own[k].offset_from(block * block_size)) }
-  claim is_covered_from_above(inner, @spans, (old @bits)[block], @bits[block])
-  claim result & ~(@bits[block] & inner) == 0 and has_spans(@bits[block], @spans, result)
+  claim if is_usable {
+    (every k in 0..block_size { @spans[k] == span_at(own[k].offset_from(block * block_size)) })
+      and is_covered_from_above(inner, @spans, (old @bits)[block], @bits[block])
+      and has_spans(@bits[block], @spans, result)
+  }
+
+  claim result & ~(@bits[block] & inner) == 0 and (old @bits)[block] & ~@bits[block] == 0
 
   base = block * block_size
   var covered = @bits[block]
@@ -424,8 +424,8 @@ inline fn Marks.follow_out<W: Word>(
   spec is_usable = (old self).is_scanning(block, sketch)
     and (old @scope).is_in(words)
     and pointers & ~((old @bits)[block] & sketch.pointers) == 0
-  proved require (block + 1) * block_size <= words.size
-  proved require own == words[block * block_size..(block + 1) * block_size]
+    and (block + 1) * block_size <= words.size
+    and own == words[block * block_size..(block + 1) * block_size]
   claim @adds_to(old self, -1) and @spans == old @spans
   claim if is_usable {
     @scope.allows(@bits) and @has_followed_in(block, pointers, result)
@@ -472,7 +472,7 @@ inline fn ends_before(offset: u32, end: Int) -> Bool {
 
 // The marks for a block's cell `first` and the next `count`, as far as they're in the block.
 inline fn span_of(first: Int, count: Int) -> u64 {
-  proved require 0 <= first < block_size, 0 <= count <= max_count
+  require 0 <= first < block_size, 0 <= count <= max_count
   claim every k in 0..block_size { has_bit(result, k) == (first <= k <= first + count) }
 
   ((u64(2) << count) - 1) <<% first
@@ -505,7 +505,7 @@ inline fn Marks.add_target<W: Word>(edit self, words: [W], pointer: Cell) {
 
 // Marks the cells from `first` to `last`, including both.
 fn Marks.add_range(edit self, first: Size, last: Size) {
-  proved require first <= last
+  require first <= last
   claim @adds_to(old self, -1) and @spans == old @spans
   claim every address in 0..@bits.size * block_size {
     is_marked(@bits, address) == (is_marked(old @bits, address) or first <= address <= last)

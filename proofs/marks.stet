@@ -245,6 +245,14 @@ proof fn following_an_inner_pointer(scope: Scope, block: Block, bits: [u64], mar
   )
 }
 
+// Whether `inner` is the cells of a block whose words point at other cells in it.
+spec fn finds_inner<W: Word>(own: [W], block: Size, inner: u64) -> Bool {
+  own.size == block_size and block < 1 << 50 and every k in 0..block_size {
+    offset = own[k].offset_from(block * block_size)
+    has_bit(inner, k) == (is_edge(offset, k) and ends_before(offset, block_size))
+  }
+}
+
 // Whether `marks` has the span of each of some cells.
 spec fn has_spans(marks: u64, spans: [u64; block_size], cells: u64) -> Bool {
   every k in 0..block_size {
