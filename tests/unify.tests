@@ -92,3 +92,16 @@ test "one compound is matched with many in a long list" {
   expect heap.unify(a, b)
   expect show(heap, [x]) == "a"
 }
+
+test "one variable is matched with many in a long list" {
+  var heap = TermHeap.new(), variables = atom('n')
+  for _ in 0..200_000 {
+    item = heap.variable()
+    variables = heap.compound('l', [item, variables])
+  }
+
+  x = heap.variable()
+  repeated = list_of(edit heap, List.filled(200_000, x), atom('n'))
+  expect heap.unify(variables, repeated)
+  expect heap.view(x) == :variable(0)
+}
