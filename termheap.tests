@@ -2,6 +2,7 @@
 // one rebuilds each state whole, and searches each by itself, so it doesn't depend on any marking
 // order.
 
+import ./tests/chains { Joining }
 import ./tests/steps { Machine, Step, random_steps }
 
 // What a state sees: the first `trail_size` bindings on the trail, and the cells in `reached`.
@@ -121,4 +122,23 @@ test "the cells stay narrow for as long as they fit" {
   expect not heap.cells.is_wide()
   _ = heap.fresh_compound('f', 256)
   expect heap.cells.is_wide() and heap.cells.narrow.is_empty()
+}
+
+// The most references that it takes to get from a cell to its value.
+fn longest_chain(heap: TermHeap) -> Int {
+  var lengths = List<Int>()
+  for address, held in cells_of(heap) {
+    is_link = held.is_reference() and held.address() != address
+    lengths.push(if is_link { lengths[held.address()] + 1 } else { 0 })
+  }
+
+  lengths.max() else 0
+}
+
+test "one unification leaves no long chain of variables" (joining: Joining, more: u8) {
+  var heap = TermHeap.new()
+  variables = List.filled_by(each(2, 900, 4000) + Int(more), _ => heap.variable())
+  (left, right) = joining.terms(edit heap, variables)
+  expect heap.unify(left, right)
+  expect longest_chain(heap) <= 16 + u64(variables.size).bit_width()
 }
