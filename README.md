@@ -79,6 +79,9 @@ The collector works on 64 cells at a time, so it's fastest when a term's parts w
 together. It took 4 to 9 ns for each live cell of such a list, and 140 ns if the list's links were
 in a random order.
 
+A variable that's bound to another is a link in a chain, which each use of it walks. One unification
+adds a few dozen links at most, even if it joins millions of variables.
+
 ## What's proved
 The proofs are of the tuned code, in both cell widths. They cover every call that returns, as long as
 each heap is given only its own terms. A *state* is the current one, or the one that a choice saved.
@@ -116,7 +119,8 @@ searches. claims.stet and specs/ define their words. The rest, and the folders n
 - **The count of bindings reset.** Collections are compared word for word with a plain collector that
   searches each state separately (termheap.tests).
 - **When a collection is due** (tests/pacing.tests), and that cells stay narrow while they fit.
-- **Size and speed.** test/large.stet checks and times heaps of up to 134 million cells.
+- **Size and speed.** test/large.stet checks and times heaps of up to 134 million cells. One unification
+  makes no long chain, whatever the order of its variables (tests/chains.tests and termheap.tests).
 
 ## What's checked at run time
 Each call checks for expired terms, and `argument` checks its index. Following a term checks each address

@@ -15,6 +15,9 @@ import ./word { Word, arity_in, cells_in, unbind_each, value_at }
 
 part proofs/unifier, proofs/matching
 
+// How many bindings a call makes between shortenings of its chains. Most calls make fewer in all.
+const batch_size = 16
+
 // A functor cell that has to be put back.
 type Merge { address: Int, functor: Cell }
 
@@ -28,8 +31,8 @@ pub type Unifier {
   // backtrack frees it.
   pub boundary: Size = 0,
 
-  // The variables that this call has bound without a trail entry.
-  untrailed: List<Size> = [],
+  // The variables that this call has bound, in the order of binding.
+  bound: List<Size> = [],
 
   pending: List<(Cell, Cell)> = [],
   merges: List<Merge> = [],
@@ -118,7 +121,7 @@ fn Unifier.unify_compounds<W: Word>(edit self, edit cells: [W], a: Cell, b: Cell
   if cells[a.address()].cell() != cells[b.address()].cell() { return false }
   (@first_cells, @first_trail) = (proof_only(before), proof_only(@trail))
   trail_start = @trail.size
-  @untrailed.clear()
+  @bound.clear()
   prove if is_usable { @is_under_way(before) }
   is_matched = @unify_arguments(edit cells, a.address(), b.address(), arity_in(cells, a))
   spec matching = self
@@ -234,6 +237,7 @@ inline fn Unifier.unify_values<W: Word>(
     }
 
     @bind(edit cells, variable.address(), value)
+    if @bound.size % batch_size == 0 { @shorten_chains(edit cells) }
   } else if left.is_pointer() and right.is_pointer() {
     @pending.push((left, right))
   } else {
@@ -255,7 +259,27 @@ inline fn Unifier.bind<W: Word>(edit self, edit cells: [W], address: Int, value:
   }
 
   cells[address] = W.holding(value)
-  if address < @boundary { @trail.push(address) } else { @untrailed.push(address) }
+  @bound.push(address)
+  if address < @boundary { @trail.push(address) }
+}
+
+// Gives this call's latest bindings the values that their targets have had since, or a call that
+// joins many variables could chain them all and take quadratic time. Older bindings stay as they
+// are, since they may outlast this call's.
+//
+// It takes the most that are a power of two and divide the count. A chain then has one link for
+// each bit of the count, apart from those in the unfinished batch.
+fn Unifier.shorten_chains<W: Word>(self, edit cells: [W]) {
+  spec before = cells_in(old cells)
+  claim if @is_under_way(before) { @has_same_solutions(before, cells_in(cells)) }
+
+  // A target is bound later than what refers to it, so going backward, one step reaches the value.
+  for address in reverse @bound.last_items(@bound.size & -@bound.size) {
+    invariant if @is_under_way(before) { @has_same_solutions(before, cells_in(cells)) }
+
+    held = cells[address].cell()
+    if held.is_reference() { cells[address] = cells[held.address()] }
+  }
 }
 
 // Goes on from the compounds at `a` and `b`, whose arguments have been matched.
@@ -430,8 +454,7 @@ fn Unifier.undo<W: Word>(edit self, edit cells: [W], trail_start: Size) {
     cells_in(cells) == old @first_cells and @trail == old @first_trail
   }
 
-  unbind_each(edit cells, @untrailed)
-  unbind_each(edit cells, @trail[trail_start..])
+  unbind_each(edit cells, @bound)
   @trail.truncate(trail_start)
   @pending.clear()
 }

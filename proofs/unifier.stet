@@ -10,18 +10,16 @@ spec fn Unifier.lists_bindings(self, cells: [Cell]) -> Bool {
     and @first_trail.is_prefix_of(@trail)
     and (every address in 0..cells.size {
       if not is_header(@first_cells[address]) and cells[address] != @first_cells[address] {
-        if address < @boundary {
-          is_trailed(@trail, @first_trail.size, address)
-        } else {
-          @untrailed.has(address)
-        }
+        @bound.has(address)
       }
     })
     and (every at in @first_trail.size..@trail.size {
       @trail[at] < min(@boundary, cells.size) and @first_cells[@trail[at]] == unbound(@trail[at])
     })
-    and every address in @untrailed {
-      address < cells.size and @first_cells[address] == unbound(address)
+    and every address in @bound {
+      address < cells.size
+        and @first_cells[address] == unbound(address)
+        and (address >= @boundary or is_trailed(@trail, @first_trail.size, address))
     }
 }
 
@@ -77,6 +75,17 @@ spec fn Unifier.has_shortened(self, before: [Cell], after: [Cell]) -> Bool {
     after[address] == before[address]
       or (is_header(@first_cells[address]) and before[address].is_pointer())
   }
+}
+
+// Whether the unification can go on from `after` as it would have from `before`.
+spec fn Unifier.has_same_solutions(self, before: [Cell], after: [Cell]) -> Bool {
+  @is_under_way(after)
+    and (every address in 0..before.size {
+      if is_header(@first_cells[address]) { after[address] == before[address] }
+    })
+    and every probe: Probe {
+      probe.confirms(@first_cells, after) == probe.confirms(@first_cells, before)
+    }
 }
 
 proof fn arguments_have_values(first: [Cell], cells: [Cell], compound: Int, offset: Int) {

@@ -77,6 +77,18 @@ fn linked_later(is_shuffled: Bool, title: Str) {
   }
 }
 
+// Each variable is bound to the one before it, which would make one chain of them all.
+fn joined_variables() {
+  var heap = TermHeap.new()
+  variables = List.filled_by(n, _ => heap.variable())
+  later = heap.compound('f', variables[1..])
+  earlier = heap.compound('f', variables[..n - 1])
+  timed("join 4M variables in one call", () => check(heap.unify(later, earlier), "the join"))
+  timed("read them all", () => {
+    check(variables.all(variable => heap.view(variable) == :variable(0)), "the oldest variable")
+  })
+}
+
 // Each choice holds a variable that's bound after it. The next choice holds every second one too.
 fn many_choices() {
   var heap = TermHeap.new(), roots = List<Term>(), seen = Term.atom('n')
@@ -176,6 +188,7 @@ fn main() {
   tangle()
   linked_later(false, "forward")
   linked_later(true, "shuffled")
+  joined_variables()
   many_choices()
   wide_compound()
   outgrow_narrow_cells()

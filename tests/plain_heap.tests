@@ -1,5 +1,5 @@
-// The heap as it was before it was tuned, with a variant for a cell and a flag for a mark. It binds
-// the same variables in the same order, so even its addresses and counts have to match.
+// The heap without its tuning, with a variant for a cell and a flag for a mark. It binds the same
+// variables in the same order, so even its addresses and counts have to match.
 
 import termheap { Arity, Collection, Integer, Name, View }
 
@@ -112,6 +112,14 @@ fn PlainHeap.unify_cells(edit self, a: Cell, b: Cell, edit work: Unification) ->
 
   @cells[address] = value
   work.bound.push(address)
+
+  // Each run of 16, 32, 64 or more bindings is resolved as it ends, which can let go of variables.
+  var run = 16
+  while work.bound.size % run == 0 {
+    for recent in work.bound.last_items(run) { @cells[recent] = @resolve(@cells[recent]) }
+    run *= 2
+  }
+
   true
 }
 
