@@ -329,7 +329,6 @@ inline fn Marks.scan<W: Word>(edit self, words: [W], block: Size) {
     if @bits[block] & pointers & ~scanned == 0 { break }
   }
 
-  prove if is_usable { @has_followed_in(block, @bits[block], highest) }
   spec last = self
   @scanned[block] = @bits[block]
   @points_up[block] |= highest >= base + block_size

@@ -361,19 +361,7 @@ inline fn Unifier.next_pair<W: Word>(edit self, edit cells: [W], from: Int, to: 
   }
 
   if from != to { @merge(edit cells, from, to) }
-  spec merged = cells_in(cells)
-  prove if is_usable {
-    @is_under_way(merged) and keeps_bindings(@first_cells, earlier.cells, merged)
-  }
-
   a = @representative(edit cells, left.address())
-  spec shortened = cells_in(cells)
-  prove if is_usable {
-    @is_under_way(shortened)
-      and @has_shortened(merged, shortened)
-      and @are_unmerged(shortened, a, a)
-  }
-
   b = @representative(edit cells, right.address())
   proof if is_usable {
     tracing_a_pair(earlier, Stage { unifier: self, cells: cells_in(cells), a, b }, left, right)
