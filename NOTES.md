@@ -1,6 +1,13 @@
 # Notes
 
 ## Open questions about the spec
+- Should chains of variables that separate calls made be shortened? Joining each variable to the next
+  older one, newest first and one call each, makes one chain, and reading them all is then quadratic:
+  0.7 s for 25,000 and 11 s for 100,000. Shortening it on a read would need old values on the trail,
+  which makes backtracking dearer. A collection could shorten some chains, but only when one runs.
+- Should a term from another heap be refused? Today it can be read as some other term, or make a
+  unification run forever. Refusing it needs an identity for each heap and each copy, which the caller
+  would have to supply, and a check in every call.
 - The spec speaks of "bindings that only older choices could reach". This is read as: reachable
   only from choices that were saved before the binding was made, or from nowhere. A choice that was
   saved after a binding sees it bound, and so keeps it.
@@ -26,6 +33,8 @@
 - A compound with no arguments is an atom.
 - A cut that asks to keep more choices than there are does nothing.
 - With no choice left, `backtrack` changes nothing, and no term expires.
+- Only a collection changes the size at which the next is due, and each choice and root counts as a live
+  cell. So after backtracking from a large heap, garbage can grow to that size before one is due.
 - Freed cells are reused, but the heap keeps its largest allocation until it's dropped.
 - A heap whose cells have become 8 bytes keeps them so, even after the large value is collected. While
   they're being widened, it holds both sizes at once.

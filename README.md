@@ -39,9 +39,11 @@ fn main() {
 ```
 
 **A variable's or a compound's `Term` expires at each `collect` and `backtrack`.** Both hand back new
-ones in `roots`, and using an old one panics. No other call collects. Use a `Term` only with the heap
-that made it. One from another heap panics where it leads past this heap's size, but may otherwise be
-read as some other term, and then nothing below is promised.
+ones in `roots`, and using an old one panics. No other call collects.
+
+**Use a `Term` only with the heap that made it.** After a heap is copied, a new term belongs to just one
+of the two. A term from another heap is never followed past this heap's size. But it may be read as some
+other term, even by `is_current`, or make a call run forever, and then nothing below is promised.
 
 | Call | What it does |
 |-|-|
@@ -80,7 +82,8 @@ together. It took 4 to 9 ns for each live cell of such a list, and 140 ns if the
 in a random order.
 
 A variable that's bound to another is a link in a chain, which each use of it walks. One unification
-adds a few dozen links at most, even if it joins millions of variables.
+adds a few dozen links at most, even if it joins millions of variables. A chain that separate calls
+have made is never shortened. So if you join many variables one call at a time, go from oldest to newest.
 
 ## What's proved
 The proofs are of the tuned code, in both cell widths. They cover every call that returns, as long as
