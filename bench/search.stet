@@ -1,6 +1,6 @@
-// Times long searches that build, unify and read small terms, and collect whenever that's due. Their
-// results go to standard output, so that two builds can be compared, and their times go to standard
-// error.
+// Times long searches that build, unify and read small terms, and collect whenever that's due.
+// Their results go to standard output, so that two builds can be compared, and their times go to
+// standard error.
 //
 //     stet build bench/search.stet -o tmp/search && tmp/search [NAME [STEPS]]
 
