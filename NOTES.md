@@ -1,21 +1,7 @@
 # Notes
 
 ## Open questions about the spec
-- Should chains of variables that separate calls made be shortened? Joining each variable to the next
-  older one, newest first and one call each, makes one chain, and reading them all is then quadratic:
-  0.7 s for 25,000 and 11 s for 100,000. Shortening it on a read would need old values on the trail,
-  which makes backtracking dearer. A collection could shorten some chains, but only when one runs.
-- Should a term from another heap be refused? Today it can be read as some other term, or make a
-  unification run forever. Refusing it needs an identity for each heap and each copy, which the caller
-  would have to supply, and a check in every call.
-- The spec speaks of "bindings that only older choices could reach". This is read as: reachable
-  only from choices that were saved before the binding was made, or from nowhere. A choice that was
-  saved after a binding sees it bound, and so keeps it.
-- Should a collection also drop the trail entry of a variable that only states newer than its binding
-  reach? No state will see that variable unbound, but the entry stays. The spec doesn't ask for it,
-  and finding those would take a second marking, oldest choice first. Each is for a cell that's live.
-- The spec doesn't say who starts a collection. Here the engine does, since only it knows its roots.
-- The spec doesn't mention an occurs check. There is none, as in most Prologs, so terms can be cyclic.
+None.
 
 ## Rules that must always hold
 1. My search gives the same answers in the same order, whenever collections happen.
@@ -26,8 +12,21 @@
    sees the binding can reach its variable, and a backtrack would have to undo it.
 6. A unification always ends, and one that fails changes nothing.
 7. A term that I held across a collection or a backtrack is refused, and never read as another.
+8. What I load is the term that I saved, with new variables, whatever happened in between and whenever
+   collections happened.
+9. Saving, loading and copying never change a term or a choice that I already have.
+10. Two snapshots are alike exactly when they differ only by a renaming of variables, and then their
+    hashes are equal.
 
 ## Other rules
+- The spec's "bindings that only older choices could reach" are those reachable only from choices that
+  were saved before the binding was made, or from nowhere. A choice that was saved after a binding sees
+  it bound, and so keeps it.
+- A collection may keep the trail entry of a live variable that only states newer than its binding reach.
+- The engine starts each collection, since only it knows its roots.
+- There's no occurs check, so terms can be cyclic.
+- Chains of variables that separate calls made aren't shortened. One save walks each link only once.
+- A term from another heap isn't refused. A snapshot is the way to move one.
 - Of two unbound variables, the newer is bound to the older. A collection changes their addresses, but
   never their order.
 - A compound with no arguments is an atom.
@@ -38,3 +37,16 @@
 - Freed cells are reused, but the heap keeps its largest allocation until it's dropped.
 - A heap whose cells have become 8 bytes keeps them so, even after the large value is collected. While
   they're being widened, it holds both sizes at once.
+- A snapshot never expires, keeps no cell alive and stops no early reset. Saving an expired term panics.
+- A load's variables are unbound, newer than the heap's others, and in the originals' order of age.
+- A load adds exactly the cells that its snapshot says: one for each unbound variable, and the arity plus
+  one for each compound, however often it's reached. It adds no trail entry, never collects and expires
+  no term. It widens the cells only if the term or the new size needs it. A copy is a save and a load.
+- Sharing, the unrolling of cycles, the age of variables and the heap don't matter to being alike. In a
+  term without cycles, every name and integer counts toward the hash.
+- Saving, loading, copying, comparing and hashing take time about in proportion to the cells that their
+  terms reach, at any depth and in a heap of any size.
+- In the demo, `copy_term(Term, Copy)` unifies Copy with a copy of Term. `findall(Template, Goal, List)`
+  unifies List with a copy of Template for each solution of Goal, in order. It leaves no binding and no
+  choice, and a cut inside it drops no older choice. A program's own clauses for either name replace it,
+  as they do for `plus` and `less`.
