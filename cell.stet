@@ -41,6 +41,11 @@ pub inline fn Cell.value(self) -> Integer { Int(self) >> 2 }
 pub inline fn Cell.name(self) -> Name { u32.wrap(Int(self) >> 10) }
 pub inline fn Cell.arity(self) -> Arity { ((Int(self) >> 42) << 8) + ((Int(self) >> 2) & 255) }
 
+// A pointer of the same kind, to another address.
+pub inline fn Cell.with_address(self, address: Size) -> Cell {
+  Cell(address * 16 + (Int(self) & 15))
+}
+
 // All ones for a pointer, and 0 for any other cell.
 pub inline fn Cell.pointer_mask(self) -> Int { (Int(self) & 1) - 1 }
 

@@ -7,6 +7,7 @@ import ./cells { Cells }
 import ./choice { Choice }
 import ./forwarding { Forwarding, block_size }
 import ./marks { Marks }
+import ./snapshot
 import ./specs/appearance { look_the_same }
 import ./specs/collection { Search }
 import ./specs/compaction { live_below }
@@ -29,6 +30,9 @@ pub type Integer = cell.Integer
 // An atom, an integer, or a handle for a variable or a compound in one TermHeap. A handle expires
 // at the heap's next backtrack or collection, and using it after that panics.
 pub type Term { cell: Cell, epoch: Int = no_epoch }
+
+// A term that has been saved. It belongs to no heap, and never expires.
+pub type Snapshot = snapshot.Snapshot
 
 type Epoch = Int where it >= 0
 
@@ -353,6 +357,19 @@ pub fn TermHeap.cut(edit self, keep: Size) {
     model.cutting_keeps_choices((old self).model(), @model(), keep)
   }
 }
+
+// Saves a term as the current state sees it, through its bindings.
+pub fn TermHeap.save(self, term: Term) -> Snapshot { Snapshot.of(@cells, @cell_of(term)) }
+
+// Makes the term that was saved, from any heap. Its variables are new, and in the same order of
+// age.
+pub fn TermHeap.load(edit self, saved: Snapshot) -> Term {
+  root = saved.add_to(edit @cells)
+  @term_of(root)
+}
+
+// Makes the same term with new variables, as saving and then loading it would.
+pub fn TermHeap.copy_term(edit self, term: Term) -> Term { @load(@save(term)) }
 
 inline fn TermHeap.handle(self, pointer: Cell) -> Term { Term { cell: pointer, epoch: @epoch } }
 

@@ -22,7 +22,7 @@ test "a term that lies past the heap's size is never followed" {
   heap = heap_of(1, is_wide: each(false, true))
   var other = heap_of(each(1, 3), is_wide: false)
   stray = if each(false, true) { other.variable() } else { other.fresh_compound('f', 1) }
-  call = each(0..5)
+  call = each(0..6)
   expect tasks.isolated(() => {
     var own = copy heap, strays = [stray], roots = List<Term>()
     match call {
@@ -33,6 +33,7 @@ test "a term that lies past the heap's size is never followed" {
         own.push_choice(0, strays)
         _ = own.collect(edit roots)
       }
+      4 => _ = own.save(stray)
       else => {
         own.push_choice(0, strays)
         _ = own.backtrack(edit roots)
