@@ -115,6 +115,24 @@ test "a search whose marks span many words is too, and it does reset bindings ea
   expect expect_plain_collections(steps) > 100
 }
 
+test "a snapshot has a cell for each variable that it reaches, and each compound once" (seed: Int) {
+  var machine = Machine {}
+  for at, step in random_steps(seed, 200) {
+    _ = machine.run(step, at)
+    cells = cells_of(machine.heap)
+    for term in machine.registers {
+      var reached = Set<Int>()
+      reach(cells, term.cell, edit reached)
+      variables = reached.count(address => cells[address] == Cell.reference(address))
+      functors = reached.map(address => cells[address]).filter(held => {
+        not held.is_pointer() and not held.is_integer() and held.arity() > 0
+      })
+
+      expect machine.heap.save(term).size() == variables + functors.sum(held => held.arity() + 1)
+    }
+  }
+}
+
 test "the cells stay narrow for as long as they fit" {
   var heap = TermHeap.new()
   _ = heap.compound((1 << 21) - 1, [Term.integer((1 << 29) - 1), Term.integer(-(1 << 29))])

@@ -16,6 +16,9 @@ type Model {
   nodes: List<Node> = [:constant("a")],
   state: State = State {},
   choices: List<(Int, State)> = [],
+
+  // A snapshot is a copy that no register holds, so nothing ever binds it.
+  snapshots: List<Int> = [0, 0, 0],
 }
 
 fn Model.add(edit self, take node: Node) -> Int {
@@ -48,6 +51,36 @@ fn Model.unify(edit self, left: Int, right: Int, edit assumed: Set<(Int, Int)>) 
   }
 
   true
+}
+
+fn Model.reach(self, start: Int, edit reached: Set<Int>) {
+  node = @walk(start)
+  if reached.has(node) { return }
+  reached.add(node)
+  if @nodes[node] is :compound(xs) {
+    for x in xs { @reach(x, edit reached) }
+  }
+}
+
+// The nodes that a term reaches, oldest first.
+fn Model.parts_of(self, term: Int) -> List<Int> {
+  var reached = Set<Int>()
+  @reach(term, edit reached)
+  reached.keys().sorted()
+}
+
+fn Model.copy_of(edit self, term: Int) -> Int {
+  parts = @parts_of(term)
+  var copies = Map<Int, Int>()
+  for at, part in parts { copies[part] = @nodes.size + at }
+  for part in parts {
+    @nodes.push(match @nodes[part] {
+      :compound(xs) => :compound(xs.map(x => copies[@walk(x)]))
+      else => @nodes[part]
+    })
+  }
+
+  copies[@walk(term)]
 }
 
 fn Model.run(edit self, step: Step, alternative: Int) -> Int? {
@@ -83,6 +116,9 @@ fn Model.run(edit self, step: Step, alternative: Int) -> Int? {
     }
     :cut(count) => for _ in 0..count { @choices.pop() }
     :collect => {}
+    :save(from, slot) => @snapshots[slot] = @copy_of(before.registers[from])
+    :load(to, slot) => @state.registers[to] = @copy_of(@snapshots[slot])
+    :copy_term(to, from) => @state.registers[to] = @copy_of(before.registers[from])
   }
 
   none
@@ -122,10 +158,17 @@ fn expect_same_search(steps: [Step]) {
   var machine = Machine {}, model = Model {}
   pushes = steps.count(step => step is :push_choice(_))
   for at, step in steps + List.filled(pushes, Step.backtrack) {
+    if machine.skips(step) { continue }
     count = machine.heap.choice_count()
     boundary = if count > 0 { machine.heap.boundary(count - 1) } else { machine.heap.size() }
+    (size, trail_size) = (machine.heap.size(), machine.heap.trail_size())
     expect machine.run(step, at) == model.run(step, at)
     if step is :backtrack { expect machine.heap.size() == boundary }
+    if step is :load(_, slot) {
+      expect machine.heap.size() == size + machine.snapshots[slot].size()
+      expect machine.heap.trail_size() == trail_size
+    }
+
     expect_same_state(machine, model)
   }
 }

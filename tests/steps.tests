@@ -1,7 +1,7 @@
 // A machine with four registers, which takes arbitrary steps on a TermHeap.
 
 import random
-import termheap { Term, TermHeap }
+import termheap { Snapshot, Term, TermHeap }
 
 pub const register_count = 4
 
@@ -21,6 +21,9 @@ pub type Step =
   | backtrack
   | cut(Few)  // It drops this many choices.
   | collect
+  | save(Register, Few)  // The machine has three slots for snapshots.
+  | load(Register, Few)
+  | copy_term(Register, Register)
 
 // Generated lists are short, so this makes the long ones, which build deep stacks of choices.
 pub fn random_steps(seed: Int, count: Size) -> List<Step> {
@@ -29,7 +32,7 @@ pub fn random_steps(seed: Int, count: Size) -> List<Step> {
     a = rng.below(register_count)
     b = rng.below(register_count)
     few = rng.below(3)
-    match rng.below(34) {
+    match rng.below(39) {
       0..=3 => Step.variable(a)
       4 => :atom(a, few)
       5 => :integer(a, few)
@@ -40,6 +43,9 @@ pub fn random_steps(seed: Int, count: Size) -> List<Step> {
       25..=28 => :push_choice(a)
       29..=30 => :backtrack
       31 => :cut(few)
+      32..=33 => :save(a, few)
+      34..=35 => :load(a, few)
+      36 => :copy_term(a, b)
       else => :collect
     }
   })
@@ -48,10 +54,18 @@ pub fn random_steps(seed: Int, count: Size) -> List<Step> {
 pub data Machine {
   heap: TermHeap = TermHeap.new(),
   registers: List<Term> = List.filled(register_count, Term.atom('a')),
+  snapshots: List<Snapshot> = List.filled(3, TermHeap.new().save(Term.atom('a'))),
+}
+
+// Copying a term and pairing it with its copy doubles it, so a few dozen steps could fill any
+// memory.
+pub fn Machine.skips(self, step: Step) -> Bool {
+  step is :load(_, _) | :copy_term(_, _) and @heap.size() > 400
 }
 
 // Takes a step. It returns 1 or 0 for a unification, and the alternative for a backtrack.
 pub fn Machine.run(edit self, step: Step, alternative: Int) -> Int? {
+  if @skips(step) { return none }
   match step {
     :variable(to) => @registers[to] = @heap.variable()
     :atom(to, n) => @registers[to] = Term.atom('a' + u32(n))
@@ -72,6 +86,9 @@ pub fn Machine.run(edit self, step: Step, alternative: Int) -> Int? {
     }
     :cut(count) => @heap.cut(max(@heap.choice_count() - count, 0))
     :collect => @heap.collect(edit @registers)
+    :save(from, slot) => @snapshots[slot] = @heap.save(@registers[from])
+    :load(to, slot) => @registers[to] = @heap.load(@snapshots[slot])
+    :copy_term(to, from) => @registers[to] = @heap.copy_term(@registers[from])
   }
 
   none
