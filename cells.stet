@@ -101,19 +101,19 @@ pub inline fn Cells.make_room(edit self, count: Size) {
   claim @size == old @size and @size + count <= @word_count()
   claim (old self).words().is_prefix_of(@words())
 
-  if @size + count > @narrow.size and @size + count > @wide.size {
-    @grow_to(@size + count + min(@size + small_room, max_growth))
-  }
+  if @size + count > @narrow.size and @size + count > @wide.size { @grow_to(@size + count) }
 }
 
+// It adds some spare words too, but never widens the cells just for those.
 fn Cells.grow_to(edit self, size: Size) {
   claim @size == old @size and size <= @word_count() and (old self).words().is_prefix_of(@words())
 
+  roomy = size + min(@size + small_room, max_growth)
   if @is_wide() or size > max_narrow_size {
     @widen()
-    @wide.grow_to(size, Cell.reference(0))
+    @wide.grow_to(roomy, Cell.reference(0))
   } else {
-    @narrow.grow_to(size, Narrow(0))
+    @narrow.grow_to(min(roomy, max_narrow_size), Narrow(0))
   }
 }
 

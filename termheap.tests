@@ -2,6 +2,7 @@
 // one rebuilds each state whole, and searches each by itself, so it doesn't depend on any marking
 // order.
 
+import ./word
 import ./tests/chains { Joining }
 import ./tests/steps { Machine, Step, random_steps }
 
@@ -140,6 +141,31 @@ test "the cells stay narrow for as long as they fit" {
   expect not heap.cells.is_wide()
   _ = heap.fresh_compound('f', 256)
   expect heap.cells.is_wide() and heap.cells.narrow.is_empty()
+}
+
+test "a load widens the cells only if its term needs that, whatever the first heap held" {
+  var heap = TermHeap.new(), other = TermHeap.new()
+  large = each(Term.integer((1 << 61) - 1), Term.integer(1 << 29), Term.atom(1 << 21))
+  x = heap.variable()
+  holder = heap.compound('g', [x, large])
+  small = heap.compound('f', [x, Term.integer((1 << 29) - 1)])
+  _ = other.load(heap.save(small))
+  _ = other.load(heap.save(large))
+  expect heap.cells.is_wide() and not other.cells.is_wide()
+
+  loaded = other.load(heap.save(holder))
+  expect other.cells.is_wide() and other.view(other.argument(loaded, 1)) == heap.view(large)
+}
+
+test "a load can fill the last narrow cell" {
+  // Each of these cells refers to the first, which is an unbound variable.
+  size = word.max_narrow_size - 3
+  var heap = TermHeap.new(), other = TermHeap.new()
+  heap.cells = Cells { narrow: List.filled(size, word.Narrow(0)), size }
+  term = other.fresh_compound('f', 1)
+  loaded = heap.load(other.save(term))
+  expect heap.size() == word.max_narrow_size and not heap.cells.is_wide()
+  expect heap.view(heap.argument(loaded, 0)) == :variable(size)
 }
 
 // The most references that it takes to get from a cell to its value.
