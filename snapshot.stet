@@ -3,7 +3,7 @@
 import ./cell { Cell }
 import ./cells { Cells }
 
-part saver
+part saver, likeness
 
 // The cells are those of a heap that holds just the term. Its variables come first, oldest first,
 // so that no reference leads up. Each compound follows once, with its arguments resolved.

@@ -1,0 +1,97 @@
+import random
+import termheap { Snapshot, Term, TermHeap }
+import ./graphs { are_plainly_alike, random_graph, random_node, saved, unrolled }
+import ./helpers { atom, cycle_of, doubled, list_of }
+
+fn expect_alike(a: Snapshot, b: Snapshot) { expect a.is_alike(b) and b.is_alike(a) }
+
+fn expect_unlike(a: Snapshot, b: Snapshot) { expect not a.is_alike(b) and not b.is_alike(a) }
+
+fn saved_compound(edit heap: TermHeap, arguments: [Term]) -> Snapshot {
+  term = heap.compound('p', arguments)
+  heap.save(term)
+}
+
+test "a shared term is alike its load" {
+  var heap = TermHeap.new()
+  term = doubled(edit heap, atom('a'), 100)
+  first = heap.save(term)
+  loaded = heap.load(first)
+  expect_alike(first, heap.save(loaded))
+
+  other = doubled(edit heap, atom('b'), 100)
+  expect_unlike(first, heap.save(other))
+}
+
+test "it doesn't matter how far a cycle is unrolled" {
+  var heap = TermHeap.new()
+  x = cycle_of(edit heap, [atom('a')])
+  y = cycle_of(edit heap, [atom('a'), atom('a')])
+  z = cycle_of(edit heap, [atom('b'), atom('a')])
+  expect_alike(heap.save(x), heap.save(y))
+  expect_unlike(heap.save(z), heap.save(each(x, y)))
+}
+
+test "variables are renamed one to one" {
+  var heap = TermHeap.new()
+  a = heap.variable()
+  b = heap.variable()
+  different = saved_compound(edit heap, [a, b])
+  expect_alike(different, saved_compound(edit heap, [b, a]))
+  expect_unlike(different, saved_compound(edit heap, [a, a]))
+  expect_unlike(saved_compound(edit heap, [a, b, a]), saved_compound(edit heap, [a, b, b]))
+  expect_alike(heap.save(a), heap.save(b))
+}
+
+test "a compound that's shared on one side has the same variables on the other" {
+  var heap = TermHeap.new()
+  one = heap.fresh_compound('g', 1)
+  other = heap.fresh_compound('g', 1)
+  twin = heap.compound('g', [heap.argument(one, 0)])
+  sharing = saved_compound(edit heap, [one, one])
+  expect_alike(sharing, saved_compound(edit heap, [one, twin]))
+  expect_unlike(sharing, saved_compound(edit heap, [one, other]))
+}
+
+test "terms of different kinds or arities aren't alike" {
+  var heap = TermHeap.new()
+  terms = [Term.atom(3), Term.integer(3), Term.integer(0), heap.variable()]
+    + [1, 7, 8].map(arity => heap.fresh_compound(3, arity))
+  for i, a in terms {
+    for b in terms[..i] { expect_unlike(heap.save(a), heap.save(b)) }
+    expect_alike(heap.save(a), heap.save(a))
+  }
+}
+
+test "two long lists that differ in one item aren't alike" {
+  var heap = TermHeap.new(), items = List.filled_by(1000, n => Term.integer(n))
+  first = list_of(edit heap, items, atom('n'))
+  items[each(0, 500, 999)] = Term.integer(each(-1, (1 << 60) + 999))
+  second = list_of(edit heap, items, atom('n'))
+  expect_unlike(heap.save(first), heap.save(second))
+}
+
+test "a term is alike itself, however it's shared, unrolled or aged" (seed: Int, has_cycles: Bool) {
+  var rng = random.new(seed)
+  for _ in 0..20 {
+    graph = random_graph(edit rng, has_cycles)
+    other = unrolled(edit rng, graph)
+    expect_alike(saved(edit rng, graph), saved(edit rng, other))
+  }
+}
+
+test "a changed term is alike just when the plain test says so" (seed: Int, has_cycles: Bool) {
+  var rng = random.new(seed)
+  for _ in 0..20 {
+    graph = random_graph(edit rng, has_cycles)
+    a = unrolled(edit rng, graph)
+    var b = unrolled(edit rng, graph)
+    at = rng.below(graph.size)
+    b[at + graph.size * rng.below(3)] = random_node(edit rng, at, graph.size, has_cycles)
+    if are_plainly_alike(a, b) {
+      expect_alike(saved(edit rng, a), saved(edit rng, b))
+    } else {
+      expect_unlike(saved(edit rng, a), saved(edit rng, b))
+    }
+  }
+}
