@@ -1,12 +1,14 @@
 // A term that has been copied out of its heap.
 
+import splitmix
 import ./cell { Cell }
 import ./cells { Cells }
 
-part saver, likeness
+part saver, likeness, hashing
 
 // The cells are those of a heap that holds just the term. Its variables come first, oldest first,
-// so that no reference leads up. Each compound follows once, with its arguments resolved.
+// so that no reference leads up. Each compound follows once, in breadth-first order and with its
+// arguments resolved.
 pub type Snapshot { cells: List<Cell>, root: Cell }
 
 // The number of cells that a load adds.

@@ -3,9 +3,14 @@ import termheap { Snapshot, Term, TermHeap }
 import ./graphs { are_plainly_alike, random_graph, random_node, saved, unrolled }
 import ./helpers { atom, cycle_of, doubled, list_of }
 
-fn expect_alike(a: Snapshot, b: Snapshot) { expect a.is_alike(b) and b.is_alike(a) }
+fn expect_alike(a: Snapshot, b: Snapshot) {
+  expect a.is_alike(b) and b.is_alike(a) and a.hash() == b.hash()
+}
 
-fn expect_unlike(a: Snapshot, b: Snapshot) { expect not a.is_alike(b) and not b.is_alike(a) }
+// Only two cyclic terms that are the same for eight levels can be expected to share a hash.
+fn expect_unlike(a: Snapshot, b: Snapshot, may_collide: Bool = false) {
+  expect not a.is_alike(b) and not b.is_alike(a) and (may_collide or a.hash() != b.hash())
+}
 
 fn saved_compound(edit heap: TermHeap, arguments: [Term]) -> Snapshot {
   term = heap.compound('p', arguments)
@@ -91,7 +96,26 @@ test "a changed term is alike just when the plain test says so" (seed: Int, has_
     if are_plainly_alike(a, b) {
       expect_alike(saved(edit rng, a), saved(edit rng, b))
     } else {
-      expect_unlike(saved(edit rng, a), saved(edit rng, b))
+      expect_unlike(saved(edit rng, a), saved(edit rng, b), may_collide: has_cycles)
     }
   }
+}
+
+test "every ring of eight bits has its own hash" {
+  var heap = TermHeap.new(), hashes = Set<u64>()
+  for bits in 0..256 {
+    ring = cycle_of(edit heap, List.filled_by(8, at => Term.integer((bits >> at) & 1)))
+    hashes.add(heap.save(ring).hash())
+  }
+
+  expect hashes.size == 256
+}
+
+test "an integer that's deep in a long cycle counts toward the hash" {
+  var heap = TermHeap.new(), items = List.filled(1000, Term.integer(0))
+  items[300] = Term.integer(1)
+  first = cycle_of(edit heap, items)
+  items[300] = Term.integer(2)
+  second = cycle_of(edit heap, items)
+  expect_unlike(heap.save(first), heap.save(second))
 }
