@@ -1,9 +1,10 @@
 // A depth-first Prolog engine on a TermHeap.
 //
-// Its whole state is two roots: the goals that are left, and the query's answer. The goals are a
-// term too, $goals(Goal, CutLevel, Rest), where CutLevel is how many choices a cut there keeps.
+// Its state in the heap is two roots: the goals that are left, and the query's answer. The goals
+// are a term too, $goals(Goal, CutLevel, Rest), where CutLevel is how many choices a cut there
+// keeps.
 
-import termheap { Integer, Name, Term, TermHeap }
+import termheap { Integer, Name, Snapshot, Term, TermHeap }
 import ./syntax { Known, Pattern, Program }
 
 const goals_root = 0
@@ -20,6 +21,9 @@ type Engine {
 
   // The variables of the clause that's being tried. No collection happens while they're in use.
   variables: List<Term?> = [],
+
+  // The solutions so far of each findall that's under way, with the innermost last.
+  gathered: List<List<Snapshot>> = [],
 }
 
 // Finds every answer to query(Answer).
@@ -56,7 +60,7 @@ fn Engine.should_collect(self, collecting: Collecting) -> Bool {
   }
 }
 
-// Tries the first goal, with the given clause unless it's built in. Returns false to backtrack.
+// Tries the first goal, with the given clause. Returns false to backtrack.
 fn Engine.step(edit self, program: Program, clause_index: Int) -> Bool {
   goals = @roots[goals_root]
   goal = @heap.argument(goals, 0)
@@ -72,6 +76,12 @@ fn Engine.step(edit self, program: Program, clause_index: Int) -> Bool {
     return @enter(clauses[clause_index], goals, cut_level)
   }
 
+  // A findall acts as if it had two clauses. The first always fails in the end.
+  if name == Known.findall.number() and arity == 3 and clause_index == 0 {
+    @start_findall(goal)
+    return true
+  }
+
   @roots[goals_root] = @heap.argument(goals, 2)
   if name == Known.cut.number() {
     @heap.cut(@integer_at(goals, 1))
@@ -81,9 +91,41 @@ fn Engine.step(edit self, program: Program, clause_index: Int) -> Bool {
   } else if name == Known.plus.number() and arity == 3 {
     sum = Integer.of(@integer_at(goal, 0) + @integer_at(goal, 1)) else fail RunError.overflow
     @heap.unify(@heap.argument(goal, 2), Term.integer(sum))
+  } else if name == Known.copy_term.number() and arity == 2 {
+    copied = @heap.copy_term(@heap.argument(goal, 0))
+    @heap.unify(@heap.argument(goal, 1), copied)
+  } else if name == Known.gather.number() {
+    @gathered[@gathered.size - 1].push(@heap.save(@heap.argument(goal, 0)))
+    false
+  } else if name == Known.findall.number() and arity == 3 {
+    @finish_findall(goal)
   } else {
     fail RunError.not_callable
   }
+}
+
+// Replaces all the goals with the findall's own, followed by $gather(Template), which saves a
+// solution and fails. When there are no more, the search is back at this choice, which a cut inside
+// keeps.
+fn Engine.start_findall(edit self, findall: Term) {
+  @heap.push_choice(1, @roots)
+  @gathered.push([])
+  gather = @heap.compound(Known.gather.number(), [@heap.argument(findall, 0)])
+  cut_level = Term.integer(@heap.choice_count())
+  var goals = Term.atom(Known.empty_list.number())
+  for goal in [gather, @heap.argument(findall, 1)] {
+    goals = @heap.compound(Known.goals.number(), [goal, cut_level, goals])
+  }
+
+  @roots[goals_root] = goals
+}
+
+fn Engine.finish_findall(edit self, findall: Term) -> Bool {
+  solutions = @gathered.pop() else panic("the findall was started")
+  items = solutions.map(solution => @heap.load(solution))
+  var list = Term.atom(Known.empty_list.number())
+  for item in reverse items { list = @heap.compound(Known.pair.number(), [item, list]) }
+  @heap.unify(@heap.argument(findall, 2), list)
 }
 
 // Unifies the first goal with a clause's head, and replaces it with the clause's body.

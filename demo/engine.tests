@@ -33,9 +33,70 @@ test "a log is collected if only a choice holds it, and kept if the answer does"
   expect kept.peak_cells >= 3 * 5000
 }
 
+// The answers, with collections off, when due or at every step.
+fn answers(clauses: Str) -> List<Text> { run(clauses, each(Collecting.all)).answers }
+
+test "findall lists each solution in order" {
+  expect answers("query(L) :- findall(p(X, R), select(X, [1, 2, 3], R), L).")
+    == ["[p(1, [2, 3]), p(2, [1, 3]), p(3, [1, 2])]"]
+}
+
+test "findall succeeds with no solutions" {
+  expect answers("query(p(X, L)) :- findall(X, select(X, [], _), L).") == ["p(_, [])"]
+}
+
+test "findall leaves no binding, and each solution has its own variables" {
+  clauses = "query(p(X, Y, A, B)) :- findall(f(X, Y), select(X, [1, 2], _), [f(1, 7), f(A, B)])."
+  expect answers(clauses) == ["p(_, _, 2, _)"]
+}
+
+test "findall fails if its list doesn't unify, and the search goes on" {
+  clauses = "query(X) :- select(X, [1, 2, 3], R), findall(Y, select(Y, R, _), [1, _])."
+  expect answers(clauses) == ["2", "3"]
+}
+
+test "findall's goal can use another" {
+  clauses = """
+    query(L) :- findall(M, row(M), L).
+    row(M) :- select(_, [a, b, c], R), findall(X, select(X, R, _), M).
+    """
+
+  expect answers(clauses) == ["[[b, c], [a, c], [a, b]]"]
+}
+
+test "findall's goal can be another" {
+  expect answers("query(p(L, M)) :- findall(M, findall(X, select(X, [a, b], _), M), L).")
+    == ["p([[a, b]], _)"]
+}
+
+test "a cut inside findall drops no older choice" {
+  clauses = """
+    query(p(X, L, M)) :- select(X, [1, 2], _), findall(X, !, L), findall(Y, first(Y), M).
+    first(Y) :- select(Y, [c, d], _), !.
+    first(e).
+    """
+
+  expect answers(clauses) == ["p(1, [1], [c])", "p(2, [2], [c])"]
+}
+
+test "a cut after findall drops its own clause's choices" {
+  clauses = "query(L) :- select(X, [1, 2], _), findall(X, less(0, 1), L), !. query(other)."
+  expect answers(clauses) == ["[1]"]
+}
+
+test "copy_term unifies with a copy" {
+  expect answers("query(p(X, Z)) :- copy_term(f(X, Y, X), f(1, 2, Z)).") == ["p(_, 1)"]
+}
+
+test "copy_term fails if the copy doesn't unify" {
+  expect answers("query(X) :- copy_term(f(X, X), f(1, 2)).").is_empty()
+}
+
 test "a goal that can't be run stops the search" {
   expect run("query(X) :- X.", :off) fails :not_callable
   expect run("query(X) :- missing(X).", :off) fails :not_callable
+  expect run("query(L) :- findall(X, X, L).", :off) fails :not_callable
+  expect run("query(L) :- findall(X, L).", :off) fails :not_callable
   expect run("query(X) :- less(X, 1).", :off) fails :not_an_integer
   expect run("query(X) :- plus(2305843009213693951, 1, X).", :off) fails :overflow
 }

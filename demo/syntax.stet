@@ -16,7 +16,10 @@ pub table Known | spelling: Str {
   cut           | "!"
   plus          | "plus"
   less          | "less"
+  copy_term     | "copy_term"
+  findall       | "findall"
   goals         | "$goals"
+  gather        | "$gather"
 }
 
 pub fn Known.number(self) -> Name { u32(Int(self)) }
