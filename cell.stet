@@ -43,6 +43,9 @@ pub inline fn Cell.arity(self) -> Arity { ((Int(self) >> 42) << 8) + ((Int(self)
 
 // A pointer of the same kind, to another address.
 pub inline fn Cell.with_address(self, address: Size) -> Cell {
+  claim result.address() == address
+  claim result.count() == @count() and result.is_pointer() == @is_pointer()
+
   Cell(address * 16 + (Int(self) & 15))
 }
 

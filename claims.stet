@@ -69,6 +69,15 @@ spec fn TermHeap.has_made(self, before: TermHeap, term: Term, name: Name, arity:
     and adds_compound(before.cells.contents(), @cells.contents(), Cell.functor(name, arity))
 }
 
+// Whether this heap has only added cells to `before`, and `term` is the original with new
+// variables.
+spec fn TermHeap.has_copied(self, before: TermHeap, original: State, term: Term) -> Bool {
+  @extends(before)
+    and @owns(term)
+    and look_the_same(original, @state([term]))
+    and appearance.has_variables_from(@state([term]), before.size())
+}
+
 // Whether `view` describes the value of a term in these cells.
 spec fn is_view_of(cells: [Cell], term: Cell, view: View) -> Bool {
   value = resolved(cells, term)

@@ -16,37 +16,100 @@ type Saver {
 }
 
 internal fn Snapshot.of(cells: Cells, term: Cell) -> Snapshot {
+  spec heap = cells.contents()
+  spec is_usable = cells.is_valid() and is_well_formed(heap) and is_term(heap, term)
+  claim if is_usable {
+    result.is_valid() and look_the_same(State { cells: heap, roots: [term] }, result.state())
+  }
+
   var saver = Saver {}, drafts = List<Cell>()
   root = saver.draft(cells, term)
   while drafts.size < saver.sources.size {
+    invariant drafts.size <= saver.sources.size
+    invariant if is_usable {
+      saver.is_valid(heap) and are_drafts(heap, saver.sources, term, root, drafts)
+    }
+
     drafts.push(saver.draft(cells, cells.get(saver.sources[drafts.size])))
   }
 
   variables = variables_in(root, drafts)
   var saved = List.filled_by(variables.size, place => Cell.reference(place))
   saved.reserve(drafts.size)
-  for draft in drafts { saved.push(finished(draft, variables)) }
-  Snapshot { cells: saved, root: finished(root, variables) }
+  for done, draft in drafts {
+    invariant saved.size == variables.size + done
+    invariant every at in 0..saved.size {
+      if at < variables.size {
+        saved[at] == unbound(at)
+      } else {
+        is_finished(drafts[at - variables.size], variables, saved[at])
+      }
+    }
+
+    saved.push(finished(draft, variables))
+  }
+
+  snapshot = Snapshot { cells: saved, root: finished(root, variables) }
+  proof if is_usable {
+    a_save_looks_the_same(heap, saver.sources, term, root, drafts, variables, snapshot)
+  }
+
+  snapshot
 }
 
 // Returns a cell's value as it's kept until all the variables are known. A variable still has its
 // heap address, and a compound has its place in `sources`.
 inline fn Saver.draft(edit self, cells: Cells, held: Cell) -> Cell {
+  spec heap = cells.contents()
+  spec is_usable = cells.is_valid() and (old self).can_read(heap, held)
+  claim (old @sources).is_prefix_of(@sources)
+  claim if is_usable {
+    @is_valid(heap) and is_draft(@sources, result, resolved(heap, held))
+  }
+
   value = @resolve(cells, held)
   if not value.is_compound() { return value }
 
   address = value.address()
   start = @starts.get_or_insert(address, @sources.size)
   if start == @sources.size {
-    for source in address..address + 1 + cells.arity_of(value) { @sources.push(source) }
+    arity = cells.arity_of(value)
+    for source in address..address + 1 + arity {
+      invariant @sources.size == start + source - address
+      invariant every at in 0..@sources.size {
+        @sources[at] == if at < start { (old @sources)[at] } else { address + at - start }
+      }
+
+      @sources.push(source)
+    }
+
+    prove if is_usable {
+      state.is_whole(heap, address) and arity == argument_count(heap[address])
+    }
   }
 
   value.with_address(start)
 }
 
 inline fn Saver.resolve(edit self, cells: Cells, start: Cell) -> Cell {
+  spec heap = cells.contents()
+  spec is_usable = cells.is_valid() and (old self).can_read(heap, start)
+  claim identical(self, Saver { ..old self, chain_ends: @chain_ends })
+  claim if is_usable {
+    @is_valid(heap)
+      and result == resolved(heap, start)
+      and (is_header(result) or is_term(heap, result))
+  }
+
+  proof if is_usable and is_term(heap, start) { state.terms_have_values(heap, heap, start) }
   var held = start, links = List<Int>()
   while held.is_reference() {
+    invariant if is_usable {
+      (is_header(held) or is_term(heap, held))
+        and resolved(heap, held) == resolved(heap, start)
+        and every link in links { resolved(heap, unbound(link)) == resolved(heap, start) }
+    }
+
     next = cells.get(held.address())
     if next == held { break }
     if not next.is_reference() {
@@ -59,24 +122,32 @@ inline fn Saver.resolve(edit self, cells: Cells, start: Cell) -> Cell {
     }
   }
 
-  for link in links { @chain_ends[link] = held }
+  for link in links {
+    invariant if is_usable { @is_valid(heap) }
+
+    @chain_ends[link] = held
+  }
+
   held
 }
 
 // The heap addresses of a term's variables, oldest first.
 fn variables_in(root: Cell, drafts: [Cell]) -> List<Int> {
-  var addresses = List<Int>()
-  if root.is_reference() { addresses.push(root.address()) }
-  for draft in drafts {
-    if draft.is_reference() { addresses.push(draft.address()) }
-  }
+  claim are_variables_of(result, root, drafts)
 
+  var addresses =
+    drafts.filter_map(draft => if draft.is_reference() { draft.address() } else { none })
+  if root.is_reference() { addresses.push(root.address()) }
   addresses.sort_by_int(address => address)
   addresses.dedup()
   addresses
 }
 
 inline fn finished(draft: Cell, variables: [Int]) -> Cell {
+  claim if is_rising(variables) and (not draft.is_reference() or variables.has(draft.address())) {
+    is_finished(draft, variables, result)
+  }
+
   if not draft.is_reference() { return raised(draft, variables.size) }
   Cell.reference(variables.partition_point(address => address < draft.address()))
 }

@@ -359,17 +359,45 @@ pub fn TermHeap.cut(edit self, keep: Size) {
 }
 
 // Saves a term as the current state sees it, through its bindings.
-pub fn TermHeap.save(self, term: Term) -> Snapshot { Snapshot.of(@cells, @cell_of(term)) }
+pub fn TermHeap.save(self, term: Term) -> Snapshot {
+  claim @is_current(term)
+  claim if @is_valid() and @owns(term) {
+    result.is_valid() and look_the_same(@state([term]), result.state())
+  }
+
+  Snapshot.of(@cells, @cell_of(term))
+}
 
 // Makes the term that was saved, from any heap. Its variables are new, and in the same order of
 // age.
 pub fn TermHeap.load(edit self, saved: Snapshot) -> Term {
+  spec is_usable = (old self).is_valid() and saved.is_valid()
+  claim @size() == old @size() + saved.size()
+  claim identical(self, TermHeap { ..old self, cells: @cells })
+  claim if is_usable { @has_copied(old self, saved.state(), result) }
+
   root = saved.add_to(edit @cells)
+  proof if is_usable {
+    model.adding_cells_keeps_choices((old self).model(), @model())
+  }
+
   @term_of(root)
 }
 
 // Makes the same term with new variables, as saving and then loading it would.
-pub fn TermHeap.copy_term(edit self, term: Term) -> Term { @load(@save(term)) }
+pub fn TermHeap.copy_term(edit self, term: Term) -> Term {
+  spec is_usable = (old self).is_valid() and (old self).owns(term)
+  claim (old self).is_current(term) and identical(self, TermHeap { ..old self, cells: @cells })
+  claim if is_usable { @has_copied(old self, (old self).state([term]), result) }
+
+  saved = @save(term)
+  copied = @load(saved)
+  proof if is_usable {
+    appearance.looks_carry_over((old self).state([term]), saved.state(), @state([copied]))
+  }
+
+  copied
+}
 
 inline fn TermHeap.handle(self, pointer: Cell) -> Term { Term { cell: pointer, epoch: @epoch } }
 

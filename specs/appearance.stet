@@ -11,11 +11,11 @@ import ./tree { at_path }
 // One of a state's roots, and a path of argument indexes from it.
 pub spec data Place { root: Int, path: List<Int> }
 
-spec fn at_place(seen: State, place: Place) -> Cell? {
+pub spec fn at_place(seen: State, place: Place) -> Cell? {
   at_path(seen.cells, try seen.roots.get(place.root), place.path)
 }
 
-spec fn variable_at(seen: State, place: Place) -> Int? {
+pub spec fn variable_at(seen: State, place: Place) -> Int? {
   found = try at_place(seen, place)
   if found.is_reference() { found.address() } else { none }
 }
@@ -41,6 +41,15 @@ pub spec fn look_the_same(a: State, b: State) -> Bool {
         }
       }
     }
+}
+
+// Whether every variable that a state can see has this address or a higher one.
+pub spec fn has_variables_from(seen: State, start: Int) -> Bool {
+  opaque
+
+  every place: Place {
+    if variable_at(seen, place) is some(address) { address >= start }
+  }
 }
 
 pub proof fn looks_carry_over(a: State, b: State, c: State) {
