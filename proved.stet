@@ -1,7 +1,7 @@
 // Laws about whole searches. This file is only here for its proofs, and users can't import it.
 
 import ./specs/appearance { look_the_same }
-import ./termheap { Arity, Integer, Name, Term, TermHeap }
+import ./termheap { Arity, Integer, Name, Snapshot, Term, TermHeap }
 
 // Any call that an engine can make. It holds its terms in a list, and a step adds the one it makes.
 pub type Step =
@@ -18,11 +18,24 @@ pub type Step =
   | backtrack
   | cut(Size)
   | collect
+  | load(Snapshot)  // It may have been saved at any time, from any heap.
+  | copy_term(Size)
+
+// Every step is valid, except loading a snapshot of a term that its heap didn't own.
+spec fn Step.is_valid(self) -> Bool {
+  if self is :load(saved) { saved.is_valid() } else { true }
+}
+
+spec fn are_valid(steps: [Step]) -> Bool {
+  every step in steps { step.is_valid() }
+}
 
 // Takes a step, but neither backtracks to the oldest `keep` choices nor cuts them.
 pub fn take_step(edit heap: TermHeap, edit terms: List<Term>, step: Step, keep: Size) {
-  spec is_usable =
-    (old heap).is_valid() and (old heap).owns_all(old terms) and keep <= (old heap).choice_count()
+  spec is_usable = (old heap).is_valid()
+    and (old heap).owns_all(old terms)
+    and keep <= (old heap).choice_count()
+    and step.is_valid()
   claim if is_usable {
     heap.is_valid() and heap.owns_all(terms) and keep <= heap.choice_count()
   }
@@ -52,12 +65,14 @@ pub fn take_step(edit heap: TermHeap, edit terms: List<Term>, step: Step, keep: 
     :backtrack => if heap.choice_count() > keep { _ = heap.backtrack(edit terms) }
     :cut(count) => heap.cut(max(count, keep))
     :collect => heap.collect(edit terms)
+    :load(saved) => terms.push(heap.load(saved))
+    :copy_term(at) => terms.push(heap.copy_term(terms[at]))
   }
 }
 
 // An engine that uses only the terms that it was given last always has a valid heap.
 pub fn start_and_search(steps: [Step]) -> (TermHeap, List<Term>) {
-  claim result.0.is_valid() and result.0.owns_all(result.1)
+  claim if are_valid(steps) { result.0.is_valid() and result.0.owns_all(result.1) }
 
   var heap = TermHeap.new(), terms = List<Term>()
   for step in steps { take_step(edit heap, edit terms, step, keep: 0) }
@@ -73,7 +88,7 @@ pub fn save_and_come_back(
   steps: [Step],
 ) -> Int? {
   spec first = (old heap).state(old terms)
-  spec is_usable = (old heap).is_valid() and (old heap).owns_all(old terms)
+  spec is_usable = (old heap).is_valid() and (old heap).owns_all(old terms) and are_valid(steps)
   claim if is_usable {
     result == alternative and look_the_same(first, heap.state(terms))
   }
@@ -98,6 +113,35 @@ pub fn save_and_come_back(
 
   heap.cut(choice + 1)
   heap.backtrack(edit terms)
+}
+
+// What's loaded is the term that was saved, whatever happens meanwhile and whenever collections do.
+pub fn save_and_load_later(
+  edit heap: TermHeap,
+  edit terms: List<Term>,
+  term: Term,
+  steps: [Step],
+) -> Term {
+  spec first = (old heap).state([term])
+  spec is_usable = (old heap).is_valid()
+    and (old heap).owns_all(old terms)
+    and (old heap).owns(term)
+    and are_valid(steps)
+  claim if is_usable { look_the_same(first, heap.state([result])) }
+
+  saved = heap.save(term)
+  for step in steps {
+    invariant if is_usable { heap.is_valid() and heap.owns_all(terms) }
+
+    take_step(edit heap, edit terms, step, keep: 0)
+  }
+
+  loaded = heap.load(saved)
+  proof if is_usable {
+    appearance.looks_carry_over(first, saved.state(), heap.state([loaded]))
+  }
+
+  loaded
 }
 
 // A handle that was held across a collection or a backtrack never becomes current again.

@@ -2,6 +2,12 @@
 
 import ./tests/helpers { show }
 
+fn snapshot_of_a_pair() -> Snapshot {
+  var heap = TermHeap.new()
+  pair = heap.fresh_compound('p', 2)
+  heap.save(pair)
+}
+
 const opening: List<Step> = [
   :variable,
   :fresh_compound('z', 9),
@@ -18,6 +24,8 @@ const detour: List<Step> = [
   :push_choice(2, 2),
   :argument(2, 1),
   :duplicate(0),
+  :copy_term(2),
+  :load(snapshot_of_a_pair()),
   :collect,
   :push_choice(3, 0),
   :cut(2),
@@ -30,6 +38,12 @@ test "a choice comes back as it was saved, after a step of every kind" {
   var (heap, terms) = start_and_search(opening)
   expect save_and_come_back(edit heap, edit terms, 1, detour) == 1
   expect show(heap, terms) == "_0 _1 f(_0,_1)" and heap.size() == 5
+}
+
+test "a term loads as it was saved, after a step of every kind" {
+  var (heap, terms) = start_and_search(opening)
+  loaded = save_and_load_later(edit heap, edit terms, terms[2], detour)
+  expect show(heap, [loaded]) == "f(_0,_1)"
 }
 
 test "a handle stays expired after a step of every kind" {
