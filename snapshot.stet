@@ -8,8 +8,10 @@ import ./specs/image { has_whole_compounds, is_image, is_resolved_term, stands_f
 import ./specs/state {
   State, argument_count, is_header, is_term, is_value, is_well_formed, resolved, unbound,
 }
+import ./specs/tree { compound_at }
+import ./specs/variants { Renaming, Route, are_alike, seen_at }
 
-part saver, likeness, hashing, proofs/snapshot
+part saver, likeness, hashing, proofs/snapshot, proofs/likeness
 
 // The cells are those of a heap that holds just the term. Its variables come first, oldest first,
 // so that no reference leads up. Each compound follows once, in breadth-first order and with its
