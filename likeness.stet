@@ -32,9 +32,6 @@ pub fn Snapshot.is_alike(self, other: Snapshot) -> Bool {
   if not matcher.match_values(@root, other.root) { return false }
   var done = 0
   while done < matcher.pairs.size {
-    invariant matcher.left == @cells
-      and matcher.right == other.cells
-      and 0 <= done <= matcher.pairs.size
     invariant if is_usable {
       matcher.is_valid()
         and matcher.has_matched(@root, other.root)
@@ -48,9 +45,7 @@ pub fn Snapshot.is_alike(self, other: Snapshot) -> Bool {
     }
 
     (a, b) = matcher.pairs[done]
-    spec before = matcher
     if not matcher.match_compounds(a, b) { return false }
-    proof if is_usable { checked_pairs_stay_so(before, matcher, done) }
     done += 1
   }
 
@@ -75,7 +70,6 @@ inline fn Matcher.match_compounds(edit self, a: Cell, b: Cell) -> Bool {
   functor = @left[a.address()]
   if functor != @right[b.address()] { return false }
   for offset in 1..functor.arity() + 1 {
-    invariant @left == old @left and @right == old @right and (old @pairs).is_prefix_of(@pairs)
     invariant if is_usable {
       @continues(old self) and @has_matched_arguments(a, b, offset - 1)
     }
@@ -131,8 +125,6 @@ inline fn Matcher.representative(edit self, start: Int) -> Int {
 
   var number = start
   while @parents[number] != number {
-    invariant if (old self).has_true_parents() { @has_true_parents() and @joins(start, number) }
-
     @parents[number] = @parents[@parents[number]]
     number = @parents[number]
   }

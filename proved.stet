@@ -137,9 +137,6 @@ pub fn save_and_load_later(
   }
 
   loaded = heap.load(saved)
-  proof if is_usable {
-    appearance.looks_carry_over(first, saved.state(), heap.state([loaded]))
-  }
 
   loaded
 }

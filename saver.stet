@@ -122,11 +122,7 @@ inline fn Saver.resolve(edit self, cells: Cells, start: Cell) -> Cell {
     }
   }
 
-  for link in links {
-    invariant if is_usable { @is_valid(heap) }
-
-    @chain_ends[link] = held
-  }
+  for link in links { @chain_ends[link] = held }
 
   held
 }

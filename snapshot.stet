@@ -42,13 +42,6 @@ internal fn Snapshot.add_to(self, edit cells: Cells) -> Cell {
   spec roomy = cells.words()
   for offset, held in @cells {
     invariant cells.size == start and cells.word_count() == roomy.size
-    invariant every at in 0..start + offset {
-      if at < start {
-        cells.words()[at] == roomy[at]
-      } else {
-        is_raised(@cells[at - start], start, cells.words()[at])
-      }
-    }
 
     cells.set(start + offset, raised(held, start))
   }

@@ -392,9 +392,6 @@ pub fn TermHeap.copy_term(edit self, term: Term) -> Term {
 
   saved = @save(term)
   copied = @load(saved)
-  proof if is_usable {
-    appearance.looks_carry_over((old self).state([term]), saved.state(), @state([copied]))
-  }
 
   copied
 }

@@ -136,15 +136,6 @@ proof fn expected_compounds_have_expected_parts(matcher: Matcher, a: Cell, b: Ce
   }
 }
 
-proof fn checked_pairs_stay_so(before: Matcher, after: Matcher, done: Int) {
-  require after.left == before.left,
-    after.right == before.right,
-    before.pairs.is_prefix_of(after.pairs)
-  require after.continues(before), before.has_checked(done), 0 <= done < before.pairs.size
-  require after.has_matched_parts(before.pairs[done].0, before.pairs[done].1)
-  claim after.has_checked(done + 1)
-}
-
 spec fn Matcher.renaming(self) -> Renaming {
   Renaming { addresses: @partners.first_items(@left.size).map(partner => partner - @left.size) }
 }
@@ -179,7 +170,6 @@ proof fn matched_terms_are_the_same(matcher: Matcher, a: Cell, b: Cell, path: [I
       coloring.of(pair.0.address()) == coloring.of(left.size + pair.1.address())
     } by {
       (x, y) = pair
-      prove matcher.has_matched_parts(x, y)
       variants.taking_one_step(left, x, path)
       variants.taking_one_step(right, y, path)
       variants.arguments_are_resolved_terms(left, x)
@@ -193,8 +183,6 @@ proof fn matched_terms_are_the_same(matcher: Matcher, a: Cell, b: Cell, path: [I
           path[1..],
         )
       }
-
-      prove renaming.seen_at(left, x, path) == seen_at(right, y, path)
     }
 
     prove coloring.respects(matcher.pairs, left.size)
@@ -216,6 +204,4 @@ proof fn a_finished_match_is_a_renaming(matcher: Matcher, a: Cell, b: Cell) {
   } by {
     matched_terms_are_the_same(matcher, a, b, route.path)
   }
-
-  prove renaming.is_one_to_one() and renaming.makes_same(matcher.left, a, matcher.right, b)
 }

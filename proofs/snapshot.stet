@@ -23,10 +23,6 @@ proof fn a_load_looks_the_same(saved: Snapshot, before: [Cell], after: [Cell], r
   claim saved.is_loaded_as(State { cells: after, roots: [root] }, start)
 
   prove every at in start..after.size {
-    argument_count(after[at]) == argument_count(saved.cells[at - start])
-  }
-
-  prove every at in start..after.size {
     is_value(after, after[at])
       and if is_header(after[at]) {
         state.is_whole(after, at)
@@ -45,9 +41,6 @@ proof fn a_load_looks_the_same(saved: Snapshot, before: [Cell], after: [Cell], r
   prove is_well_formed(after)
   prove is_term(after, root) and is_value(after, root)
   prove has_whole_compounds(after, sources)
-  prove every at in 0..saved.cells.size {
-    stands_for(sources, saved.cells[at], resolved(after, after[sources[at]]))
-  }
 
   image.an_image_looks_the_same(saved.cells, after, sources, saved.root, root)
 }
@@ -134,9 +127,7 @@ proof fn a_save_looks_the_same(
   claim saved.is_valid() and look_the_same(State { cells: heap, roots: [term] }, saved.state())
 
   state.terms_have_values(heap, heap, term)
-  prove every at in 0..drafts.size { is_value(heap, drafts[at]) } by {
-    image.cells_have_values(heap, sources[at])
-  }
+  prove every at in 0..drafts.size { is_value(heap, drafts[at]) }
 
   prove every address in variables {
     0 <= address < heap.size and heap[address] == unbound(address)

@@ -84,8 +84,6 @@ proof fn a_stand_in_is_a_term(
   require stands_for(sources, held, value), is_value(image, held)
   claim is_term(image, held)
   claim if held.is_compound() { image[held.address()] == cells[value.address()] }
-
-  if held.is_pointer() { cells_have_values(cells, value.address()) }
 }
 
 proof fn an_image_is_well_formed(image: [Cell], cells: [Cell], sources: [Int]) {
@@ -97,15 +95,6 @@ proof fn an_image_is_well_formed(image: [Cell], cells: [Cell], sources: [Int]) {
       and (is_header(image[at]) or is_term(image, image[at]))
   } by {
     cells_have_values(cells, sources[at])
-    if not is_header(cells[sources[at]]) {
-      a_stand_in_is_a_term(image, cells, sources, image[at], resolved(cells, cells[sources[at]]))
-    }
-  }
-
-  prove every at in 0..image.size {
-    if is_header(image[at]) { state.is_whole(image, at) }
-  } by {
-    if is_header(image[at]) { prove state.is_whole(cells, sources[at]) }
   }
 }
 
@@ -140,8 +129,6 @@ proof fn an_image_has_the_same_tree(
     prove state.is_whole(cells, value.address()) and state.is_whole(image, held.address())
     prove sources[at] == source
     cells_have_values(cells, source)
-    cells_have_values(image, at)
-    prove resolved(image, unbound(at)) == image[at]
     an_image_has_the_same_tree(image, cells, sources, unbound(at), unbound(source), path[1..])
   }
 }

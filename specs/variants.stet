@@ -72,14 +72,7 @@ pub proof fn taking_one_step(cells: [Cell], term: Cell, path: [Int]) {
     at_path(cells, term, path) is none
   }
 
-  if term.is_compound() {
-    arguments_are_resolved_terms(cells, term)
-    if path.size > 0 and 0 <= path[0] < argument_count(cells[start]) {
-      at = start + 1 + path[0]
-      image.cells_have_values(cells, at)
-      prove resolved(cells, unbound(at)) == resolved(cells, cells[at])
-    }
-  }
+  if term.is_compound() { arguments_are_resolved_terms(cells, term) }
 }
 
 pub spec fn Renaming.has_same_top(self, left: [Cell], a: Cell, right: [Cell], b: Cell) -> Bool {
@@ -106,8 +99,6 @@ pub proof fn same_terms_have_the_same_top(
 
   top = Route { path: [] }
   taking_one_step(left, a, top.path)
-  taking_one_step(right, b, top.path)
-  prove renaming.seen_at(left, a, top.path) == seen_at(right, b, top.path)
 }
 
 pub proof fn same_compounds_have_the_same_parts(
@@ -131,7 +122,6 @@ pub proof fn same_compounds_have_the_same_parts(
     renaming.seen_at(left, x, route.path) == seen_at(right, y, route.path)
   } by {
     longer = Route { path: [offset - 1] + route.path }
-    prove longer.path[1..] == route.path
     taking_one_step(left, a, longer.path)
     taking_one_step(right, b, longer.path)
     prove renaming.seen_at(left, a, longer.path) == seen_at(right, b, longer.path)
