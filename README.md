@@ -1,6 +1,6 @@
 # termheap
 
-A term heap for logic engines, with unification, choice points and a compacting collector.
+A term heap for logic engines, with unification, choice points, snapshots and a compacting collector.
 
 The collector marks from the current state, and then from each older choice. A binding that only
 older choices can reach is reset early and loses its trail entry, so its value can be freed. The live
@@ -44,6 +44,7 @@ ones in `roots`, and using an old one panics. No other call collects.
 **Use a `Term` only with the heap that made it.** After a heap is copied, a new term belongs to just one
 of the two. A term from another heap is never followed past this heap's size. But it may be read as some
 other term, even by `is_current`, or make a call run forever, and then nothing below is promised.
+To move a term to another heap, save it and load it there.
 
 | Call | What it does |
 |-|-|
@@ -56,6 +57,10 @@ other term, even by `is_current`, or make a call run forever, and then nothing b
 | `cut(keep)` | Drops all but the oldest `keep` choices. |
 | `collect(edit roots)` | Collects, and says how many cells it freed and bindings it reset. |
 | `is_collection_due()` | Says whether the heap has about doubled since the last collection, and grown by at least the `min_growth` given to `new` (65,536 cells by default). |
+| `save(term)` | Returns a `Snapshot` of the term, through its bindings. It changes nothing in the heap. |
+| `load(snapshot)` | Makes that term with new variables, in any heap. It adds `snapshot.size()` cells. |
+| `copy_term(term)` | Saves and loads in one call. |
+| `snapshot.is_alike(other)`, `snapshot.hash()` | Compare and hash snapshots, up to a renaming of variables. |
 | `size()`, `trail_size()`, `choice_count()`, `boundary(choice)`, `is_current(term)` | Report on the heap. |
 
 Integers have 62 bits, names 32 and arities 29. A cell takes 4 bytes while the heap has held only
@@ -65,6 +70,57 @@ also takes a little over two bits for each cell. Nothing recurses, so terms can 
 
 demo/ is a small Prolog built on the package. Build it with `stet build demo/main.stet -o tmp/demo`,
 and run `tmp/demo`. One of its searches peaks at 371 cells, and at 5.6 million without the collector.
+Its built-in goals are `!`, `less`, `plus`, `copy_term` and `findall`.
+
+## Gathering a search's answers
+A backtrack frees what the search built, so save each answer first. A snapshot is your own value. It
+never expires, keeps no cell alive, and can be loaded any number of times. A term that's shared or cyclic
+stays so, and takes one cell for each unbound variable, and the arity plus one for each compound.
+
+```stet
+import logic/termheap { Snapshot, Term, TermHeap }
+
+const pair: termheap.Name = 0
+
+fn main() {
+  var heap = TermHeap.new()
+  var roots: List<Term> = [heap.variable()]
+
+  // The answers in order, and a table of them by their hashes.
+  var answers = List<Snapshot>(), seen = Map<u64, List<Snapshot>>()
+
+  // The search has five alternatives. Each binds the root to pair(Square, _).
+  heap.push_choice(-2, roots)
+  while heap.backtrack(edit roots) is some(n) {
+    if n > 2 { break }
+    heap.push_choice(n + 1, roots)
+    rest = heap.variable()
+    found = heap.compound(pair, [Term.integer(n * n), rest])
+    if not heap.unify(roots[0], found) { continue }
+
+    // Different terms can have the same hash, so only is_alike tells whether an answer is new.
+    answer = heap.save(roots[0])
+    edit bucket = seen.get_or_insert(answer.hash(), [])
+    if not bucket.any(known => known.is_alike(answer)) {
+      bucket.push(answer)
+      answers.push(answer)
+    }
+  }
+
+  squares = answers.map(answer => {
+    loaded = heap.load(answer)
+    heap.view(heap.argument(loaded, 0))
+  })
+
+  Console.print("{squares}")  // [integer(4), integer(1), integer(0)]
+}
+```
+
+Two snapshots are alike if renaming variables one to one makes them the same term. Sharing, how far a cycle
+is unrolled, the age of variables and the heap don't matter. Every name and integer counts toward the
+hash, however deep it lies. But two cyclic terms can share a hash if they're made of the same pieces,
+eight levels deep, and differ only in how those repeat. The hash has no secret key, so someone who chooses
+your terms can make them collide. `findall` in demo/engine.stet gathers answers inside a larger search.
 
 ## Speed
 bench/search.stet runs long searches, of 10 million steps that each build, unify and read a few terms.
@@ -84,6 +140,11 @@ in a random order.
 A variable that's bound to another is a link in a chain, which each use of it walks. One unification
 adds a few dozen links at most, even if it joins millions of variables. A chain that separate calls
 have made is never shortened. So if you join many variables one call at a time, go from oldest to newest.
+
+A snapshot's calls take time about in proportion to the cells that its term reaches, whatever the heap's
+size. Saving and loading a small term took 0.1 µs. For terms of millions of cells, each cell took 60 to
+280 ns to save, about 5 ns to load, and 10 to 50 ns to compare or hash. A snapshot's cells are always 8
+bytes, and saving, comparing and hashing take a few times that while they run.
 
 ## What's proved
 The proofs are of the tuned code, in both cell widths. They cover every call that returns, as long as
@@ -106,10 +167,18 @@ each heap is given only its own terms. A *state* is the current one, or the one 
   backtrack has to undo that binding, and a state that sees the binding can reach its variable.
 - **Backtracking frees exactly the cells at or above the choice's boundary.** That starts as the heap's
   size, and each collection lowers it by the number of cells that it frees below it.
+- **What's loaded is the term that was saved,** in any heap and after any calls in between. Every path leads
+  to the same constant or functor, or to a new variable. Variables are the same just where they were, and
+  keep their order of age. The same goes for a copy.
+- **A load or a copy only adds cells,** and a load adds exactly as many as its snapshot says. They change no
+  older cell, trail entry or choice, and expire no term. Saving can only read the heap.
+- **Two snapshots are alike exactly when a one-to-one renaming of variables makes them the same term,**
+  even if they're shared or cyclic.
 - **An expired term is refused** by every call that takes one, and never becomes current again.
 
-The claims are on the calls in termheap.stet and collector.stet, and proved.stet has those about whole
-searches. claims.stet and specs/ define their words. The rest, and the folders named proofs, are steps.
+The claims are on the calls in termheap.stet, collector.stet and likeness.stet, and proved.stet has those
+about whole searches. claims.stet and specs/ define their words. The rest, and the folders named proofs,
+are steps.
 
 ## What's only tested
 - **Same answers, same order.** It's proved that a collection leaves each state looking the same, but not
@@ -121,9 +190,14 @@ searches. claims.stet and specs/ define their words. The rest, and the folders n
   as a plain heap does (tests/same_as_plain.tests).
 - **The count of bindings reset.** Collections are compared word for word with a plain collector that
   searches each state separately (termheap.tests).
+- **Hashes.** Snapshots that are alike get the same one, and the others that are tried get different ones,
+  apart from some cyclic terms (tests/alike.tests).
+- **A snapshot's size,** which counts each variable and compound once (termheap.tests).
+- **The demo** (demo/engine.tests), and the examples above (test/readme.sh).
 - **When a collection is due** (tests/pacing.tests), and that cells stay narrow while they fit.
-- **Size and speed.** test/large.stet checks and times heaps of up to 134 million cells. One unification
-  makes no long chain, whatever the order of its variables (tests/chains.tests and termheap.tests).
+- **Size and speed.** test/large.stet checks and times heaps of up to 134 million cells, and snapshots of
+  up to 20 million. One unification makes no long chain, whatever the order of its variables
+  (tests/chains.tests and termheap.tests).
 
 ## What's checked at run time
 Each call checks for expired terms, and `argument` checks its index. Following a term checks each address
