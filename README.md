@@ -142,7 +142,7 @@ adds a few dozen links at most, even if it joins millions of variables. A chain 
 have made is never shortened. So if you join many variables one call at a time, go from oldest to newest.
 
 A snapshot's calls take time about in proportion to the cells that its term reaches, whatever the heap's
-size. Saving and loading a small term took 0.1 µs. For terms of millions of cells, each cell took 60 to
+size. Saving and loading a small term took 0.1 µs. For terms of millions of cells, each cell took 50 to
 280 ns to save, about 5 ns to load, and 10 to 50 ns to compare or hash. A snapshot's cells are always 8
 bytes, and saving, comparing and hashing take a few times that while they run.
 

@@ -3,7 +3,7 @@
 import splitmix
 import ./cell { Cell }
 import ./cells { Cells }
-import ./specs/appearance { Place, look_the_same, variable_at }
+import ./specs/appearance { look_the_same }
 import ./specs/image { has_whole_compounds, is_image, is_resolved_term, stands_for }
 import ./specs/state {
   State, argument_count, is_header, is_term, is_value, is_well_formed, resolved, unbound,

@@ -219,6 +219,14 @@ fn small_terms_of_a_large_heap() {
   })
 
   check(Clock.monotonic() - start < 10s, "the time")
+  timed("copy as many within it", () => {
+    for item in 0..1_000_000 {
+      term = heap.compound('f', [x, y, Term.integer(item)])
+      copied = heap.copy_term(term)
+      check(heap.view(heap.argument(copied, 1)) == :variable(heap.size() - 5), "the newer variable")
+    }
+  })
+
   loaded = other.load(heap.save(large))
   check(other.view(other.argument(loaded, 0)) == :integer((1 << 61) - 1), "the large integer")
 }
