@@ -1,7 +1,9 @@
 # Notes
 
 ## Open questions about the spec
-None.
+- In a look at a choice, does "a bound variable shows as its value" cover a binding that was made after
+  the choice? I took it not to, so that variable shows unbound, as a backtrack would give it. A collection
+  may reset such a binding early, so showing it would break rules 1 and 3.
 
 ## Rules that must always hold
 1. My search gives the same answers in the same order, whenever collections happen.
@@ -17,6 +19,8 @@ None.
 9. Saving, loading and copying never change a term or a choice that I already have.
 10. Two snapshots are alike exactly when they differ only by a renaming of variables, and then their
     hashes are equal.
+11. Looking at a choice changes nothing in my heap.
+12. What a look gives is that choice's own alternative and roots, all of them and in order.
 
 ## Other rules
 - The spec's "bindings that only older choices could reach" are those reachable only from choices that
@@ -46,6 +50,13 @@ None.
   term without cycles, every name and integer counts toward the hash.
 - Saving, loading, copying, comparing and hashing take time about in proportion to the cells that their
   terms reach, at any depth and in a heap of any size.
+- A look gives an ordinary snapshot of a compound with the given name, whose arguments are the choice's
+  roots, or of that atom if it has none. It shows the bindings that were made before the choice was saved,
+  and no later one. Roots still share what they shared, and variables keep their order of age.
+- A look at a position with no choice, even a negative one, gives none. One at a choice with 2^29 roots
+  or more panics, since no compound has that many arguments.
+- A look works at any depth and on cyclic terms. Its time goes by the cells that the roots reach and the
+  trail entries made since the choice, and not by the heap's size.
 - In the demo, `copy_term(Term, Copy)` unifies Copy with a copy of Term. `findall(Template, Goal, List)`
   unifies List with a copy of Template for each solution of Goal, in order. It leaves no binding and no
   choice, and a cut inside it drops no older choice. A program's own clauses for either name replace it,
