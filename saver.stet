@@ -15,7 +15,7 @@ type Saver {
   chain_ends: Map<Int, Cell> = Map(),
 }
 
-internal fn Snapshot.of(cells: Cells, term: Cell) -> Snapshot {
+internal fn Snapshot.of(cells: any Reader, term: Cell) -> Snapshot {
   spec heap = cells.contents()
   spec is_usable = cells.is_valid() and is_well_formed(heap) and is_term(heap, term)
   claim if is_usable {
@@ -59,7 +59,7 @@ internal fn Snapshot.of(cells: Cells, term: Cell) -> Snapshot {
 
 // Returns a cell's value as it's kept until all the variables are known. A variable still has its
 // heap address, and a compound has its place in `sources`.
-inline fn Saver.draft(edit self, cells: Cells, held: Cell) -> Cell {
+inline fn Saver.draft(edit self, cells: any Reader, held: Cell) -> Cell {
   spec heap = cells.contents()
   spec is_usable = cells.is_valid() and (old self).can_read(heap, held)
   claim (old @sources).is_prefix_of(@sources)
@@ -73,7 +73,7 @@ inline fn Saver.draft(edit self, cells: Cells, held: Cell) -> Cell {
   address = value.address()
   start = @starts.get_or_insert(address, @sources.size)
   if start == @sources.size {
-    arity = cells.arity_of(value)
+    arity = if value.count() < max_count { value.count() } else { cells.get(address).arity() }
     for source in address..address + 1 + arity {
       invariant @sources.size == start + source - address
       invariant every at in 0..@sources.size {
@@ -91,7 +91,7 @@ inline fn Saver.draft(edit self, cells: Cells, held: Cell) -> Cell {
   value.with_address(start)
 }
 
-inline fn Saver.resolve(edit self, cells: Cells, start: Cell) -> Cell {
+inline fn Saver.resolve(edit self, cells: any Reader, start: Cell) -> Cell {
   spec heap = cells.contents()
   spec is_usable = cells.is_valid() and (old self).can_read(heap, start)
   claim identical(self, Saver { ..old self, chain_ends: @chain_ends })

@@ -1,8 +1,9 @@
 // A term that has been copied out of its heap.
 
 import splitmix
-import ./cell { Cell }
+import ./cell { Cell, max_count }
 import ./cells { Cells }
+import ./reader { Reader }
 import ./specs/appearance { look_the_same }
 import ./specs/image { has_whole_compounds, is_image, is_resolved_term, stands_for }
 import ./specs/state {

@@ -7,6 +7,7 @@ import ./cells { Cells }
 import ./choice { Choice }
 import ./forwarding { Forwarding, block_size }
 import ./marks { Marks }
+import ./reader { ChoiceReader, CurrentReader }
 import ./snapshot
 import ./specs/appearance { look_the_same }
 import ./specs/collection { Search }
@@ -33,6 +34,9 @@ pub type Term { cell: Cell, epoch: Int = no_epoch }
 
 // A term that has been saved. It belongs to no heap, and never expires.
 pub type Snapshot = snapshot.Snapshot
+
+// What a choice holds. The snapshot is of a compound whose arguments are the roots.
+pub data PendingChoice { alternative: Int, roots: Snapshot }
 
 type Epoch = Int where it >= 0
 
@@ -365,7 +369,7 @@ pub fn TermHeap.save(self, term: Term) -> Snapshot {
     result.is_valid() and look_the_same(@state([term]), result.state())
   }
 
-  Snapshot.of(@cells, @cell_of(term))
+  Snapshot.of(CurrentReader { cells: @cells }, @cell_of(term))
 }
 
 // Makes the term that was saved, from any heap. Its variables are new, and in the same order of
@@ -394,6 +398,16 @@ pub fn TermHeap.copy_term(edit self, term: Term) -> Term {
   copied = @load(saved)
 
   copied
+}
+
+// Returns a choice's alternative and a snapshot of name(roots…), or none if there's no such choice.
+// The oldest is 0. The roots are as a backtrack would give them, so later bindings don't show.
+pub fn TermHeap.look_at_choice(self, choice: Int, name: Name) -> PendingChoice? {
+  saved = try @choices.get(choice)
+  roots_end = @choices.get(choice + 1)?.roots_start else @saved_roots.size
+  roots = @saved_roots[saved.roots_start..roots_end]
+  seen = ChoiceReader.new(@cells, @unifier.trail, saved, name, roots)
+  PendingChoice { alternative: saved.alternative, roots: Snapshot.of(seen, seen.term()) }
 }
 
 inline fn TermHeap.handle(self, pointer: Cell) -> Term { Term { cell: pointer, epoch: @epoch } }

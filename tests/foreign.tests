@@ -77,3 +77,11 @@ test "the arguments of a compound that only starts within the heap aren't read p
     if is_unified { _ = own.unify(stray, first) } else { _ = own.argument(stray, 1) }
   }) fails tasks.StopReport { .. }
 }
+
+test "a look follows no term past its choice's boundary" {
+  sim.allow_panics(1)
+  var heap = heap_of(1, is_wide: each(false, true)), other = heap_of(each(0..4), is_wide: false)
+  holder = other.fresh_compound('f', 1)
+  heap.push_choice(0, [each(holder, other.argument(holder, 0)), atom('a')])
+  expect tasks.isolated(() => { _ = heap.look_at_choice(0, 'r') }) fails tasks.StopReport { .. }
+}
