@@ -1,5 +1,6 @@
 import termheap { PendingChoice, Term, TermHeap }
 import ./helpers { address_of, atom, cycle_of, doubled, show }
+import ./steps { Machine, random_steps }
 
 fn look(heap: TermHeap, choice: Int) -> PendingChoice {
   heap.look_at_choice(choice, 'r') else panic("there's no such choice")
@@ -124,4 +125,26 @@ test "a look is like a save of the same compound, for any name and number of roo
   saved = heap.save(whole)
   seen = (try heap.look_at_choice(0, name)).roots
   expect seen.is_alike(saved) and seen.hash() == saved.hash() and seen.size() == saved.size()
+}
+
+// Learns what a choice holds the slow way, by backtracking to it in a copy of the heap.
+fn expect_same_as_backtracking(heap: TermHeap, choice: Size) {
+  var resumed = copy heap, roots = List<Term>()
+  resumed.cut(choice + 1)
+  pending = look(heap, choice)
+  expect resumed.backtrack(edit roots) == pending.alternative
+  whole = resumed.compound('r', roots)
+  saved = resumed.save(whole)
+  expect pending.roots.is_alike(saved)
+  expect pending.roots.size() == saved.size() and pending.roots.hash() == saved.hash()
+}
+
+test "a look gives what backtracking and saving would, throughout a search" (seed: Int) {
+  var machine = Machine {}
+  for at, step in random_steps(seed, 200) {
+    _ = machine.run(step, at)
+    for choice in 0..machine.heap.choice_count() {
+      expect_same_as_backtracking(machine.heap, choice)
+    }
+  }
 }

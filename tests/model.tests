@@ -1,6 +1,7 @@
 // Compares a TermHeap with a model that has no trail and frees nothing. Each of the model's choices
 // is a whole copy of its state.
 
+import termheap { Term, TermHeap }
 import ./helpers { show }
 import ./steps { Machine, Step, random_steps, register_count }
 
@@ -106,12 +107,12 @@ fn Model.run(edit self, step: Step, alternative: Int) -> Int? {
       return 0
     }
     :push_choice(first) => {
-      registers = before.registers[first..] + List.filled(first, 0)
-      @choices.push((alternative, State { ..before, registers }))
+      @choices.push((alternative, State { ..before, registers: before.registers[first..] }))
     }
     :backtrack => {
       (resumed, saved) = try @choices.pop()
       @state = saved
+      @state.registers.grow_to(register_count, 0)
       return resumed
     }
     :cut(count) => for _ in 0..count { @choices.pop() }
@@ -137,15 +138,14 @@ fn Model.show(self, start: Int, depth: Int, edit variables: List<Int>) -> Text {
   }
 }
 
-fn expect_same_state(machine: Machine, model: Model) {
+fn expect_same_registers(heap: TermHeap, registers: [Term], model: Model) {
   var variables = List<Int>()
   texts = model.state.registers.map(node => model.show(node, 4, edit variables))
-  expect show(machine.heap, machine.registers, 4) == texts.join(" ")
-  expect machine.heap.choice_count() == model.choices.size
+  expect show(heap, registers, 4) == texts.join(" ")
 
   // An engine may sort variables by age, so their order is part of its answers.
   nodes = model.state.registers.map(node => model.walk(node))
-  views = machine.registers.map(term => machine.heap.view(term))
+  views = registers.map(term => heap.view(term))
   for i, a in views {
     for j, b in views {
       if (a, b) is (:variable(x), :variable(y)) { expect (x < y) == (nodes[i] < nodes[j]) }
@@ -169,7 +169,8 @@ fn expect_same_search(steps: [Step]) {
       expect machine.heap.trail_size() == trail_size
     }
 
-    expect_same_state(machine, model)
+    expect_same_registers(machine.heap, machine.registers, model)
+    expect machine.heap.choice_count() == model.choices.size
   }
 }
 
@@ -180,4 +181,28 @@ test "a long search agrees with the model, whenever collections happen" (seed: I
   expect_same_search(sometimes)
   expect_same_search(sometimes.filter(step => step is not :collect))
   expect_same_search(sometimes.flat_map(step => List<Step>() + [step, :collect]))
+}
+
+fn expect_same_choices(heap: TermHeap, model: Model) {
+  expect heap.look_at_choice(model.choices.size, 'r') is none
+  for choice, (alternative, state) in model.choices {
+    pending = heap.look_at_choice(choice, 'r') else panic("the model has this choice")
+    var scratch = TermHeap.new()
+    loaded = scratch.load(pending.roots)
+    count = state.registers.size
+    expect pending.alternative == alternative
+    expect scratch.view(loaded) == :compound('r', count)
+    roots = List.filled_by(count, index => scratch.argument(loaded, index))
+    expect_same_registers(scratch, roots, Model { nodes: model.nodes, state })
+  }
+}
+
+test "after each step, every choice looks like the model's copy of it" (seed: Int) {
+  var machine = Machine {}, model = Model {}
+  is_collected = each(false, true)
+  for at, step in random_steps(seed, 200) {
+    if machine.skips(step) or (step is :collect and not is_collected) { continue }
+    expect machine.run(step, at) == model.run(step, at)
+    expect_same_choices(machine.heap, model)
+  }
 }
