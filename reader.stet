@@ -3,13 +3,14 @@
 import ./cell { Arity, Cell, Name }
 import ./cells { Cells }
 import ./choice { Choice }
+import ./later_bindings { LaterBindings }
 import ./specs/model { cells_seen }
 
 pub trait Reader {
   spec is_valid(self) -> Bool
   spec contents(self) -> [Cell]
 
-  get(self, address: Int) -> Cell
+  get(edit self, address: Int) -> Cell
 }
 
 // Reads the current state.
@@ -19,21 +20,12 @@ pub CurrentReader is Reader {
   spec fn is_valid(self) -> Bool { @cells.is_valid() }
   spec fn contents(self) -> [Cell] { @cells.contents() }
 
-  inline fn get(self, address: Int) -> Cell { @cells.get(address) }
+  inline fn get(edit self, address: Int) -> Cell { @cells.get(address) }
 }
 
 // Reads the cells that there would be after backtracking to a choice, and then making a compound of
 // its roots.
-pub type ChoiceReader {
-  cells: read Cells,
-  trail: [Size],
-  saved: Choice,
-  functor: Cell,
-  roots: [Cell],
-
-  // The choice's variables that have been bound since it was saved.
-  bound_later: Set<Size>,
-}
+pub type ChoiceReader { cells: read Cells, later: LaterBindings, functor: Cell, roots: [Cell] }
 
 pub fn ChoiceReader.new(
   cells: Cells,
@@ -43,26 +35,26 @@ pub fn ChoiceReader.new(
   roots: [Cell],
 ) -> ChoiceReader {
   arity = Arity.of(roots.size) else panic("the choice has too many roots for one compound")
-  bound_later = Set.of(trail[saved.trail_start..].filter(address => address < saved.boundary))
-  ChoiceReader { cells, trail, saved, functor: Cell.functor(name, arity), roots, bound_later }
+  later = LaterBindings.new(trail, saved)
+  ChoiceReader { cells, later, functor: Cell.functor(name, arity), roots }
 }
 
 // The compound of the roots, which is an atom if there are none.
 pub fn ChoiceReader.term(self) -> Cell {
-  if @roots.is_empty() { @functor } else { Cell.compound(@saved.boundary, @roots.size) }
+  if @roots.is_empty() { @functor } else { Cell.compound(@later.saved.boundary, @roots.size) }
 }
 
 pub ChoiceReader is Reader {
-  spec fn is_valid(self) -> Bool { @cells.is_valid() and @saved.boundary <= @cells.size }
+  spec fn is_valid(self) -> Bool { @cells.is_valid() and @later.saved.boundary <= @cells.size }
 
   spec fn contents(self) -> [Cell] {
-    cells_seen(@cells.contents(), @trail, @saved) + [@functor] + @roots
+    cells_seen(@cells.contents(), @later.trail, @later.saved) + [@functor] + @roots
   }
 
-  fn get(self, address: Int) -> Cell {
-    boundary = @saved.boundary
+  fn get(edit self, address: Int) -> Cell {
+    boundary = @later.saved.boundary
     if address == boundary { return @functor }
-    if @bound_later.has(address) { return Cell.reference(address) }
+    if @later.has(address) { return Cell.reference(address) }
 
     held = if address < boundary { @cells.get(address) } else { @roots[address - boundary - 1] }
 

@@ -15,22 +15,23 @@ type Saver {
   chain_ends: Map<Int, Cell> = Map(),
 }
 
-internal fn Snapshot.of(cells: any Reader, term: Cell) -> Snapshot {
-  spec heap = cells.contents()
-  spec is_usable = cells.is_valid() and is_well_formed(heap) and is_term(heap, term)
+internal fn Snapshot.of(take cells: any Reader, term: Cell) -> Snapshot {
+  spec heap = (old cells).contents()
+  spec is_usable = (old cells).is_valid() and is_well_formed(heap) and is_term(heap, term)
   claim if is_usable {
     result.is_valid() and look_the_same(State { cells: heap, roots: [term] }, result.state())
   }
 
   var saver = Saver {}, drafts = List<Cell>()
-  root = saver.draft(cells, term)
+  root = saver.draft(edit cells, term)
   while drafts.size < saver.sources.size {
     invariant drafts.size <= saver.sources.size
     invariant if is_usable {
       saver.is_valid(heap) and are_drafts(heap, saver.sources, term, root, drafts)
     }
 
-    drafts.push(saver.draft(cells, cells.get(saver.sources[drafts.size])))
+    held = cells.get(saver.sources[drafts.size])
+    drafts.push(saver.draft(edit cells, held))
   }
 
   variables = variables_in(root, drafts)
@@ -59,15 +60,15 @@ internal fn Snapshot.of(cells: any Reader, term: Cell) -> Snapshot {
 
 // Returns a cell's value as it's kept until all the variables are known. A variable still has its
 // heap address, and a compound has its place in `sources`.
-inline fn Saver.draft(edit self, cells: any Reader, held: Cell) -> Cell {
-  spec heap = cells.contents()
-  spec is_usable = cells.is_valid() and (old self).can_read(heap, held)
+inline fn Saver.draft(edit self, edit cells: any Reader, held: Cell) -> Cell {
+  spec heap = (old cells).contents()
+  spec is_usable = (old cells).is_valid() and (old self).can_read(heap, held)
   claim (old @sources).is_prefix_of(@sources)
   claim if is_usable {
     @is_valid(heap) and is_draft(@sources, result, resolved(heap, held))
   }
 
-  value = @resolve(cells, held)
+  value = @resolve(edit cells, held)
   if not value.is_compound() { return value }
 
   address = value.address()
@@ -91,9 +92,9 @@ inline fn Saver.draft(edit self, cells: any Reader, held: Cell) -> Cell {
   value.with_address(start)
 }
 
-inline fn Saver.resolve(edit self, cells: any Reader, start: Cell) -> Cell {
-  spec heap = cells.contents()
-  spec is_usable = cells.is_valid() and (old self).can_read(heap, start)
+inline fn Saver.resolve(edit self, edit cells: any Reader, start: Cell) -> Cell {
+  spec heap = (old cells).contents()
+  spec is_usable = (old cells).is_valid() and (old self).can_read(heap, start)
   claim identical(self, Saver { ..old self, chain_ends: @chain_ends })
   claim if is_usable {
     @is_valid(heap)

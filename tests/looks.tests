@@ -1,3 +1,4 @@
+import random
 import termheap { PendingChoice, Term, TermHeap }
 import ./helpers { address_of, atom, cycle_of, doubled, show }
 import ./steps { Machine, random_steps }
@@ -147,4 +148,17 @@ test "a look gives what backtracking and saving would, throughout a search" (see
       expect_same_as_backtracking(machine.heap, choice)
     }
   }
+}
+
+test "a choice that holds many cells tells earlier bindings from later ones" (seed: Int) {
+  var heap = TermHeap.new(), rng = random.new(seed)
+  goal = heap.fresh_compound('g', 300)
+  for choice in 0..4 {
+    heap.push_choice(choice, [goal])
+    for _ in 0..60 {
+      expect heap.unify(heap.argument(goal, rng.below(300)), atom('a'))
+    }
+  }
+
+  for choice in 0..4 { expect_same_as_backtracking(heap, choice) }
 }

@@ -1,0 +1,34 @@
+// Which of a choice's variables have been bound since it was saved.
+//
+// Only the trail knows, and it has no index, since keeping one would slow every binding. A scan of
+// it is much quicker than making a set, so the set is only made for a choice that holds many cells.
+
+import ./choice { Choice }
+
+// Making the set costs about as much as this many scans.
+const max_scans = 100
+
+pub type LaterBindings {
+  pub readonly trail: [Size],
+  pub readonly saved: Choice,
+  scans: Size = 0,
+  addresses: Set<Size>? = none,
+}
+
+pub fn LaterBindings.new(trail: [Size], saved: Choice) -> LaterBindings {
+  LaterBindings { trail, saved }
+}
+
+pub fn LaterBindings.has(edit self, address: Size) -> Bool {
+  boundary = @saved.boundary
+  if address >= boundary { return false }
+  if @addresses is some(addresses) { return addresses.has(address) }
+
+  entries = @trail[@saved.trail_start..]
+  @scans += 1
+  if @scans == max_scans {
+    @addresses = Set.of(entries.filter(entry => entry < boundary))
+  }
+
+  entries.has(address)
+}
