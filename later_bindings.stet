@@ -4,6 +4,7 @@
 // it is much quicker than making a set, so the set is only made for a choice that holds many cells.
 
 import ./choice { Choice }
+import ./specs/model { is_trailed }
 
 // Making the set costs about as much as this many scans.
 const max_scans = 100
@@ -14,12 +15,20 @@ pub type LaterBindings {
   scans: Size = 0,
   addresses: Set<Size>? = none,
 }
+  claim if @addresses is some(addresses) {
+    every address in 0..@saved.boundary {
+      addresses.has(address) == is_trailed(@trail, @saved.trail_start, address)
+    }
+  }
 
 pub fn LaterBindings.new(trail: [Size], saved: Choice) -> LaterBindings {
   LaterBindings { trail, saved }
 }
 
 pub fn LaterBindings.has(edit self, address: Size) -> Bool {
+  claim result == (address < @saved.boundary and is_trailed(@trail, @saved.trail_start, address))
+  claim @trail == old @trail and @saved == old @saved
+
   boundary = @saved.boundary
   if address >= boundary { return false }
   if @addresses is some(addresses) { return addresses.has(address) }

@@ -11,6 +11,8 @@ pub trait Reader {
   spec contents(self) -> [Cell]
 
   get(edit self, address: Int) -> Cell
+    claim @contents() == (old self).contents()
+    claim if (old self).is_valid() { @is_valid() and @contents().get(address) == result }
 }
 
 // Reads the current state.

@@ -26,6 +26,7 @@ internal fn Snapshot.of(take cells: any Reader, term: Cell) -> Snapshot {
   root = saver.draft(edit cells, term)
   while drafts.size < saver.sources.size {
     invariant drafts.size <= saver.sources.size
+    invariant if is_usable { cells.is_valid() and cells.contents() == heap }
     invariant if is_usable {
       saver.is_valid(heap) and are_drafts(heap, saver.sources, term, root, drafts)
     }
@@ -64,6 +65,7 @@ inline fn Saver.draft(edit self, edit cells: any Reader, held: Cell) -> Cell {
   spec heap = (old cells).contents()
   spec is_usable = (old cells).is_valid() and (old self).can_read(heap, held)
   claim (old @sources).is_prefix_of(@sources)
+  claim if is_usable { cells.is_valid() and cells.contents() == heap }
   claim if is_usable {
     @is_valid(heap) and is_draft(@sources, result, resolved(heap, held))
   }
@@ -96,6 +98,7 @@ inline fn Saver.resolve(edit self, edit cells: any Reader, start: Cell) -> Cell 
   spec heap = (old cells).contents()
   spec is_usable = (old cells).is_valid() and (old self).can_read(heap, start)
   claim identical(self, Saver { ..old self, chain_ends: @chain_ends })
+  claim if is_usable { cells.is_valid() and cells.contents() == heap }
   claim if is_usable {
     @is_valid(heap)
       and result == resolved(heap, start)
@@ -105,6 +108,7 @@ inline fn Saver.resolve(edit self, edit cells: any Reader, start: Cell) -> Cell 
   proof if is_usable and is_term(heap, start) { state.terms_have_values(heap, heap, start) }
   var held = start, links = List<Int>()
   while held.is_reference() {
+    invariant if is_usable { cells.is_valid() and cells.contents() == heap }
     invariant if is_usable {
       (is_header(held) or is_term(heap, held))
         and resolved(heap, held) == resolved(heap, start)

@@ -12,6 +12,7 @@ import ./snapshot
 import ./specs/appearance { look_the_same }
 import ./specs/collection { Search }
 import ./specs/compaction { live_below }
+import ./specs/gathering { gathered, gathers }
 import ./specs/model { Model }
 import ./specs/state { State, adds_compound, is_term, resolved, unbound }
 import ./specs/tree { Probe, are_equal, is_unification }
@@ -403,11 +404,29 @@ pub fn TermHeap.copy_term(edit self, term: Term) -> Term {
 // Returns a choice's alternative and a snapshot of name(roots…), or none if there's no such choice.
 // The oldest is 0. The roots are as a backtrack would give them, so later bindings don't show.
 pub fn TermHeap.look_at_choice(self, choice: Int, name: Name) -> PendingChoice? {
+  claim (result is not none) == (0 <= choice < @choice_count())
+  claim result?.alternative == @alternative(choice)
+  claim if @is_valid() and result is some(pending) {
+    pending.roots.is_valid() and gathers(pending.roots.state(), name, @saved(choice))
+  }
+
   saved = try @choices.get(choice)
   roots_end = @choices.get(choice + 1)?.roots_start else @saved_roots.size
   roots = @saved_roots[saved.roots_start..roots_end]
   seen = ChoiceReader.new(@cells, @unifier.trail, saved, name, roots)
-  PendingChoice { alternative: saved.alternative, roots: Snapshot.of(seen, seen.term()) }
+  term = seen.term()
+  spec whole = State { cells: seen.contents(), roots: [term] }
+  proof if @is_valid() {
+    prove seen.is_valid() and whole == gathered(@saved(choice), name)
+    gathering.a_compound_gathers_its_arguments(@saved(choice), name)
+  }
+
+  copied = Snapshot.of(seen, term)
+  proof if @is_valid() {
+    gathering.a_copy_gathers_the_same(whole, copied.state(), name, @saved(choice))
+  }
+
+  PendingChoice { alternative: saved.alternative, roots: copied }
 }
 
 inline fn TermHeap.handle(self, pointer: Cell) -> Term { Term { cell: pointer, epoch: @epoch } }
