@@ -1,7 +1,9 @@
 // Laws about whole searches. This file is only here for its proofs, and users can't import it.
 
 import ./specs/appearance { look_the_same }
-import ./termheap { Arity, Integer, Name, Snapshot, Term, TermHeap }
+import ./specs/gathering { arguments_of, gathers }
+import ./specs/state { State }
+import ./termheap { Arity, Integer, Name, PendingChoice, Snapshot, Term, TermHeap }
 
 // Any call that an engine can make. It holds its terms in a list, and a step adds the one it makes.
 pub type Step =
@@ -80,6 +82,41 @@ pub fn start_and_search(steps: [Step]) -> (TermHeap, List<Term>) {
   (heap, terms)
 }
 
+// Saves a choice, takes steps that leave it pending, and returns its position.
+fn save_and_go_on(
+  edit heap: TermHeap,
+  edit terms: List<Term>,
+  alternative: Int,
+  steps: [Step],
+) -> Size {
+  spec first = (old heap).state(old terms)
+  spec is_usable = (old heap).is_valid() and (old heap).owns_all(old terms) and are_valid(steps)
+  claim if is_usable { is_pending(heap, result, alternative, first) }
+
+  choice = heap.choice_count()
+  heap.push_choice(alternative, terms)
+  for step in steps {
+    invariant if is_usable {
+      heap.owns_all(terms) and is_pending(heap, choice, alternative, first)
+    }
+
+    spec earlier = heap.saved(choice)
+    take_step(edit heap, edit terms, step, keep: choice + 1)
+    proof if is_usable {
+      appearance.looks_carry_over(first, earlier, heap.saved(choice))
+    }
+  }
+
+  choice
+}
+
+spec fn is_pending(heap: TermHeap, choice: Int, alternative: Int, first: State) -> Bool {
+  heap.is_valid()
+    and choice < heap.choice_count()
+    and heap.alternative(choice) == alternative
+    and look_the_same(first, heap.saved(choice))
+}
+
 // A choice comes back just as it was saved, whatever happens meanwhile and whenever collections do.
 pub fn save_and_come_back(
   edit heap: TermHeap,
@@ -93,26 +130,34 @@ pub fn save_and_come_back(
     result == alternative and look_the_same(first, heap.state(terms))
   }
 
-  choice = heap.choice_count()
-  heap.push_choice(alternative, terms)
-  for step in steps {
-    invariant if is_usable {
-      heap.is_valid()
-        and heap.owns_all(terms)
-        and choice < heap.choice_count()
-        and heap.alternative(choice) == alternative
-        and look_the_same(first, heap.saved(choice))
-    }
-
-    spec earlier = heap.saved(choice)
-    take_step(edit heap, edit terms, step, keep: choice + 1)
-    proof if is_usable {
-      appearance.looks_carry_over(first, earlier, heap.saved(choice))
-    }
-  }
-
+  choice = save_and_go_on(edit heap, edit terms, alternative, steps)
   heap.cut(choice + 1)
   heap.backtrack(edit terms)
+}
+
+// A look shows a choice just as it was saved, so neither later bindings nor collections change it.
+pub fn save_and_look_later(
+  edit heap: TermHeap,
+  edit terms: List<Term>,
+  alternative: Int,
+  steps: [Step],
+  name: Name,
+) -> PendingChoice? {
+  spec first = (old heap).state(old terms)
+  spec is_usable = (old heap).is_valid() and (old heap).owns_all(old terms) and are_valid(steps)
+  claim if is_usable {
+    result is some(pending)
+      and pending.alternative == alternative
+      and gathers(pending.roots.state(), name, first)
+  }
+
+  choice = save_and_go_on(edit heap, edit terms, alternative, steps)
+  found = try heap.look_at_choice(choice, name)
+  proof if is_usable {
+    appearance.looks_carry_over(first, heap.saved(choice), arguments_of(found.roots.state()))
+  }
+
+  found
 }
 
 // What's loaded is the term that was saved, whatever happens meanwhile and whenever collections do.

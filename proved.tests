@@ -40,6 +40,13 @@ test "a choice comes back as it was saved, after a step of every kind" {
   expect show(heap, terms) == "_0 _1 f(_0,_1)" and heap.size() == 5
 }
 
+test "a choice looks as it was saved, after a step of every kind" {
+  var (heap, terms) = start_and_search(opening)
+  pending = try save_and_look_later(edit heap, edit terms, 1, detour, 'r')
+  loaded = heap.load(pending.roots)
+  expect pending.alternative == 1 and show(heap, [loaded]) == "r(_0,_1,f(_0,_1))"
+}
+
 test "a term loads as it was saved, after a step of every kind" {
   var (heap, terms) = start_and_search(opening)
   loaded = save_and_load_later(edit heap, edit terms, terms[2], detour)
