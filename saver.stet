@@ -25,8 +25,6 @@ internal fn Snapshot.of(take cells: any Reader, term: Cell) -> Snapshot {
   var saver = Saver {}, drafts = List<Cell>()
   root = saver.draft(edit cells, term)
   while drafts.size < saver.sources.size {
-    invariant drafts.size <= saver.sources.size
-    invariant if is_usable { cells.is_valid() and cells.contents() == heap }
     invariant if is_usable {
       saver.is_valid(heap) and are_drafts(heap, saver.sources, term, root, drafts)
     }

@@ -417,6 +417,7 @@ pub fn TermHeap.look_at_choice(self, choice: Int, name: Name) -> PendingChoice? 
   term = seen.term()
   spec whole = State { cells: seen.contents(), roots: [term] }
   proof if @is_valid() {
+    // The reader shows the choice's state, and one more compound.
     prove seen.is_valid() and whole == gathered(@saved(choice), name)
     gathering.a_compound_gathers_its_arguments(@saved(choice), name)
   }

@@ -57,7 +57,6 @@ proof fn more_cells_keep_trees(before: [Cell], after: [Cell], term: Cell, path: 
   if value.is_compound()
       and path.size > 0
       and 0 <= path[0] < argument_count(before[value.address()]) {
-    prove state.is_whole(before, value.address())
     more_cells_keep_trees(before, after, unbound(value.address() + 1 + path[0]), path[1..])
   }
 }
@@ -100,7 +99,6 @@ proof fn arguments_are_inside(whole: State, place: Place) {
   claim at_place(arguments_of(whole), place) == at_place(whole, inside(place))
 
   state.terms_have_values(whole.cells, whole.cells, whole.roots[0])
-  prove inside(place).path[1..] == place.path
 }
 
 pub proof fn a_copy_gathers_the_same(whole: State, copied: State, name: Name, parts: State) {
