@@ -61,6 +61,7 @@ To move a term to another heap, save it and load it there.
 | `load(snapshot)` | Makes that term with new variables, in any heap. It adds `snapshot.size()` cells. |
 | `copy_term(term)` | Saves and loads in one call. |
 | `snapshot.is_alike(other)`, `snapshot.hash()` | Compare and hash snapshots, up to a renaming of variables. |
+| `look_at_choice(choice, name)` | Returns a choice's `alternative` and a snapshot of its `roots`, or none. It changes nothing in the heap. |
 | `size()`, `trail_size()`, `choice_count()`, `boundary(choice)`, `is_current(term)` | Report on the heap. |
 
 Integers have 62 bits, names 32 and arities 29. A cell takes 4 bytes while the heap has held only
@@ -122,6 +123,38 @@ hash, however deep it lies. But two cyclic terms can share a hash if they're mad
 eight levels deep, and differ only in how those repeat. The hash has no secret key, so someone who chooses
 your terms can make them collide. `findall` in demo/engine.stet gathers answers inside a larger search.
 
+## Looking at the pending choices
+A debugger can look at any choice by its position, where the oldest is 0, and the search then goes on.
+The roots come as an ordinary snapshot of `name(roots…)`, or of that atom if there are none.
+
+```stet
+import logic/termheap { Term, TermHeap }
+
+const goals: termheap.Name = 0
+
+fn main() {
+  var heap = TermHeap.new()
+  x = heap.variable()
+  heap.push_choice(7, [x])
+  if not heap.unify(x, Term.integer(1)) { panic("it's unbound") }
+  heap.push_choice(8, [x])
+
+  var lines = List<Text>()
+  for choice in 0..heap.choice_count() {
+    pending = heap.look_at_choice(choice, goals) else panic("it's below the count")
+    var scratch = TermHeap.new()
+    roots = scratch.load(pending.roots)
+    lines.push("{pending.alternative} holds {scratch.view(scratch.argument(roots, 0))}")
+  }
+
+  Console.print(lines.join(", "))  // 7 holds variable(0), 8 holds integer(1)
+}
+```
+
+**A look shows the roots as a backtrack would give them.** A variable that was bound before the choice
+shows as its value, and one that was bound after it shows unbound. A collection may reset such a later
+binding early, so showing it would make the answer depend on when collections happen.
+
 ## Speed
 bench/search.stet runs long searches, of 10 million steps that each build, unify and read a few terms.
 These times are from one shared machine, and include the benchmark's own work.
@@ -145,6 +178,11 @@ A snapshot's calls take time about in proportion to the cells that its term reac
 size. Saving and loading a small term took 0.1 µs. For terms of millions of cells, each cell took 50 to
 280 ns to save, about 5 ns to load, and 10 to 50 ns to compare or hash. A snapshot's cells are always 8
 bytes, and saving, comparing and hashing take a few times that while they run.
+
+A look takes time for the cells that its roots reach, whatever the heap's size. Looking at each of 100,000
+small choices in a heap of 30 million cells took 25 ms. It also searches the trail entries made since its
+choice, so listing every choice takes time in proportion to the choices times the trail. With a trailed
+binding after each, those 100,000 looks took 2 s. With goals of 300 cells too, each look took 1 ms.
 
 ## What's proved
 The proofs are of the tuned code, in both cell widths. They cover every call that returns, as long as
@@ -174,6 +212,9 @@ each heap is given only its own terms. A *state* is the current one, or the one 
   older cell, trail entry or choice, and expire no term. Saving can only read the heap.
 - **Two snapshots are alike exactly when a one-to-one renaming of variables makes them the same term,**
   even if they're shared or cyclic.
+- **A look gives that choice's own alternative and roots,** all of them and in order, under the given name.
+  They're as they were saved, after any calls that don't remove the choice, and variables keep their order of
+  age. It gives none exactly when there's no such choice. Looking can only read the heap.
 - **An expired term is refused** by every call that takes one, and never becomes current again.
 
 The claims are on the calls in termheap.stet, collector.stet and likeness.stet, and proved.stet has those
@@ -192,14 +233,16 @@ are steps.
   searches each state separately (termheap.tests).
 - **Hashes.** Snapshots that are alike get the same one, and the others that are tried get different ones,
   apart from some cyclic terms (tests/alike.tests).
-- **A snapshot's size,** which counts each variable and compound once (termheap.tests).
+- **A snapshot's size,** which counts each variable and compound once (termheap.tests). A look's is
+  compared with what backtracking and saving give (tests/looks.tests).
 - **The demo** (demo/engine.tests), and the examples above (test/readme.sh).
 - **When a collection is due** (tests/pacing.tests), and that cells stay narrow while they fit.
 - **Size and speed.** test/large.stet checks and times heaps of up to 134 million cells, and snapshots of
-  up to 20 million. One unification makes no long chain, whatever the order of its variables
+  up to 32 million. One unification makes no long chain, whatever the order of its variables
   (tests/chains.tests and termheap.tests).
 
 ## What's checked at run time
 Each call checks for expired terms, and `argument` checks its index. Following a term checks each address
 against the heap's size, and a collection panics if it marks a cell past that (tests/foreign.tests).
+A look panics if a term leads past its choice's boundary, or if the choice has 2^29 roots or more.
 A term that's only stored, in a compound or a choice, may not be checked until it's followed.
