@@ -238,8 +238,8 @@ are steps.
 - **The demo** (demo/engine.tests), and the examples above (test/readme.sh).
 - **When a collection is due** (tests/pacing.tests), and that cells stay narrow while they fit.
 - **Size and speed.** test/large.stet checks and times heaps of up to 134 million cells, and snapshots of
-  up to 32 million. One unification makes no long chain, whatever the order of its variables
-  (tests/chains.tests and termheap.tests).
+  up to 20 million. test/large_looks.stet does the same for looks of up to 32 million. One unification
+  makes no long chain, whatever the order of its variables (tests/chains.tests and termheap.tests).
 
 ## What's checked at run time
 Each call checks for expired terms, and `argument` checks its index. Following a term checks each address

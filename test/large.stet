@@ -3,31 +3,7 @@
 
 import random
 import termheap { Snapshot, Term, TermHeap }
-
-const n = 4_000_000
-
-fn check(holds: Bool, what: Str) {
-  if not holds { panic("wrong: {what}") }
-}
-
-fn timed(title: Str, work: fn()) {
-  start = Clock.monotonic()
-  work()
-  Console.print("{title.pad_end(58)} {(Clock.monotonic() - start).micros() / 1000} ms")
-}
-
-// Makes a term that's n levels deep on one side, with as much garbage between its cells.
-fn spine(edit heap: TermHeap, side: Int) -> Term {
-  var term = Term.atom('n')
-  for level in 0..n {
-    _ = heap.fresh_compound('z', 4)
-    var arguments = [heap.compound('g', [Term.integer(level)]); 2]
-    arguments[side] = term
-    term = heap.compound('f', arguments)
-  }
-
-  term
-}
+import ./helpers { check, n, ring, spine, timed }
 
 fn deep_terms(side: Int, title: Str) {
   var heap = TermHeap.new()
@@ -271,14 +247,6 @@ fn long_chain() {
   check(round_trip(heap, term, "4M links of one chain").size() == n + 2, "saved cells")
 }
 
-fn ring(edit heap: TermHeap, length: Size) -> Term {
-  x = heap.variable()
-  var term = x
-  for _ in 0..length { term = heap.compound('f', [term, Term.atom('a')]) }
-  check(heap.unify(x, term), "the ring")
-  x
-}
-
 // Walking these in step meets every pair of their compounds before it repeats one.
 fn coprime_rings() {
   var heap = TermHeap.new()
@@ -291,74 +259,6 @@ fn coprime_rings() {
 
     check(saved.hash() == other.hash(), "the hash")
   }
-}
-
-// Looks at each choice, which should hold its own position and g(position, _).
-fn list_choices(heap: TermHeap, limit: Duration, title: Str) {
-  var scratch = TermHeap.new()
-  start = Clock.monotonic()
-  timed(title, () => {
-    for choice in 0..heap.choice_count() {
-      pending = heap.look_at_choice(choice, 'r') else panic("the choice is missing")
-      loaded = scratch.load(pending.roots)
-      goal = scratch.argument(loaded, 0)
-      check(pending.alternative == choice, "the alternative")
-      check(scratch.view(loaded) == :compound('r', 1), "the roots")
-      check(scratch.view(goal) == :compound('g', 2), "the goal")
-      check(scratch.view(scratch.argument(goal, 0)) == :integer(choice), "the position")
-      check(scratch.view(scratch.argument(goal, 1)) is :variable(_), "the variable")
-    }
-  })
-
-  check(Clock.monotonic() - start < limit, "the time")
-}
-
-fn choices_of_a_large_heap() {
-  var heap = TermHeap.new(), list = Term.atom('n')
-  for item in reverse 0..10_000_000 { list = heap.compound('l', [Term.integer(item), list]) }
-  for choice in 0..100_000 {
-    variable = heap.variable()
-    goal = heap.compound('g', [Term.integer(choice), variable])
-    heap.push_choice(choice, [goal])
-  }
-
-  list_choices(heap, 10s, "look at 100K choices of a heap of 30M cells")
-}
-
-// The variables are all made first, so every later binding is of a cell that the choice could hold.
-// Making a set of those for each look would take over a minute.
-fn choices_under_a_long_trail() {
-  var heap = TermHeap.new()
-  variables = List.filled_by(100_000, _ => heap.variable())
-  for choice, variable in variables {
-    goal = heap.compound('g', [Term.integer(choice), variable])
-    heap.push_choice(choice, [goal])
-    check(heap.unify(variable, Term.atom('a')), "a binding")
-  }
-
-  list_choices(heap, 30s, "look at 100K choices, with a binding after each")
-}
-
-fn look_at_one(heap: TermHeap, size: Size, title: Str) {
-  timed("look at {title}", () => {
-    check(heap.look_at_choice(0, 'r')?.roots.size() == size, "saved cells")
-  })
-}
-
-fn deep_choice() {
-  var heap = TermHeap.new()
-  roots = [spine(edit heap, 0), ring(edit heap, n)]
-  heap.push_choice(0, roots)
-  look_at_one(heap, 8 * n + 3, "a tree and a ring of 32M cells")
-}
-
-fn wide_choice() {
-  var heap = TermHeap.new(), rng = random.new(1)
-  var variables = List.filled_by(n, _ => heap.variable())
-  heap.push_choice(0, variables)
-  rng.shuffle(edit variables)
-  for variable in variables { check(heap.unify(variable, Term.atom('a')), "a binding") }
-  look_at_one(heap, 2 * n + 1, "4M roots that were all bound later")
 }
 
 fn main() {
@@ -380,8 +280,4 @@ fn main() {
   many_variables()
   long_chain()
   coprime_rings()
-  choices_of_a_large_heap()
-  choices_under_a_long_trail()
-  deep_choice()
-  wide_choice()
 }

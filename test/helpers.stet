@@ -1,0 +1,36 @@
+// What the scripts on large heaps share.
+
+import termheap { Term, TermHeap }
+
+pub const n = 4_000_000
+
+pub fn check(holds: Bool, what: Str) {
+  if not holds { panic("wrong: {what}") }
+}
+
+pub fn timed(title: Str, work: fn()) {
+  start = Clock.monotonic()
+  work()
+  Console.print("{title.pad_end(58)} {(Clock.monotonic() - start).micros() / 1000} ms")
+}
+
+// Makes a term that's n levels deep on one side, with as much garbage between its cells.
+pub fn spine(edit heap: TermHeap, side: Int) -> Term {
+  var term = Term.atom('n')
+  for level in 0..n {
+    _ = heap.fresh_compound('z', 4)
+    var arguments = [heap.compound('g', [Term.integer(level)]); 2]
+    arguments[side] = term
+    term = heap.compound('f', arguments)
+  }
+
+  term
+}
+
+pub fn ring(edit heap: TermHeap, length: Size) -> Term {
+  x = heap.variable()
+  var term = x
+  for _ in 0..length { term = heap.compound('f', [term, Term.atom('a')]) }
+  check(heap.unify(x, term), "the ring")
+  x
+}
