@@ -185,44 +185,50 @@ choice, so listing every choice takes time in proportion to the choices times th
 binding after each, those 100,000 looks took 2 s. With goals of 300 cells too, each look took 1 ms.
 
 ## What's proved
-The proofs are of the tuned code, in both cell widths. They cover every call that returns, as long as
-each heap is given only its own terms. A *state* is the current one, or the one that a choice saved.
+The proofs are of the code that runs, with cells of 4 bytes and of 8. They hold as long as each heap is
+given only its own terms. They say what a call has done if it returns. That it returns, and how soon, is
+only tested.
 
-- **No term leads outside the heap.** The size is within the buffer, and the boundaries are in order and
-  within the size. No state has a term that leads past its own boundary, or to the wrong kind of cell.
-- **Terms read back as they were built.** Building changes no older cell, even when it widens them all.
-  Integers, names, arities and addresses within the limits above fit in 4 bytes.
+A *state* is the current one, or the one that a choice saved. A choice's *boundary* is the size that
+backtracking to it gives the heap. The *trail* lists the bindings to undo. Two terms *read the same* if
+they have the same names and integers at every depth, and their variables repeat in the same places and
+have the same order of age. That leaves out whether a shared compound stays shared in a snapshot or a
+copy, which is only tested.
+
+- **No term leads outside the heap,** or to the wrong kind of cell. The boundaries are in order and within
+  the heap, and no choice's terms lead past its own.
+- **Terms read back as they were built.** Building changes no older term, even when the cells grow to
+  8 bytes. The values that "Using it" lists for 4-byte cells do fit in them.
 - **Unification is right.** If it succeeds, the terms are equal, even cyclic ones, and it has bound no
   more than that takes. It fails only if no bindings could make them equal, and then changes no cell,
-  trail entry or choice. Of two variables it binds the newer. It trails every binding below the newest
-  boundary, and none above it.
-- **A choice comes back as it was saved,** with its number and its roots, after any calls that don't remove
-  it. Only addresses can differ, and not their order.
-- **A collection changes nothing that a state can see.** Every path from a state's roots leads to the same
-  constant or functor as before, or to the same variable, and variables keep their order. So a binding is
-  reset early only if no state that would see it bound can reach it.
+  trail entry or choice. Of two variables it binds the newer. A binding goes on the trail exactly when its
+  variable is older than the newest choice.
+- **A choice comes back as it was saved,** after any calls that don't remove it. It has its own
+  alternative, and its roots read the same.
+- **A collection changes nothing that a state can see.** Each state's roots read the same as before. So a
+  binding is reset early only if no state that would see it bound can reach it.
 - **A collection keeps exactly the cells that some state can reach.** It keeps a trail entry only if a
   backtrack has to undo that binding, and a state that sees the binding can reach its variable.
 - **Backtracking frees exactly the cells at or above the choice's boundary.** That starts as the heap's
   size, and each collection lowers it by the number of cells that it frees below it.
-- **What's loaded is the term that was saved,** in any heap and after any calls in between. Every path leads
-  to the same constant or functor, or to a new variable. Variables are the same just where they were, and
-  keep their order of age. The same goes for a copy.
+- **What's loaded is the term that was saved,** in any heap and after any calls in between. It reads the
+  same, and its variables are new. The same goes for a copy.
 - **A load or a copy only adds cells,** and a load adds exactly as many as its snapshot says. They change no
-  older cell, trail entry or choice, and expire no term. Saving can only read the heap.
+  older cell, trail entry or choice, and expire no term. Saving changes nothing in the heap.
 - **Two snapshots are alike exactly when a one-to-one renaming of variables makes them the same term,**
   even if they're shared or cyclic.
 - **A look gives that choice's own alternative and roots,** all of them and in order, under the given name.
-  They're as they were saved, after any calls that don't remove the choice, and variables keep their order of
-  age. It gives none exactly when there's no such choice. Looking can only read the heap.
-- **An expired term is refused** by every call that takes one, and never becomes current again.
+  They read the same as when the choice was saved, after any calls that don't remove it. It gives none
+  exactly when there's no such choice. Looking changes nothing in the heap.
+- **An expired term is refused.** Any call that would read or store it panics, and it never becomes
+  current again.
 
 The claims are on the calls in termheap.stet, collector.stet and likeness.stet, and proved.stet has those
 about whole searches. claims.stet and specs/ define their words. The rest, and the folders named proofs,
 are steps.
 
 ## What's only tested
-- **Same answers, same order.** It's proved that a collection leaves each state looking the same, but not
+- **Same answers, same order.** It's proved that a collection leaves each state reading the same, but not
   that the calls after it then give the same results as they would have without it. Random searches are
   compared after each step with a model that copies its state at each choice, with collections never,
   sometimes and always (tests/model.tests).
@@ -233,8 +239,9 @@ are steps.
   searches each state separately (termheap.tests).
 - **Hashes.** Snapshots that are alike get the same one, and the others that are tried get different ones,
   apart from some cyclic terms (tests/alike.tests).
-- **A snapshot's size,** which counts each variable and compound once (termheap.tests). A look's is
-  compared with what backtracking and saving give (tests/looks.tests).
+- **That a shared compound stays shared** in a save, a copy or a look. A snapshot's size counts each
+  variable and compound once (termheap.tests). A look's is compared with what backtracking and saving
+  give (tests/looks.tests).
 - **The demo** (demo/engine.tests), and the examples above (test/readme.sh).
 - **When a collection is due** (tests/pacing.tests), and that cells stay narrow while they fit.
 - **Size and speed.** test/large.stet checks and times heaps of up to 134 million cells, and snapshots of
