@@ -63,3 +63,43 @@ I called the library from a separate project, in an optimized build.
 Each rule has claims that say as much. It didn't say that the proofs leave out whether a shared compound
 stays shared, and "within the limits above" could be read as saying that 62 bits fit in 4 bytes. I
 corrected both, and explained the section's terms.
+
+## 2027-01-08, at e15fa52
+I looked where the review above didn't, and found no new bug. No code has changed since it, so its bug and
+its two questions still stand.
+
+### For the owner to decide
+These are all in the demo's engine. I don't count them as bugs, since the demo runs only its own
+programs.pl. But someone who adds to that file, or starts an engine from the demo, can meet them.
+
+1. **Should a clause replace a built-in goal of another arity?** NOTES.md says that a program's clauses
+   replace it by name, and that loses answers with no warning. Add this line to programs.pl, where nothing
+   calls it: `plus(A, B, C, D) :- plus(A, B, E), plus(E, C, D).` The demo then finds no queens and no sums,
+   and exits with 0. Defining `findall` with four arguments does the same to the one with three.
+2. **Should the demo cope with a cyclic or very deep answer?** A comment in demo/engine.stet rules out
+   cyclic ones, but README.md only says that terms can be cyclic and of any depth. Given `eq(X, X).`, the
+   answer to `eq(X, [a | X])` had taken 1.8 GB when I stopped it after 2 s. The answer to `eq(X, f(X))`
+   ends the program with "The recursion is too deep". So does s(s(…)) of 300,000 levels, though 200,000 print.
+3. **Should a cut that's passed as an argument cut the clause that calls it?**
+   `n(1). n(2). both(G, H) :- G, H. query(X) :- both(n(X), !).` gives only 1. In standard Prolog such a cut
+   is local, so the answers are 1 and 2.
+
+README.md gives the working memory of a collection and a save, but not of a unification. Unifying two terms
+s(s(…)) of 10 million levels raised the peak from 158 MB to 319 MB.
+
+### Tried, with no fault
+- **The demo's engine.** 20,000 random programs with cuts, nested `findall`, `copy_term` and large integers,
+  against an interpreter of my own, with collections off, when due and at every step.
+- **Known answers.** 103,000 random terms of up to 500,000 compounds, half of them cyclic, each built with
+  different sharing, unrolling and ages of variables, and then collected. They were alike, had one hash
+  and unified. With one integer changed, none of those held.
+- **Hashes without cycles.** Among all 881,305 terms of up to nine parts from a few symbols, no two that
+  were unlike shared a hash.
+- **Copies of a heap on several threads.** Twelve queens gave the same 14,200 snapshots in the same order,
+  with collections never, sometimes and always, as the cells widened during the search.
+- **The collector's speed.** A heap of 540 million cells took 1 s, and then read back and backtracked
+  rightly. Lists of 2 million links in 39 layouts, and a million choices that share one large term and each
+  have an early reset, took under 0.5 s. After 20 million choices that were each cut, the trail was still short.
+- **As a dependency.** `stet release` and `stet prove deps` pass in a project that adds the package. Its
+  tests pass as JavaScript, and as Wasm but for eight that can't run there. The benchmark's peaks are as
+  README.md says.
