@@ -1,16 +1,21 @@
 const programs: [u8] = embed "programs.pl"
 
-// Solves query(Answer), whose clauses may call those in programs.pl.
+const facts = "eq(X, X). n(1). n(2). "
+
+const boards: List<Text> = [
+  "[5, 3, 1, 6, 4, 2]", "[4, 1, 5, 2, 6, 3]", "[3, 6, 2, 5, 1, 4]", "[2, 4, 6, 1, 3, 5]",
+]
+
+// Solves query(Answer), whose clauses may call those in programs.pl, and the facts.
 fn run(clauses: Str, collecting: Collecting) -> Outcome {
-  program = syntax.parse(programs.utf8_lossy() + clauses)
+  program = syntax.parse(programs.utf8_lossy() + facts + clauses)
   query = program.names.find_where(name => name == "query") else panic("each test defines it")
   solve(program, u32(query), collecting)
 }
 
 test "the queens are found in the same order, whenever collections happen" {
   outcome = run("query(Board) :- queens(Board).", each(Collecting.all))
-  expect outcome.answers
-    == ["[5, 3, 1, 6, 4, 2]", "[4, 1, 5, 2, 6, 3]", "[3, 6, 2, 5, 1, 4]", "[2, 4, 6, 1, 3, 5]"]
+  expect outcome.answers == boards
 }
 
 test "a cut drops its own clause's choices, and no older ones" {
@@ -99,4 +104,21 @@ test "a goal that can't be run stops the search" {
   expect run("query(L) :- findall(X, L).", :off) fails :not_callable
   expect run("query(X) :- less(X, 1).", :off) fails :not_an_integer
   expect run("query(X) :- plus(2305843009213693951, 1, X).", :off) fails :overflow
+}
+
+test "a clause of another arity doesn't replace a built-in goal" {
+  plus = "plus(A, B, C, D) :- plus(A, B, E), plus(E, C, D)."
+  collecting = each(Collecting.all)
+  expect run("{plus} query(Board) :- queens(Board).", collecting).answers == boards
+  expect run("{plus} query(X) :- plus(1, 2, 3, X).", collecting).answers == ["6"]
+  expect run("findall(a, b, c, d). query(L) :- findall(X, n(X), L).", collecting).answers
+    == ["[1, 2]"]
+}
+
+test "a clause of the same arity replaces a built-in goal" {
+  expect answers("plus(_, _, mine). query(X) :- plus(1, 2, X).") == ["mine"]
+}
+
+test "a goal can't be run if its name has only clauses of another arity" {
+  expect answers("query(X) :- n(X, X).") fails :not_callable
 }
