@@ -122,3 +122,38 @@ test "a clause of the same arity replaces a built-in goal" {
 test "a goal can't be run if its name has only clauses of another arity" {
   expect answers("query(X) :- n(X, X).") fails :not_callable
 }
+
+// This calls a goal of every kind: each built-in, facts, rules and an atom.
+const tour = """
+  query(p(X, L, C)) :- n(X), findall(Y, next(X, Y), L), copy_term(f(X, _), C), done.
+  next(X, Y) :- n(Z), less(0, Z), !, plus(X, Z, Y).
+  done.
+  """
+
+const toured: List<(Text, Int)> = [
+  ("query", 1),
+  ("n", 1),
+  ("findall", 3),
+  ("next", 2),
+  ("copy_term", 2),
+  ("done", 0),
+  ("less", 2),
+  ("plus", 3),
+]
+
+// Writes name(_, …, _).
+fn open_term(name: Str, arity: Size) -> Text {
+  if arity == 0 { name } else { "{name}(_{", _".repeat(arity - 1)})" }
+}
+
+test "goals and clauses that differ in arity never meet, whatever their name" {
+  (name, arity) = each(toured)
+  other_arity = each(0..5)
+  if other_arity == arity { return }
+  other = open_term(name, other_arity)
+  for clauses in ["{other}. {tour}", "{tour} {other} :- !, missing. {other}."] {
+    expect run(clauses, :off).answers == ["p(1, [2], f(1, _))", "p(2, [3], f(2, _))"]
+  }
+
+  expect run("{tour} query(_) :- {other}.", :off) fails :not_callable
+}
