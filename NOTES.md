@@ -21,6 +21,7 @@
     hashes are equal.
 11. Looking at a choice changes nothing in my heap.
 12. What a look gives is that choice's own alternative and roots, all of them and in order.
+13. In the demo, adding a clause whose name and arity no goal calls changes no answer.
 
 ## Other rules
 - The spec's "bindings that only older choices could reach" are those reachable only from choices that
@@ -59,5 +60,6 @@
   trail entries made since the choice, and not by the heap's size.
 - In the demo, `copy_term(Term, Copy)` unifies Copy with a copy of Term. `findall(Template, Goal, List)`
   unifies List with a copy of Template for each solution of Goal, in order. It leaves no binding and no
-  choice, and a cut inside it drops no older choice. A program's own clauses for either name replace it,
-  as they do for `plus` and `less`.
+  choice, and a cut inside it drops no older choice.
+- In the demo, a goal uses only the clauses with its name and arity, and only those replace a built-in
+  goal. A goal with neither stops the search with `not_callable`.

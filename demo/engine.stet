@@ -70,7 +70,7 @@ fn Engine.step(edit self, program: Program, clause_index: Int) -> Bool {
     else => fail RunError.not_callable
   }
 
-  if program.clauses.get(name) is some(clauses) {
+  if program.clauses.get((name, arity)) is some(clauses) {
     cut_level = @heap.choice_count()
     if clause_index + 1 < clauses.size { @heap.push_choice(clause_index + 1, @roots) }
     return @enter(clauses[clause_index], goals, cut_level)

@@ -2,7 +2,7 @@
 // but no operators.
 
 import scan { Scanner }
-import termheap { Integer, Name }
+import termheap { Arity, Integer, Name }
 
 // A term in the source. Variables are numbered within their clause.
 pub type Pattern = variable(Int) | integer(Integer) | compound(Name, List<Pattern>)
@@ -27,8 +27,8 @@ pub fn Known.number(self) -> Name { u32(Int(self)) }
 pub data Program {
   names: List<Text> = Known.all.map(known => "{known.spelling}"),
 
-  // The clauses for each name, in the order that they were written.
-  clauses: Map<Name, List<Clause>> = Map(),
+  // The clauses for each name and arity, in the order that they were written.
+  clauses: Map<(Name, Arity), List<Clause>> = Map(),
 }
 
 const word_bytes = ascii_set_where(c => c is 'a'..='z' | 'A'..='Z' | '0'..='9' | '_')
@@ -44,11 +44,11 @@ pub fn parse(source: Str) -> Program {
 fn Parser.add_clause(edit self) {
   @variables.clear()
   head = @term()
-  :compound(name, _) = head else fail @scanner.error("a clause has to start with a name")
+  :compound(name, arguments) = head else fail @scanner.error("a clause has to start with a name")
   body = if @scanner.eat_token(":-") { @terms() } else { List<Pattern>() }
   @scanner.expect_token(".")
   clause = Clause { head, body, variable_count: @variables.size }
-  @program.clauses.get_or_insert(name, []).push(clause)
+  @program.clauses.get_or_insert((name, arguments.size), []).push(clause)
 }
 
 fn Parser.terms(edit self) -> List<Pattern> {

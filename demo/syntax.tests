@@ -1,9 +1,9 @@
 test "a clause is read with its variables numbered" {
   program = parse("p(X, [7 | X], _, _) :- !, p.  % A comment.\np.")
   p = u32(Known.all.size)
-  clauses = try program.clauses.get(p)
+  clauses = try program.clauses.get((p, 4))
   list = Pattern.compound(Known.pair.number(), [:integer(7), :variable(0)])
-  expect program.names[p] == "p" and clauses.size == 2
+  expect program.names[p] == "p" and clauses.size == 1 and program.clauses[(p, 0)].size == 1
   expect clauses[0] == Clause {
     head: :compound(p, [:variable(0), list, :variable(1), :variable(2)]),
     body: [:compound(Known.cut.number(), []), :compound(p, [])],
