@@ -157,3 +157,13 @@ test "goals and clauses that differ in arity never meet, whatever their name" {
 
   expect run("{tour} query(_) :- {other}.", :off) fails :not_callable
 }
+
+test "a cut that's passed as an argument drops no choice" {
+  expect answers("both(G, H) :- G, H. query(X) :- both(n(X), !).") == ["1", "2"]
+  expect answers("query(X) :- eq(G, !), n(X), G.") == ["1", "2"]
+}
+
+test "a cut that's written as a goal drops the choices of a goal that was passed" {
+  expect answers("query(X) :- n(X), !.") == ["1"]
+  expect answers("query(X) :- eq(G, n(X)), G, !.") == ["1"]
+}
