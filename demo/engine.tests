@@ -167,3 +167,35 @@ test "a cut that's written as a goal drops the choices of a goal that was passed
   expect answers("query(X) :- n(X), !.") == ["1"]
   expect answers("query(X) :- eq(G, n(X)), G, !.") == ["1"]
 }
+
+// The goals of a clause whose Cut was passed in, and whose Late is bound only once it's running.
+table Goal       | source: Str {
+  choose         | "n(_)"
+  choose_by_call | "call(n(_))"
+  cut            | "!"
+  passed_cut     | "Cut"
+  late_cut       | "eq(Late, !), Late"
+  called_cut     | "call(!)"
+  gathered_cut   | "findall(_, Cut, _)"
+}
+
+type Body = List<Goal> where it.size <= 7
+
+test "only a cut that's written as a goal drops choices, in any body" (body: Body) {
+  var count = 1
+  for goal in body {
+    if goal is :choose | :choose_by_call { count *= 2 }
+    if goal is :cut { count = 1 }
+  }
+
+  var expected = List<Text>.filled(count, "first")
+  if not body.has(:cut) { expected.push("second") }
+  clauses = """
+    call(G) :- G.
+    p(Cut, first) :- eq(a, a){body.map(goal => ", {goal.source}").join("")}.
+    p(_, second).
+    query(X) :- n(_), p(!, X).
+    """
+
+  expect answers(clauses) == expected + expected
+}
