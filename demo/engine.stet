@@ -2,7 +2,7 @@
 //
 // Its state in the heap is two roots: the goals that are left, and the query's answer. The goals
 // are a term too, $goals(Goal, CutLevel, Rest), where CutLevel is how many choices a cut there
-// keeps.
+// keeps. It's [] for a goal that was written as a variable, where a cut keeps them all.
 
 import termheap { Integer, Name, Snapshot, Term, TermHeap }
 import ./syntax { Known, Pattern, Program }
@@ -84,7 +84,7 @@ fn Engine.step(edit self, program: Program, clause_index: Int) -> Bool {
 
   @roots[goals_root] = @heap.argument(goals, 2)
   if name == Known.cut.number() {
-    @heap.cut(@integer_at(goals, 1))
+    if @heap.view(@heap.argument(goals, 1)) is :integer(level) { @heap.cut(level) }
     true
   } else if name == Known.less.number() and arity == 2 {
     @integer_at(goal, 0) < @integer_at(goal, 1)
@@ -138,7 +138,13 @@ fn Engine.enter(edit self, clause: syntax.Clause, goals: Term, cut_level: Size) 
   var rest = @heap.argument(goals, 2)
   for pattern in reverse clause.body {
     goal = @build(pattern)
-    rest = @heap.compound(Known.goals.number(), [goal, Term.integer(cut_level), rest])
+    level = if pattern is :variable(_) {
+      Term.atom(Known.empty_list.number())
+    } else {
+      Term.integer(cut_level)
+    }
+
+    rest = @heap.compound(Known.goals.number(), [goal, level, rest])
   }
 
   @roots[goals_root] = rest
