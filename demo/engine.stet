@@ -11,7 +11,7 @@ const goals_root = 0
 const answer_root = 1
 
 pub type Collecting = off | when_due | at_every_step
-pub type RunError = not_callable | not_an_integer | overflow
+pub type RunError = not_callable | not_an_integer | overflow | cyclic_answer
 
 pub data Outcome { answers: List<Text> = [], peak_cells: Size = 0, bindings_reset: Size = 0 }
 

@@ -199,3 +199,16 @@ test "only a cut that's written as a goal drops choices, in any body" (body: Bod
 
   expect answers(clauses) == expected + expected
 }
+
+test "a cyclic answer stops the search" {
+  clauses = each("query(g(1, X)) :- eq(X, f(X)).", "query(X) :- eq(X, [a | X]).")
+  expect answers(clauses) fails :cyclic_answer
+}
+
+test "a search can use a cyclic term outside its answer" {
+  expect answers("query(ok) :- eq(X, f(X)).") == ["ok"]
+}
+
+test "a term that an answer has twice isn't a cycle" {
+  expect answers("query(p(X, X)) :- eq(X, f([a])).") == ["p(f([a]), f([a]))"]
+}

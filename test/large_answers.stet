@@ -1,0 +1,34 @@
+// Has the demo print large answers. It checks each one's text, and prints how long it took.
+
+import ../demo/engine { Collecting }
+import ../demo/syntax
+import ./helpers { check, timed }
+
+fn check_answer(clauses: Str, collecting: Collecting, expected: Str, title: Str) {
+  program = syntax.parse(clauses)
+  query = program.names.find_where(name => name == "query") else panic("each search defines it")
+  start = Clock.monotonic()
+  timed("print {title}, collecting {collecting}", () => {
+    outcome = engine.solve(program, u32(query), collecting) catch e { panic("it stopped: {e}") }
+    check(outcome.answers == [expected], "the answer")
+  })
+
+  check(Clock.monotonic() - start < 10s, "the time")
+}
+
+// Each level is the text before the next one, and the text after it.
+fn deep_answer(before: Str, after: Str, collecting: Collecting) {
+  clauses = """
+    up(N, L, {before}T{after}) :- less(N, L), !, plus(N, 1, M), up(M, L, T).
+    up(_, _, z).
+    query(T) :- up(0, 1000000, T).
+    """
+
+  expected = "{before.repeat(1_000_000)}z{after.repeat(1_000_000)}"
+  check_answer(clauses, collecting, expected, "1M levels of {before}T{after}")
+}
+
+fn main() {
+  deep_answer("s(", ")", :off)
+  deep_answer("s(", ")", :when_due)
+}
