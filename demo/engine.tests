@@ -1,3 +1,5 @@
+import random
+
 const programs: [u8] = embed "programs.pl"
 
 const facts = "eq(X, X). n(1). n(2). "
@@ -211,4 +213,73 @@ test "a search can use a cyclic term outside its answer" {
 
 test "a term that an answer has twice isn't a cycle" {
   expect answers("query(p(X, X)) :- eq(X, f([a])).") == ["p(f([a]), f([a]))"]
+}
+
+// One part of a term. Its numbers are positions in a list of parts, whose first is the whole term.
+type Part = constant(Text) | pair(Int, Int) | compound(List<Int>)
+
+fn random_parts(edit rng: random.Rng) -> List<Part> {
+  size = 1 + rng.below(7)
+  List.filled_by(size, at => {
+    first = if rng.below(6) == 0 { 0 } else { at + 1 }
+    if first == size or rng.below(4) == 0 {
+      return Part.constant(["_", "7", "a", "[]"][rng.below(4)])
+    }
+
+    arguments = List.filled_by(3, _ => first + rng.below(size - first))
+    if rng.below(2) == 0 {
+      :pair(arguments[0], arguments[1])
+    } else {
+      :compound(arguments[rng.below(3)..])
+    }
+  })
+}
+
+// Writes a part the plain way. A path that's longer than the list of parts has gone round a cycle.
+fn written(parts: [Part], at: Int, depth: Int) -> Text? {
+  if depth > parts.size { return none }
+  match parts[at] {
+    :constant(text) => text
+    :compound(arguments) => {
+      var texts = List<Text>()
+      for argument in arguments { texts.push(try written(parts, argument, depth + 1)) }
+      "f({texts.join(", ")})"
+    }
+    :pair(head, tail) => {
+      first = try written(parts, head, depth + 1)
+      rest = try written(parts, tail, depth + 1)
+      if rest == "[]" { return "[{first}]" }
+      if rest.strip_prefix("[") is some(items) { "[{first}, {items}" } else { "[{first} | {rest}]" }
+    }
+  }
+}
+
+test "an answer of any shape prints in full, unless it's cyclic" (seed: Int) {
+  var rng = random.new(seed), clauses = "query(X0) :- eq(a, a)"
+  parts = random_parts(edit rng)
+  for at, part in parts {
+    source = match part {
+      :constant(text) => text
+      :pair(head, tail) => "[X{head} | X{tail}]"
+      :compound(arguments) => "f({arguments.map(argument => "X{argument}").join(", ")})"
+    }
+
+    clauses.add(", eq(X{at}, {source})")
+  }
+
+  if written(parts, 0, 0) is some(text) {
+    expect answers("{clauses}.") == [text]
+  } else {
+    expect answers("{clauses}.") fails :cyclic_answer
+  }
+}
+
+test "a cycle is found even if the text before it would fill any memory" {
+  clauses = """
+    tower(N, f(T, T)) :- less(N, 100), !, plus(N, 1, M), tower(M, T).
+    tower(_, z).
+    query(p(T, X)) :- tower(0, T), eq(X, f(X)).
+    """
+
+  expect answers(clauses) fails :cyclic_answer
 }

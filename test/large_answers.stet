@@ -28,7 +28,25 @@ fn deep_answer(before: Str, after: Str, collecting: Collecting) {
   check_answer(clauses, collecting, expected, "1M levels of {before}T{after}")
 }
 
+// The list's variables are joined newest first, so each starts at another link of one chain.
+fn chained_answer() {
+  clauses = """
+    up(N, L, [_ | T]) :- less(N, L), !, plus(N, 1, M), up(M, L, T).
+    up(_, _, []).
+    eq(X, X).
+    join([A, B | T]) :- !, join([B | T]), eq(A, B).
+    join(_).
+    query(T) :- up(0, 300000, T), join(T).
+    """
+
+  check_answer(clauses, :when_due, "[_{", _".repeat(299_999)}]", "300K links of one chain")
+}
+
 fn main() {
   deep_answer("s(", ")", :off)
   deep_answer("s(", ")", :when_due)
+  deep_answer("f(", ", a)", :when_due)
+  deep_answer("[", "]", :when_due)
+  deep_answer("[a | s(", ")]", :when_due)
+  chained_answer()
 }
