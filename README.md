@@ -61,6 +61,7 @@ To move a term to another heap, save it and load it there.
 | `load(snapshot)` | Makes that term with new variables, in any heap. It adds `snapshot.size()` cells. |
 | `copy_term(term)` | Saves and loads in one call. |
 | `snapshot.is_alike(other)`, `snapshot.hash()` | Compare and hash snapshots, up to a renaming of variables. |
+| `snapshot.is_cyclic()` | Says whether the term has a compound that contains itself. |
 | `look_at_choice(choice, name)` | Returns a choice's `alternative` and a snapshot of its `roots`, or none. It changes nothing in the heap. |
 | `size()`, `trail_size()`, `choice_count()`, `boundary(choice)`, `is_current(term)` | Report on the heap. |
 
@@ -239,6 +240,7 @@ are steps.
   searches each state separately (termheap.tests).
 - **Hashes.** Snapshots that are alike get the same one, and the others that are tried get different ones,
   apart from some cyclic terms (tests/alike.tests).
+- **Whether a snapshot is cyclic** (tests/snapshots.tests).
 - **That a shared compound stays shared** in a save, a copy or a look. A snapshot's size counts each
   variable and compound once (termheap.tests). A look's is compared with what backtracking and saving
   give (tests/looks.tests).

@@ -19,15 +19,29 @@ type Hasher { hashes: List<u64>, progress: List<Progress> }
 pub fn Snapshot.hash(self) -> u64 {
   if not @root.is_compound() { return scrambled(@root) }
 
-  var hasher = Hasher {
-    hashes: List.filled(@cells.size, u64(0)),
-    progress: List.filled(@cells.size, Progress.unseen),
-  }
+  first = @root.address()
+  var hasher = Hasher.new(@cells, first)
+  if hasher.progress[first] is :finite { hasher.hashes[first] } else { hasher.hash_endless(@cells) }
+}
+
+// Whether the term has a compound that contains itself, so that writing it out would never end.
+pub fn Snapshot.is_cyclic(self) -> Bool {
+  if not @root.is_compound() { return false }
 
   first = @root.address()
-  hasher.number_variables(@cells[first..])
-  hasher.hash_finite_compounds(@cells, first)
-  if hasher.progress[first] is :finite { hasher.hashes[first] } else { hasher.hash_endless(@cells) }
+  Hasher.new(@cells, first).progress[first] is :endless
+}
+
+// Finds the endless compounds, and hashes everything else. The compounds start at `first`.
+inline fn Hasher.new(cells: [Cell], first: Int) -> Hasher {
+  var hasher = Hasher {
+    hashes: List.filled(cells.size, u64(0)),
+    progress: List.filled(cells.size, Progress.unseen),
+  }
+
+  hasher.number_variables(cells[first..])
+  hasher.hash_finite_compounds(cells, first)
+  hasher
 }
 
 // A variable's hash says how many others are met before it.

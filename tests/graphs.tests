@@ -68,3 +68,18 @@ pub fn are_plainly_alike(a: [Node], b: [Node]) -> Bool {
   renaming = pairs.filter(((i, _)) => a[i] is :variable)
   renaming.all(((i, j)) => renaming.all(((k, l)) => (i == k) == (j == l)))
 }
+
+// Whether some path from the first node is longer than the graph.
+pub fn is_plainly_cyclic(graph: [Node]) -> Bool {
+  var ends = Set.of([0])
+  for _ in graph {
+    var next = Set<Int>()
+    for end in ends {
+      if graph[end] is :compound(_, arguments) { next.extend(arguments) }
+    }
+
+    ends = next
+  }
+
+  not ends.is_empty()
+}

@@ -1,6 +1,8 @@
+import random
 import sim
 import tasks
 import termheap { Term, TermHeap }
+import ./graphs { is_plainly_cyclic, random_graph }
 import ./helpers { address_of, atom, cycle_of, doubled, show }
 
 test "a saved term outlasts a backtrack, whenever collections happen" {
@@ -122,4 +124,12 @@ test "a snapshot keeps no cell alive, and stops no early reset" {
   expect heap.collect(edit roots).bindings_reset == 1 and heap.size() == 1
   loaded = heap.load(saved)
   expect show(heap, [loaded]) == "f(_0)"
+}
+
+test "a snapshot is cyclic just when the plain test says so" (seed: Int, has_cycles: Bool) {
+  var rng = random.new(seed)
+  for _ in 0..20 {
+    graph = random_graph(edit rng, has_cycles)
+    expect graphs.saved(edit rng, graph).is_cyclic() == is_plainly_cyclic(graph)
+  }
 }
