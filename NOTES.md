@@ -64,3 +64,4 @@
 - In the demo, a goal uses only the clauses with its name and arity, and only those replace a built-in
   goal. A goal with neither stops the search with `not_callable`.
 - In the demo, a goal that's written as a variable and turns out to be a cut succeeds, and drops no choice.
+- The demo prints an answer in time about in proportion to its text.

@@ -72,7 +72,9 @@ also takes a little over two bits for each cell. Nothing recurses, so terms can 
 
 demo/ is a small Prolog built on the package. Build it with `stet build demo/main.stet -o tmp/demo`,
 and run `tmp/demo`. One of its searches peaks at 371 cells, and at 5.6 million without the collector.
-Its built-in goals are `!`, `less`, `plus`, `copy_term` and `findall`.
+Its built-in goals are `!`, `less`, `plus`, `copy_term` and `findall`. It prints an answer in full, at any
+depth. A cyclic answer stops the search with the error `cyclic_answer`, though a search may use cyclic
+terms outside its answer.
 
 ## Gathering a search's answers
 A backtrack frees what the search built, so save each answer first. A snapshot is your own value. It
@@ -244,7 +246,7 @@ are steps.
 - **That a shared compound stays shared** in a save, a copy or a look. A snapshot's size counts each
   variable and compound once (termheap.tests). A look's is compared with what backtracking and saving
   give (tests/looks.tests).
-- **The demo** (demo/engine.tests), and the examples above (test/readme.sh).
+- **The demo** (demo/engine.tests and test/large_answers.stet), and the examples above (test/readme.sh).
 - **When a collection is due** (tests/pacing.tests), and that cells stay narrow while they fit.
 - **Size and speed.** test/large.stet checks and times heaps of up to 134 million cells, and snapshots of
   up to 20 million. test/large_looks.stet does the same for looks of up to 32 million. One unification

@@ -5,6 +5,7 @@
 // keeps. It's [] for a goal that was written as a variable, where a cut keeps them all.
 
 import termheap { Integer, Name, Snapshot, Term, TermHeap }
+import ./printer
 import ./syntax { Known, Pattern, Program }
 
 const goals_root = 0
@@ -42,7 +43,9 @@ pub fn solve(program: Program, query: Name, collecting: Collecting) -> Outcome {
     }
 
     if engine.heap.view(engine.roots[goals_root]) is :atom(_) {
-      outcome.answers.push(engine.show(program, engine.roots[answer_root]))
+      found = engine.heap.save(engine.roots[answer_root])
+      text = printer.text_of(found, program.names) else fail RunError.cyclic_answer
+      outcome.answers.push(text)
     } else if engine.step(program, clause_index) {
       clause_index = 0
       continue
@@ -169,30 +172,4 @@ fn Engine.build(edit self, pattern: Pattern) -> Term {
 fn Engine.integer_at(self, term: Term, index: Int) -> Integer {
   :integer(value) = @heap.view(@heap.argument(term, index)) else fail RunError.not_an_integer
   value
-}
-
-// Writes an answer, which mustn't be cyclic. Every unbound variable is shown as _.
-fn Engine.show(self, program: Program, term: Term) -> Text {
-  match @heap.view(term) {
-    :variable(_) => "_"
-    :integer(value) => "{value}"
-    :atom(name) => program.names[name]
-    // allow(may-not-terminate): no query in programs.pl has a cyclic answer.
-    :compound(name, _) if name == Known.pair.number() => @show_list(program, term)
-    :compound(name, arity) => {
-      arguments = List.filled_by(arity, index => @show(program, @heap.argument(term, index)))
-      "{program.names[name]}({arguments.join(", ")})"
-    }
-  }
-}
-
-fn Engine.show_list(self, program: Program, list: Term) -> Text {
-  var items = List<Text>(), rest = list
-  while @heap.view(rest) == :compound(Known.pair.number(), 2) {
-    items.push(@show(program, @heap.argument(rest, 0)))
-    rest = @heap.argument(rest, 1)
-  }
-
-  if @heap.view(rest) == :atom(Known.empty_list.number()) { return "[{items.join(", ")}]" }
-  "[{items.join(", ")} | {@show(program, rest)}]"
 }
