@@ -119,3 +119,39 @@ test "an integer that's deep in a long cycle counts toward the hash" {
   second = cycle_of(edit heap, items)
   expect_unlike(heap.save(first), heap.save(second))
 }
+
+// Items that are all 0, but for a 1 at each of these positions.
+fn ones_at(positions: [Int], size: Size) -> List<Term> {
+  List.filled_by(size, at => Term.integer(Int(positions.has(at))))
+}
+
+test "lists that end in a cycle have their own hashes, however it's unrolled" {
+  var heap = TermHeap.new(), hashes = Set<u64>()
+  (x, y) = (heap.variable(), heap.variable())
+  once = heap.compound('f', [x])
+  inner = heap.compound('f', [y])
+  twice = heap.compound('f', [inner])
+  expect heap.unify(x, once) and heap.unify(y, twice)
+  for second in 0..40 {
+    for first in 0..second {
+      to_x = list_of(edit heap, ones_at([first, second], 40), x)
+      to_y = list_of(edit heap, ones_at([first, second], 40), y)
+      expect_alike(heap.save(to_x), heap.save(to_y))
+      hashes.add(heap.save(to_x).hash())
+    }
+  }
+
+  expect hashes.size == 780
+}
+
+test "rings that differ only in length have their own hashes" {
+  var heap = TermHeap.new(), hashes = Set<u64>()
+  for length in 1..=100 {
+    ring = heap.variable()
+    list = list_of(edit heap, ones_at([0], length), ring)
+    expect heap.unify(ring, list)
+    hashes.add(heap.save(ring).hash())
+  }
+
+  expect hashes.size == 100
+}
