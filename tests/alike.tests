@@ -1,15 +1,16 @@
 import random
 import termheap { Snapshot, Term, TermHeap }
-import ./graphs { are_plainly_alike, random_graph, random_node, saved, unrolled }
+import ./graphs {
+  are_plainly_alike, random_graph, random_node, repetitive_graph, saved, tangled_graph, unrolled,
+}
 import ./helpers { atom, cycle_of, doubled, list_of }
 
 fn expect_alike(a: Snapshot, b: Snapshot) {
   expect a.is_alike(b) and b.is_alike(a) and a.hash() == b.hash()
 }
 
-// Only two cyclic terms that are the same for eight levels can be expected to share a hash.
-fn expect_unlike(a: Snapshot, b: Snapshot, may_collide: Bool = false) {
-  expect not a.is_alike(b) and not b.is_alike(a) and (may_collide or a.hash() != b.hash())
+fn expect_unlike(a: Snapshot, b: Snapshot) {
+  expect not a.is_alike(b) and not b.is_alike(a) and a.hash() != b.hash()
 }
 
 fn saved_compound(edit heap: TermHeap, arguments: [Term]) -> Snapshot {
@@ -96,7 +97,7 @@ test "a changed term is alike just when the plain test says so" (seed: Int, has_
     if are_plainly_alike(a, b) {
       expect_alike(saved(edit rng, a), saved(edit rng, b))
     } else {
-      expect_unlike(saved(edit rng, a), saved(edit rng, b), may_collide: has_cycles)
+      expect_unlike(saved(edit rng, a), saved(edit rng, b))
     }
   }
 }
@@ -154,4 +155,18 @@ test "rings that differ only in length have their own hashes" {
   }
 
   expect hashes.size == 100
+}
+
+test "cyclic terms of the same pieces share a hash just when they're alike" (seed: Int) {
+  var rng = random.new(seed), by_hash = Map<u64, Snapshot>()
+  arity = 1 + rng.below(4)
+  for _ in 0..15 {
+    for graph in [repetitive_graph(edit rng, arity), tangled_graph(edit rng, arity)] {
+      snapshot = saved(edit rng, graph)
+      expect by_hash.get_or_insert(snapshot.hash(), snapshot).is_alike(snapshot)
+
+      other = unrolled(edit rng, graph)
+      expect_alike(snapshot, saved(edit rng, other))
+    }
+  }
 }

@@ -83,3 +83,27 @@ pub fn is_plainly_cyclic(graph: [Node]) -> Bool {
 
   not ends.is_empty()
 }
+
+// A long path of compounds that look the same from nearby. The last leads back to any of them, and
+// so do a few of the others' spare arguments, which are otherwise all the same leaf.
+pub fn repetitive_graph(edit rng: random.Rng, arity: Size) -> List<Node> {
+  size = 1 + rng.below(40)
+  onward = rng.below(arity)
+  path = List.filled_by(size, at => {
+    var arguments = List.filled(arity, size)
+    if rng.below(size) == 0 { arguments[rng.below(arity)] = rng.below(size + 2) }
+    arguments[onward] = if at + 1 < size { at + 1 } else { rng.below(size) }
+    Node.compound('f', arguments)
+  })
+
+  path + [:integer(0), :variable]
+}
+
+// Compounds whose arguments all lead to any of them. Only their two names tell them apart.
+pub fn tangled_graph(edit rng: random.Rng, arity: Size) -> List<Node> {
+  size = 1 + rng.below(20)
+  List.filled_by(size, _ => {
+    name: Name = if rng.below(5) == 0 { 'g' } else { 'f' }
+    Node.compound(name, List.filled_by(arity, _ => rng.below(size)))
+  })
+}
