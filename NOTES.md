@@ -47,8 +47,8 @@
 - A load adds exactly the cells that its snapshot says: one for each unbound variable, and the arity plus
   one for each compound, however often it's reached. It adds no trail entry, never collects and expires
   no term. It widens the cells only if the term or the new size needs it. A copy is a save and a load.
-- Sharing, the unrolling of cycles, the age of variables and the heap don't matter to being alike. In a
-  term without cycles, every name and integer counts toward the hash.
+- Sharing, the unrolling of cycles, the age of variables and the heap don't matter to being alike. Terms
+  that aren't alike share a hash only by chance, with or without cycles.
 - Saving, loading, copying, comparing and hashing take time about in proportion to the cells that their
   terms reach, at any depth and in a heap of any size.
 - A look gives an ordinary snapshot of a compound with the given name, whose arguments are the choice's

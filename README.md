@@ -122,9 +122,9 @@ fn main() {
 
 Two snapshots are alike if renaming variables one to one makes them the same term. Sharing, how far a cycle
 is unrolled, the age of variables and the heap don't matter. Every name and integer counts toward the
-hash, however deep it lies. But two cyclic terms can share a hash if they're made of the same pieces,
-eight levels deep, and differ only in how those repeat. The hash has no secret key, so someone who chooses
-your terms can make them collide. `findall` in demo/engine.stet gathers answers inside a larger search.
+hash, however deep it lies, and terms that aren't alike share a hash only by chance, even cyclic ones.
+The hash has no secret key, so someone who chooses your terms can make them collide. `findall` in
+demo/engine.stet gathers answers inside a larger search.
 
 ## Looking at the pending choices
 A debugger can look at any choice by its position, where the oldest is 0, and the search then goes on.
@@ -180,7 +180,9 @@ have made is never shortened. So if you join many variables one call at a time, 
 A snapshot's calls take time about in proportion to the cells that its term reaches, whatever the heap's
 size. Saving and loading a small term took 0.1 µs. For terms of millions of cells, each cell took 50 to
 280 ns to save, about 5 ns to load, and 10 to 50 ns to compare or hash. A snapshot's cells are always 8
-bytes, and saving, comparing and hashing take a few times that while they run.
+bytes, and saving, comparing and hashing take a few times that while they run. Hashing a cyclic term took
+50 to 500 ns for each cell, the most for a random tangle, and takes up to about ten times its snapshot's
+memory. At worst, its time for each cell grows with the logarithm of the term's size.
 
 A look takes time for the cells that its roots reach, whatever the heap's size. Looking at each of 100,000
 small choices in a heap of 30 million cells took 25 ms. It also searches the trail entries made since its
@@ -241,7 +243,7 @@ are steps.
 - **The count of bindings reset.** Collections are compared word for word with a plain collector that
   searches each state separately (termheap.tests).
 - **Hashes.** Snapshots that are alike get the same one, and the others that are tried get different ones,
-  apart from some cyclic terms (tests/alike.tests).
+  with or without cycles (tests/alike.tests).
 - **Whether a snapshot is cyclic** (tests/snapshots.tests).
 - **That a shared compound stays shared** in a save, a copy or a look. A snapshot's size counts each
   variable and compound once (termheap.tests). A look's is compared with what backtracking and saving

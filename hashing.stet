@@ -6,16 +6,14 @@
 
 part of snapshot
 
-// How many levels of itself an endless compound's hash covers. Each takes a pass over them all.
-const endless_depth = 8
-
 // A compound is endless if it leads to a cycle, and is open while its arguments are being hashed.
 type Progress = unseen | open | finite | endless
 
 // Both lists are indexed by the address of a variable or a compound.
 type Hasher { hashes: List<u64>, progress: List<Progress> }
 
-// Snapshots that are alike have the same hash. Every name and integer counts, however deep it lies.
+// Snapshots that are alike have the same hash. Others share one only by chance, even if they're
+// cyclic.
 pub fn Snapshot.hash(self) -> u64 {
   if not @root.is_compound() { return scrambled(@root) }
 
@@ -79,26 +77,47 @@ fn Hasher.hash_finite_compounds(edit self, cells: [Cell], first: Int) {
   }
 }
 
-// Hashes the top levels of each endless compound, and then the different results, in order.
-// Unrolling a cycle only repeats them.
+// Hashes each different endless compound once, in order. Unrolling a cycle only repeats them. As an
+// argument, one's hash says how many different ones are met before it.
 fn Hasher.hash_endless(edit self, cells: [Cell]) -> u64 {
-  var addresses = List<Int>()
+  var addresses = List<Int>(), different = List<Int>()
   for address, progress in @progress {
     if progress is :endless { addresses.push(address) }
   }
 
-  // A pass reads only the hashes of the pass before, or they'd depend on where the cycles close.
-  for _ in 0..endless_depth {
-    deeper = addresses.map(address => @hash_compound(cells, address))
-    for at, address in addresses { @hashes[address] = deeper[at] }
+  for at, first in @first_equals(cells, addresses) {
+    if first == at {
+      @hashes[addresses[at]] = scrambled(Cell.compound(different.size, 1))
+      different.push(addresses[at])
+    } else {
+      @hashes[addresses[at]] = @hashes[addresses[first]]
+    }
   }
 
   var hash: u64 = 0
-  for different in Set.of(addresses.map(address => @hashes[address])) {
-    hash = splitmix.mix(hash +% different)
-  }
+  for address in different { hash = splitmix.mix(hash +% @hash_compound(cells, address)) }
 
   hash
+}
+
+// For each of the endless compounds, the position of the first that's the same term.
+fn Hasher.first_equals(edit self, cells: [Cell], addresses: [Int]) -> List<Int> {
+  // Their own hashes are all still 0, so a label covers everything but the endless arguments.
+  labels = addresses.map(address => @hash_compound(cells, address))
+
+  // Until they have hashes, that list holds their positions.
+  for at, address in addresses { @hashes[address] = u64(at) }
+
+  var edges = List<partition.Edge>()
+  for at, address in addresses {
+    for index, held in arguments_at(cells, address) {
+      if held.is_compound() and @progress[held.address()] is :endless {
+        edges.push(partition.Edge { source: at, index, target: Int(@hashes[held.address()]) })
+      }
+    }
+  }
+
+  partition.first_equals(labels, edges)
 }
 
 inline fn Hasher.hash_compound(self, cells: [Cell], address: Int) -> u64 {

@@ -3,6 +3,7 @@
 import splitmix
 import ./cell { Cell, max_count }
 import ./cells { Cells }
+import ./partition
 import ./reader { Reader }
 import ./specs/appearance { look_the_same }
 import ./specs/image { has_whole_compounds, is_image, is_resolved_term, stands_for }
