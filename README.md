@@ -243,7 +243,7 @@ are steps.
 - **The count of bindings reset.** Collections are compared word for word with a plain collector that
   searches each state separately (termheap.tests).
 - **Hashes.** Snapshots that are alike get the same one, and the others that are tried get different ones,
-  with or without cycles (tests/alike.tests).
+  with or without cycles (tests/alike.tests and test/large_hashes.stet).
 - **Whether a snapshot is cyclic** (tests/snapshots.tests).
 - **That a shared compound stays shared** in a save, a copy or a look. A snapshot's size counts each
   variable and compound once (termheap.tests). A look's is compared with what backtracking and saving

@@ -14,6 +14,13 @@ pub fn timed(title: Str, work: fn()) {
   Console.print("{title.pad_end(58)} {(Clock.monotonic() - start).micros() / 1000} ms")
 }
 
+// Times work that has to take under 10 seconds.
+pub fn promptly(title: Str, work: fn()) {
+  start = Clock.monotonic()
+  timed(title, work)
+  check(Clock.monotonic() - start < 10s, "the time")
+}
+
 // Makes a term that's n levels deep on one side, with as much garbage between its cells.
 pub fn spine(edit heap: TermHeap, side: Int) -> Term {
   var term = Term.atom('n')

@@ -2,18 +2,15 @@
 
 import ../demo/engine { Collecting }
 import ../demo/syntax
-import ./helpers { check, timed }
+import ./helpers { check, promptly }
 
 fn check_answer(clauses: Str, collecting: Collecting, expected: Str, title: Str) {
   program = syntax.parse(clauses)
   query = program.names.find_where(name => name == "query") else panic("each search defines it")
-  start = Clock.monotonic()
-  timed("print {title}, collecting {collecting}", () => {
+  promptly("print {title}, collecting {collecting}", () => {
     outcome = engine.solve(program, u32(query), collecting) catch e { panic("it stopped: {e}") }
     check(outcome.answers == [expected], "the answer")
   })
-
-  check(Clock.monotonic() - start < 10s, "the time")
 }
 
 // Each level is the text before the next one, and the text after it.
