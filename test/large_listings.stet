@@ -1,6 +1,7 @@
 // Lists the choices of searches with many bindings. It checks each result, and prints how long it
 // took. Time in proportion to the choices times the trail would be minutes.
 
+import random
 import termheap { PendingChoice, Term, TermHeap }
 import ./helpers { check, promptly }
 
@@ -80,7 +81,61 @@ fn a_binding_after_each_choice() {
   }
 }
 
+// When a search binds its variables, as measured by its choices.
+type Timing = before_all | after_the_first | throughout | after_all
+
+// The number of bindings that come before a choice, or before the end.
+fn Timing.bound_before(self, choice: Size, total: Size) -> Size {
+  match self {
+    :before_all => total
+    :after_the_first => if choice > 0 { total } else { 0 }
+    :throughout => total * choice / choice_count
+    :after_all => if choice == choice_count { total } else { 0 }
+  }
+}
+
+// Binds 500,000 variables, newest first, either to integers or each to the next. Every choice holds
+// the newest, and a few that are drawn at random.
+fn drawn_search(timing: Timing, is_chained: Bool) -> TermHeap {
+  var heap = TermHeap.new(), rng = random.new(1), bound = 0
+  variables = List.filled_by(500_001, _ => heap.variable()).reversed()
+  for choice in 0..=choice_count {
+    while bound < timing.bound_before(choice, variables.size - 1) {
+      value = if is_chained { variables[bound + 1] } else { Term.integer(bound) }
+      check(heap.unify(variables[bound], value), "a binding")
+      bound += 1
+    }
+
+    drawn = List.filled_by(rng.below(6), _ => variables[rng.below(variables.size)])
+    if choice < choice_count { heap.push_choice(choice, drawn + [variables[0]]) }
+  }
+
+  heap
+}
+
+// Compares some of the listed choices with what backtracking to them gives.
+fn check_by_backtracking(take heap: TermHeap, title: Str) {
+  choices = listing(heap, title)
+  var roots = List<Term>()
+  while heap.backtrack(edit roots) is some(choice) {
+    whole = heap.compound('r', roots)
+    check(choices[choice].alternative == choice, "the alternative")
+    check(choices[choice].roots.is_alike(heap.save(whole)), "the roots")
+    heap.cut(choice / 4)
+  }
+}
+
 fn main() {
   bindings_after_every_choice()
   a_binding_after_each_choice()
+  for timing in Timing.all {
+    check_by_backtracking(
+      drawn_search(timing, is_chained: false),
+      "100K choices, with bindings {timing}",
+    )
+    check_by_backtracking(
+      drawn_search(timing, is_chained: true),
+      "100K choices, with a chain {timing}",
+    )
+  }
 }
