@@ -3,17 +3,18 @@
 // Only the trail knows, and it has no index, since keeping one would slow every binding. A scan of
 // it is much quicker than making a set, so the set is only made for a choice that holds many cells.
 
+import ./address_set { AddressSet }
 import ./choice { Choice }
 import ./specs/model { is_trailed }
 
-// Making the set costs about as much as this many scans.
+// Making the set costs up to about this many scans.
 const max_scans = 100
 
 pub type LaterBindings {
   pub readonly trail: [Size],
   pub readonly saved: Choice,
   scans: Size = 0,
-  addresses: Set<Size>? = none,
+  addresses: AddressSet? = none,
 }
   claim if @addresses is some(addresses) {
     every address in 0..@saved.boundary {
@@ -36,7 +37,12 @@ pub fn LaterBindings.has(edit self, address: Size) -> Bool {
   entries = @trail[@saved.trail_start..]
   @scans += 1
   if @scans == max_scans {
-    @addresses = Set.of(entries.filter(entry => entry < boundary))
+    var addresses = AddressSet.new()
+    for entry in entries {
+      if entry < boundary { addresses.add(entry) }
+    }
+
+    @addresses = addresses
   }
 
   entries.has(address)

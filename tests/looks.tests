@@ -152,6 +152,7 @@ test "a look gives what backtracking and saving would, throughout a search" (see
 
 test "a choice that holds many cells tells earlier bindings from later ones" (seed: Int) {
   var heap = TermHeap.new(), rng = random.new(seed)
+  _ = heap.fresh_compound('z', 3950)  // This puts the goal across two pages of an AddressSet.
   goal = heap.fresh_compound('g', 300)
   for choice in 0..4 {
     heap.push_choice(choice, [goal])
