@@ -1,9 +1,7 @@
 # Notes
 
 ## Open questions about the spec
-- In a look at a choice, does "a bound variable shows as its value" cover a binding that was made after
-  the choice? I took it not to, so that variable shows unbound, as a backtrack would give it. A collection
-  may reset such a binding early, so showing it would break rules 1 and 3.
+None.
 
 ## Rules that must always hold
 1. My search gives the same answers in the same order, whenever collections happen.
@@ -19,8 +17,8 @@
 9. Saving, loading and copying never change a term or a choice that I already have.
 10. Two snapshots are alike exactly when they differ only by a renaming of variables, and then their
     hashes are equal.
-11. Looking at a choice changes nothing in my heap.
-12. What a look gives is that choice's own alternative and roots, all of them and in order.
+11. However I look at a choice, it changes nothing in my heap, and my search goes on as if I hadn't looked.
+12. What a look or a listing gives is that choice's own alternative and roots, all of them and in order.
 13. In the demo, adding a clause whose name and arity no goal calls changes no answer.
 
 ## Other rules
@@ -59,6 +57,8 @@
 - A look works at any depth and on cyclic terms. Its time goes by the cells that the roots reach and the
   trail entries made since the choice, and not by the heap's size. A small look at a large search raises
   the peak memory by a tenth at most.
+- A listing gives what a look at each choice would, oldest first. Its time is about in proportion to the
+  cells shown plus the trail, and never to the choices times the trail.
 - In the demo, `copy_term(Term, Copy)` unifies Copy with a copy of Term. `findall(Template, Goal, List)`
   unifies List with a copy of Template for each solution of Goal, in order. It leaves no binding and no
   choice, and a cut inside it drops no older choice.

@@ -63,6 +63,7 @@ To move a term to another heap, save it and load it there.
 | `snapshot.is_alike(other)`, `snapshot.hash()` | Compare and hash snapshots, up to a renaming of variables. |
 | `snapshot.is_cyclic()` | Says whether the term has a compound that contains itself. |
 | `look_at_choice(choice, name)` | Returns a choice's `alternative` and a snapshot of its `roots`, or none. It changes nothing in the heap. |
+| `look_at_choices(name)` | Returns that for every choice, oldest first. |
 | `size()`, `trail_size()`, `choice_count()`, `boundary(choice)`, `is_current(term)` | Report on the heap. |
 
 Integers have 62 bits, names 32 and arities 29. A cell takes 4 bytes while the heap has held only
@@ -127,8 +128,9 @@ The hash has no secret key, so someone who chooses your terms can make them coll
 demo/engine.stet gathers answers inside a larger search.
 
 ## Looking at the pending choices
-A debugger can look at any choice by its position, where the oldest is 0, and the search then goes on.
-The roots come as an ordinary snapshot of `name(roots…)`, or of that atom if there are none.
+A debugger can list every choice with `look_at_choices`, or see one with `look_at_choice`, where the oldest
+is 0. The search then goes on. Each choice's roots come as an ordinary snapshot of `name(roots…)`, or of
+that atom if there are none.
 
 ```stet
 import logic/termheap { Term, TermHeap }
@@ -143,8 +145,7 @@ fn main() {
   heap.push_choice(8, [x])
 
   var lines = List<Text>()
-  for choice in 0..heap.choice_count() {
-    pending = heap.look_at_choice(choice, goals) else panic("it's below the count")
+  for pending in heap.look_at_choices(goals) {
     var scratch = TermHeap.new()
     roots = scratch.load(pending.roots)
     lines.push("{pending.alternative} holds {scratch.view(scratch.argument(roots, 0))}")
@@ -257,5 +258,6 @@ are steps.
 ## What's checked at run time
 Each call checks for expired terms, and `argument` checks its index. Following a term checks each address
 against the heap's size, and a collection panics if it marks a cell past that (tests/foreign.tests).
-A look panics if a term leads past its choice's boundary, or if the choice has 2^29 roots or more.
+A look panics if a term leads past its choice's boundary, or if the choice has 2^29 roots or more. One that
+indexes the trail checks that no variable is on it twice.
 A term that's only stored, in a compound or a choice, may not be checked until it's followed.

@@ -24,3 +24,9 @@ pub inline fn AddressSet.add(edit self, address: Size) -> ignorable Bool {
 
   @pages.get_or_insert(address / page_size, BitSet.new()).add(address % page_size)
 }
+
+pub inline fn AddressSet.remove(edit self, address: Size) {
+  claim every other: Size { @has(other) == (other != address and (old self).has(other)) }
+
+  if edit @pages.get(address / page_size) is some(page) { page.remove(address % page_size) }
+}

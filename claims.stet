@@ -45,6 +45,11 @@ internal spec fn TermHeap.alternative(self, choice: Int) -> Int? {
   @choices.get(choice)?.alternative
 }
 
+// Whether a snapshot is valid, and is of name(roots…) for a choice's roots.
+spec fn TermHeap.is_shown_by(self, roots: Snapshot, choice: Int, name: Name) -> Bool {
+  roots.is_valid() and gathers(roots.state(), name, @saved(choice))
+}
+
 // Whether a term is a handle from before the latest backtrack or collection.
 internal spec fn TermHeap.has_expired(self, term: Term) -> Bool { 0 <= term.epoch < @epoch }
 

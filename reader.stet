@@ -26,37 +26,55 @@ pub CurrentReader is Reader {
 }
 
 // Reads the cells that there would be after backtracking to a choice, and then making a compound of
-// its roots.
-pub type ChoiceReader { cells: read Cells, later: LaterBindings, functor: Cell, roots: [Cell] }
+// its roots. It can move on to newer choices, and then keeps what it has learned of the trail.
+pub type ChoiceReader {
+  cells: read Cells,
+  later: LaterBindings,
+  saved: Choice = Choice { boundary: 0, trail_start: 0, roots_start: 0, alternative: 0 },
+  functor: Cell = Cell.functor(0, 0),
+  roots: [Cell] = [],
+}
 
-pub fn ChoiceReader.new(
-  cells: Cells,
-  trail: [Size],
-  saved: Choice,
-  name: Name,
-  roots: [Cell],
-) -> ChoiceReader {
+// Makes a reader that's before every choice. It can move to those whose boundary is within `limit`.
+pub fn ChoiceReader.new(cells: Cells, trail: [Size], limit: Size) -> ChoiceReader {
+  ChoiceReader { cells, later: LaterBindings.new(trail, limit) }
+}
+
+// Whether it reads these cells and this trail, as far as `limit`.
+pub spec fn ChoiceReader.reads(self, cells: Cells, trail: [Size], limit: Int) -> Bool {
+  @cells == cells and @later.trail == trail and limit <= @later.limit
+}
+
+pub fn ChoiceReader.move_to(edit self, saved: Choice, name: Name, roots: [Cell]) {
+  from roots
+
   arity = Arity.of(roots.size) else panic("the choice has too many roots for one compound")
-  later = LaterBindings.new(trail, saved)
-  ChoiceReader { cells, later, functor: Cell.functor(name, arity), roots }
+  @later.advance(saved.trail_start)
+  @saved = saved
+  @functor = Cell.functor(name, arity)
+  @roots = roots
 }
 
 // The compound of the roots, which is an atom if there are none.
 pub fn ChoiceReader.term(self) -> Cell {
-  if @roots.is_empty() { @functor } else { Cell.compound(@later.saved.boundary, @roots.size) }
+  if @roots.is_empty() { @functor } else { Cell.compound(@saved.boundary, @roots.size) }
 }
 
 pub ChoiceReader is Reader {
-  spec fn is_valid(self) -> Bool { @cells.is_valid() and @later.saved.boundary <= @cells.size }
+  spec fn is_valid(self) -> Bool {
+    @cells.is_valid()
+      and @saved.boundary <= min(@cells.size, @later.limit)
+      and @later.start == @saved.trail_start
+  }
 
   spec fn contents(self) -> [Cell] {
-    cells_seen(@cells.contents(), @later.trail, @later.saved) + [@functor] + @roots
+    cells_seen(@cells.contents(), @later.trail, @saved) + [@functor] + @roots
   }
 
   fn get(edit self, address: Int) -> Cell {
-    boundary = @later.saved.boundary
+    boundary = @saved.boundary
     if address == boundary { return @functor }
-    if @later.has(address) { return Cell.reference(address) }
+    if address < boundary and @later.has(address) { return Cell.reference(address) }
 
     held = if address < boundary { @cells.get(address) } else { @roots[address - boundary - 1] }
 

@@ -15,7 +15,7 @@ type Saver {
   chain_ends: Map<Int, Cell> = Map(),
 }
 
-internal fn Snapshot.of(take cells: any Reader, term: Cell) -> Snapshot {
+internal fn Snapshot.of(edit cells: any Reader, term: Cell) -> Snapshot {
   spec heap = (old cells).contents()
   spec is_usable = (old cells).is_valid() and is_well_formed(heap) and is_term(heap, term)
   claim if is_usable {

@@ -370,7 +370,8 @@ pub fn TermHeap.save(self, term: Term) -> Snapshot {
     result.is_valid() and look_the_same(@state([term]), result.state())
   }
 
-  Snapshot.of(CurrentReader { cells: @cells }, @cell_of(term))
+  var current = CurrentReader { cells: @cells }
+  Snapshot.of(edit current, @cell_of(term))
 }
 
 // Makes the term that was saved, from any heap. Its variables are new, and in the same order of
@@ -406,14 +407,33 @@ pub fn TermHeap.copy_term(edit self, term: Term) -> Term {
 pub fn TermHeap.look_at_choice(self, choice: Int, name: Name) -> PendingChoice? {
   claim (result is not none) == (0 <= choice < @choice_count())
   claim result?.alternative == @alternative(choice)
-  claim if @is_valid() and result is some(pending) {
-    pending.roots.is_valid() and gathers(pending.roots.state(), name, @saved(choice))
-  }
+  claim if @is_valid() and result is some(pending) { @is_shown_by(pending.roots, choice, name) }
 
   saved = try @choices.get(choice)
+  var seen = ChoiceReader.new(@cells, @unifier.trail, limit: saved.boundary)
+  @look_with(edit seen, choice, name)
+}
+
+// Returns what `look_at_choice` would for each choice, oldest first. The looks share their search
+// of the trail, so the time goes by the cells that they show plus the trail.
+pub fn TermHeap.look_at_choices(self, name: Name) -> List<PendingChoice> {
+  claim result.size == @choice_count()
+  claim every choice, pending in result {
+    pending.alternative == @alternative(choice)
+      and if @is_valid() { @is_shown_by(pending.roots, choice, name) }
+  }
+
+  var seen = ChoiceReader.new(@cells, @unifier.trail, limit: @size())
+  List.filled_by(@choices.size, choice => @look_with(edit seen, choice, name))
+}
+
+// Moves a reader of this heap on to a choice, and looks at that.
+fn TermHeap.look_with(self, edit seen: ChoiceReader, choice: Size, name: Name) -> PendingChoice {
+  from self
+
+  saved = @choices[choice]
   roots_end = @choices.get(choice + 1)?.roots_start else @saved_roots.size
-  roots = @saved_roots[saved.roots_start..roots_end]
-  seen = ChoiceReader.new(@cells, @unifier.trail, saved, name, roots)
+  seen.move_to(saved, name, @saved_roots[saved.roots_start..roots_end])
   term = seen.term()
   spec whole = State { cells: seen.contents(), roots: [term] }
   proof if @is_valid() {
@@ -422,7 +442,7 @@ pub fn TermHeap.look_at_choice(self, choice: Int, name: Name) -> PendingChoice? 
     gathering.a_compound_gathers_its_arguments(@saved(choice), name)
   }
 
-  copied = Snapshot.of(seen, term)
+  copied = Snapshot.of(edit seen, term)
   proof if @is_valid() {
     gathering.a_copy_gathers_the_same(whole, copied.state(), name, @saved(choice))
   }

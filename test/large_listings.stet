@@ -9,11 +9,7 @@ const choice_count = 100_000
 
 fn listing(heap: TermHeap, title: Str) -> List<PendingChoice> {
   var choices = List<PendingChoice>()
-  promptly("list {title}", () => {
-    choices = List.filled_by(heap.choice_count(), choice => {
-      heap.look_at_choice(choice, 'r') else panic("it's below the count")
-    })
-  })
+  promptly("list {title}", () => { choices = heap.look_at_choices('r') })
 
   check(choices.size == heap.choice_count(), "the number of choices")
   choices

@@ -129,10 +129,9 @@ test "a look is like a save of the same compound, for any name and number of roo
 }
 
 // Learns what a choice holds the slow way, by backtracking to it in a copy of the heap.
-fn expect_same_as_backtracking(heap: TermHeap, choice: Size) {
+fn expect_same_as_backtracking(heap: TermHeap, choice: Size, pending: PendingChoice) {
   var resumed = copy heap, roots = List<Term>()
   resumed.cut(choice + 1)
-  pending = look(heap, choice)
   expect resumed.backtrack(edit roots) == pending.alternative
   whole = resumed.compound('r', roots)
   saved = resumed.save(whole)
@@ -140,13 +139,21 @@ fn expect_same_as_backtracking(heap: TermHeap, choice: Size) {
   expect pending.roots.size() == saved.size() and pending.roots.hash() == saved.hash()
 }
 
+// Checks each choice, both in a listing and by itself.
+fn expect_right_looks(heap: TermHeap) {
+  listed = heap.look_at_choices('r')
+  expect listed.size == heap.choice_count()
+  for choice, pending in listed {
+    expect_same_as_backtracking(heap, choice, pending)
+    expect_same_as_backtracking(heap, choice, look(heap, choice))
+  }
+}
+
 test "a look gives what backtracking and saving would, throughout a search" (seed: Int) {
   var machine = Machine {}
   for at, step in random_steps(seed, 200) {
     _ = machine.run(step, at)
-    for choice in 0..machine.heap.choice_count() {
-      expect_same_as_backtracking(machine.heap, choice)
-    }
+    expect_right_looks(machine.heap)
   }
 }
 
@@ -161,5 +168,5 @@ test "a choice that holds many cells tells earlier bindings from later ones" (se
     }
   }
 
-  for choice in 0..4 { expect_same_as_backtracking(heap, choice) }
+  expect_right_looks(heap)
 }

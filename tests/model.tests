@@ -185,15 +185,19 @@ test "a long search agrees with the model, whenever collections happen" (seed: I
 
 fn expect_same_choices(heap: TermHeap, model: Model) {
   expect heap.look_at_choice(model.choices.size, 'r') is none
+  listed = heap.look_at_choices('r')
+  expect listed.size == model.choices.size
   for choice, (alternative, state) in model.choices {
-    pending = heap.look_at_choice(choice, 'r') else panic("the model has this choice")
-    var scratch = TermHeap.new()
-    loaded = scratch.load(pending.roots)
-    count = state.registers.size
-    expect pending.alternative == alternative
-    expect scratch.view(loaded) == :compound('r', count)
-    roots = List.filled_by(count, index => scratch.argument(loaded, index))
-    expect_same_registers(scratch, roots, Model { nodes: model.nodes, state })
+    single = heap.look_at_choice(choice, 'r') else panic("the model has this choice")
+    for pending in [single, listed[choice]] {
+      var scratch = TermHeap.new()
+      loaded = scratch.load(pending.roots)
+      count = state.registers.size
+      expect pending.alternative == alternative
+      expect scratch.view(loaded) == :compound('r', count)
+      roots = List.filled_by(count, index => scratch.argument(loaded, index))
+      expect_same_registers(scratch, roots, Model { nodes: model.nodes, state })
+    }
   }
 }
 
