@@ -34,7 +34,7 @@ pub fn LaterBindings.new(trail: [Size], limit: Size) -> LaterBindings {
   LaterBindings { trail, limit }
 }
 
-pub fn LaterBindings.has(edit self, address: Size) -> Bool {
+pub inline fn LaterBindings.has(edit self, address: Size) -> Bool {
   claim if address < @limit { result == is_trailed(@trail, @start, address) }
   claim @trail == old @trail and @start == old @start and @limit == old @limit
 

@@ -71,7 +71,7 @@ pub ChoiceReader is Reader {
     cells_seen(@cells.contents(), @later.trail, @saved) + [@functor] + @roots
   }
 
-  fn get(edit self, address: Int) -> Cell {
+  inline fn get(edit self, address: Int) -> Cell {
     boundary = @saved.boundary
     if address == boundary { return @functor }
     if address < boundary and @later.has(address) { return Cell.reference(address) }

@@ -9,28 +9,30 @@ type Saver {
 
   // Where each of those compounds starts in `sources`, by its heap address.
   starts: Map<Int, Size> = Map(),
-
-  // The values of the bound variables that lead to other variables, by address. Without these, a
-  // term that refers many times to one long chain would take quadratic time.
-  chain_ends: Map<Int, Cell> = Map(),
 }
 
-internal fn Snapshot.of(edit cells: any Reader, term: Cell) -> Snapshot {
+internal fn Snapshot.of(edit cells: any Reader, edit shortcuts: Shortcuts, term: Cell) -> Snapshot {
   spec heap = (old cells).contents()
-  spec is_usable = (old cells).is_valid() and is_well_formed(heap) and is_term(heap, term)
+  spec is_usable = (old cells).is_valid()
+    and is_well_formed(heap)
+    and is_term(heap, term)
+    and (old shortcuts).hold_in(heap)
+  claim if is_usable { shortcuts.hold_in(heap) }
   claim if is_usable {
     result.is_valid() and look_the_same(State { cells: heap, roots: [term] }, result.state())
   }
 
   var saver = Saver {}, drafts = List<Cell>()
-  root = saver.draft(edit cells, term)
+  root = saver.draft(edit cells, edit shortcuts, term)
   while drafts.size < saver.sources.size {
     invariant if is_usable {
-      saver.is_valid(heap) and are_drafts(heap, saver.sources, term, root, drafts)
+      saver.is_valid(heap)
+        and shortcuts.hold_in(heap)
+        and are_drafts(heap, saver.sources, term, root, drafts)
     }
 
     held = cells.get(saver.sources[drafts.size])
-    drafts.push(saver.draft(edit cells, held))
+    drafts.push(saver.draft(edit cells, edit shortcuts, held))
   }
 
   variables = variables_in(root, drafts)
@@ -59,16 +61,22 @@ internal fn Snapshot.of(edit cells: any Reader, term: Cell) -> Snapshot {
 
 // Returns a cell's value as it's kept until all the variables are known. A variable still has its
 // heap address, and a compound has its place in `sources`.
-inline fn Saver.draft(edit self, edit cells: any Reader, held: Cell) -> Cell {
+inline fn Saver.draft(
+  edit self,
+  edit cells: any Reader,
+  edit shortcuts: Shortcuts,
+  held: Cell,
+) -> Cell {
   spec heap = (old cells).contents()
-  spec is_usable = (old cells).is_valid() and (old self).can_read(heap, held)
+  spec is_usable =
+    (old cells).is_valid() and (old self).can_read(heap, held) and (old shortcuts).hold_in(heap)
   claim (old @sources).is_prefix_of(@sources)
   claim if is_usable { cells.is_valid() and cells.contents() == heap }
   claim if is_usable {
-    @is_valid(heap) and is_draft(@sources, result, resolved(heap, held))
+    @is_valid(heap) and shortcuts.hold_in(heap) and is_draft(@sources, result, resolved(heap, held))
   }
 
-  value = @resolve(edit cells, held)
+  value = shortcuts.resolve(edit cells, held)
   if not value.is_compound() { return value }
 
   address = value.address()
@@ -90,44 +98,6 @@ inline fn Saver.draft(edit self, edit cells: any Reader, held: Cell) -> Cell {
   }
 
   value.with_address(start)
-}
-
-inline fn Saver.resolve(edit self, edit cells: any Reader, start: Cell) -> Cell {
-  spec heap = (old cells).contents()
-  spec is_usable = (old cells).is_valid() and (old self).can_read(heap, start)
-  claim identical(self, Saver { ..old self, chain_ends: @chain_ends })
-  claim if is_usable { cells.is_valid() and cells.contents() == heap }
-  claim if is_usable {
-    @is_valid(heap)
-      and result == resolved(heap, start)
-      and (is_header(result) or is_term(heap, result))
-  }
-
-  proof if is_usable and is_term(heap, start) { state.terms_have_values(heap, heap, start) }
-  var held = start, links = List<Int>()
-  while held.is_reference() {
-    invariant if is_usable { cells.is_valid() and cells.contents() == heap }
-    invariant if is_usable {
-      (is_header(held) or is_term(heap, held))
-        and resolved(heap, held) == resolved(heap, start)
-        and every link in links { resolved(heap, unbound(link)) == resolved(heap, start) }
-    }
-
-    next = cells.get(held.address())
-    if next == held { break }
-    if not next.is_reference() {
-      held = next
-    } else if @chain_ends.get(held.address()) is some(end) {
-      held = end
-    } else {
-      links.push(held.address())
-      held = next
-    }
-  }
-
-  for link in links { @chain_ends[link] = held }
-
-  held
 }
 
 // The heap addresses of a term's variables, oldest first.

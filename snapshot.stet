@@ -5,6 +5,7 @@ import ./cell { Cell, max_count }
 import ./cells { Cells }
 import ./partition
 import ./reader { Reader }
+import ./shortcuts { Shortcuts }
 import ./specs/appearance { look_the_same }
 import ./specs/image { has_whole_compounds, is_image, is_resolved_term, stands_for }
 import ./specs/state {

@@ -8,6 +8,7 @@ import ./choice { Choice }
 import ./forwarding { Forwarding, block_size }
 import ./marks { Marks }
 import ./reader { ChoiceReader, CurrentReader }
+import ./shortcuts { Shortcuts }
 import ./snapshot
 import ./specs/appearance { look_the_same }
 import ./specs/collection { Search }
@@ -370,8 +371,8 @@ pub fn TermHeap.save(self, term: Term) -> Snapshot {
     result.is_valid() and look_the_same(@state([term]), result.state())
   }
 
-  var current = CurrentReader { cells: @cells }
-  Snapshot.of(edit current, @cell_of(term))
+  var current = CurrentReader { cells: @cells }, shortcuts = Shortcuts.new()
+  Snapshot.of(edit current, edit shortcuts, @cell_of(term))
 }
 
 // Makes the term that was saved, from any heap. Its variables are new, and in the same order of
@@ -411,7 +412,8 @@ pub fn TermHeap.look_at_choice(self, choice: Int, name: Name) -> PendingChoice? 
 
   saved = try @choices.get(choice)
   var seen = ChoiceReader.new(@cells, @unifier.trail, limit: saved.boundary)
-  @look_with(edit seen, choice, name)
+  var shortcuts = Shortcuts.new()
+  @look_with(edit seen, edit shortcuts, choice, name)
 }
 
 // Returns what `look_at_choice` would for each choice, oldest first. The looks share their search
@@ -423,12 +425,18 @@ pub fn TermHeap.look_at_choices(self, name: Name) -> List<PendingChoice> {
       and if @is_valid() { @is_shown_by(pending.roots, choice, name) }
   }
 
-  var seen = ChoiceReader.new(@cells, @unifier.trail, limit: @size())
-  List.filled_by(@choices.size, choice => @look_with(edit seen, choice, name))
+  var seen = ChoiceReader.new(@cells, @unifier.trail, limit: @size()), shortcuts = Shortcuts.new()
+  List.filled_by(@choices.size, choice => @look_with(edit seen, edit shortcuts, choice, name))
 }
 
 // Moves a reader of this heap on to a choice, and looks at that.
-fn TermHeap.look_with(self, edit seen: ChoiceReader, choice: Size, name: Name) -> PendingChoice {
+fn TermHeap.look_with(
+  self,
+  edit seen: ChoiceReader,
+  edit shortcuts: Shortcuts,
+  choice: Size,
+  name: Name,
+) -> PendingChoice {
   from self
 
   saved = @choices[choice]
@@ -442,7 +450,7 @@ fn TermHeap.look_with(self, edit seen: ChoiceReader, choice: Size, name: Name) -
     gathering.a_compound_gathers_its_arguments(@saved(choice), name)
   }
 
-  copied = Snapshot.of(edit seen, term)
+  copied = Snapshot.of(edit seen, edit shortcuts, term)
   proof if @is_valid() {
     gathering.a_copy_gathers_the_same(whole, copied.state(), name, @saved(choice))
   }

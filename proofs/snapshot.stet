@@ -48,8 +48,7 @@ proof fn a_load_looks_the_same(saved: Snapshot, before: [Cell], after: [Cell], r
 spec fn Saver.is_valid(self, heap: [Cell]) -> Bool {
   is_well_formed(heap)
     and has_whole_compounds(heap, @sources)
-    and (every address, start in @starts { start < @sources.size and @sources[start] == address })
-    and every address, end in @chain_ends { end == resolved(heap, unbound(address)) }
+    and every address, start in @starts { start < @sources.size and @sources[start] == address }
 }
 
 spec fn Saver.can_read(self, heap: [Cell], held: Cell) -> Bool {

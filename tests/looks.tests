@@ -170,3 +170,16 @@ test "a choice that holds many cells tells earlier bindings from later ones" (se
 
   expect_right_looks(heap)
 }
+
+test "a listing follows a chain of variables only as far as each choice saw it" (seed: Int) {
+  var heap = TermHeap.new(), rng = random.new(seed)
+  variables = List.filled_by(40, _ => heap.variable())
+  for newer in reverse 1..40 {
+    heap.push_choice(newer, List.filled_by(4, _ => variables[rng.below(40)]))
+    older = variables[max(newer - 1 - rng.below(2), 0)]
+    value = if rng.below(8) == 0 { heap.compound('f', [older]) } else { older }
+    expect heap.unify(variables[newer], value)
+  }
+
+  expect_right_looks(heap)
+}
