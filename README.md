@@ -225,7 +225,8 @@ copy, which is only tested.
   even if they're shared or cyclic.
 - **A look gives that choice's own alternative and roots,** all of them and in order, under the given name.
   They read the same as when the choice was saved, after any calls that don't remove it. It gives none
-  exactly when there's no such choice. Looking changes nothing in the heap.
+  exactly when there's no such choice. A listing gives that for every choice, oldest first. Neither changes
+  anything in the heap.
 - **An expired term is refused.** Any call that would read or store it panics, and it never becomes
   current again.
 

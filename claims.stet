@@ -50,6 +50,14 @@ spec fn TermHeap.is_shown_by(self, roots: Snapshot, choice: Int, name: Name) -> 
   roots.is_valid() and gathers(roots.state(), name, @saved(choice))
 }
 
+// Whether each of these has the alternative and the roots of the choice at its position.
+spec fn TermHeap.has_oldest_choices(self, listed: [PendingChoice], name: Name) -> Bool {
+  every choice, pending in listed {
+    pending.alternative == @alternative(choice)
+      and (not @is_valid() or @is_shown_by(pending.roots, choice, name))
+  }
+}
+
 // Whether a term is a handle from before the latest backtrack or collection.
 internal spec fn TermHeap.has_expired(self, term: Term) -> Bool { 0 <= term.epoch < @epoch }
 

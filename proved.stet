@@ -160,6 +160,29 @@ pub fn save_and_look_later(
   found
 }
 
+// So does a listing, at that choice's position.
+pub fn save_and_list_later(
+  edit heap: TermHeap,
+  edit terms: List<Term>,
+  alternative: Int,
+  steps: [Step],
+  name: Name,
+) -> PendingChoice {
+  spec first = (old heap).state(old terms)
+  spec is_usable = (old heap).is_valid() and (old heap).owns_all(old terms) and are_valid(steps)
+  claim if is_usable {
+    result.alternative == alternative and gathers(result.roots.state(), name, first)
+  }
+
+  choice = save_and_go_on(edit heap, edit terms, alternative, steps)
+  found = heap.look_at_choices(name)[choice]
+  proof if is_usable {
+    appearance.looks_carry_over(first, heap.saved(choice), arguments_of(found.roots.state()))
+  }
+
+  found
+}
+
 // What's loaded is the term that was saved, whatever happens meanwhile and whenever collections do.
 pub fn save_and_load_later(
   edit heap: TermHeap,

@@ -47,6 +47,13 @@ test "a choice looks as it was saved, after a step of every kind" {
   expect pending.alternative == 1 and show(heap, [loaded]) == "r(_0,_1,f(_0,_1))"
 }
 
+test "a choice is listed as it was saved, after a step of every kind" {
+  var (heap, terms) = start_and_search(opening)
+  pending = save_and_list_later(edit heap, edit terms, 1, detour, 'r')
+  loaded = heap.load(pending.roots)
+  expect pending.alternative == 1 and show(heap, [loaded]) == "r(_0,_1,f(_0,_1))"
+}
+
 test "a term loads as it was saved, after a step of every kind" {
   var (heap, terms) = start_and_search(opening)
   loaded = save_and_load_later(edit heap, edit terms, terms[2], detour)

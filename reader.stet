@@ -6,12 +6,16 @@ import ./choice { Choice }
 import ./later_bindings { LaterBindings }
 import ./specs/model { cells_seen }
 
+// The heap that a reader reads, and the address below which it can tell later bindings.
+pub spec data Source { cells: Cells, trail: List<Size>, limit: Int }
+
 pub trait Reader {
   spec is_valid(self) -> Bool
   spec contents(self) -> [Cell]
+  spec source(self) -> Source
 
   get(edit self, address: Int) -> Cell
-    claim @contents() == (old self).contents()
+    claim @contents() == (old self).contents() and @source() == (old self).source()
     claim if (old self).is_valid() { @is_valid() and @contents().get(address) == result }
 }
 
@@ -21,6 +25,7 @@ pub data CurrentReader { cells: read Cells }
 pub CurrentReader is Reader {
   spec fn is_valid(self) -> Bool { @cells.is_valid() }
   spec fn contents(self) -> [Cell] { @cells.contents() }
+  spec fn source(self) -> Source { Source { cells: @cells, trail: [], limit: 0 } }
 
   inline fn get(edit self, address: Int) -> Cell { @cells.get(address) }
 }
@@ -65,6 +70,10 @@ pub ChoiceReader is Reader {
     @cells.is_valid()
       and @saved.boundary <= min(@cells.size, @later.limit)
       and @later.start == @saved.trail_start
+  }
+
+  spec fn source(self) -> Source {
+    Source { cells: @cells, trail: @later.trail, limit: @later.limit }
   }
 
   spec fn contents(self) -> [Cell] {

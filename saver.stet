@@ -16,8 +16,13 @@ internal fn Snapshot.of(edit cells: any Reader, edit shortcuts: Shortcuts, term:
   spec is_usable = (old cells).is_valid()
     and is_well_formed(heap)
     and is_term(heap, term)
-    and (old shortcuts).hold_in(heap)
-  claim if is_usable { shortcuts.hold_in(heap) }
+    and (old shortcuts).fit(heap)
+    and (old shortcuts).can_follow(term)
+  claim if is_usable { cells.source() == (old cells).source() }
+  claim if is_usable {
+    shortcuts.is_valid() and shortcuts.cells == old shortcuts.cells
+  }
+
   claim if is_usable {
     result.is_valid() and look_the_same(State { cells: heap, roots: [term] }, result.state())
   }
@@ -27,7 +32,7 @@ internal fn Snapshot.of(edit cells: any Reader, edit shortcuts: Shortcuts, term:
   while drafts.size < saver.sources.size {
     invariant if is_usable {
       saver.is_valid(heap)
-        and shortcuts.hold_in(heap)
+        and shortcuts.is_valid()
         and are_drafts(heap, saver.sources, term, root, drafts)
     }
 
@@ -68,12 +73,17 @@ inline fn Saver.draft(
   held: Cell,
 ) -> Cell {
   spec heap = (old cells).contents()
-  spec is_usable =
-    (old cells).is_valid() and (old self).can_read(heap, held) and (old shortcuts).hold_in(heap)
-  claim (old @sources).is_prefix_of(@sources)
-  claim if is_usable { cells.is_valid() and cells.contents() == heap }
+  spec is_usable = (old cells).is_valid()
+    and (old self).can_read(heap, held)
+    and (old shortcuts).fit(heap)
+    and (old shortcuts).can_follow(held)
+  claim (old @sources).is_prefix_of(@sources) and shortcuts.cells == old shortcuts.cells
   claim if is_usable {
-    @is_valid(heap) and shortcuts.hold_in(heap) and is_draft(@sources, result, resolved(heap, held))
+    cells.is_valid() and cells.contents() == heap and cells.source() == (old cells).source()
+  }
+
+  claim if is_usable {
+    @is_valid(heap) and shortcuts.is_valid() and is_draft(@sources, result, resolved(heap, held))
   }
 
   value = shortcuts.resolve(edit cells, held)

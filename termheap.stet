@@ -15,7 +15,7 @@ import ./specs/collection { Search }
 import ./specs/compaction { live_below }
 import ./specs/gathering { gathered, gathers }
 import ./specs/model { Model }
-import ./specs/state { State, adds_compound, is_term, resolved, unbound }
+import ./specs/state { State, adds_compound, is_term, keeps_bindings, resolved, unbound }
 import ./specs/tree { Probe, are_equal, is_unification }
 import ./unifier { Unifier }
 
@@ -371,7 +371,8 @@ pub fn TermHeap.save(self, term: Term) -> Snapshot {
     result.is_valid() and look_the_same(@state([term]), result.state())
   }
 
-  var current = CurrentReader { cells: @cells }, shortcuts = Shortcuts.new()
+  var current = CurrentReader { cells: @cells }
+  var shortcuts = Shortcuts.new(proof_only(@cells.contents()))
   Snapshot.of(edit current, edit shortcuts, @cell_of(term))
 }
 
@@ -412,21 +413,33 @@ pub fn TermHeap.look_at_choice(self, choice: Int, name: Name) -> PendingChoice? 
 
   saved = try @choices.get(choice)
   var seen = ChoiceReader.new(@cells, @unifier.trail, limit: saved.boundary)
-  var shortcuts = Shortcuts.new()
+  var shortcuts = Shortcuts.new(proof_only([]))
   @look_with(edit seen, edit shortcuts, choice, name)
 }
 
 // Returns what `look_at_choice` would for each choice, oldest first. The looks share their search
 // of the trail, so the time goes by the cells that they show plus the trail.
 pub fn TermHeap.look_at_choices(self, name: Name) -> List<PendingChoice> {
-  claim result.size == @choice_count()
-  claim every choice, pending in result {
-    pending.alternative == @alternative(choice)
-      and if @is_valid() { @is_shown_by(pending.roots, choice, name) }
+  claim result.size == @choice_count() and @has_oldest_choices(result, name)
+
+  var seen = ChoiceReader.new(@cells, @unifier.trail, limit: @size())
+  var shortcuts = Shortcuts.new(proof_only([])), listed = List<PendingChoice>()
+  for choice in 0..@choices.size {
+    invariant listed.size == choice and @has_oldest_choices(listed, name)
+    invariant if @is_valid() {
+      seen.reads(@cells, @unifier.trail, @size())
+        and shortcuts.is_valid()
+        and shortcuts.cells == @saved(choice - 1).cells
+    }
+
+    proof if @is_valid() {
+      model.newer_choices_keep_bindings(@model(), choice - 1, choice)
+    }
+
+    listed.push(@look_with(edit seen, edit shortcuts, choice, name))
   }
 
-  var seen = ChoiceReader.new(@cells, @unifier.trail, limit: @size()), shortcuts = Shortcuts.new()
-  List.filled_by(@choices.size, choice => @look_with(edit seen, edit shortcuts, choice, name))
+  listed
 }
 
 // Moves a reader of this heap on to a choice, and looks at that.
@@ -438,20 +451,33 @@ fn TermHeap.look_with(
   name: Name,
 ) -> PendingChoice {
   from self
+  spec is_usable = @is_valid()
+    and choice < @choice_count()
+    and (old seen).reads(@cells, @unifier.trail, @boundary(choice))
+    and (old shortcuts).is_valid()
+    and keeps_bindings(old shortcuts.cells, @saved(choice).cells)
+  claim result.alternative == @alternative(choice)
+  claim if is_usable {
+    @is_shown_by(result.roots, choice, name)
+      and seen.source() == (old seen).source()
+      and shortcuts.is_valid()
+      and shortcuts.cells == @saved(choice).cells
+  }
 
   saved = @choices[choice]
   roots_end = @choices.get(choice + 1)?.roots_start else @saved_roots.size
   seen.move_to(saved, name, @saved_roots[saved.roots_start..roots_end])
+  shortcuts.move_to(proof_only(@saved(choice).cells))
   term = seen.term()
   spec whole = State { cells: seen.contents(), roots: [term] }
-  proof if @is_valid() {
+  proof if is_usable {
     // The reader shows the choice's state, and one more compound.
     prove seen.is_valid() and whole == gathered(@saved(choice), name)
     gathering.a_compound_gathers_its_arguments(@saved(choice), name)
   }
 
   copied = Snapshot.of(edit seen, edit shortcuts, term)
-  proof if @is_valid() {
+  proof if is_usable {
     gathering.a_copy_gathers_the_same(whole, copied.state(), name, @saved(choice))
   }
 

@@ -36,7 +36,7 @@ pub spec fn gathered(parts: State, name: Name) -> State {
   }
 }
 
-proof fn more_cells_keep_values(before: [Cell], after: [Cell], term: Cell) {
+pub proof fn more_cells_keep_values(before: [Cell], after: [Cell], term: Cell) {
   require is_well_formed(before), before.is_prefix_of(after), is_term(before, term)
   decreases if term.is_reference() { term.address() + 1 } else { 0 }
   claim resolved(after, term) == resolved(before, term)

@@ -2,7 +2,7 @@
 
 import ../cell { Cell }
 import ../choice { Choice }
-import ./state { State, holds_terms, is_header, is_term, is_well_formed, unbound }
+import ./state { State, holds_terms, is_header, is_term, is_well_formed, keeps_bindings, unbound }
 
 pub spec data Model {
   cells: List<Cell>,
@@ -94,6 +94,11 @@ pub spec fn Model.keeps_choices(self, before: Model, count: Int) -> Bool {
   count <= @choices.size and count <= before.choices.size and every choice in 0..count {
     @saved(choice) == before.saved(choice) and @choices[choice] == before.choices[choice]
   }
+}
+
+pub proof fn newer_choices_keep_bindings(heap: Model, older: Int, newer: Int) {
+  require heap.is_valid(), older <= newer, 0 <= newer < heap.choices.size
+  claim keeps_bindings(heap.saved(older).cells, heap.saved(newer).cells)
 }
 
 pub proof fn saving_keeps_choices(before: Model, after: Model, roots: [Cell]) {

@@ -100,6 +100,24 @@ pub proof fn terms_have_values(layout: [Cell], cells: [Cell], term: Cell) {
   }
 }
 
+// Whether `newer` is well formed, and differs from `older` only by more bindings and more cells.
+pub spec fn keeps_bindings(older: [Cell], newer: [Cell]) -> Bool {
+  is_well_formed(newer) and older.size <= newer.size and every address in 0..older.size {
+    newer[address] == older[address]
+      or (older[address] == unbound(address) and not is_header(newer[address]))
+  }
+}
+
+pub proof fn newer_values_go_on_from_older(older: [Cell], newer: [Cell], term: Cell) {
+  require is_well_formed(older), keeps_bindings(older, newer), is_term(older, term)
+  decreases if term.is_reference() { term.address() + 1 } else { 0 }
+  claim is_term(newer, term) and resolved(newer, term) == resolved(newer, resolved(older, term))
+
+  if term.is_reference() and older[term.address()] != term {
+    newer_values_go_on_from_older(older, newer, older[term.address()])
+  }
+}
+
 // Whether `after` is `before` and then a compound, whatever its arguments are.
 pub spec fn adds_compound(before: [Cell], after: [Cell], functor: Cell) -> Bool {
   argument_count(functor) > 0
