@@ -94,7 +94,6 @@ inline fn Saver.draft(
   if start == @sources.size {
     arity = if value.count() < max_count { value.count() } else { cells.get(address).arity() }
     for source in address..address + 1 + arity {
-      invariant @sources.size == start + source - address
       invariant every at in 0..@sources.size {
         @sources[at] == if at < start { (old @sources)[at] } else { address + at - start }
       }

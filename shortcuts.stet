@@ -51,6 +51,8 @@ pub inline fn Shortcuts.move_to(edit self, newer: ProofOnly<List<Cell>>) {
   proof if is_usable {
     prove every link, end in @ends { has_same_value(newer, link, end) } by {
       state.newer_values_go_on_from_older(@cells, newer, unbound(link))
+
+      // The end had the same value as the link, so it goes on to the same one.
       state.newer_values_go_on_from_older(@cells, newer, end)
     }
   }

@@ -425,6 +425,7 @@ pub fn TermHeap.look_at_choices(self, name: Name) -> List<PendingChoice> {
   var seen = ChoiceReader.new(@cells, @unifier.trail, limit: @size())
   var shortcuts = Shortcuts.new(proof_only([])), listed = List<PendingChoice>()
   for choice in 0..@choices.size {
+    // The older choices are listed, and the reader and the shortcuts are as the last left them.
     invariant listed.size == choice and @has_oldest_choices(listed, name)
     invariant if @is_valid() {
       seen.reads(@cells, @unifier.trail, @size())

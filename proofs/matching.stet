@@ -302,9 +302,7 @@ proof fn matches_are_equal(start: Stage, matches: [(Int, Int)], probe: Probe) {
   }
 
   // The matches agree on the path's rest, so their arguments do, and so they agree on all of it.
-  prove every pair in matches { finds_same_compounds(probe, pair.0, pair.1) } by {
-    tree.equal_parts_make_equal_compounds(probe, first, pair.0, pair.1)
-  }
+  prove every pair in matches { finds_same_compounds(probe, pair.0, pair.1) }
 }
 
 proof fn matching_ends(

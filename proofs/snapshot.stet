@@ -31,11 +31,7 @@ proof fn a_load_looks_the_same(saved: Snapshot, before: [Cell], after: [Cell], r
       }
   } by {
     prove is_value(saved.cells, saved.cells[at - start])
-    if is_header(after[at]) {
-      prove state.is_whole(saved.cells, at - start)
-    } else {
-      prove state.may_hold(saved.cells, at - start, saved.cells[at - start])
-    }
+    if is_header(after[at]) { prove state.is_whole(saved.cells, at - start) }
   }
 
   prove is_well_formed(after)
