@@ -28,7 +28,8 @@ None.
 - A collection may keep the trail entry of a live variable that only states newer than its binding reach.
 - The engine starts each collection, since only it knows its roots.
 - There's no occurs check, so terms can be cyclic.
-- Chains of variables that separate calls made aren't shortened. One save walks each link only once.
+- Chains of variables that separate calls made aren't shortened. One save or listing doesn't walk a whole
+  chain twice.
 - A term from another heap isn't refused. A snapshot is the way to move one.
 - Of two unbound variables, the newer is bound to the older. A collection changes their addresses, but
   never their order.
@@ -55,8 +56,8 @@ None.
 - A look at a position with no choice, even a negative one, gives none. One at a choice with 2^29 roots
   or more panics, since no compound has that many arguments.
 - A look works at any depth and on cyclic terms. Its time goes by the cells that the roots reach and the
-  trail entries made since the choice, and not by the heap's size. A small look at a large search raises
-  the peak memory by a tenth at most.
+  trail entries made since the choice, and not by the heap's size. A look that reaches few cells, with
+  each link of a chain as one, raises a large search's peak memory by a tenth at most.
 - A listing gives what a look at each choice would, oldest first. Its time is about in proportion to the
   cells shown plus the trail, and never to the choices times the trail.
 - In the demo, `copy_term(Term, Copy)` unifies Copy with a copy of Term. `findall(Template, Goal, List)`

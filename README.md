@@ -185,10 +185,14 @@ bytes, and saving, comparing and hashing take a few times that while they run. H
 50 to 500 ns for each cell, the most for a random tangle, and takes up to about ten times its snapshot's
 memory. At worst, its time for each cell grows with the logarithm of the term's size.
 
-A look takes time for the cells that its roots reach, whatever the heap's size. Looking at each of 100,000
-small choices in a heap of 30 million cells took 25 ms. It also searches the trail entries made since its
-choice, so listing every choice takes time in proportion to the choices times the trail. With a trailed
-binding after each, those 100,000 looks took 2 s. With goals of 300 cells too, each look took 1 ms.
+A listing takes time about in proportion to the cells that it shows plus the trail, whatever the heap's
+size, and its choices share the walk of any chain. Listing 100,000 small choices under a million bindings
+took 50 ms, and 10 million under 100 million took 5 s. The list holds all of their snapshots at once.
+
+A single look takes time for the cells that its roots reach, and also searches the trail entries made since
+its choice. So **use `look_at_choices` to see many choices,** since a loop of single looks takes time in
+proportion to the choices times the trail. In either call, searching the trail takes at most a bit or two of
+memory for each cell of the heap.
 
 ## What's proved
 The proofs are of the code that runs, with cells of 4 bytes and of 8. They hold as long as each heap is
@@ -253,12 +257,13 @@ are steps.
 - **The demo** (demo/engine.tests and test/large_answers.stet), and the examples above (test/readme.sh).
 - **When a collection is due** (tests/pacing.tests), and that cells stay narrow while they fit.
 - **Size and speed.** test/large.stet checks and times heaps of up to 134 million cells, and snapshots of
-  up to 20 million. test/large_looks.stet does the same for looks of up to 32 million. One unification
-  makes no long chain, whatever the order of its variables (tests/chains.tests and termheap.tests).
+  up to 20 million. test/large_looks.stet does the same for looks of up to 32 million.
+  test/large_listings.stet times listings, and test/look_memory.stet measures a look's memory. One
+  unification makes no long chain, whatever the order of its variables (tests/chains.tests and termheap.tests).
 
 ## What's checked at run time
 Each call checks for expired terms, and `argument` checks its index. Following a term checks each address
 against the heap's size, and a collection panics if it marks a cell past that (tests/foreign.tests).
-A look panics if a term leads past its choice's boundary, or if the choice has 2^29 roots or more. One that
-indexes the trail checks that no variable is on it twice.
+A look panics if a term leads past its choice's boundary, or if the choice has 2^29 roots or more. A look or
+a listing that indexes the trail checks that no variable is on it twice.
 A term that's only stored, in a compound or a choice, may not be checked until it's followed.
