@@ -76,6 +76,11 @@ test "findall's goal can be another" {
     == ["p([[a, b]], _)"]
 }
 
+test "findall can be called through a variable" {
+  expect answers("query(p(X, L)) :- n(X), eq(G, findall(Y, n(Y), L)), G.")
+    == ["p(1, [1, 2])", "p(2, [1, 2])"]
+}
+
 test "a cut inside findall drops no older choice" {
   clauses = """
     query(p(X, L, M)) :- select(X, [1, 2], _), findall(X, !, L), findall(Y, first(Y), M).
@@ -101,6 +106,7 @@ test "copy_term fails if the copy doesn't unify" {
 
 test "a goal that can't be run stops the search" {
   expect run("query(X) :- X.", :off) fails :not_callable
+  expect run("query(X) :- n(X), 7.", :off) fails :not_callable
   expect run("query(X) :- missing(X).", :off) fails :not_callable
   expect run("query(L) :- findall(X, X, L).", :off) fails :not_callable
   expect run("query(L) :- findall(X, L).", :off) fails :not_callable
@@ -119,6 +125,11 @@ test "a clause of another arity doesn't replace a built-in goal" {
 
 test "a clause of the same arity replaces a built-in goal" {
   expect answers("plus(_, _, mine). query(X) :- plus(1, 2, X).") == ["mine"]
+}
+
+test "each clause that replaces findall is tried in turn" {
+  expect answers("findall(_, _, one). findall(_, _, two). query(L) :- findall(X, n(X), L).")
+    == ["one", "two"]
 }
 
 test "a goal can't be run if its name has only clauses of another arity" {
@@ -203,12 +214,21 @@ test "only a cut that's written as a goal drops choices, in any body" (body: Bod
 }
 
 test "a cyclic answer stops the search" {
-  clauses = each("query(g(1, X)) :- eq(X, f(X)).", "query(X) :- eq(X, [a | X]).")
+  clauses = each(
+    "query(g(1, X)) :- eq(X, f(X)).",
+    "query(X) :- eq(X, [a | X]).",
+    "query(L) :- findall(X, eq(X, f(X)), L).",
+    "query(1). query(X) :- eq(X, f(X)).",
+  )
   expect answers(clauses) fails :cyclic_answer
 }
 
 test "a search can use a cyclic term outside its answer" {
   expect answers("query(ok) :- eq(X, f(X)).") == ["ok"]
+}
+
+test "findall can gather a cyclic term" {
+  expect answers("query(ok) :- findall(X, eq(X, f(X)), [Y]), eq(Y, f(f(Y))).") == ["ok"]
 }
 
 test "a term that an answer has twice isn't a cycle" {

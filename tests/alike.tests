@@ -38,6 +38,22 @@ test "it doesn't matter how far a cycle is unrolled" {
   expect_unlike(heap.save(z), heap.save(each(x, y)))
 }
 
+test "a cycle's variables count as they were when it was saved" {
+  var heap = TermHeap.new()
+  (a, b) = (heap.variable(), heap.variable())
+  x = cycle_of(edit heap, [a])
+  y = cycle_of(edit heap, [b, b])
+  z = cycle_of(edit heap, [a, b])
+  (saved_x, saved_y, saved_z) = (heap.save(x), heap.save(y), heap.save(z))
+  expect saved_x.size() == 4 and saved_y.size() == 7 and saved_z.size() == 8
+  expect_alike(saved_x, saved_y)
+  expect_unlike(saved_x, saved_z)
+
+  expect heap.unify(a, b)
+  expect_alike(saved_x, heap.save(z))
+  expect_unlike(saved_x, saved_z)
+}
+
 test "variables are renamed one to one" {
   var heap = TermHeap.new()
   a = heap.variable()

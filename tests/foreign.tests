@@ -85,3 +85,12 @@ test "a look follows no term past its choice's boundary" {
   heap.push_choice(0, [each(holder, other.argument(holder, 0)), atom('a')])
   expect tasks.isolated(() => { _ = heap.look_at_choice(0, 'r') }) fails tasks.StopReport { .. }
 }
+
+test "a listing refuses a term that's within the heap, but past its choice's boundary" {
+  sim.allow_panics(1)
+  var heap = heap_of(1, is_wide: false), other = TermHeap.new()
+  _ = other.fresh_compound('f', 2)
+  heap.push_choice(0, [other.fresh_compound('f', 1)])
+  _ = heap.fresh_compound('g', 9)
+  expect tasks.isolated(() => { _ = heap.look_at_choices('r') }) fails tasks.StopReport { .. }
+}

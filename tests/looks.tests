@@ -8,11 +8,15 @@ fn look(heap: TermHeap, choice: Int) -> PendingChoice {
 }
 
 // Writes a choice as in "7 r(_0,a)".
-fn shown(heap: TermHeap, choice: Int) -> Text {
-  pending = heap.look_at_choice(choice, 'r') else return "none"
+fn text_of(pending: PendingChoice) -> Text {
   var scratch = TermHeap.new()
   loaded = scratch.load(pending.roots)
   "{pending.alternative} {show(scratch, [loaded])}"
+}
+
+fn shown(heap: TermHeap, choice: Int) -> Text {
+  pending = heap.look_at_choice(choice, 'r') else return "none"
+  text_of(pending)
 }
 
 test "a look gives a choice's alternative and roots, and changes nothing" {
@@ -115,6 +119,40 @@ test "each choice shows the bindings that came before it, even after a cut" {
   expect shown(heap, 2) == "2 r(g(a,a,_0))"
   heap.cut(each(2, 3))
   expect shown(heap, 0) == "0 r(g(_0,_1,_2))" and shown(heap, 1) == "1 r(g(a,_0,_1))"
+}
+
+test "a listing shows a binding whose trail entry a cut left behind" {
+  var heap = TermHeap.new(), roots = List<Term>()
+  expect heap.look_at_choices('r').is_empty()
+  (x, y) = (heap.variable(), heap.variable())
+  heap.push_choice(1, [x])
+  expect heap.unify(x, Term.integer(1))
+  heap.cut(0)
+  expect heap.look_at_choices('r').is_empty()
+
+  heap.push_choice(2, [x, y])
+  expect heap.unify(y, Term.integer(2)) and heap.trail_size() == 2
+  if each(false, true) {
+    heap.collect(edit roots)
+    expect heap.trail_size() == 0
+  }
+
+  listed = heap.look_at_choices('r')
+  expect listed.map(text_of) == ["2 r(1,_0)"] and listed[0].roots.size() == 4
+}
+
+test "a listing shows a cycle only in the choices that were saved after it" {
+  var heap = TermHeap.new(), roots = List<Term>()
+  x = heap.variable()
+  heap.push_choice(0, [x])
+  value = heap.compound('f', [x])
+  expect heap.unify(x, value)
+  heap.push_choice(1, [x])
+  if each(false, true) { heap.collect(edit roots) }
+
+  listed = heap.look_at_choices('r')
+  expect listed.map(pending => pending.roots.size()) == [3, 4]
+  expect listed.map(pending => pending.roots.is_cyclic()) == [false, true]
 }
 
 test "a look is like a save of the same compound, for any name and number of roots" {
