@@ -1,10 +1,9 @@
 // A depth-first Prolog engine on a TermHeap.
 //
-// Its state in the heap is two roots: the goals that are left, and the query's answer. The goals
-// are a term too, $goals(Goal, CutLevel, Rest), where CutLevel is how many choices a cut there
-// keeps. It's [] for a goal that was written as a variable, where a cut keeps them all.
+// Its state in the heap is two roots: the goals that are left, and the query's answer.
 
 import termheap { Integer, Name, Snapshot, Term, TermHeap }
+import ./goals
 import ./printer
 import ./syntax { Known, Pattern, Program }
 
@@ -32,17 +31,16 @@ pub fn solve(program: Program, query: Name, collecting: Collecting) -> Outcome {
   var heap = TermHeap.new(min_growth: 256)
   answer = heap.variable()
   goal = heap.compound(query, [answer])
-  done = Term.atom(Known.empty_list.number())
-  goals = heap.compound(Known.goals.number(), [goal, Term.integer(0), done])
+  start = goals.prepend(edit heap, goal, cut_level: 0, rest: goals.empty())
 
-  var engine = Engine { heap, roots: [goals, answer] }, outcome = Outcome {}, clause_index = 0
+  var engine = Engine { heap, roots: [start, answer] }, outcome = Outcome {}, clause_index = 0
   loop {
     outcome.peak_cells = max(outcome.peak_cells, engine.heap.size())
     if engine.should_collect(collecting) {
       outcome.bindings_reset += engine.heap.collect(edit engine.roots).bindings_reset
     }
 
-    if engine.heap.view(engine.roots[goals_root]) is :atom(_) {
+    if goals.is_empty(engine.heap, engine.roots[goals_root]) {
       found = engine.heap.save(engine.roots[answer_root])
       text = printer.text_of(found, program.names) else fail RunError.cyclic_answer
       outcome.answers.push(text)
@@ -65,8 +63,8 @@ fn Engine.should_collect(self, collecting: Collecting) -> Bool {
 
 // Tries the first goal, with the given clause. Returns false to backtrack.
 fn Engine.step(edit self, program: Program, clause_index: Int) -> Bool {
-  goals = @roots[goals_root]
-  goal = @heap.argument(goals, 0)
+  left = @roots[goals_root]
+  goal = goals.first(@heap, left)
   (name, arity) = match @heap.view(goal) {
     :atom(name) => (name, 0)
     :compound(name, arity) => (name, arity)
@@ -76,7 +74,7 @@ fn Engine.step(edit self, program: Program, clause_index: Int) -> Bool {
   if program.clauses.get((name, arity)) is some(clauses) {
     cut_level = @heap.choice_count()
     if clause_index + 1 < clauses.size { @heap.push_choice(clause_index + 1, @roots) }
-    return @enter(clauses[clause_index], goals, cut_level)
+    return @enter(clauses[clause_index], goal, cut_level)
   }
 
   // A findall acts as if it had two clauses. The first always fails in the end.
@@ -85,9 +83,9 @@ fn Engine.step(edit self, program: Program, clause_index: Int) -> Bool {
     return true
   }
 
-  @roots[goals_root] = @heap.argument(goals, 2)
+  @roots[goals_root] = goals.after_first(@heap, left)
   if name == Known.cut.number() {
-    if @heap.view(@heap.argument(goals, 1)) is :integer(level) { @heap.cut(level) }
+    if goals.first_cut_level(@heap, left) is some(level) { @heap.cut(level) }
     true
   } else if name == Known.less.number() and arity == 2 {
     @integer_at(goal, 0) < @integer_at(goal, 1)
@@ -114,13 +112,10 @@ fn Engine.start_findall(edit self, findall: Term) {
   @heap.push_choice(1, @roots)
   @gathered.push([])
   gather = @heap.compound(Known.gather.number(), [@heap.argument(findall, 0)])
-  cut_level = Term.integer(@heap.choice_count())
-  var goals = Term.atom(Known.empty_list.number())
-  for goal in [gather, @heap.argument(findall, 1)] {
-    goals = @heap.compound(Known.goals.number(), [goal, cut_level, goals])
-  }
-
-  @roots[goals_root] = goals
+  cut_level = @heap.choice_count()
+  rest = goals.prepend(edit @heap, gather, cut_level, goals.empty())
+  goal = @heap.argument(findall, 1)
+  @roots[goals_root] = goals.prepend(edit @heap, goal, cut_level, rest)
 }
 
 fn Engine.finish_findall(edit self, findall: Term) -> Bool {
@@ -132,22 +127,19 @@ fn Engine.finish_findall(edit self, findall: Term) -> Bool {
 }
 
 // Unifies the first goal with a clause's head, and replaces it with the clause's body.
-fn Engine.enter(edit self, clause: syntax.Clause, goals: Term, cut_level: Size) -> Bool {
+fn Engine.enter(edit self, clause: syntax.Clause, goal: Term, cut_level: Size) -> Bool {
   @variables.clear()
   @variables.grow_to(clause.variable_count, none)
   head = @build(clause.head)
-  if not @heap.unify(head, @heap.argument(goals, 0)) { return false }
+  if not @heap.unify(head, goal) { return false }
 
-  var rest = @heap.argument(goals, 2)
+  var rest = goals.after_first(@heap, @roots[goals_root])
   for pattern in reverse clause.body {
-    goal = @build(pattern)
-    level = if pattern is :variable(_) {
-      Term.atom(Known.empty_list.number())
-    } else {
-      Term.integer(cut_level)
-    }
+    subgoal = @build(pattern)
 
-    rest = @heap.compound(Known.goals.number(), [goal, level, rest])
+    // A goal that's written as a variable drops no choice, even if it turns out to be a cut.
+    level: Size? = if pattern is :variable(_) { none } else { cut_level }
+    rest = goals.prepend(edit @heap, subgoal, level, rest)
   }
 
   @roots[goals_root] = rest

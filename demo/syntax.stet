@@ -9,7 +9,8 @@ pub type Pattern = variable(Int) | integer(Integer) | compound(Name, List<Patter
 
 pub data Clause { head: Pattern, body: List<Pattern>, variable_count: Size }
 
-// The names that the engine knows. Each one's number is its position here.
+// The names that the engine knows. Each one's number is its position here. A program can't write
+// those that start with $.
 pub table Known | spelling: Str {
   empty_list    | "[]"
   pair          | "."
@@ -19,6 +20,8 @@ pub table Known | spelling: Str {
   copy_term     | "copy_term"
   findall       | "findall"
   goals         | "$goals"
+  done          | "$done"
+  keep_all      | "$keep_all"
   gather        | "$gather"
 }
 
