@@ -2,7 +2,7 @@
 //
 // Its state in the heap is two roots: the goals that are left, and the query's answer.
 
-import termheap { Integer, Name, Snapshot, Term, TermHeap }
+import termheap { Arity, Integer, Name, Snapshot, Term, TermHeap }
 import ./goals
 import ./printer
 import ./syntax { Known, Pattern, Program }
@@ -14,6 +14,24 @@ pub type Collecting = off | when_due | at_every_step
 pub type RunError = not_callable | not_an_integer | overflow | cyclic_answer
 
 pub data Outcome { answers: List<Text> = [], peak_cells: Size = 0, bindings_reset: Size = 0 }
+
+// What to do with the first goal. A call comes with the index of the clause to try, if the goal has
+// clauses.
+type Action = call(Size) | finish_findall
+
+// A choice keeps its action as a number, which is this or a clause's index.
+const finish_findall_alternative = -1
+
+fn Action.alternative(self) -> Int {
+  match self {
+    :call(clause_index) => clause_index
+    :finish_findall => finish_findall_alternative
+  }
+}
+
+fn Action.from_alternative(alternative: Int) -> Action {
+  if alternative == finish_findall_alternative { :finish_findall } else { :call(alternative) }
+}
 
 type Engine {
   heap: TermHeap,
@@ -33,7 +51,9 @@ pub fn solve(program: Program, query: Name, collecting: Collecting) -> Outcome {
   goal = heap.compound(query, [answer])
   start = goals.prepend(edit heap, goal, cut_level: 0, rest: goals.empty())
 
-  var engine = Engine { heap, roots: [start, answer] }, outcome = Outcome {}, clause_index = 0
+  var engine = Engine { heap, roots: [start, answer] }
+  var outcome = Outcome {}
+  var action = Action.call(0)
   loop {
     outcome.peak_cells = max(outcome.peak_cells, engine.heap.size())
     if engine.should_collect(collecting) {
@@ -44,12 +64,13 @@ pub fn solve(program: Program, query: Name, collecting: Collecting) -> Outcome {
       found = engine.heap.save(engine.roots[answer_root])
       text = printer.text_of(found, program.names) else fail RunError.cyclic_answer
       outcome.answers.push(text)
-    } else if engine.step(program, clause_index) {
-      clause_index = 0
+    } else if engine.step(program, action) {
+      action = :call(0)
       continue
     }
 
-    clause_index = engine.heap.backtrack(edit engine.roots) else return outcome
+    alternative = engine.heap.backtrack(edit engine.roots) else return outcome
+    action = Action.from_alternative(alternative)
   }
 }
 
@@ -61,69 +82,34 @@ fn Engine.should_collect(self, collecting: Collecting) -> Bool {
   }
 }
 
-// Tries the first goal, with the given clause. Returns false to backtrack.
-fn Engine.step(edit self, program: Program, clause_index: Int) -> Bool {
-  left = @roots[goals_root]
-  goal = goals.first(@heap, left)
+// Returns false to backtrack, as do the methods that it calls.
+fn Engine.step(edit self, program: Program, action: Action) -> Bool {
+  goal = goals.first(@heap, @roots[goals_root])
+  match action {
+    :call(clause_index) => @call(program, goal, clause_index)
+    :finish_findall => @finish_findall(goal)
+  }
+}
+
+// Saves a choice, so that the search comes back to these goals and takes this action.
+fn Engine.try_later(edit self, action: Action) { @heap.push_choice(action.alternative(), @roots) }
+
+fn Engine.drop_first_goal(edit self) {
+  @roots[goals_root] = goals.after_first(@heap, @roots[goals_root])
+}
+
+// The program's clauses replace a built-in goal of the same name and arity.
+fn Engine.call(edit self, program: Program, goal: Term, clause_index: Size) -> Bool {
   (name, arity) = match @heap.view(goal) {
     :atom(name) => (name, 0)
     :compound(name, arity) => (name, arity)
     else => fail RunError.not_callable
   }
 
-  if program.clauses.get((name, arity)) is some(clauses) {
-    cut_level = @heap.choice_count()
-    if clause_index + 1 < clauses.size { @heap.push_choice(clause_index + 1, @roots) }
-    return @enter(clauses[clause_index], goal, cut_level)
-  }
-
-  // A findall acts as if it had two clauses. The first always fails in the end.
-  if name == Known.findall.number() and arity == 3 and clause_index == 0 {
-    @start_findall(goal)
-    return true
-  }
-
-  @roots[goals_root] = goals.after_first(@heap, left)
-  if name == Known.cut.number() {
-    if goals.first_cut_level(@heap, left) is some(level) { @heap.cut(level) }
-    true
-  } else if name == Known.less.number() and arity == 2 {
-    @integer_at(goal, 0) < @integer_at(goal, 1)
-  } else if name == Known.plus.number() and arity == 3 {
-    sum = Integer.of(@integer_at(goal, 0) + @integer_at(goal, 1)) else fail RunError.overflow
-    @heap.unify(@heap.argument(goal, 2), Term.integer(sum))
-  } else if name == Known.copy_term.number() and arity == 2 {
-    copied = @heap.copy_term(@heap.argument(goal, 0))
-    @heap.unify(@heap.argument(goal, 1), copied)
-  } else if name == Known.gather.number() {
-    @gathered[@gathered.size - 1].push(@heap.save(@heap.argument(goal, 0)))
-    false
-  } else if name == Known.findall.number() and arity == 3 {
-    @finish_findall(goal)
-  } else {
-    fail RunError.not_callable
-  }
-}
-
-// Replaces all the goals with the findall's own, followed by $gather(Template), which saves a
-// solution and fails. When there are no more, the search is back at this choice, which a cut inside
-// keeps.
-fn Engine.start_findall(edit self, findall: Term) {
-  @heap.push_choice(1, @roots)
-  @gathered.push([])
-  gather = @heap.compound(Known.gather.number(), [@heap.argument(findall, 0)])
+  clauses = program.clauses.get((name, arity)) else return @call_built_in(goal, name, arity)
   cut_level = @heap.choice_count()
-  rest = goals.prepend(edit @heap, gather, cut_level, goals.empty())
-  goal = @heap.argument(findall, 1)
-  @roots[goals_root] = goals.prepend(edit @heap, goal, cut_level, rest)
-}
-
-fn Engine.finish_findall(edit self, findall: Term) -> Bool {
-  solutions = @gathered.pop() else panic("the findall was started")
-  items = solutions.map(solution => @heap.load(solution))
-  var list = Term.atom(Known.empty_list.number())
-  for item in reverse items { list = @heap.compound(Known.pair.number(), [item, list]) }
-  @heap.unify(@heap.argument(findall, 2), list)
+  if clause_index + 1 < clauses.size { @try_later(:call(clause_index + 1)) }
+  @enter(clauses[clause_index], goal, cut_level)
 }
 
 // Unifies the first goal with a clause's head, and replaces it with the clause's body.
@@ -159,6 +145,67 @@ fn Engine.build(edit self, pattern: Pattern) -> Term {
       @heap.compound(name, arguments)
     }
   }
+}
+
+fn Engine.call_built_in(edit self, goal: Term, name: Name, arity: Arity) -> Bool {
+  known = Known.from_number(name) else fail RunError.not_callable
+  has_succeeded = match (known, arity) {
+    (:cut, 0) => @cut()
+    (:less, 2) => @integer_at(goal, 0) < @integer_at(goal, 1)
+    (:plus, 3) => @plus(goal)
+    (:copy_term, 2) => @copy_term(goal)
+    (:gather, 1) => @gather(goal)
+    (:findall, 3) => {
+      @start_findall(goal)
+      return true  // The goal is only dropped when the findall finishes.
+    }
+    else => fail RunError.not_callable
+  }
+
+  if has_succeeded { @drop_first_goal() }
+  has_succeeded
+}
+
+fn Engine.cut(edit self) -> Bool {
+  if goals.first_cut_level(@heap, @roots[goals_root]) is some(level) { @heap.cut(level) }
+  true
+}
+
+fn Engine.plus(edit self, goal: Term) -> Bool {
+  sum = Integer.of(@integer_at(goal, 0) + @integer_at(goal, 1)) else fail RunError.overflow
+  @heap.unify(@heap.argument(goal, 2), Term.integer(sum))
+}
+
+fn Engine.copy_term(edit self, goal: Term) -> Bool {
+  copied = @heap.copy_term(@heap.argument(goal, 0))
+  @heap.unify(@heap.argument(goal, 1), copied)
+}
+
+// Replaces all the goals with the findall's own, followed by $gather(Template), which saves a
+// solution and fails. When there are no more, the search is back at this choice, which a cut inside
+// keeps.
+fn Engine.start_findall(edit self, findall: Term) {
+  @try_later(:finish_findall)
+  @gathered.push([])
+  gather = @heap.compound(Known.gather.number(), [@heap.argument(findall, 0)])
+  cut_level = @heap.choice_count()
+  rest = goals.prepend(edit @heap, gather, cut_level, goals.empty())
+  goal = @heap.argument(findall, 1)
+  @roots[goals_root] = goals.prepend(edit @heap, goal, cut_level, rest)
+}
+
+fn Engine.gather(edit self, goal: Term) -> Bool {
+  @gathered[@gathered.size - 1].push(@heap.save(@heap.argument(goal, 0)))
+  false
+}
+
+fn Engine.finish_findall(edit self, findall: Term) -> Bool {
+  @drop_first_goal()
+  solutions = @gathered.pop() else panic("the findall was started")
+  items = solutions.map(solution => @heap.load(solution))
+  var list = Term.atom(Known.empty_list.number())
+  for item in reverse items { list = @heap.compound(Known.pair.number(), [item, list]) }
+  @heap.unify(@heap.argument(findall, 2), list)
 }
 
 fn Engine.integer_at(self, term: Term, index: Int) -> Integer {

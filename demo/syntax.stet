@@ -26,6 +26,7 @@ pub table Known | spelling: Str {
 }
 
 pub fn Known.number(self) -> Name { u32(Int(self)) }
+pub fn Known.from_number(name: Name) -> Known? { Known.all.get(name) }
 
 pub data Program {
   names: List<Text> = Known.all.map(known => "{known.spelling}"),
