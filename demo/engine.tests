@@ -11,8 +11,8 @@ const boards: List<Text> = [
 // Solves query(Answer), whose clauses may call those in programs.pl, and the facts.
 fn run(clauses: Str, collecting: Collecting) -> Outcome {
   program = syntax.parse(programs.utf8_lossy() + facts + clauses)
-  query = program.names.find_where(name => name == "query") else panic("each test defines it")
-  solve(program, u32(query), collecting)
+  query = program.name_of("query") else panic("each test defines it")
+  solve(program, query, collecting)
 }
 
 test "the queens are found in the same order, whenever collections happen" {

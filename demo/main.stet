@@ -9,7 +9,7 @@ const source: [u8] = embed "programs.pl"
 fn main() {
   program = syntax.parse(source.utf8_lossy())
   for query in ["queens", "sums"] {
-    name = u32(program.names.find_where(known => known == query) else panic("it's in programs.pl"))
+    name = program.name_of(query) else panic("it's in programs.pl")
     collected = engine.solve(program, name, :when_due)
     uncollected = engine.solve(program, name, :off)
     Console.print("{query}: {collected.answers.join(" ")}")

@@ -35,6 +35,11 @@ pub data Program {
   clauses: Map<(Name, Arity), List<Clause>> = Map(),
 }
 
+// The name that's spelled this way, if the program has one.
+pub fn Program.name_of(self, spelling: Str) -> Name? {
+  u32(try @names.find_where(other => other == spelling))
+}
+
 const word_bytes = ascii_set_where(c => c is 'a'..='z' | 'A'..='Z' | '0'..='9' | '_')
 
 type Parser { scanner: Scanner, program: Program = Program {}, variables: List<Text> = [] }

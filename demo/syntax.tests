@@ -15,3 +15,10 @@ test "a bad clause is refused" {
   source = each("p", "X.", "p(.", "p([a).", "p(1x).", "p(4000000000000000000).")
   expect parse(source) fails scan.ParseError { .. }
 }
+
+test "a name is found by its spelling" {
+  program = parse("p(X, q).")
+  expect program.name_of("q") == u32(Known.all.size + 1)
+  expect program.name_of("plus") == Known.plus.number()
+  expect program.name_of(each("r", "X", "")) is none
+}

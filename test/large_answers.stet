@@ -6,9 +6,9 @@ import ./helpers { check, promptly }
 
 fn check_answer(clauses: Str, collecting: Collecting, expected: Str, title: Str) {
   program = syntax.parse(clauses)
-  query = program.names.find_where(name => name == "query") else panic("each search defines it")
+  query = program.name_of("query") else panic("each search defines it")
   promptly("print {title}, collecting {collecting}", () => {
-    outcome = engine.solve(program, u32(query), collecting) catch e { panic("it stopped: {e}") }
+    outcome = engine.solve(program, query, collecting) catch e { panic("it stopped: {e}") }
     check(outcome.answers == [expected], "the answer")
   })
 }
