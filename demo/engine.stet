@@ -208,7 +208,7 @@ fn Engine.finish_findall(edit self, findall: Term) -> Bool {
   @heap.unify(@heap.argument(findall, 2), list)
 }
 
-fn Engine.integer_at(self, term: Term, index: Int) -> Integer {
+inline fn Engine.integer_at(self, term: Term, index: Int) -> Integer {
   :integer(value) = @heap.view(@heap.argument(term, index)) else fail RunError.not_an_integer
   value
 }

@@ -14,7 +14,7 @@ const rest_argument = 2
 pub fn empty() -> Term { Term.atom(Known.done.number()) }
 
 // Puts a goal in front of the rest. With no cut level, a cut there keeps every choice.
-pub fn prepend(edit heap: TermHeap, goal: Term, cut_level: Size?, rest: Term) -> Term {
+pub inline fn prepend(edit heap: TermHeap, goal: Term, cut_level: Size?, rest: Term) -> Term {
   level = if cut_level is some(kept) {
     Term.integer(kept)
   } else {
