@@ -14,7 +14,7 @@ import ./specs/state {
 import ./specs/tree { compound_at }
 import ./specs/variants { Renaming, Route, are_alike, seen_at }
 
-part saver, likeness, hashing, proofs/snapshot, proofs/likeness
+part saver, likeness, cycles, hashing, proofs/snapshot, proofs/likeness
 
 // The cells are those of a heap that holds just the term. Its variables come first, oldest first,
 // so that no reference leads up. Each compound follows once, in breadth-first order and with its
