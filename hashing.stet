@@ -6,7 +6,8 @@
 
 part of snapshot
 
-// Both lists are indexed by the address of a variable or a compound.
+// Both lists are indexed by the address of a variable or a compound. Each hash is written once,
+// and only read after that.
 type Hasher { hashes: List<u64>, progress: List<Progress> }
 
 // Snapshots that are alike have the same hash. Others share one only by chance, even if they're
@@ -58,12 +59,13 @@ fn Hasher.hash_endless(edit self, cells: [Cell]) -> u64 {
     if progress is :endless { addresses.push(address) }
   }
 
-  for at, first in @first_equals(cells, addresses) {
-    if first == at {
-      @hashes[addresses[at]] = scrambled(Cell.compound(different.size, 1))
-      different.push(addresses[at])
+  for position, first_equal in @first_equals(cells, addresses) {
+    address = addresses[position]
+    if first_equal == position {
+      @hashes[address] = scrambled(Cell.compound(different.size, 1))
+      different.push(address)
     } else {
-      @hashes[addresses[at]] = @hashes[addresses[first]]
+      @hashes[address] = @hashes[addresses[first_equal]]
     }
   }
 
@@ -75,24 +77,35 @@ fn Hasher.hash_endless(edit self, cells: [Cell]) -> u64 {
   hash
 }
 
-// For each of the endless compounds, the position of the first that's the same term.
-fn Hasher.first_equals(edit self, cells: [Cell], addresses: [Int]) -> List<Int> {
-  // Their own hashes are all still 0, so a label covers everything but the endless arguments.
-  labels = addresses.map(address => hash_compound(cells, address, target => @hashes[target]))
+// For each of the endless compounds, the position in `addresses` of the first that's the same term.
+fn Hasher.first_equals(self, cells: [Cell], addresses: [Int]) -> List<Int> {
+  labels = addresses.map(address => @label_of(cells, address))
+  partition.first_equals(labels, @edges_among(cells, addresses))
+}
 
-  // Until they have hashes, that list holds their positions.
-  for at, address in addresses { @hashes[address] = u64(at) }
+// A hash of everything in a compound but its endless arguments, which are its edges.
+inline fn Hasher.label_of(self, cells: [Cell], address: Int) -> u64 {
+  hash_compound(cells, address, target => {
+    if @progress[target] is :finite { @hashes[target] } else { 0 }
+  })
+}
+
+// The edges from each endless compound to its endless arguments, by their positions in `addresses`.
+fn Hasher.edges_among(self, cells: [Cell], addresses: [Int]) -> List<partition.Edge> {
+  var positions = List.filled(addresses[addresses.size - 1] + 1, 0)
+  for position, address in addresses { positions[address] = position }
 
   var edges = List<partition.Edge>()
-  for at, address in addresses {
+  edges.reserve(addresses.size)  // Each has at least one.
+  for source, address in addresses {
     for index, held in arguments_at(cells, address) {
       if held.is_compound() and @progress[held.address()] is :endless {
-        edges.push(partition.Edge { source: at, index, target: Int(@hashes[held.address()]) })
+        edges.push(partition.Edge { source, index, target: positions[held.address()] })
       }
     }
   }
 
-  partition.first_equals(labels, edges)
+  edges
 }
 
 // `hash_at` gives the hash of an argument that's a variable or a compound, by its address.
