@@ -41,6 +41,12 @@ pub inline fn Cell.value(self) -> Integer { Int(self) >> 2 }
 pub inline fn Cell.name(self) -> Name { u32.wrap(Int(self) >> 10) }
 pub inline fn Cell.arity(self) -> Arity { ((Int(self) >> 42) << 8) + ((Int(self) >> 2) & 255) }
 
+// The arity of the compound that a pointer points at, which is 0 for a reference. It only reads the
+// functor, by `cell_at`, if the count doesn't tell.
+pub inline fn Cell.target_arity(self, cell_at: fn(Int) -> Cell) -> Arity {
+  if @count() < max_count { @count() } else { cell_at(@address()).arity() }
+}
+
 // A pointer of the same kind, to another address.
 pub inline fn Cell.with_address(self, address: Size) -> Cell {
   claim result.address() == address

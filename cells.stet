@@ -91,9 +91,8 @@ pub inline fn Cells.resolve(self, start: Cell) -> Cell {
   }
 }
 
-// The arity of the compound that a pointer points at, which is 0 for a reference.
 pub inline fn Cells.arity_of(self, pointer: Cell) -> Arity {
-  if pointer.count() < max_count { pointer.count() } else { @get(pointer.address()).arity() }
+  pointer.target_arity(address => @get(address))
 }
 
 // Makes sure that `count` words are free.

@@ -92,7 +92,7 @@ inline fn Saver.draft(
   address = value.address()
   start = @starts.get_or_insert(address, @sources.size)
   if start == @sources.size {
-    arity = if value.count() < max_count { value.count() } else { cells.get(address).arity() }
+    arity = value.target_arity(at => cells.get(at))
     for source in address..address + 1 + arity {
       invariant every at in 0..@sources.size {
         @sources[at] == if at < start { (old @sources)[at] } else { address + at - start }

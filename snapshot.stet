@@ -1,7 +1,7 @@
 // A term that has been copied out of its heap.
 
 import splitmix
-import ./cell { Cell, max_count }
+import ./cell { Cell }
 import ./cells { Cells }
 import ./partition
 import ./reader { Reader }

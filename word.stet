@@ -1,7 +1,7 @@
 // The two widths that a cell can be stored in. A narrow word is the same number as its cell, so it
 // holds addresses below 2^27, integers of 30 bits, names below 2^21 and arities below 256.
 
-import ./cell { Arity, Cell, Integer, Name, max_count }
+import ./cell { Arity, Cell, Integer, Name }
 import ./specs/state { has_value, resolved }
 
 pub type Narrow = distinct i32
@@ -93,13 +93,8 @@ pub inline fn value_at<W: Word>(words: [W], address: Int) -> Cell {
   if value.referent() < source { resolve_in(words, value) } else { value }
 }
 
-// The arity of the compound that a pointer points at, which is 0 for a reference.
 pub inline fn arity_in<W: Word>(words: [W], pointer: Cell) -> Arity {
-  if pointer.count() < max_count {
-    pointer.count()
-  } else {
-    words[pointer.address()].cell().arity()
-  }
+  pointer.target_arity(address => words[address].cell())
 }
 
 pub inline fn unbind_in<W: Word>(edit words: [W], address: Size) {
