@@ -11,7 +11,7 @@ const max_scans = 100
 
 pub type LaterBindings {
   pub readonly trail: [Size],
-  pub readonly start: Size = 0,
+  pub readonly start: Size,
 
   // Only the addresses below this are asked about.
   pub readonly limit: Size,
@@ -30,8 +30,8 @@ spec fn holds_entries(addresses: AddressSet, trail: [Size], start: Int, limit: S
     }
 }
 
-pub fn LaterBindings.new(trail: [Size], limit: Size) -> LaterBindings {
-  LaterBindings { trail, limit }
+pub fn LaterBindings.new(trail: [Size], start: Size, limit: Size) -> LaterBindings {
+  LaterBindings { trail, start, limit }
 }
 
 pub inline fn LaterBindings.has(edit self, address: Size) -> Bool {

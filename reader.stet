@@ -6,16 +6,15 @@ import ./choice { Choice }
 import ./later_bindings { LaterBindings }
 import ./specs/model { cells_seen }
 
-// The heap that a reader reads, and the address below which it can tell later bindings.
-pub spec data Source { cells: Cells, trail: List<Size>, limit: Int }
-
 pub trait Reader {
   spec is_valid(self) -> Bool
   spec contents(self) -> [Cell]
-  spec source(self) -> Source
+
+  // Whether it reads the same state of the same heap. It may have learned more about it since.
+  spec is_at_same_state(self, earlier: Self) -> Bool
 
   get(edit self, address: Int) -> Cell
-    claim @contents() == (old self).contents() and @source() == (old self).source()
+    claim @contents() == (old self).contents() and @is_at_same_state(old self)
     claim if (old self).is_valid() { @is_valid() and @contents().get(address) == result }
 }
 
@@ -25,7 +24,7 @@ pub data CurrentReader { cells: read Cells }
 pub CurrentReader is Reader {
   spec fn is_valid(self) -> Bool { @cells.is_valid() }
   spec fn contents(self) -> [Cell] { @cells.contents() }
-  spec fn source(self) -> Source { Source { cells: @cells, trail: [], limit: 0 } }
+  spec fn is_at_same_state(self, earlier: CurrentReader) -> Bool { @cells == earlier.cells }
 
   inline fn get(edit self, address: Int) -> Cell { @cells.get(address) }
 }
@@ -35,14 +34,27 @@ pub CurrentReader is Reader {
 pub type ChoiceReader {
   cells: read Cells,
   later: LaterBindings,
-  saved: Choice = Choice { boundary: 0, trail_start: 0, roots_start: 0, alternative: 0 },
-  functor: Cell = Cell.functor(0, 0),
-  roots: [Cell] = [],
+  saved: Choice,
+  functor: Cell,
+  roots: [Cell],
 }
 
-// Makes a reader that's before every choice. It can move to those whose boundary is within `limit`.
-pub fn ChoiceReader.new(cells: Cells, trail: [Size], limit: Size) -> ChoiceReader {
-  ChoiceReader { cells, later: LaterBindings.new(trail, limit) }
+// Makes a reader of a choice. It can move to the newer ones whose boundary is within `limit`.
+pub inline fn ChoiceReader.new(
+  cells: Cells,
+  trail: [Size],
+  saved: Choice,
+  name: Name,
+  roots: [Cell],
+  limit: Size,
+) -> ChoiceReader {
+  later = LaterBindings.new(trail, saved.trail_start, limit)
+  ChoiceReader { cells, later, saved, functor: functor_of(name, roots), roots }
+}
+
+inline fn functor_of(name: Name, roots: [Cell]) -> Cell {
+  arity = Arity.of(roots.size) else panic("the choice has too many roots for one compound")
+  Cell.functor(name, arity)
 }
 
 // Whether it reads these cells and this trail, as far as `limit`.
@@ -53,10 +65,9 @@ pub spec fn ChoiceReader.reads(self, cells: Cells, trail: [Size], limit: Int) ->
 pub fn ChoiceReader.move_to(edit self, saved: Choice, name: Name, roots: [Cell]) {
   from roots
 
-  arity = Arity.of(roots.size) else panic("the choice has too many roots for one compound")
   @later.advance(saved.trail_start)
   @saved = saved
-  @functor = Cell.functor(name, arity)
+  @functor = functor_of(name, roots)
   @roots = roots
 }
 
@@ -72,8 +83,8 @@ pub ChoiceReader is Reader {
       and @later.start == @saved.trail_start
   }
 
-  spec fn source(self) -> Source {
-    Source { cells: @cells, trail: @later.trail, limit: @later.limit }
+  spec fn is_at_same_state(self, earlier: ChoiceReader) -> Bool {
+    @reads(earlier.cells, earlier.later.trail, earlier.later.limit) and @saved == earlier.saved
   }
 
   spec fn contents(self) -> [Cell] {

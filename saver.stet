@@ -18,7 +18,7 @@ internal fn Snapshot.of(edit cells: any Reader, edit shortcuts: Shortcuts, term:
     and is_term(heap, term)
     and (old shortcuts).fit(heap)
     and (old shortcuts).can_follow(term)
-  claim if is_usable { cells.source() == (old cells).source() }
+  claim if is_usable { cells.is_at_same_state(old cells) }
   claim if is_usable {
     shortcuts.is_valid() and shortcuts.cells == old shortcuts.cells
   }
@@ -79,7 +79,7 @@ inline fn Saver.draft(
     and (old shortcuts).can_follow(held)
   claim (old @sources).is_prefix_of(@sources) and shortcuts.cells == old shortcuts.cells
   claim if is_usable {
-    cells.is_valid() and cells.contents() == heap and cells.source() == (old cells).source()
+    cells.is_valid() and cells.contents() == heap and cells.is_at_same_state(old cells)
   }
 
   claim if is_usable {

@@ -65,7 +65,7 @@ pub inline fn Shortcuts.resolve(edit self, edit cells: any Reader, start: Cell) 
   spec is_usable = (old cells).is_valid() and (old self).fit(heap) and (old self).can_follow(start)
   claim @cells == old @cells
   claim if is_usable {
-    cells.is_valid() and cells.contents() == heap and cells.source() == (old cells).source()
+    cells.is_valid() and cells.contents() == heap and cells.is_at_same_state(old cells)
   }
 
   claim if is_usable {
@@ -82,7 +82,7 @@ pub inline fn Shortcuts.resolve(edit self, edit cells: any Reader, start: Cell) 
   @links.clear()
   while held.is_reference() {
     invariant if is_usable {
-      cells.is_valid() and cells.contents() == heap and cells.source() == (old cells).source()
+      cells.is_valid() and cells.contents() == heap and cells.is_at_same_state(old cells)
     }
 
     invariant if is_usable {

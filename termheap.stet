@@ -412,7 +412,7 @@ pub fn TermHeap.look_at_choice(self, choice: Int, name: Name) -> PendingChoice? 
   claim if @is_valid() and result is some(pending) { @is_shown_by(pending.roots, choice, name) }
 
   saved = try @choices.get(choice)
-  var seen = ChoiceReader.new(@cells, @unifier.trail, limit: saved.boundary)
+  var seen = @reader_of(choice, name, limit: saved.boundary)
   var shortcuts = Shortcuts.new(proof_only([]))
   @look_with(edit seen, edit shortcuts, choice, name)
 }
@@ -422,7 +422,8 @@ pub fn TermHeap.look_at_choice(self, choice: Int, name: Name) -> PendingChoice? 
 pub fn TermHeap.look_at_choices(self, name: Name) -> List<PendingChoice> {
   claim result.size == @choice_count() and @has_oldest_choices(result, name)
 
-  var seen = ChoiceReader.new(@cells, @unifier.trail, limit: @size())
+  if @choices.is_empty() { return [] }
+  var seen = @reader_of(0, name, limit: @size())
   var shortcuts = Shortcuts.new(proof_only([])), listed = List<PendingChoice>()
   for choice in 0..@choices.size {
     // The older choices are listed, and the reader and the shortcuts are as the last left them.
@@ -443,6 +444,15 @@ pub fn TermHeap.look_at_choices(self, name: Name) -> List<PendingChoice> {
   listed
 }
 
+inline fn TermHeap.roots_of(self, choice: Size) -> [Cell] {
+  end = @choices.get(choice + 1)?.roots_start else @saved_roots.size
+  @saved_roots[@choices[choice].roots_start..end]
+}
+
+inline fn TermHeap.reader_of(self, choice: Size, name: Name, limit: Size) -> ChoiceReader {
+  ChoiceReader.new(@cells, @unifier.trail, @choices[choice], name, @roots_of(choice), limit)
+}
+
 // Moves a reader of this heap on to a choice, and looks at that.
 fn TermHeap.look_with(
   self,
@@ -460,14 +470,17 @@ fn TermHeap.look_with(
   claim result.alternative == @alternative(choice)
   claim if is_usable {
     @is_shown_by(result.roots, choice, name)
-      and seen.source() == (old seen).source()
+      and every limit: Int {
+        if (old seen).reads(@cells, @unifier.trail, limit) {
+          seen.reads(@cells, @unifier.trail, limit)
+        }
+      }
       and shortcuts.is_valid()
       and shortcuts.cells == @saved(choice).cells
   }
 
   saved = @choices[choice]
-  roots_end = @choices.get(choice + 1)?.roots_start else @saved_roots.size
-  seen.move_to(saved, name, @saved_roots[saved.roots_start..roots_end])
+  seen.move_to(saved, name, @roots_of(choice))
   shortcuts.move_to(proof_only(@saved(choice).cells))
   term = seen.term()
   spec whole = State { cells: seen.contents(), roots: [term] }
