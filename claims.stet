@@ -45,6 +45,16 @@ internal spec fn TermHeap.alternative(self, choice: Int) -> Int? {
   @choices.get(choice)?.alternative
 }
 
+// Whether a resolver is valid, and reads a choice's state and then name(roots…) for its roots.
+spec fn TermHeap.is_read_by(self, seen: Resolver<ChoiceReader>, choice: Int, name: Name) -> Bool {
+  0 <= choice < @choices.size
+    and @saved(choice).roots.size < 1 << 29
+    and seen.is_valid()
+    and seen.reader.state_cells() == @saved(choice).cells
+    and seen.reader.contents() == gathered(@saved(choice), name).cells
+    and [seen.reader.term()] == gathered(@saved(choice), name).roots
+}
+
 // Whether a snapshot is valid, and is of name(roots…) for a choice's roots.
 spec fn TermHeap.is_shown_by(self, roots: Snapshot, choice: Int, name: Name) -> Bool {
   roots.is_valid() and gathers(roots.state(), name, @saved(choice))

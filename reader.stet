@@ -8,14 +8,26 @@ import ./specs/model { cells_seen }
 
 pub trait Reader {
   spec is_valid(self) -> Bool
+
+  // The state's own cells, and all that can be read, which starts with those.
+  spec state_cells(self) -> [Cell]
   spec contents(self) -> [Cell]
 
   // Whether it reads the same state of the same heap. It may have learned more about it since.
   spec is_at_same_state(self, earlier: Self) -> Bool
 
   get(edit self, address: Int) -> Cell
-    claim @contents() == (old self).contents() and @is_at_same_state(old self)
+    claim @state_cells() == (old self).state_cells() and @contents() == (old self).contents()
+    claim @is_at_same_state(old self)
     claim if (old self).is_valid() { @is_valid() and @contents().get(address) == result }
+}
+
+// Whether it's valid, and reads just what it did earlier.
+pub spec fn Reader.continues(self, earlier: Self) -> Bool {
+  @is_valid()
+    and @is_at_same_state(earlier)
+    and @state_cells() == earlier.state_cells()
+    and @contents() == earlier.contents()
 }
 
 // Reads the current state.
@@ -23,6 +35,7 @@ pub data CurrentReader { cells: read Cells }
 
 pub CurrentReader is Reader {
   spec fn is_valid(self) -> Bool { @cells.is_valid() }
+  spec fn state_cells(self) -> [Cell] { @cells.contents() }
   spec fn contents(self) -> [Cell] { @cells.contents() }
   spec fn is_at_same_state(self, earlier: CurrentReader) -> Bool { @cells == earlier.cells }
 
@@ -87,9 +100,8 @@ pub ChoiceReader is Reader {
     @reads(earlier.cells, earlier.later.trail, earlier.later.limit) and @saved == earlier.saved
   }
 
-  spec fn contents(self) -> [Cell] {
-    cells_seen(@cells.contents(), @later.trail, @saved) + [@functor] + @roots
-  }
+  spec fn state_cells(self) -> [Cell] { cells_seen(@cells.contents(), @later.trail, @saved) }
+  spec fn contents(self) -> [Cell] { @state_cells() + [@functor] + @roots }
 
   inline fn get(edit self, address: Int) -> Cell {
     boundary = @saved.boundary

@@ -11,33 +11,28 @@ type Saver {
   starts: Map<Int, Size> = Map(),
 }
 
-internal fn Snapshot.of(edit cells: any Reader, edit shortcuts: Shortcuts, term: Cell) -> Snapshot {
-  spec heap = (old cells).contents()
-  spec is_usable = (old cells).is_valid()
+internal fn Snapshot.of<R: Reader>(edit resolver: Resolver<R>, term: Cell) -> Snapshot {
+  spec heap = (old resolver).reader.contents()
+  spec is_usable = (old resolver).is_valid()
+    and (old resolver).can_follow(term)
     and is_well_formed(heap)
     and is_term(heap, term)
-    and (old shortcuts).fit(heap)
-    and (old shortcuts).can_follow(term)
-  claim if is_usable { cells.is_at_same_state(old cells) }
-  claim if is_usable {
-    shortcuts.is_valid() and shortcuts.cells == old shortcuts.cells
-  }
-
+  claim if is_usable { resolver.continues(old resolver) }
   claim if is_usable {
     result.is_valid() and look_the_same(State { cells: heap, roots: [term] }, result.state())
   }
 
   var saver = Saver {}, drafts = List<Cell>()
-  root = saver.draft(edit cells, edit shortcuts, term)
+  root = saver.draft(edit resolver, term)
   while drafts.size < saver.sources.size {
     invariant if is_usable {
       saver.is_valid(heap)
-        and shortcuts.is_valid()
+        and resolver.continues(old resolver)
         and are_drafts(heap, saver.sources, term, root, drafts)
     }
 
-    held = cells.get(saver.sources[drafts.size])
-    drafts.push(saver.draft(edit cells, edit shortcuts, held))
+    held = resolver.get(saver.sources[drafts.size])
+    drafts.push(saver.draft(edit resolver, held))
   }
 
   variables = variables_in(root, drafts)
@@ -66,33 +61,25 @@ internal fn Snapshot.of(edit cells: any Reader, edit shortcuts: Shortcuts, term:
 
 // Returns a cell's value as it's kept until all the variables are known. A variable still has its
 // heap address, and a compound has its place in `sources`.
-inline fn Saver.draft(
-  edit self,
-  edit cells: any Reader,
-  edit shortcuts: Shortcuts,
-  held: Cell,
-) -> Cell {
-  spec heap = (old cells).contents()
-  spec is_usable = (old cells).is_valid()
+inline fn Saver.draft<R: Reader>(edit self, edit resolver: Resolver<R>, held: Cell) -> Cell {
+  spec heap = (old resolver).reader.contents()
+  spec is_usable = (old resolver).is_valid()
+    and (old resolver).can_follow(held)
     and (old self).can_read(heap, held)
-    and (old shortcuts).fit(heap)
-    and (old shortcuts).can_follow(held)
-  claim (old @sources).is_prefix_of(@sources) and shortcuts.cells == old shortcuts.cells
+  claim (old @sources).is_prefix_of(@sources)
   claim if is_usable {
-    cells.is_valid() and cells.contents() == heap and cells.is_at_same_state(old cells)
+    resolver.continues(old resolver)
+      and @is_valid(heap)
+      and is_draft(@sources, result, resolved(heap, held))
   }
 
-  claim if is_usable {
-    @is_valid(heap) and shortcuts.is_valid() and is_draft(@sources, result, resolved(heap, held))
-  }
-
-  value = shortcuts.resolve(edit cells, held)
+  value = resolver.resolve(held)
   if not value.is_compound() { return value }
 
   address = value.address()
   start = @starts.get_or_insert(address, @sources.size)
   if start == @sources.size {
-    arity = value.target_arity(at => cells.get(at))
+    arity = value.target_arity(at => resolver.get(at))
     for source in address..address + 1 + arity {
       invariant every at in 0..@sources.size {
         @sources[at] == if at < start { (old @sources)[at] } else { address + at - start }

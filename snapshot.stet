@@ -5,7 +5,7 @@ import ./cell { Cell }
 import ./cells { Cells }
 import ./partition
 import ./reader { Reader }
-import ./shortcuts { Shortcuts }
+import ./resolver { Resolver }
 import ./specs/appearance { look_the_same }
 import ./specs/image { has_whole_compounds, is_image, is_resolved_term, stands_for }
 import ./specs/state {

@@ -8,14 +8,14 @@ import ./choice { Choice }
 import ./forwarding { Forwarding, block_size }
 import ./marks { Marks }
 import ./reader { ChoiceReader, CurrentReader }
-import ./shortcuts { Shortcuts }
+import ./resolver { Resolver }
 import ./snapshot
 import ./specs/appearance { look_the_same }
 import ./specs/collection { Search }
 import ./specs/compaction { live_below }
 import ./specs/gathering { gathered, gathers }
 import ./specs/model { Model }
-import ./specs/state { State, adds_compound, is_term, keeps_bindings, resolved, unbound }
+import ./specs/state { State, adds_compound, is_term, resolved, unbound }
 import ./specs/tree { Probe, are_equal, is_unification }
 import ./unifier { Unifier }
 
@@ -371,9 +371,8 @@ pub fn TermHeap.save(self, term: Term) -> Snapshot {
     result.is_valid() and look_the_same(@state([term]), result.state())
   }
 
-  var current = CurrentReader { cells: @cells }
-  var shortcuts = Shortcuts.new(proof_only(@cells.contents()))
-  Snapshot.of(edit current, edit shortcuts, @cell_of(term))
+  var current = Resolver.new(CurrentReader { cells: @cells })
+  Snapshot.of(edit current, @cell_of(term))
 }
 
 // Makes the term that was saved, from any heap. Its variables are new, and in the same order of
@@ -412,9 +411,8 @@ pub fn TermHeap.look_at_choice(self, choice: Int, name: Name) -> PendingChoice? 
   claim if @is_valid() and result is some(pending) { @is_shown_by(pending.roots, choice, name) }
 
   saved = try @choices.get(choice)
-  var seen = @reader_of(choice, name, limit: saved.boundary)
-  var shortcuts = Shortcuts.new(proof_only([]))
-  @look_with(edit seen, edit shortcuts, choice, name)
+  var seen = @resolver_at(choice, name, limit: saved.boundary)
+  @look_with(edit seen, choice, proof_only(name))
 }
 
 // Returns what `look_at_choice` would for each choice, oldest first. The looks share their search
@@ -423,22 +421,17 @@ pub fn TermHeap.look_at_choices(self, name: Name) -> List<PendingChoice> {
   claim result.size == @choice_count() and @has_oldest_choices(result, name)
 
   if @choices.is_empty() { return [] }
-  var seen = @reader_of(0, name, limit: @size())
-  var shortcuts = Shortcuts.new(proof_only([])), listed = List<PendingChoice>()
+  var seen = @resolver_at(0, name, limit: @size()), listed = List<PendingChoice>()
   for choice in 0..@choices.size {
-    // The older choices are listed, and the reader and the shortcuts are as the last left them.
+    // The older choices are listed, and the resolver is at the last of them, or else at the first.
     invariant listed.size == choice and @has_oldest_choices(listed, name)
     invariant if @is_valid() {
-      seen.reads(@cells, @unifier.trail, @size())
-        and shortcuts.is_valid()
-        and shortcuts.cells == @saved(choice - 1).cells
+      seen.reader.reads(@cells, @unifier.trail, @size())
+        and @is_read_by(seen, max(choice - 1, 0), name)
     }
 
-    proof if @is_valid() {
-      model.newer_choices_keep_bindings(@model(), choice - 1, choice)
-    }
-
-    listed.push(@look_with(edit seen, edit shortcuts, choice, name))
+    @move_on(edit seen, choice, name)
+    listed.push(@look_with(edit seen, choice, proof_only(name)))
   }
 
   listed
@@ -449,53 +442,64 @@ inline fn TermHeap.roots_of(self, choice: Size) -> [Cell] {
   @saved_roots[@choices[choice].roots_start..end]
 }
 
-inline fn TermHeap.reader_of(self, choice: Size, name: Name, limit: Size) -> ChoiceReader {
-  ChoiceReader.new(@cells, @unifier.trail, @choices[choice], name, @roots_of(choice), limit)
-}
-
-// Moves a reader of this heap on to a choice, and looks at that.
-fn TermHeap.look_with(
+// Starts to read a choice. The resolver can move on to those whose boundary is within `limit`.
+inline fn TermHeap.resolver_at(
   self,
-  edit seen: ChoiceReader,
-  edit shortcuts: Shortcuts,
   choice: Size,
   name: Name,
-) -> PendingChoice {
+  limit: Size,
+) -> Resolver<ChoiceReader> {
+  claim result.reader.reads(@cells, @unifier.trail, limit)
+  claim if @is_valid() and choice < @choice_count() and @boundary(choice) <= limit {
+    @is_read_by(result, choice, name)
+  }
+
+  roots = @roots_of(choice)
+  Resolver.new(ChoiceReader.new(@cells, @unifier.trail, @choices[choice], name, roots, limit))
+}
+
+// Moves a resolver on to a choice, from the one before. For the first choice, it's there already.
+inline fn TermHeap.move_on(self, edit seen: Resolver<ChoiceReader>, choice: Size, name: Name) {
   from self
+  spec previous = max(choice - 1, 0)
   spec is_usable = @is_valid()
     and choice < @choice_count()
-    and (old seen).reads(@cells, @unifier.trail, @boundary(choice))
-    and (old shortcuts).is_valid()
-    and keeps_bindings(old shortcuts.cells, @saved(choice).cells)
+    and (old seen).reader.reads(@cells, @unifier.trail, @size())
+    and @is_read_by(old seen, previous, name)
+  claim if is_usable {
+    seen.reader.reads(@cells, @unifier.trail, @size()) and @is_read_by(seen, choice, name)
+  }
+
+  resolver.move_to(edit seen, @choices[choice], name, @roots_of(choice))
+  proof if is_usable {
+    model.newer_choices_keep_bindings(@model(), previous, choice)
+    prove seen.reader.state_cells() == @saved(choice).cells
+    prove seen.has_right_shortcuts()
+  }
+}
+
+// Looks at the choice that a resolver is at.
+fn TermHeap.look_with(
+  self,
+  edit seen: Resolver<ChoiceReader>,
+  choice: Size,
+  name: ProofOnly<Name>,
+) -> PendingChoice {
+  spec is_usable = @is_valid() and @is_read_by(old seen, choice, name)
   claim result.alternative == @alternative(choice)
   claim if is_usable {
-    @is_shown_by(result.roots, choice, name)
-      and every limit: Int {
-        if (old seen).reads(@cells, @unifier.trail, limit) {
-          seen.reads(@cells, @unifier.trail, limit)
-        }
-      }
-      and shortcuts.is_valid()
-      and shortcuts.cells == @saved(choice).cells
+    @is_shown_by(result.roots, choice, name) and seen.continues(old seen)
   }
 
-  saved = @choices[choice]
-  seen.move_to(saved, name, @roots_of(choice))
-  shortcuts.move_to(proof_only(@saved(choice).cells))
-  term = seen.term()
-  spec whole = State { cells: seen.contents(), roots: [term] }
+  spec parts = @saved(choice)
+  proof if is_usable { gathering.a_compound_gathers_its_arguments(parts, name) }
+  term = seen.reader.term()
+  copied = Snapshot.of(edit seen, term)
   proof if is_usable {
-    // The reader shows the choice's state, and one more compound.
-    prove seen.is_valid() and whole == gathered(@saved(choice), name)
-    gathering.a_compound_gathers_its_arguments(@saved(choice), name)
+    gathering.a_copy_gathers_the_same(gathered(parts, name), copied.state(), name, parts)
   }
 
-  copied = Snapshot.of(edit seen, edit shortcuts, term)
-  proof if is_usable {
-    gathering.a_copy_gathers_the_same(whole, copied.state(), name, @saved(choice))
-  }
-
-  PendingChoice { alternative: saved.alternative, roots: copied }
+  PendingChoice { alternative: @choices[choice].alternative, roots: copied }
 }
 
 inline fn TermHeap.handle(self, pointer: Cell) -> Term { Term { cell: pointer, epoch: @epoch } }
