@@ -1,6 +1,7 @@
 // What the scripts on large heaps share.
 
 import termheap { Term, TermHeap }
+import ./shapes { cycle_of }
 
 pub const n = 4_000_000
 
@@ -34,10 +35,7 @@ pub fn spine(edit heap: TermHeap, side: Int) -> Term {
   term
 }
 
+// Makes X = f(…f(X, a)…, a).
 pub fn ring(edit heap: TermHeap, length: Size) -> Term {
-  x = heap.variable()
-  var term = x
-  for _ in 0..length { term = heap.compound('f', [term, Term.atom('a')]) }
-  check(heap.unify(x, term), "the ring")
-  x
+  cycle_of(edit heap, List.filled(length, Term.atom('a')))
 }

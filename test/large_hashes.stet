@@ -3,29 +3,16 @@
 import random
 import termheap { Term, TermHeap }
 import ./helpers { check, promptly }
-
-// Binds a new variable X to f(…f(X)…).
-fn cycle(edit heap: TermHeap, length: Size) -> Term {
-  x = heap.variable()
-  var term = x
-  for _ in 0..length { term = heap.compound('f', [term]) }
-  check(heap.unify(x, term), "the cycle")
-  x
-}
-
-fn list_of(edit heap: TermHeap, size: Size, item: fn(Int) -> Int, end: Term) -> Term {
-  var list = end
-  for at in reverse 0..size { list = heap.compound('l', [Term.integer(item(at)), list]) }
-  list
-}
+import ./shapes { bare_cycle, endless_list_of, list_of }
 
 fn lists_that_end_in_a_cycle() {
   var hashes = Set<u64>()
   for one in 0..2000 {
     var heap = TermHeap.new()
-    (x, y) = (cycle(edit heap, 1), cycle(edit heap, 2))
-    to_x = list_of(edit heap, 2000, at => Int(at == one), x)
-    to_y = list_of(edit heap, 2000, at => Int(at == one), y)
+    (x, y) = (bare_cycle(edit heap, 1), bare_cycle(edit heap, 2))
+    items = List.filled_by(2000, at => Term.integer(Int(at == one)))
+    to_x = list_of(edit heap, items, x)
+    to_y = list_of(edit heap, items, y)
     hash = heap.save(to_x).hash()
     check(hashes.add(hash), "a list's own hash")
     check(heap.save(to_y).hash() == hash, "the unrolled list's hash")
@@ -35,9 +22,7 @@ fn lists_that_end_in_a_cycle() {
 // The hash of a list whose tail is itself.
 fn ring_hash(size: Size, item: fn(Int) -> Int) -> u64 {
   var heap = TermHeap.new()
-  ring = heap.variable()
-  list = list_of(edit heap, size, item, ring)
-  check(heap.unify(ring, list), "the ring")
+  ring = endless_list_of(edit heap, List.filled_by(size, at => Term.integer(item(at))))
   heap.save(ring).hash()
 }
 

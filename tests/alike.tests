@@ -1,9 +1,10 @@
 import random
 import termheap { Snapshot, Term, TermHeap }
+import ../test/shapes { bare_cycle, cycle_of, endless_list_of, list_of }
 import ./graphs {
   are_plainly_alike, random_graph, random_node, repetitive_graph, saved, tangled_graph, unrolled,
 }
-import ./helpers { atom, cycle_of, doubled, list_of }
+import ./helpers { atom, doubled }
 
 fn expect_alike(a: Snapshot, b: Snapshot) {
   expect a.is_alike(b) and b.is_alike(a) and a.hash() == b.hash()
@@ -144,11 +145,7 @@ fn ones_at(positions: [Int], size: Size) -> List<Term> {
 
 test "lists that end in a cycle have their own hashes, however it's unrolled" {
   var heap = TermHeap.new(), hashes = Set<u64>()
-  (x, y) = (heap.variable(), heap.variable())
-  once = heap.compound('f', [x])
-  inner = heap.compound('f', [y])
-  twice = heap.compound('f', [inner])
-  expect heap.unify(x, once) and heap.unify(y, twice)
+  (x, y) = (bare_cycle(edit heap, 1), bare_cycle(edit heap, 2))
   for second in 0..40 {
     for first in 0..second {
       to_x = list_of(edit heap, ones_at([first, second], 40), x)
@@ -164,9 +161,7 @@ test "lists that end in a cycle have their own hashes, however it's unrolled" {
 test "rings that differ only in length have their own hashes" {
   var heap = TermHeap.new(), hashes = Set<u64>()
   for length in 1..=100 {
-    ring = heap.variable()
-    list = list_of(edit heap, ones_at([0], length), ring)
-    expect heap.unify(ring, list)
+    ring = endless_list_of(edit heap, ones_at([0], length))
     hashes.add(heap.save(ring).hash())
   }
 

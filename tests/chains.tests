@@ -3,7 +3,8 @@
 
 import random
 import termheap { Term, TermHeap }
-import ./helpers { atom, list_of }
+import ../test/shapes { list_of }
+import ./helpers { atom }
 
 // The order of the variables' ages. A zigzag takes the oldest and the newest by turns.
 pub type Order = oldest_first | newest_first | zigzag | shuffled

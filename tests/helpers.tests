@@ -31,27 +31,11 @@ fn show_term(heap: TermHeap, term: Term, depth: Int, edit variables: List<Int>) 
   }
 }
 
-// Makes a list of the items, as l(first, l(second, … end)).
-pub fn list_of(edit heap: TermHeap, items: [Term], end: Term) -> Term {
-  var list = end
-  for item in reverse items { list = heap.compound('l', [item, list]) }
-  list
-}
-
 // Makes f(t, t), where t is the same one level lower, and the lowest level is `leaf`.
 pub fn doubled(edit heap: TermHeap, leaf: Term, levels: Size) -> Term {
   var term = leaf
   for _ in 0..levels { term = heap.compound('f', [term, term]) }
   term
-}
-
-// Makes X = f(…f(f(X, first), second)…, last).
-pub fn cycle_of(edit heap: TermHeap, items: [Term]) -> Term {
-  x = heap.variable()
-  var term = x
-  for item in items { term = heap.compound('f', [term, item]) }
-  if not heap.unify(x, term) { panic("it's unbound") }
-  x
 }
 
 // An unbound variable's address, which is lower if it's older.

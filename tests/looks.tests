@@ -1,6 +1,7 @@
 import random
 import termheap { PendingChoice, Term, TermHeap }
-import ./helpers { address_of, atom, cycle_of, doubled, show }
+import ../test/shapes { cycle_of }
+import ./helpers { address_of, atom, doubled, show }
 import ./steps { Machine, random_steps }
 
 fn look(heap: TermHeap, choice: Int) -> PendingChoice {

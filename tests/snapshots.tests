@@ -2,8 +2,9 @@ import random
 import sim
 import tasks
 import termheap { Term, TermHeap }
+import ../test/shapes { cycle_of }
 import ./graphs { is_plainly_cyclic, random_graph }
-import ./helpers { address_of, atom, cycle_of, doubled, show }
+import ./helpers { address_of, atom, doubled, show }
 
 test "a saved term outlasts a backtrack, whenever collections happen" {
   var heap = TermHeap.new()

@@ -1,5 +1,6 @@
 import termheap { Term, TermHeap }
-import ./helpers { atom, list_of, show }
+import ../test/shapes { endless_list_of, list_of }
+import ./helpers { atom, show }
 
 test "variables on both sides are bound" {
   var heap = TermHeap.new()
@@ -49,20 +50,12 @@ test "a unification that fails halfway changes nothing" {
   expect show(heap, [left, right]) == "l(_0,l(_1,l(c,n))) l(a,l(b,l(_0,n)))"
 }
 
-// Makes a list that repeats the items forever.
-fn cycle_of(edit heap: TermHeap, items: [Term]) -> Term {
-  end = heap.variable()
-  list = list_of(edit heap, items, end)
-  expect heap.unify(end, list)
-  list
-}
-
 test "cyclic terms unify if they unfold to the same tree" {
   var heap = TermHeap.new()
   x = heap.variable()
-  two = cycle_of(edit heap, [atom('a'), x])
-  three = cycle_of(edit heap, [atom('a'), atom('a'), atom('a')])
-  other = cycle_of(edit heap, [atom('a'), atom('a'), atom('b')])
+  two = endless_list_of(edit heap, [atom('a'), x])
+  three = endless_list_of(edit heap, [atom('a'), atom('a'), atom('a')])
+  other = endless_list_of(edit heap, [atom('a'), atom('a'), atom('b')])
   expect not heap.unify(two, other)
   expect heap.unify(two, three)
   expect show(heap, [x]) == "a"
