@@ -3,13 +3,13 @@
 
 import random
 import termheap { Snapshot, Term, TermHeap }
-import ./helpers { check, n, ring, spine, timed }
+import ./helpers { check, large_count, promptly, ring, spine, timed }
 
 fn deep_terms(side: Int, title: Str) {
   var heap = TermHeap.new()
   var roots = [spine(edit heap, side)]
   timed("collect a {title}, 20M of 40M cells live", () => { heap.collect(edit roots) })
-  check(heap.size() == 5 * n, "live cells")
+  check(heap.size() == 5 * large_count, "live cells")
   twin = spine(edit heap, side)
   timed("unify it with a copy", () => check(heap.unify(roots[0], twin), "the copy"))
 }
@@ -17,19 +17,19 @@ fn deep_terms(side: Int, title: Str) {
 // A ring whose links also point at random places, so that marking and forwarding miss the cache.
 fn tangle() {
   var heap = TermHeap.new(), rng = random.new(1)
-  nodes = List.filled_by(n, _ => {
+  nodes = List.filled_by(large_count, _ => {
     _ = heap.variable()
     heap.fresh_compound('f', 2)
   })
 
   for at, node in nodes {
-    check(heap.unify(heap.argument(node, 0), nodes[rng.below(n)]), "a random link")
-    check(heap.unify(heap.argument(node, 1), nodes[(at + 1) % n]), "the next link")
+    check(heap.unify(heap.argument(node, 0), nodes[rng.below(large_count)]), "a random link")
+    check(heap.unify(heap.argument(node, 1), nodes[(at + 1) % large_count]), "the next link")
   }
 
   var roots = [nodes[0]]
   timed("collect a random graph, 12M of 16M cells live", () => { heap.collect(edit roots) })
-  check(heap.size() == 3 * n, "live cells")
+  check(heap.size() == 3 * large_count, "live cells")
 }
 
 // A list that's linked after its cells are made: from the oldest to the newest, as one that grows
@@ -37,7 +37,7 @@ fn tangle() {
 fn linked_later(is_shuffled: Bool, title: Str) {
   var heap = TermHeap.new(), rng = random.new(1)
   _ = heap.variable()
-  var links = List.filled_by(n, _ => heap.fresh_compound('l', 2))
+  var links = List.filled_by(large_count, _ => heap.fresh_compound('l', 2))
   if is_shuffled { rng.shuffle(edit links) }
   for at, link in links {
     check(heap.unify(heap.argument(link, 0), Term.integer(at)), "an item")
@@ -46,8 +46,8 @@ fn linked_later(is_shuffled: Bool, title: Str) {
 
   var roots = [links[0]]
   timed("collect a {title} list of 12M cells", () => { heap.collect(edit roots) })
-  check(heap.size() == 3 * n, "live cells")
-  for at in 0..n {
+  check(heap.size() == 3 * large_count, "live cells")
+  for at in 0..large_count {
     check(heap.view(heap.argument(roots[0], 0)) == :integer(at), "the order")
     roots[0] = heap.argument(roots[0], 1)
   }
@@ -56,9 +56,9 @@ fn linked_later(is_shuffled: Bool, title: Str) {
 // Each variable is bound to the one before it, which would make one chain of them all.
 fn joined_variables() {
   var heap = TermHeap.new()
-  variables = List.filled_by(n, _ => heap.variable())
+  variables = List.filled_by(large_count, _ => heap.variable())
   later = heap.compound('f', variables[1..])
-  earlier = heap.compound('f', variables[..n - 1])
+  earlier = heap.compound('f', variables[..large_count - 1])
   timed("join 4M variables in one call", () => check(heap.unify(later, earlier), "the join"))
   timed("read them all", () => {
     check(variables.all(variable => heap.view(variable) == :variable(0)), "the oldest variable")
@@ -68,7 +68,7 @@ fn joined_variables() {
 // Each choice holds a variable that's bound after it. The next choice holds every second one too.
 fn many_choices() {
   var heap = TermHeap.new(), roots = List<Term>(), seen = Term.atom('n')
-  for level in 0..n {
+  for level in 0..large_count {
     x = heap.variable()
     heap.push_choice(level, [x, seen])
     value = heap.compound('g', [Term.integer(level)])
@@ -77,11 +77,11 @@ fn many_choices() {
   }
 
   timed("collect under 4M choices, with 2M early resets", () => {
-    check(heap.collect(edit roots).bindings_reset == n / 2, "early resets")
+    check(heap.collect(edit roots).bindings_reset == large_count / 2, "early resets")
   })
 
   timed("backtrack through them all", () => {
-    for level in reverse 0..n {
+    for level in reverse 0..large_count {
       check(heap.backtrack(edit roots) == level, "the alternative")
       check(heap.size() == level + 1 + 2 * ((level + 1) / 2), "the boundary")
       check(heap.view(roots[0]) is :variable(_), "the binding is undone")
@@ -96,9 +96,12 @@ fn wide_compound() {
   var heap = TermHeap.new(), roots = List<Term>()
   heap.push_choice(0, [])
   _ = heap.variable()
-  roots.push(heap.fresh_compound('f', 5 * n))
+  roots.push(heap.fresh_compound('f', 5 * large_count))
   timed("collect one compound of 20M variables", () => { heap.collect(edit roots) })
-  check(heap.view(heap.argument(roots[0], 5 * n - 1)) == :variable(5 * n), "the last variable")
+  check(
+    heap.view(heap.argument(roots[0], 5 * large_count - 1)) == :variable(5 * large_count),
+    "the last variable",
+  )
   timed("backtrack over it", () => check(heap.backtrack(edit roots) == 0, "the alternative"))
   check(heap.size() == 0, "the boundary")
 }
@@ -130,7 +133,7 @@ fn stream() {
   var roots = [heap.variable()]
   heap.push_choice(0, roots)
   timed("stream 160M cells past an old choice", () => {
-    for item in 0..10 * n {
+    for item in 0..10 * large_count {
       rest = heap.variable()
       link = heap.compound('l', [Term.integer(item), rest])
       check(heap.unify(roots[0], link), "a link")
@@ -149,7 +152,7 @@ fn shallow_search() {
   var heap = TermHeap.new()
   var roots: List<Term> = [heap.fresh_compound('f', 2)]
   timed("save, build, unify and backtrack 20M times", () => {
-    for attempt in 0..5 * n {
+    for attempt in 0..5 * large_count {
       heap.push_choice(attempt, roots)
       guess = heap.compound('f', [Term.integer(attempt), Term.atom('a')])
       check(heap.unify(roots[0], guess), "a guess")
@@ -184,8 +187,7 @@ fn small_terms_of_a_large_heap() {
   var list = large
   for item in 0..10_000_000 { list = heap.compound('l', [Term.integer(item), list]) }
   y = heap.variable()
-  start = Clock.monotonic()
-  timed("save and load 1M small terms of a heap of 30M cells", () => {
+  promptly("save and load 1M small terms of a heap of 30M cells", () => {
     for item in 0..1_000_000 {
       term = heap.compound('f', [x, y, Term.integer(item)])
       loaded = other.load(heap.save(term))
@@ -194,7 +196,6 @@ fn small_terms_of_a_large_heap() {
     }
   })
 
-  check(Clock.monotonic() - start < 10s, "the time")
   timed("copy as many within it", () => {
     for item in 0..1_000_000 {
       term = heap.compound('f', [x, y, Term.integer(item)])
@@ -224,33 +225,36 @@ fn round_trip(heap: TermHeap, term: Term, title: Str) -> Snapshot {
 fn deep_snapshot(side: Int, title: Str) {
   var heap = TermHeap.new()
   term = spine(edit heap, side)
-  check(round_trip(heap, term, "a {title} of 20M cells").size() == 5 * n, "saved cells")
+  check(round_trip(heap, term, "a {title} of 20M cells").size() == 5 * large_count, "saved cells")
 }
 
 fn many_variables() {
   var heap = TermHeap.new(), rng = random.new(1)
-  var variables = List.filled_by(n, _ => heap.variable())
+  var variables = List.filled_by(large_count, _ => heap.variable())
   rng.shuffle(edit variables)
   term = heap.compound('f', variables)
-  check(round_trip(heap, term, "4M shuffled variables").size() == 2 * n + 1, "saved cells")
+  check(
+    round_trip(heap, term, "4M shuffled variables").size() == 2 * large_count + 1,
+    "saved cells",
+  )
 }
 
 // Each argument starts at another link of one chain, which separate calls have made.
 fn long_chain() {
-  var heap = TermHeap.new(), variables = List.filled_by(n, _ => heap.variable())
+  var heap = TermHeap.new(), variables = List.filled_by(large_count, _ => heap.variable())
   variables.reverse()
   term = heap.compound('f', variables)
-  for at in 1..n {
+  for at in 1..large_count {
     check(heap.unify(variables[at - 1], variables[at]), "a link")
   }
 
-  check(round_trip(heap, term, "4M links of one chain").size() == n + 2, "saved cells")
+  check(round_trip(heap, term, "4M links of one chain").size() == large_count + 2, "saved cells")
 }
 
 // Walking these in step meets every pair of their compounds before it repeats one.
 fn coprime_rings() {
   var heap = TermHeap.new()
-  (longer, shorter) = (ring(edit heap, n), ring(edit heap, n - 1))
+  (longer, shorter) = (ring(edit heap, large_count), ring(edit heap, large_count - 1))
   saved = round_trip(heap, longer, "a ring of 12M cells")
   for other in [heap.save(shorter), heap.save(ring(edit heap, 1))] {
     timed("  compare it both ways with one of {other.size()}", () => {

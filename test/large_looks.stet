@@ -2,13 +2,12 @@
 
 import random
 import termheap { Term, TermHeap }
-import ./helpers { check, n, ring, spine, timed }
+import ./helpers { check, large_count, promptly, ring, spine, timed }
 
-// Looks at each choice, which should hold its own position and g(position, _).
-fn list_choices(heap: TermHeap, limit: Duration, title: Str) {
+// Makes a single look at each choice, which should hold its own position and g(position, _).
+fn look_at_each(heap: TermHeap, limit: Duration, title: Str) {
   var scratch = TermHeap.new()
-  start = Clock.monotonic()
-  timed(title, () => {
+  promptly(title, () => {
     for choice in 0..heap.choice_count() {
       pending = heap.look_at_choice(choice, 'r') else panic("the choice is missing")
       loaded = scratch.load(pending.roots)
@@ -19,9 +18,7 @@ fn list_choices(heap: TermHeap, limit: Duration, title: Str) {
       check(scratch.view(scratch.argument(goal, 0)) == :integer(choice), "the position")
       check(scratch.view(scratch.argument(goal, 1)) is :variable(_), "the variable")
     }
-  })
-
-  check(Clock.monotonic() - start < limit, "the time")
+  }, limit)
 }
 
 fn choices_of_a_large_heap() {
@@ -33,7 +30,7 @@ fn choices_of_a_large_heap() {
     heap.push_choice(choice, [goal])
   }
 
-  list_choices(heap, 10s, "look at 100K choices of a heap of 30M cells")
+  look_at_each(heap, 10s, "look at 100K choices of a heap of 30M cells")
 }
 
 // The variables are all made first, so every later binding is of a cell that the choice could hold.
@@ -47,7 +44,7 @@ fn choices_under_a_long_trail() {
     check(heap.unify(variable, Term.atom('a')), "a binding")
   }
 
-  list_choices(heap, 30s, "look at 100K choices, with a binding after each")
+  look_at_each(heap, 30s, "look at 100K choices, with a binding after each")
 }
 
 fn look_at_one(heap: TermHeap, size: Size, title: Str) {
@@ -58,18 +55,18 @@ fn look_at_one(heap: TermHeap, size: Size, title: Str) {
 
 fn deep_choice() {
   var heap = TermHeap.new()
-  roots = [spine(edit heap, 0), ring(edit heap, n)]
+  roots = [spine(edit heap, 0), ring(edit heap, large_count)]
   heap.push_choice(0, roots)
-  look_at_one(heap, 8 * n + 3, "a tree and a ring of 32M cells")
+  look_at_one(heap, 8 * large_count + 3, "a tree and a ring of 32M cells")
 }
 
 fn wide_choice() {
   var heap = TermHeap.new(), rng = random.new(1)
-  var variables = List.filled_by(n, _ => heap.variable())
+  var variables = List.filled_by(large_count, _ => heap.variable())
   heap.push_choice(0, variables)
   rng.shuffle(edit variables)
   for variable in variables { check(heap.unify(variable, Term.atom('a')), "a binding") }
-  look_at_one(heap, 2 * n + 1, "4M roots that were all bound later")
+  look_at_one(heap, 2 * large_count + 1, "4M roots that were all bound later")
 }
 
 fn main() {
