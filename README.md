@@ -256,7 +256,8 @@ are steps.
   give (tests/looks.tests).
 - **The demo** (demo/engine.tests and test/large_answers.stet), and the examples above (test/readme.sh).
 - **When a collection is due** (tests/pacing.tests), and that cells stay narrow while they fit.
-- **Size and speed.** test/large.stet checks and times heaps of up to 134 million cells, and snapshots of
+- **Size and speed.** test/large_searches.stet checks and times heaps of up to 134 million cells, and
+  test/large_snapshots.stet snapshots of
   up to 20 million. test/large_looks.stet does the same for looks of up to 32 million.
   test/large_listings.stet times listings, and test/look_memory.stet measures a look's memory. One
   unification makes no long chain, whatever the order of its variables (tests/chains.tests and termheap.tests).
