@@ -1,25 +1,12 @@
 // The addresses that the marked cells slide down to, and the slide itself.
 
-import masks { Lane64, bitmask_x16 }
+import ./blocks { block_mask, block_of, block_size, lowest_place, place_of }
 import ./cell { Cell }
 import ./cells { Cells }
 import ./specs/compaction { has, is_compacted, is_marked, live_below, relocated }
 import ./word { Word, can_address, cells_in, is_offset, lowering_is_exact, offsets_are_exact }
 
 part proofs/forwarding
-
-// The number of cells whose marks make one word.
-pub const block_size = 64
-
-// A bit for each cell of a block. Four masks of 16 compile to less than one of 64 does.
-pub inline fn block_mask(is_set: fn(Lane64) -> Bool) -> u64 {
-  claim every k in 0..block_size { has_bit(result, k) == is_set(k) }
-
-  u64(bitmask_x16(k => is_set(k)))
-    | (u64(bitmask_x16(k => is_set(k + 16))) << 16)
-    | (u64(bitmask_x16(k => is_set(k + 32))) << 32)
-    | (u64(bitmask_x16(k => is_set(k + 48))) << 48)
-}
 
 // How far ahead, in blocks, scattered live cells are fetched into the cache.
 const prefetch_distance = 32
@@ -61,7 +48,8 @@ pub spec fn notes_pointers(points_up: [Bool], cells: [Cell], live: [Bool]) -> Bo
   live.size <= cells.size and every address in 0..live.size {
     if live[address] and cells[address].is_pointer() {
       0 <= cells[address].address() < live.size
-        and (cells[address].address() >> 6 <= address >> 6 or has(points_up, address >> 6))
+        and (block_of(cells[address].address()) <= block_of(address)
+          or has(points_up, block_of(address)))
     }
   }
 }
@@ -110,12 +98,12 @@ inline fn end_of_run(bits: [u64], start: Size) -> Size {
 pub inline fn Forwarding.new_address(self, address: Int) -> Int {
   claim if @is_valid() { result == live_below(@live, address) }
 
-  proof if @is_valid() and 0 <= address >> 6 < @bits.size {
-    marks_add_up(@bits, @live, address >> 6, address & 63)
+  proof if @is_valid() and 0 <= block_of(address) < @bits.size {
+    marks_add_up(@bits, @live, block_of(address), place_of(address))
   }
 
-  below = @bits[address >> 6] & ((u64(1) << (address & 63)) - 1)
-  @counts[address >> 6] + below.count_ones()
+  below = @bits[block_of(address)] & ((u64(1) << place_of(address)) - 1)
+  @counts[block_of(address)] + below.count_ones()
 }
 
 // Updates a pointer, and leaves any other cell as it is, without a branch on which it is.
@@ -179,7 +167,7 @@ simd fn Forwarding.slide_words<W: Word>(self, edit words: [W]) -> Size {
     while left != 0 {
       invariant block * block_size <= next <= (block + 1) * block_size
       invariant every address in block * block_size..(block + 1) * block_size {
-        has_bit(left, address & 63) == (address >= next and is_marked(@bits, address))
+        has_bit(left, place_of(address)) == (address >= next and is_marked(@bits, address))
       }
 
       invariant if is_usable {
@@ -188,8 +176,8 @@ simd fn Forwarding.slide_words<W: Word>(self, edit words: [W]) -> Size {
 
       address = block * block_size + left.trailing_zeros()
       spec cells = cells_in(words)
-      prove has_bit(left, address & 63)
-        and every gap in next..address { not has_bit(left, gap & 63) }
+      prove has_bit(left, place_of(address))
+        and every gap in next..address { not has_bit(left, place_of(gap)) }
       words[size] = @moved(words[address])
       proof if is_usable {
         sliding_skips_a_gap(before, cells, @live, next, address)
@@ -291,7 +279,7 @@ inline fn Forwarding.slide_run<W: Word>(
         }
       }
 
-      at = leaving.trailing_zeros() & 63
+      at = lowest_place(leaving)
       row[at] = @moved(own[at])
       leaving &= leaving - 1
     }

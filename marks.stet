@@ -5,9 +5,12 @@
 // does that for most of the heap, and a plain search deals with the odd few cells.
 
 import ./block_set { BlockSet }
+import ./blocks {
+  block_mask, block_of, block_size, highest_place, last_place, lowest_place, place_of,
+}
 import ./cell { Cell, max_count }
 import ./cells { Cells }
-import ./forwarding { Forwarding, block_mask, block_size, has_same_marks, notes_pointers }
+import ./forwarding { Forwarding, has_same_marks, notes_pointers }
 import ./specs/compaction { has, is_marked }
 import ./specs/reach { has_targets, is_closed, reached, reaches }
 import ./specs/state { State, argument_count, is_term, is_well_formed, unbound }
@@ -19,6 +22,9 @@ part proofs/marks
 // while the sweep's steps are short, or most of what's fetched would be garbage.
 const prefetch_distance = 24
 const max_short_step = 16
+
+// A cache line has 64 bytes.
+const narrow_words_per_line = 16
 
 // Up to about this many are quicker to follow one at a time than by a sweep.
 const few_pointers = 24
@@ -73,12 +79,12 @@ pub fn Marks.new(cell_count: Size) -> Marks {
     if cells.size == cell_count { result.is_finished(cells) }
   }
 
-  blocks = cell_count / block_size + 1
+  block_count = cell_count / block_size + 1
   Marks {
-    bits: List.filled(blocks, 0),
-    scanned: List.filled(blocks, 0),
-    waiting: BlockSet.new(blocks),
-    points_up: List.filled(blocks, false),
+    bits: List.filled(block_count, 0),
+    scanned: List.filled(block_count, 0),
+    waiting: BlockSet.new(block_count),
+    points_up: List.filled(block_count, false),
     cell_count: proof_only(cell_count),
   }
 }
@@ -86,12 +92,12 @@ pub fn Marks.new(cell_count: Size) -> Marks {
 pub inline fn Marks.has(self, address: Int) -> Bool {
   claim result == is_marked(@bits, address)
 
-  (@bits[address >> 6] >> (address & 63)) & 1 != 0
+  (@bits[block_of(address)] >> place_of(address)) & 1 != 0
 }
 
 // Whether there are marks at or after an address, in that address's block.
 pub inline fn Marks.has_any_from(self, address: Size) -> Bool {
-  @bits[address >> 6] >> (address & 63) != 0
+  @bits[block_of(address)] >> place_of(address) != 0
 }
 
 // Marks all that the roots lead to. The cells' buffer has to have a block's worth of free words.
@@ -166,7 +172,9 @@ simd fn Marks.sweep<W: Word>(edit self, words: [W]) {
     if (next - block).abs() <= max_short_step {
       lead = if next < block { -prefetch_distance } else { prefetch_distance }
       for ahead in min(block, next) + lead..max(block, next) + lead {
-        for offset in 0..block_size by 16 { words.prefetch(ahead * block_size + offset) }
+        for offset in 0..block_size by narrow_words_per_line {
+          words.prefetch(ahead * block_size + offset)
+        }
       }
     }
 
@@ -215,10 +223,10 @@ inline fn Marks.search<W: Word>(edit self, words: [W], start_block: Int, steps: 
       continue
     }
 
-    block = first >> 6
+    block = block_of(first)
     is_wanted =
       steps_left > 0 or (@stack.is_empty() and (block - last_block).abs() > max_short_step)
-    if not is_wanted or count == max_count or (first & 63) + count >= block_size {
+    if not is_wanted or count == max_count or place_of(first) + count >= block_size {
       @add_target(words, pointer)
       proof if is_usable { popping_a_pointer(before, self, pointer) }
       continue
@@ -226,7 +234,7 @@ inline fn Marks.search<W: Word>(edit self, words: [W], start_block: Int, steps: 
 
     steps_left -= 1
     last_block = block
-    fresh = span_of(first & 63, count) & ~@bits[block]
+    fresh = span_of(place_of(first), count) & ~@bits[block]
     @bits[block] |= fresh
     proof if is_usable {
       marking_a_target(@scope, before.bits, @bits, pointer)
@@ -262,7 +270,8 @@ inline fn Marks.push_pointers<W: Word>(edit self, words: [W], block: Size, cells
     invariant if is_usable {
       (every pointer in @stack { @scope.wants(pointer) })
         and every at in 0..@bits.size * block_size {
-          if is_marked(@scanned, at) and not (at >> 6 == block and has_bit(left, at & 63)) {
+          if is_marked(@scanned, at)
+              and not (block_of(at) == block and has_bit(left, place_of(at))) {
             @has_followed(at)
           }
         }
@@ -278,7 +287,7 @@ inline fn Marks.push_pointers<W: Word>(edit self, words: [W], block: Size, cells
     held = words[address].cell()
     if held.is_pointer() and held != Cell.reference(address) {
       @stack.push(held)
-      if held.address() >> 6 > block { @points_up[block] = true }
+      if block_of(held.address()) > block { @points_up[block] = true }
     }
   }
 }
@@ -394,7 +403,7 @@ inline fn Marks.spread(edit self, block: Size, inner: u64, sketch: ProofOnly<Blo
     invariant if is_usable { @scope.allows(@bits.with_item_at(block, marked)) }
 
     // Each step waits for the last one's marks, so it follows two pointers, one from each end.
-    (first, last) = (left.trailing_zeros() & 63, (63 - left.leading_zeros()) & 63)
+    (first, last) = (lowest_place(left), highest_place(left))
     prove has_bit(left, first) and has_bit(left, last)
     proof if is_usable {
       following_an_inner_pointer(@scope, sketch, @bits, marked, first)
@@ -437,7 +446,7 @@ inline fn Marks.follow_out<W: Word>(
       @scope.allows(@bits) and @has_followed_in(block, pointers & ~left, highest)
     }
 
-    k = left.trailing_zeros() & 63
+    k = lowest_place(left)
     proof if is_usable {
       prove has_bit(left, k) and is_marked(old @bits, block * block_size + k)
       a_wanted_cell_is_followed(@scope, block * block_size + k)
@@ -494,9 +503,9 @@ inline fn Marks.add_target<W: Word>(edit self, words: [W], pointer: Cell) {
     return
   }
 
-  @add_span(first >> 6, span_of(first & 63, count))
-  if (first & 63) + count >= block_size {
-    @add_span((first >> 6) + 1, span_of(0, (first + count) & 7))
+  @add_span(block_of(first), span_of(place_of(first), count))
+  if place_of(first) + count >= block_size {
+    @add_span(block_of(first) + 1, span_of(0, (first + count) & 7))
   }
 
   proof if is_usable { marking_a_target(@scope, old @bits, @bits, pointer) }
@@ -510,8 +519,8 @@ fn Marks.add_range(edit self, first: Size, last: Size) {
     is_marked(@bits, address) == (is_marked(old @bits, address) or first <= address <= last)
   }
 
-  var span = u64.max_value() <<% (first & 63)
-  for block in (first >> 6)..(last >> 6) {
+  var span = u64.max_value() <<% place_of(first)
+  for block in block_of(first)..block_of(last) {
     invariant every k in 0..block_size { has_bit(span, k) == (block * block_size + k >= first) }
     invariant every address in 0..@bits.size * block_size {
       is_marked(@bits, address)
@@ -522,14 +531,15 @@ fn Marks.add_range(edit self, first: Size, last: Size) {
     span = u64.max_value()
   }
 
-  @add_span(last >> 6, span & (u64.max_value() >> (63 - (last & 63))))
+  @add_span(block_of(last), span & (u64.max_value() >> (last_place - place_of(last))))
 }
 
 inline fn Marks.add_span(edit self, block: Size, span: u64) {
   claim @adds_to(old self, -1) and @spans == old @spans
   claim every address in 0..@bits.size * block_size {
     is_marked(@bits, address)
-      == (is_marked(old @bits, address) or (address >> 6 == block and has_bit(span, address & 63)))
+      == (is_marked(old @bits, address)
+        or (block_of(address) == block and has_bit(span, place_of(address))))
   }
 
   before = @bits[block]

@@ -2,10 +2,11 @@
 
 pub module
 
+import ./blocks { block_size }
 import ./cell { Cell }
 import ./cells { Cells }
 import ./choice { Choice }
-import ./forwarding { Forwarding, block_size }
+import ./forwarding { Forwarding }
 import ./marks { Marks }
 import ./reader { ChoiceReader, CurrentReader }
 import ./resolver { Resolver }

@@ -60,7 +60,8 @@ spec fn Marks.has_followed(self, address: Int) -> Bool {
   is_marked(@bits, address) and 0 <= address < @scope.cells.size and {
     held = @scope.cells[address]
     not held.is_pointer()
-      or @will_mark(held) and (held.address() >> 6 <= address >> 6 or has(@points_up, address >> 6))
+      or @will_mark(held)
+        and (block_of(held.address()) <= block_of(address) or has(@points_up, block_of(address)))
   }
 }
 
@@ -76,7 +77,9 @@ spec fn Marks.is_consistent(self) -> Bool {
 
 spec fn Marks.awaits_the_rest(self) -> Bool {
   every address in 0..@bits.size * block_size {
-    if is_marked(@bits, address) { is_marked(@scanned, address) or @waiting.has(address >> 6) }
+    if is_marked(@bits, address) {
+      is_marked(@scanned, address) or @waiting.has(block_of(address))
+    }
   }
 }
 
@@ -99,7 +102,7 @@ spec fn Marks.adds_to(self, before: Marks, scanning: Int) -> Bool {
     })
     and every address in 0..@bits.size * block_size {
       if is_marked(@bits, address) and not is_marked(before.bits, address) {
-        address >> 6 == scanning or @waiting.has(address >> 6)
+        block_of(address) == scanning or @waiting.has(block_of(address))
       }
     }
 }
@@ -203,7 +206,7 @@ spec fn Scope.fits(self, block: Block, k: Int) -> Bool {
   has_bit(block.pointers, k) == (held.is_pointer() and held != unbound(base + k))
     and if has_bit(block.inner, k) {
       @wants(held)
-        and held.address() >> 6 == block.number
+        and block_of(held.address()) == block.number
         and held.address() + argument_count(@cells[held.address()]) < base + block_size
         and every at in 0..block_size { has_bit(block.spans[k], at) == @keeps(held, base + at) }
     } else {
@@ -340,9 +343,9 @@ spec fn Marks.has_followed_up_to(self, address: Int, highest: Int) -> Bool {
     held = @scope.cells[address]
     not held.is_pointer()
       or is_marked(@bits, held.address())
-        and (held.address() >> 6 <= address >> 6
+        and (block_of(held.address()) <= block_of(address)
           or held.address() <= highest
-          or has(@points_up, address >> 6))
+          or has(@points_up, block_of(address)))
   }
 }
 
