@@ -15,28 +15,37 @@ pub type Name = u32
 pub type Arity = Int where 0 <= it < 1 << 29
 pub type Integer = Int where -(1 << 61) <= it < 1 << 61
 
+// Where a pointer's fields start, and what one more address adds to its number.
+pub const count_shift = 1
+pub const address_shift = 4
+pub const address_step = 1 << address_shift
+
+// It's all ones, so it's also the count's mask.
 pub const max_count = 7
 
-pub inline fn Cell.reference(address: Size) -> Cell { Cell(address * 16) }
+// The bits below a pointer's address, which are all 0 only in a reference.
+const tag_mask = address_step - 1
+
+pub inline fn Cell.reference(address: Size) -> Cell { Cell(address * address_step) }
 pub inline fn Cell.integer(value: Integer) -> Cell { Cell(value * 4 + 1) }
 
 pub inline fn Cell.compound(address: Size, arity: Arity) -> Cell {
-  Cell(address * 16 + min(arity, max_count) * 2)
+  Cell(address * address_step + (min(arity, max_count) << count_shift))
 }
 
 pub inline fn Cell.functor(name: Name, arity: Arity) -> Cell {
   Cell(((arity >> 8) << 42) + (Int(name) << 10) + (arity & 255) * 4 + 3)
 }
 
-pub inline fn Cell.is_reference(self) -> Bool { Int(self) & 15 == 0 }
+pub inline fn Cell.is_reference(self) -> Bool { Int(self) & tag_mask == 0 }
 pub inline fn Cell.is_compound(self) -> Bool { @is_pointer() and not @is_reference() }
 pub inline fn Cell.is_integer(self) -> Bool { Int(self) & 3 == 1 }
 
 // Whether this is a reference or a compound, which are the cells that have an address.
 pub inline fn Cell.is_pointer(self) -> Bool { Int(self) & 1 == 0 }
 
-pub inline fn Cell.address(self) -> Int { Int(self) >> 4 }
-pub inline fn Cell.count(self) -> Size { (Int(self) >> 1) & 7 }
+pub inline fn Cell.address(self) -> Int { Int(self) >> address_shift }
+pub inline fn Cell.count(self) -> Size { (Int(self) >> count_shift) & max_count }
 pub inline fn Cell.value(self) -> Integer { Int(self) >> 2 }
 pub inline fn Cell.name(self) -> Name { u32.wrap(Int(self) >> 10) }
 pub inline fn Cell.arity(self) -> Arity { ((Int(self) >> 42) << 8) + ((Int(self) >> 2) & 255) }
@@ -52,7 +61,7 @@ pub inline fn Cell.with_address(self, address: Size) -> Cell {
   claim result.address() == address
   claim result.count() == @count() and result.is_pointer() == @is_pointer()
 
-  Cell(address * 16 + (Int(self) & 15))
+  Cell(address * address_step + (Int(self) & tag_mask))
 }
 
 // All ones for a pointer, and 0 for any other cell.
@@ -62,7 +71,7 @@ pub inline fn Cell.pointer_mask(self) -> Int { (Int(self) & 1) - 1 }
 pub inline fn Cell.referent(self) -> u64 { u64.wrap(Int(self)).rotate_right(4) }
 
 // A reference as a number, which is larger if its variable is newer. Any other cell's is negative.
-pub inline fn Cell.youth(self) -> Int { Int(self) | -(Int(self) & 15) }
+pub inline fn Cell.youth(self) -> Int { Int(self) | -(Int(self) & tag_mask) }
 
 pub proof fn integers_read_back(value: Integer) {
   claim Cell.integer(value).is_integer() and not Cell.integer(value).is_pointer()

@@ -1,10 +1,12 @@
 // The addresses that the marked cells slide down to, and the slide itself.
 
 import ./blocks { block_mask, block_of, block_size, lowest_place, place_of }
-import ./cell { Cell }
+import ./cell { Cell, address_step }
 import ./cells { Cells }
 import ./specs/compaction { has, is_compacted, is_marked, live_below, relocated }
-import ./word { Word, can_address, cells_in, is_offset, lowering_is_exact, offsets_are_exact }
+import ./word {
+  Word, can_address, cells_in, is_offset, lowering_is_exact, offset_is_pointer, offsets_are_exact,
+}
 
 part proofs/forwarding
 
@@ -230,7 +232,7 @@ inline fn Forwarding.slide_run<W: Word>(
   }
 
   // An offset stops being exact at 2^31, so a pointer that's further along is looked up too.
-  end_offset = u32(min((end - first) * block_size * 16, 1 << 31))
+  end_offset = u32(min((end - first) * block_size * address_step, 1 << 31))
   for block in first..end {
     invariant if is_usable { has_slid(before, cells_in(words), @live, block * block_size) }
 
@@ -261,7 +263,7 @@ inline fn Forwarding.slide_run<W: Word>(
 
     var leaving = block_mask(k => {
       offset = own[k].offset_from(start)
-      (offset & 1 == 0) & (offset >= end_offset)
+      offset_is_pointer(offset) & (offset >= end_offset)
     })
 
     prove every k in 0..block_size {

@@ -8,13 +8,16 @@ import ./block_set { BlockSet }
 import ./blocks {
   block_mask, block_of, block_size, highest_place, last_place, lowest_place, place_of,
 }
-import ./cell { Cell, max_count }
+import ./cell { Cell, address_step, max_count }
 import ./cells { Cells }
 import ./forwarding { Forwarding, has_same_marks, notes_pointers }
 import ./specs/compaction { has, is_marked }
 import ./specs/reach { has_targets, is_closed, reached, reaches }
 import ./specs/state { State, argument_count, is_term, is_well_formed, unbound }
-import ./word { Word, can_address, cells_in, is_offset, offsets_are_exact }
+import ./word {
+  Word, can_address, cells_in, is_offset, offset_address, offset_count, offset_is_pointer,
+  offsets_are_exact,
+}
 
 part proofs/marks
 
@@ -381,11 +384,15 @@ inline fn Marks.settle<W: Word>(edit self, own: [W], block: Size, inner: u64) ->
     covered |= if points_down(offset, k) { @spans[k] } else { 0 }
   }
 
-  if ~covered & (~covered +% 1) != 0 { return 0 }
+  if not is_top_run(covered) { return 0 }
   proof a_top_run_has_no_gaps(covered)
   @bits[block] = covered
   covered & inner & block_mask(k => ends_before(own[k].offset_from(base), k))
 }
+
+// Whether no clear bit is above a set one. Then the clear bits are a run at the bottom, and only
+// such a run is wiped out by adding 1 to it.
+inline fn is_top_run(bits: u64) -> Bool { ~bits & (~bits +% 1) == 0 }
 
 // Follows the marked cells among `inner`, which point inside their block, and returns its marks.
 inline fn Marks.spread(edit self, block: Size, inner: u64, sketch: ProofOnly<Block>) -> u64 {
@@ -463,19 +470,25 @@ inline fn Marks.follow_out<W: Word>(
 }
 
 // Given a pointer's offset from a block, the marks that it would add there.
-inline fn span_at(offset: u32) -> u64 { span_of(Int((offset >> 4) & 63), Int((offset >> 1) & 7)) }
+inline fn span_at(offset: u32) -> u64 {
+  span_of(Int(offset_address(offset) & last_place), Int(offset_count(offset)))
+}
 
 // Given the offset of a block's cell `k`, whether it keeps only cells below it in that block.
-inline fn points_down(offset: u32, k: Int) -> Bool { (offset & 1 == 0) & ends_before(offset, k) }
+inline fn points_down(offset: u32, k: Int) -> Bool {
+  offset_is_pointer(offset) & ends_before(offset, k)
+}
 
 // Given the offset of a block's cell `k`, whether it points at another cell.
-inline fn is_edge(offset: u32, k: Int) -> Bool { (offset & 1 == 0) & (offset != u32(k * 16)) }
+inline fn is_edge(offset: u32, k: Int) -> Bool {
+  offset_is_pointer(offset) & (offset != u32(k * address_step))
+}
 
 // Given a pointer's offset from a block, whether its count covers all that it keeps, and that lies
 // in the block's first `end` cells.
 inline fn ends_before(offset: u32, end: Int) -> Bool {
-  count = (offset >> 1) & 7
-  (count < max_count) & ((offset >> 4) + count < u32(end))
+  count = offset_count(offset)
+  (count < max_count) & (offset_address(offset) + count < u32(end))
 }
 
 // The marks for a block's cell `first` and the next `count`, as far as they're in the block.
@@ -505,7 +518,9 @@ inline fn Marks.add_target<W: Word>(edit self, words: [W], pointer: Cell) {
 
   @add_span(block_of(first), span_of(place_of(first), count))
   if place_of(first) + count >= block_size {
-    @add_span(block_of(first) + 1, span_of(0, (first + count) & 7))
+    // A small compound ends within the next block's first `max_count` cells. So this mask gives the
+    // same place as `place_of` would, and also saves the guard on `span_of`'s count.
+    @add_span(block_of(first) + 1, span_of(0, (first + count) & max_count))
   }
 
   proof if is_usable { marking_a_target(@scope, old @bits, @bits, pointer) }

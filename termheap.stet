@@ -43,8 +43,7 @@ pub data PendingChoice { alternative: Int, roots: Snapshot }
 
 type Epoch = Int where it >= 0
 
-// A constant's epoch. It's negative, and a heap's never is, so one test passes both constants and
-// current handles.
+// A constant's epoch. `Term.is_valid_in` relies on its being negative.
 const no_epoch = -1
 
 // What a term is, once its bindings have been followed. An unbound variable comes with its address,
@@ -263,6 +262,7 @@ pub inline fn TermHeap.unify(edit self, a: Term, b: Term) -> Bool {
   is_unified
 }
 
+// The unifier keeps a copy of the newest boundary for speed, since every binding tests it.
 inline fn TermHeap.note_newest_boundary(edit self) {
   @unifier.boundary = @choices.last()?.boundary else 0
 }
@@ -289,6 +289,7 @@ pub fn TermHeap.push_choice(edit self, alternative: Int, roots: [Term]) {
     alternative,
   })
 
+  // This is quicker than `note_newest_boundary`, which would read the choice back from the list.
   @unifier.boundary = @cells.size
   for root in roots { @saved_roots.push(@cell_of(root)) }
 
@@ -503,12 +504,15 @@ fn TermHeap.look_with(
   PendingChoice { alternative: @choices[choice].alternative, roots: copied }
 }
 
+// This is `term_of` for a cell that's known to be a pointer. It saves each new term that test.
 inline fn TermHeap.handle(self, pointer: Cell) -> Term { Term { cell: pointer, epoch: @epoch } }
 
 inline fn TermHeap.term_of(self, held: Cell) -> Term {
   Term { cell: held, epoch: if held.is_pointer() { @epoch } else { no_epoch } }
 }
 
+// For speed, one test passes both constants and current handles. The exclusive or is 0 if the
+// epochs are equal, and negative for a constant, whose epoch is negative where a heap's never is.
 inline fn Term.is_valid_in(self, epoch: Epoch) -> Bool { @epoch ^ epoch <= 0 }
 
 inline fn Term.cell_in(self, epoch: Epoch) -> Cell {

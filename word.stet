@@ -1,7 +1,7 @@
 // The two widths that a cell can be stored in. A narrow word is the same number as its cell, so it
 // holds addresses below 2^27, integers of 30 bits, names below 2^21 and arities below 256.
 
-import ./cell { Arity, Cell, Integer, Name }
+import ./cell { Arity, Cell, Integer, Name, address_shift, address_step, count_shift, max_count }
 import ./specs/state { has_value, resolved }
 
 pub type Narrow = distinct i32
@@ -16,8 +16,8 @@ pub trait Word: Plain {
   truncating(held: Cell) -> Self
   cell(self) -> Cell
 
-  // The word less a reference to `base`, which keeps its low four bits. If that's negative or
-  // doesn't fit, the result is at least 2^31.
+  // The word less a reference to `base`, which keeps the bits below its address. If that's negative
+  // or doesn't fit, the result is at least 2^31.
   offset_from(self, base: Size) -> u32
 
   // The word with its address lowered, if it's a pointer. The result is only meaningful if the
@@ -29,10 +29,15 @@ pub Narrow is Word {
   inline fn truncating(held: Cell) -> Narrow { Narrow(i32.wrap(Int(held))) }
   inline fn holding(held: Cell) -> Narrow { Narrow(i32(Int(held))) }
   inline fn cell(self) -> Cell { Cell(Int(i32(self))) }
-  inline fn offset_from(self, base: Size) -> u32 { u32.wrap(i32(self)) -% u32.wrap(base * 16) }
+
+  inline fn offset_from(self, base: Size) -> u32 {
+    u32.wrap(i32(self)) -% u32.wrap(base * address_step)
+  }
 
   inline fn lowered(self, distance: Int) -> Narrow {
-    Narrow(i32(self) -% (i32.wrap(distance <<% 4) & ((i32(self) & 1) - 1)))
+    // This repeats Cell.pointer_mask for speed, since that would widen each word to 64 bits.
+    pointer_mask = (i32(self) & 1) - 1
+    Narrow(i32(self) -% (i32.wrap(distance <<% address_shift) & pointer_mask))
   }
 }
 
@@ -42,14 +47,20 @@ pub Cell is Word {
   inline fn cell(self) -> Cell { self }
 
   inline fn offset_from(self, base: Size) -> u32 {
-    offset = u64.wrap(Int(self) -% base * 16)
+    offset = u64.wrap(Int(self) -% base * address_step)
     u32.wrap(if offset < 1 << 31 { offset } else { offset | (1 << 31) })
   }
 
   inline fn lowered(self, distance: Int) -> Cell {
-    Cell(Int(self) -% ((distance <<% 4) & @pointer_mask()))
+    Cell(Int(self) -% ((distance <<% address_shift) & @pointer_mask()))
   }
 }
+
+// An offset has a cell's fields, with its address counted from the base. These repeat Cell's
+// methods in 32 bits, for speed, since a vector then holds twice as many.
+pub inline fn offset_is_pointer(offset: u32) -> Bool { offset & 1 == 0 }
+pub inline fn offset_address(offset: u32) -> u32 { offset >> address_shift }
+pub inline fn offset_count(offset: u32) -> u32 { (offset >> count_shift) & max_count }
 
 // What some words hold, whichever their width.
 pub spec fn cells_in<W: Word>(words: [W]) -> [Cell] { words.map(word => word.cell()) }
@@ -123,7 +134,7 @@ pub spec fn is_offset(offset: u32, held: Cell, base: Int) -> Bool {
     and (not held.is_pointer()
       or held.address() < 0
       or if 0 <= held.address() - base < 1 << 27 {
-        offset == Int(held) - base * 16
+        offset == Int(held) - base * address_step
       } else {
         offset >= 1 << 31
       })
@@ -137,6 +148,6 @@ pub proof fn offsets_are_exact<W: Word>(word: W, base: Size, count: Int) {
 pub proof fn lowering_is_exact<W: Word>(word: W, distance: Size) {
   claim if not word.cell().is_pointer() { word.lowered(distance).cell() == word.cell() }
   claim if word.cell().is_pointer() and distance <= word.cell().address() {
-    Int(word.lowered(distance).cell()) == Int(word.cell()) - distance * 16
+    Int(word.lowered(distance).cell()) == Int(word.cell()) - distance * address_step
   }
 }
