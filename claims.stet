@@ -97,7 +97,7 @@ spec fn TermHeap.has_made(self, before: TermHeap, term: Term, name: Name, arity:
 spec fn TermHeap.has_copied(self, before: TermHeap, original: State, term: Term) -> Bool {
   @extends(before)
     and @owns(term)
-    and look_the_same(original, @state([term]))
+    and read_the_same(original, @state([term]))
     and appearance.has_variables_from(@state([term]), before.size())
 }
 

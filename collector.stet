@@ -27,7 +27,7 @@ pub fn TermHeap.collect(edit self, edit roots: [Term]) -> ignorable Collection {
 
   claim if is_usable {
     every number in 0..@choices.size + 1 {
-      look_the_same(before.state(number), @search(roots).state(number))
+      read_the_same(before.state(number), @search(roots).state(number))
     }
   }
 
@@ -53,9 +53,9 @@ pub fn TermHeap.collect(edit self, edit roots: [Term]) -> ignorable Collection {
   proof if is_usable {
     collection.collecting_keeps_every_state(before, reset, sifted, @search(roots))
     prove every number in 0..@choices.size + 1 {
-      look_the_same(before.state(number), @search(roots).state(number))
+      read_the_same(before.state(number), @search(roots).state(number))
     } by {
-      appearance.a_moved_copy_looks_the_same(
+      appearance.a_moved_copy_reads_the_same(
         before.state(number),
         @search(roots).state(number),
         before.live_from(0),

@@ -1,6 +1,6 @@
 // Laws about whole searches. This file is only here for its proofs, and users can't import it.
 
-import ./specs/appearance { look_the_same }
+import ./specs/appearance { read_the_same }
 import ./specs/gathering { arguments_of, gathers }
 import ./specs/state { State }
 import ./termheap { Arity, Integer, Name, PendingChoice, Snapshot, Term, TermHeap }
@@ -44,7 +44,7 @@ pub fn take_step(edit heap: TermHeap, edit terms: List<Term>, step: Step, keep: 
 
   claim every choice in 0..keep {
     if is_usable {
-      look_the_same((old heap).saved(choice), heap.saved(choice))
+      read_the_same((old heap).saved(choice), heap.saved(choice))
         and heap.alternative(choice) == (old heap).alternative(choice)
     }
   }
@@ -103,7 +103,7 @@ fn save_and_go_on(
     spec earlier = heap.saved(choice)
     take_step(edit heap, edit terms, step, keep: choice + 1)
     proof if is_usable {
-      appearance.looks_carry_over(first, earlier, heap.saved(choice))
+      appearance.reading_the_same_carries_over(first, earlier, heap.saved(choice))
     }
   }
 
@@ -114,7 +114,7 @@ spec fn is_pending(heap: TermHeap, choice: Int, alternative: Int, first: State) 
   heap.is_valid()
     and choice < heap.choice_count()
     and heap.alternative(choice) == alternative
-    and look_the_same(first, heap.saved(choice))
+    and read_the_same(first, heap.saved(choice))
 }
 
 // A choice comes back just as it was saved, whatever happens meanwhile and whenever collections do.
@@ -127,7 +127,7 @@ pub fn save_and_come_back(
   spec first = (old heap).state(old terms)
   spec is_usable = (old heap).is_valid() and (old heap).owns_all(old terms) and are_valid(steps)
   claim if is_usable {
-    result == alternative and look_the_same(first, heap.state(terms))
+    result == alternative and read_the_same(first, heap.state(terms))
   }
 
   choice = save_and_go_on(edit heap, edit terms, alternative, steps)
@@ -154,7 +154,11 @@ pub fn save_and_look_later(
   choice = save_and_go_on(edit heap, edit terms, alternative, steps)
   found = try heap.look_at_choice(choice, name)
   proof if is_usable {
-    appearance.looks_carry_over(first, heap.saved(choice), arguments_of(found.roots.state()))
+    appearance.reading_the_same_carries_over(
+      first,
+      heap.saved(choice),
+      arguments_of(found.roots.state()),
+    )
   }
 
   found
@@ -177,7 +181,11 @@ pub fn save_and_list_later(
   choice = save_and_go_on(edit heap, edit terms, alternative, steps)
   found = heap.look_at_choices(name)[choice]
   proof if is_usable {
-    appearance.looks_carry_over(first, heap.saved(choice), arguments_of(found.roots.state()))
+    appearance.reading_the_same_carries_over(
+      first,
+      heap.saved(choice),
+      arguments_of(found.roots.state()),
+    )
   }
 
   found
@@ -195,7 +203,7 @@ pub fn save_and_load_later(
     and (old heap).owns_all(old terms)
     and (old heap).owns(term)
     and are_valid(steps)
-  claim if is_usable { look_the_same(first, heap.state([result])) }
+  claim if is_usable { read_the_same(first, heap.state([result])) }
 
   saved = heap.save(term)
   for step in steps {

@@ -4,7 +4,6 @@
 import ./cell { Cell, Name }
 import ./choice { Choice }
 import ./reader { ChoiceReader, Reader }
-import ./specs/gathering
 import ./specs/state { is_term, is_well_formed, keeps_bindings, resolved, unbound }
 
 // It owns its reader, so the shortcuts are always for the state that's being read.
@@ -72,7 +71,7 @@ pub inline fn Resolver.resolve(edit self, start: Cell) -> Cell {
   if not start.is_reference() { return start }
   proof if is_usable {
     state.terms_have_values(cells, cells, start)
-    gathering.more_cells_keep_values(cells, heap, start)
+    state.more_cells_keep_values(cells, heap, start)
   }
 
   var held = start

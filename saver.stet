@@ -19,7 +19,7 @@ internal fn Snapshot.of<R: Reader>(edit resolver: Resolver<R>, term: Cell) -> Sn
     and is_term(heap, term)
   claim if is_usable { resolver.continues(old resolver) }
   claim if is_usable {
-    result.is_valid() and look_the_same(State { cells: heap, roots: [term] }, result.state())
+    result.is_valid() and read_the_same(State { cells: heap, roots: [term] }, result.state())
   }
 
   var saver = Saver {}, drafts = List<Cell>()
@@ -53,7 +53,7 @@ internal fn Snapshot.of<R: Reader>(edit resolver: Resolver<R>, term: Cell) -> Sn
 
   snapshot = Snapshot { cells: saved, root: finished(root, variables) }
   proof if is_usable {
-    a_save_looks_the_same(heap, saver.sources, term, root, drafts, variables, snapshot)
+    a_save_reads_the_same(heap, saver.sources, term, root, drafts, variables, snapshot)
   }
 
   snapshot

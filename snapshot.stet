@@ -6,7 +6,7 @@ import ./cells { Cells }
 import ./partition
 import ./reader { Reader }
 import ./resolver { Resolver }
-import ./specs/appearance { look_the_same }
+import ./specs/appearance { read_the_same }
 import ./specs/image { has_whole_compounds, is_image, is_resolved_term, stands_for }
 import ./specs/state {
   State, argument_count, is_header, is_term, is_value, is_well_formed, resolved, unbound,
@@ -51,14 +51,14 @@ internal fn Snapshot.add_to(self, edit cells: Cells) -> Cell {
 
   cells.size = start + @cells.size
   root = raised(@root, start)
-  proof if is_usable { a_load_looks_the_same(self, before, cells.contents(), root) }
+  proof if is_usable { a_load_reads_the_same(self, before, cells.contents(), root) }
   root
 }
 
 // Whether a state is valid and has just this term, whose variables are at `start` or above.
 internal spec fn Snapshot.is_loaded_as(self, loaded: State, start: Int) -> Bool {
   loaded.is_valid()
-    and look_the_same(@state(), loaded)
+    and read_the_same(@state(), loaded)
     and appearance.has_variables_from(loaded, start)
 }
 

@@ -11,7 +11,7 @@ import ./marks { Marks }
 import ./reader { ChoiceReader, CurrentReader }
 import ./resolver { Resolver }
 import ./snapshot
-import ./specs/appearance { look_the_same }
+import ./specs/appearance { read_the_same }
 import ./specs/collection { Search }
 import ./specs/compaction { live_below }
 import ./specs/gathering { gathered, gathers }
@@ -370,7 +370,7 @@ pub fn TermHeap.cut(edit self, keep: Size) {
 pub fn TermHeap.save(self, term: Term) -> Snapshot {
   claim @is_current(term)
   claim if @is_valid() and @owns(term) {
-    result.is_valid() and look_the_same(@state([term]), result.state())
+    result.is_valid() and read_the_same(@state([term]), result.state())
   }
 
   var current = Resolver.new(CurrentReader { cells: @cells })

@@ -396,7 +396,7 @@ inline fn Unifier.merge<W: Word>(edit self, edit cells: [W], from: Int, to: Int)
       and have_same_functor(@first_cells, from, to)
       and before[from] == @first_cells[from] {
     @is_under_way(cells_in(cells))
-      and keeps_bindings(@first_cells, before, cells_in(cells))
+      and changes_only_functors(@first_cells, before, cells_in(cells))
       and every probe: Probe {
         if confirms_merges(probe, @first_cells, before) and finds_same_compounds(probe, from, to) {
           confirms_merges(probe, @first_cells, cells_in(cells))
@@ -413,7 +413,7 @@ inline fn Unifier.restore_functors<W: Word>(edit self, edit cells: [W]) {
   spec is_usable = (old self).is_under_way(before)
   claim identical(self, Unifier { ..old self, merges: [] })
   claim if is_usable {
-    @is_under_way(cells_in(cells)) and keeps_bindings(@first_cells, before, cells_in(cells))
+    @is_under_way(cells_in(cells)) and changes_only_functors(@first_cells, before, cells_in(cells))
   }
 
   for done, merge in @merges {

@@ -14,14 +14,15 @@ spec fn finds_same_parts(probe: Probe, first: [Cell], a: Int, b: Int) -> Bool {
   0 <= a < first.size and probe.finds_same_arguments(a, b, 1, argument_count(first[a]))
 }
 
-spec fn keeps_bindings(first: [Cell], before: [Cell], after: [Cell]) -> Bool {
+// Whether the only cells that differ are those that were functors at first, as after a merge.
+spec fn changes_only_functors(first: [Cell], before: [Cell], after: [Cell]) -> Bool {
   after.size == before.size == first.size and every address in 0..first.size {
     is_header(first[address]) or after[address] == before[address]
   }
 }
 
 proof fn same_bindings(first: [Cell], before: [Cell], after: [Cell]) {
-  require keeps_bindings(first, before, after)
+  require changes_only_functors(first, before, after)
   claim every probe: Probe {
     probe.confirms(first, after) == probe.confirms(first, before)
   }
@@ -182,7 +183,7 @@ proof fn tracing_a_pair(earlier: Stage, found: Stage, left: Cell, right: Cell) {
   require is_well_formed(first), is_compound_in(first, left), is_compound_in(first, right)
   require found.unifier.first_cells == first,
     earlier.unifier.pending == found.unifier.pending + [(left, right)]
-  require keeps_bindings(first, earlier.cells, found.cells),
+  require changes_only_functors(first, earlier.cells, found.cells),
     tree.are_compounds(first, found.a, found.b)
   require every probe: Probe {
     if confirms_merges(probe, first, earlier.cells)

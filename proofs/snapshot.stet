@@ -12,7 +12,7 @@ spec fn is_raised(held: Cell, distance: Int, moved: Cell) -> Bool {
   }
 }
 
-proof fn a_load_looks_the_same(saved: Snapshot, before: [Cell], after: [Cell], root: Cell) {
+proof fn a_load_reads_the_same(saved: Snapshot, before: [Cell], after: [Cell], root: Cell) {
   spec start = before.size
   spec sources = range_list(start, after.size)
 
@@ -38,7 +38,7 @@ proof fn a_load_looks_the_same(saved: Snapshot, before: [Cell], after: [Cell], r
   prove is_term(after, root) and is_value(after, root)
   prove has_whole_compounds(after, sources)
 
-  image.an_image_looks_the_same(saved.cells, after, sources, saved.root, root)
+  image.an_image_reads_the_same(saved.cells, after, sources, saved.root, root)
 }
 
 spec fn Saver.is_valid(self, heap: [Cell]) -> Bool {
@@ -95,7 +95,7 @@ spec fn is_finished(draft: Cell, variables: [Int], held: Cell) -> Bool {
   }
 }
 
-proof fn a_save_looks_the_same(
+proof fn a_save_reads_the_same(
   heap: [Cell],
   sources: [Int],
   term: Cell,
@@ -119,7 +119,7 @@ proof fn a_save_looks_the_same(
     }
   }
 
-  claim saved.is_valid() and look_the_same(State { cells: heap, roots: [term] }, saved.state())
+  claim saved.is_valid() and read_the_same(State { cells: heap, roots: [term] }, saved.state())
 
   state.terms_have_values(heap, heap, term)
   prove every at in 0..drafts.size { is_value(heap, drafts[at]) }
@@ -137,5 +137,5 @@ proof fn a_save_looks_the_same(
     not saved.cells[at].is_reference() or 0 <= saved.cells[at].address() < count
   }
 
-  image.an_image_looks_the_same(saved.cells, heap, all, saved.root, term)
+  image.an_image_reads_the_same(saved.cells, heap, all, saved.root, term)
 }

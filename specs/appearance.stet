@@ -23,7 +23,7 @@ pub spec fn variable_at(seen: State, place: Place) -> Int? {
 // Whether two states have the same constant or functor in every place, or else both have a
 // variable. Their addresses may differ, but not which variables are the same, or which is the
 // older.
-pub spec fn look_the_same(a: State, b: State) -> Bool {
+pub spec fn read_the_same(a: State, b: State) -> Bool {
   opaque
 
   a.roots.size == b.roots.size
@@ -52,9 +52,9 @@ pub spec fn has_variables_from(seen: State, start: Int) -> Bool {
   }
 }
 
-pub proof fn looks_carry_over(a: State, b: State, c: State) {
-  require look_the_same(a, b), look_the_same(b, c)
-  claim look_the_same(a, c)
+pub proof fn reading_the_same_carries_over(a: State, b: State, c: State) {
+  require read_the_same(a, b), read_the_same(b, c)
+  claim read_the_same(a, c)
 }
 
 spec fn is_reached(seen: State, term: Cell) -> Bool {
@@ -118,9 +118,9 @@ proof fn a_moved_term_has_the_moved_tree(
   }
 }
 
-pub proof fn a_moved_copy_looks_the_same(before: State, after: State, live: [Bool]) {
+pub proof fn a_moved_copy_reads_the_same(before: State, after: State, live: [Bool]) {
   require before.is_valid(), is_moved_copy(before, after, live)
-  claim look_the_same(before, after)
+  claim read_the_same(before, after)
 
   reach.what_is_reached_is_closed(before)
   prove every place: Place {

@@ -1,7 +1,7 @@
 // What it means for one term to gather a state's roots. Nothing here is compiled.
 
 import ../cell { Cell, Name }
-import ./appearance { Place, at_place, look_the_same, variable_at }
+import ./appearance { Place, at_place, read_the_same, variable_at }
 import ./state { State, adds_compound, argument_count, is_term, is_well_formed, resolved, unbound }
 import ./tree { at_path }
 
@@ -21,7 +21,7 @@ pub spec fn arguments_of(whole: State) -> State {
 pub spec fn gathers(whole: State, name: Name, parts: State) -> Bool {
   parts.roots.size < 1 << 29
     and top_of(whole) == Cell.functor(name, parts.roots.size)
-    and look_the_same(parts, arguments_of(whole))
+    and read_the_same(parts, arguments_of(whole))
 }
 
 // The state after making name(roots…), with that as its one root.
@@ -36,22 +36,12 @@ pub spec fn gathered(parts: State, name: Name) -> State {
   }
 }
 
-pub proof fn more_cells_keep_values(before: [Cell], after: [Cell], term: Cell) {
-  require is_well_formed(before), before.is_prefix_of(after), is_term(before, term)
-  decreases if term.is_reference() { term.address() + 1 } else { 0 }
-  claim resolved(after, term) == resolved(before, term)
-
-  if term.is_reference() and before[term.address()] != term {
-    more_cells_keep_values(before, after, before[term.address()])
-  }
-}
-
 proof fn more_cells_keep_trees(before: [Cell], after: [Cell], term: Cell, path: [Int]) {
   require is_well_formed(before), before.is_prefix_of(after), is_term(before, term)
   decreases path.size
   claim at_path(after, term, path) == at_path(before, term, path)
 
-  more_cells_keep_values(before, after, term)
+  state.more_cells_keep_values(before, after, term)
   state.terms_have_values(before, before, term)
   value = resolved(before, term)
   if value.is_compound()
@@ -103,7 +93,7 @@ proof fn arguments_are_inside(whole: State, place: Place) {
 
 pub proof fn a_copy_gathers_the_same(whole: State, copied: State, name: Name, parts: State) {
   require whole.is_valid(), copied.is_valid(), whole.roots.size == 1
-  require gathers(whole, name, parts), look_the_same(whole, copied)
+  require gathers(whole, name, parts), read_the_same(whole, copied)
   claim gathers(copied, name, parts)
 
   cell.functors_read_back(name, parts.roots.size)
@@ -115,6 +105,6 @@ pub proof fn a_copy_gathers_the_same(whole: State, copied: State, name: Name, pa
     arguments_are_inside(copied, place)
   }
 
-  prove look_the_same(arguments_of(whole), arguments_of(copied))
-  appearance.looks_carry_over(parts, arguments_of(whole), arguments_of(copied))
+  prove read_the_same(arguments_of(whole), arguments_of(copied))
+  appearance.reading_the_same_carries_over(parts, arguments_of(whole), arguments_of(copied))
 }

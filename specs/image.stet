@@ -2,7 +2,7 @@
 // same. A save and a load both make such a pair. Nothing here is compiled.
 
 import ../cell { Cell }
-import ./appearance { Place, at_place, look_the_same, variable_at }
+import ./appearance { Place, at_place, read_the_same, variable_at }
 import ./state {
   State, argument_count, is_header, is_term, is_value, is_well_formed, resolved, unbound,
 }
@@ -133,7 +133,7 @@ proof fn an_image_has_the_same_tree(
   }
 }
 
-pub proof fn an_image_looks_the_same(
+pub proof fn an_image_reads_the_same(
   image: [Cell],
   cells: [Cell],
   sources: [Int],
@@ -147,7 +147,7 @@ pub proof fn an_image_looks_the_same(
   require is_value(image, root), stands_for(sources, root, resolved(cells, term))
 
   claim is_resolved_term(image, root)
-  claim look_the_same(original, copied) and look_the_same(copied, original)
+  claim read_the_same(original, copied) and read_the_same(copied, original)
   claim every place: Place {
     if variable_at(original, place) is some(address) { sources.has(address) }
   }

@@ -100,6 +100,16 @@ pub proof fn terms_have_values(layout: [Cell], cells: [Cell], term: Cell) {
   }
 }
 
+pub proof fn more_cells_keep_values(before: [Cell], after: [Cell], term: Cell) {
+  require is_well_formed(before), before.is_prefix_of(after), is_term(before, term)
+  decreases if term.is_reference() { term.address() + 1 } else { 0 }
+  claim resolved(after, term) == resolved(before, term)
+
+  if term.is_reference() and before[term.address()] != term {
+    more_cells_keep_values(before, after, before[term.address()])
+  }
+}
+
 // Whether `newer` is well formed, and differs from `older` only by more bindings and more cells.
 pub spec fn keeps_bindings(older: [Cell], newer: [Cell]) -> Bool {
   is_well_formed(newer) and older.size <= newer.size and every address in 0..older.size {
