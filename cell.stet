@@ -73,11 +73,6 @@ pub inline fn Cell.referent(self) -> u64 { u64.wrap(Int(self)).rotate_right(4) }
 // A reference as a number, which is larger if its variable is newer. Any other cell's is negative.
 pub inline fn Cell.youth(self) -> Int { Int(self) | -(Int(self) & tag_mask) }
 
-pub proof fn integers_read_back(value: Integer) {
-  claim Cell.integer(value).is_integer() and not Cell.integer(value).is_pointer()
-  claim Cell.integer(value).value() == value
-}
-
 pub proof fn functors_read_back(name: Name, arity: Arity) {
   claim not Cell.functor(name, arity).is_integer() and not Cell.functor(name, arity).is_pointer()
   claim Cell.functor(name, arity).name() == name and Cell.functor(name, arity).arity() == arity

@@ -163,18 +163,6 @@ pub proof fn equal_compounds_have_equal_parts(solution: [Cell], layout: [Cell], 
   }
 }
 
-pub proof fn equal_parts_make_equal_compounds(probe: Probe, layout: [Cell], a: Int, b: Int) {
-  require has_layout(probe.cells, layout), are_compounds(layout, a, b), layout[a] == layout[b]
-  require probe.path.size == 0
-    or Probe { ..probe, path: probe.path[1..] }.finds_same_arguments(
-      a,
-      b,
-      1,
-      argument_count(layout[a]),
-    )
-  claim probe.finds_same(compound_at(a), compound_at(b))
-}
-
 pub proof fn unifying_values_unifies_terms(
   before: [Cell],
   after: [Cell],
