@@ -1,18 +1,75 @@
 # termheap
 
-A term heap for logic engines, with unification, choice points, snapshots and a compacting collector.
+This package is the memory of a logic engine, such as a Prolog. You write the search. The package stores
+its terms, unifies them, takes you back to the choices that you saved, and frees what the search can no
+longer see, so that a long search fits in little memory.
 
-The collector marks from the current state, and then from each older choice. A binding that only
-older choices can reach is reset early and loses its trail entry, so its value can be freed. The live
-cells slide down in order, so backtracking still just undoes the trail and resets one index.
+A *term* is an atom, an integer, a variable, or a compound such as `road(1, Town)`. Variables and compounds
+take up *cells* in a heap. To *unify* two terms is to bind their variables so that they become equal.
+A *choice* saves the search's state, along with its *roots*, which are the terms that you'll still need.
+To *backtrack* is to return to the newest choice. The heap does that by its *trail*, which lists the
+bindings to undo.
 
-## Using it
-Add it to your project with `stet add PATH/TO/THIS/FOLDER logic/termheap`.
+## A first search
+Add the package to your project with `stet add PATH/TO/THIS/FOLDER logic/termheap`. This program finds each
+town that has a road from town 1. Save it as roads.stet, and run it with `stet run roads.stet`.
 
 ```stet
 import logic/termheap { Term, TermHeap }
 
-const link: termheap.Name = 0  // Names are numbers, and mean what you like.
+const road: termheap.Name = 0  // Names are numbers, and mean what you like.
+const roads: List<(Int, Int)> = [(1, 2), (2, 3), (1, 4), (3, 1), (1, 5)]
+
+fn main() {
+  var heap = TermHeap.new(), answers = List<Int>()
+
+  // The goal is road(1, Town). Each choice comes with a number, which here says which road to try.
+  town = heap.variable()
+  var roots: List<Term> = [heap.compound(road, [Term.integer(1), town])]
+  heap.push_choice(0, roots)
+
+  while heap.backtrack(edit roots) is some(index) {
+    if index + 1 < roads.size { heap.push_choice(index + 1, roots) }
+    if heap.is_collection_due() { heap.collect(edit roots) }
+
+    // Backtracking and collecting expire the old terms, so take the goal from the roots again.
+    goal = roots[0]
+    (start, end) = roads[index]
+    fact = heap.compound(road, [Term.integer(start), Term.integer(end)])
+    if heap.unify(goal, fact) and heap.view(heap.argument(goal, 1)) is :integer(found) {
+      answers.push(found)
+    }
+  }
+
+  Console.print("{answers}")  // [2, 4, 5]
+}
+```
+
+**A variable's or a compound's `Term` expires at each `collect` and `backtrack`.** Both hand back new
+ones in `roots`, and using an old one panics. No other call collects.
+
+**Use a `Term` only with the heap that made it.** After a heap is copied, a new term belongs to just one
+of the two. A term from another heap is never followed past this heap's size. But it may be read as some
+other term, even by `is_current`, or make a call run forever, and then nothing below is promised.
+To move a term to another heap, save it and load it there.
+
+For a whole engine to copy from, see demo/, which is a small Prolog built on the package.
+Build it with `stet build demo/main.stet -o tmp/demo`, and run `tmp/demo`.
+One of its searches peaks at 371 cells, and at 5.6 million without the collector.
+Its built-in goals are `!`, `less`, `plus`, `copy_term` and `findall`. It prints an answer in full, at any
+depth. A cyclic answer stops the search with the error `cyclic_answer`, though a search may use cyclic
+terms outside its answer.
+
+## Collecting
+Your engine starts each collection, since only it knows its roots. A collection frees the cells that neither
+those roots nor any choice can reach. If a binding can be reached only from choices that were saved before it
+was made, nobody will see it again. So the collector *resets it early*, drops its trail entry, and can free
+its value. The live cells keep their order, so backtracking still just undoes the trail and resets one index.
+
+```stet
+import logic/termheap { Term, TermHeap }
+
+const link: termheap.Name = 0
 
 fn main() {
   var heap = TermHeap.new()
@@ -38,19 +95,12 @@ fn main() {
 }
 ```
 
-**A variable's or a compound's `Term` expires at each `collect` and `backtrack`.** Both hand back new
-ones in `roots`, and using an old one panics. No other call collects.
-
-**Use a `Term` only with the heap that made it.** After a heap is copied, a new term belongs to just one
-of the two. A term from another heap is never followed past this heap's size. But it may be read as some
-other term, even by `is_current`, or make a call run forever, and then nothing below is promised.
-To move a term to another heap, save it and load it there.
-
+## The calls and their limits
 | Call | What it does |
 |-|-|
 | `Term.atom(name)`, `Term.integer(n)` | Make constants, which take no cells and never expire. |
 | `variable()`, `compound(name, arguments)`, `fresh_compound(name, arity)` | Make terms. The last has a new variable for each argument. |
-| `view(term)`, `argument(term, index)` | Read a term, through its bindings. |
+| `view(term)`, `argument(term, index)` | Read a term, through its bindings. An unbound variable shows its address. A collection changes addresses, but never their order. |
 | `unify(a, b)` | Binds variables, or returns false and changes nothing. There's no occurs check, and cyclic terms unify. |
 | `push_choice(alternative, roots)` | Saves the state, with a number that says what to try next. |
 | `backtrack(edit roots)` | Restores and removes the newest choice, and returns its number, or none. |
@@ -68,19 +118,19 @@ To move a term to another heap, save it and load it there.
 
 Integers have 62 bits, names 32 and arities 29. A cell takes 4 bytes while the heap has held only
 integers of 30 bits, names below 2^21, arities below 256 and up to about 134 million cells. The first
-time that one of those is passed, every cell becomes 8 bytes, and nothing else changes. A collection
-also takes a little over two bits for each cell. Nothing recurses, so terms can be of any depth.
+time that one of those is passed, every cell becomes 8 bytes, and nothing else changes. Nothing recurses,
+so terms can be of any depth, and every call accepts cyclic ones.
 
-demo/ is a small Prolog built on the package. Build it with `stet build demo/main.stet -o tmp/demo`,
-and run `tmp/demo`. One of its searches peaks at 371 cells, and at 5.6 million without the collector.
-Its built-in goals are `!`, `less`, `plus`, `copy_term` and `findall`. It prints an answer in full, at any
-depth. A cyclic answer stops the search with the error `cyclic_answer`, though a search may use cyclic
-terms outside its answer.
+A collection also takes a little over two bits for each cell. A unification takes up to about 16 bytes for
+each pair of compounds that it matches, 16 for each pair that's waiting its turn, and 8 for each variable that
+it binds. Unifying two terms of 10 million levels raised the peak memory from 154 MB to 311 MB. The heap
+keeps that space for its later unifications.
 
 ## Gathering a search's answers
 A backtrack frees what the search built, so save each answer first. A snapshot is your own value. It
-never expires, keeps no cell alive, and can be loaded any number of times. A term that's shared or cyclic
-stays so, and takes one cell for each unbound variable, and the arity plus one for each compound.
+never expires, keeps no cell alive, stops no early reset, and can be loaded any number of times. A term
+that's shared or cyclic stays so, and takes one cell for each unbound variable, and the arity plus one for
+each compound.
 
 ```stet
 import logic/termheap { Snapshot, Term, TermHeap }
@@ -200,7 +250,7 @@ given only its own terms. They say what a call has done if it returns. That it r
 only tested.
 
 A *state* is the current one, or the one that a choice saved. A choice's *boundary* is the size that
-backtracking to it gives the heap. The *trail* lists the bindings to undo. Two terms *read the same* if
+backtracking to it gives the heap. Two terms *read the same* if
 they have the same names and integers at every depth, and their variables repeat in the same places and
 have the same order of age. That leaves out whether a shared compound stays shared in a snapshot or a
 copy, which is only tested.
@@ -208,7 +258,7 @@ copy, which is only tested.
 - **No term leads outside the heap,** or to the wrong kind of cell. The boundaries are in order and within
   the heap, and no choice's terms lead past its own.
 - **Terms read back as they were built.** Building changes no older term, even when the cells grow to
-  8 bytes. The values that "Using it" lists for 4-byte cells do fit in them.
+  8 bytes. The values listed above for 4-byte cells do fit in them.
 - **Unification is right.** If it succeeds, the terms are equal, even cyclic ones, and it has bound no
   more than that takes. It fails only if no bindings could make them equal, and then changes no cell,
   trail entry or choice. Of two variables it binds the newer. A binding goes on the trail exactly when its
@@ -239,6 +289,8 @@ about whole searches. claims.stet and specs/ define their words. The rest, and t
 are steps.
 
 ## What's only tested
+Tests check each of these, and no proof covers them.
+
 - **Same answers, same order.** It's proved that a collection leaves each state reading the same, but not
   that the calls after it then give the same results as they would have without it. Random searches are
   compared after each step with a model that copies its state at each choice, with collections never,
@@ -254,11 +306,12 @@ are steps.
 - **That a shared compound stays shared** in a save, a copy or a look. A snapshot's size counts each
   variable and compound once (termheap.tests). A look's is compared with what backtracking and saving
   give (tests/looks.tests).
-- **The demo** (demo/engine.tests and test/large_answers.stet), and the examples above (test/readme.sh).
+- **The demo** (demo/engine.tests, test/demo.sh and test/large_answers.stet), and the examples above
+  (test/readme.sh).
 - **When a collection is due** (tests/pacing.tests), and that cells stay narrow while they fit.
-- **Size and speed.** test/large_searches.stet checks and times heaps of up to 134 million cells, and
-  test/large_snapshots.stet snapshots of
-  up to 20 million. test/large_looks.stet does the same for looks of up to 32 million.
+- **Size and speed.** test/large_searches.stet checks and times heaps of up to 134 million cells.
+  test/large_snapshots.stet does the same for snapshots of up to 20 million, and test/large_looks.stet for
+  looks of up to 32 million.
   test/large_listings.stet times listings, and test/look_memory.stet measures a look's memory. One
   unification makes no long chain, whatever the order of its variables (tests/chains.tests and termheap.tests).
 
@@ -268,3 +321,17 @@ against the heap's size, and a collection panics if it marks a cell past that (t
 A look panics if a term leads past its choice's boundary, or if the choice has 2^29 roots or more. A look or
 a listing that indexes the trail checks that no variable is on it twice.
 A term that's only stored, in a compound or a choice, may not be checked until it's followed.
+
+## Where things are
+- termheap.stet has the heap and most of its calls. cell.stet defines a cell's layout, cells.stet and
+  word.stet store the cells, and unifier.stet unifies.
+- collector.stet runs a collection, in which marks.stet finds the live cells and forwarding.stet moves them.
+- snapshot.stet and its parts save, load, compare and hash terms. A save or a look reads the heap through
+  resolver.stet and reader.stet.
+- demo/ has the Prolog, and bench/ has the benchmark.
+- tests/ has the quick tests of the public calls, and the plain models that they're compared with. A .tests
+  file beside a module tests its insides. `stet test` runs all of those.
+- test/ has the slow scripts, each of which is a program of its own. They run the largest inputs, the demo
+  and this page's examples. `stet test --scripts` runs them too. Both folders build their lists and cycles
+  with test/shapes.stet.
+- `stet prove` checks the proofs, whose files are named under "What's proved".
