@@ -47,7 +47,7 @@ fn Hasher.number_variables(edit self, compounds: [Cell]) {
 
 fn Hasher.hash_finite_compounds(edit self, cells: [Cell], root_address: Int) {
   classify_compounds(cells, root_address, edit @progress, address => {
-    @hashes[address] = hash_compound(cells, address, target => @hashes[target])
+    @hashes[address] = hash_compound(cells, address, (_, target) => @hashes[target])
   })
 }
 
@@ -71,7 +71,7 @@ fn Hasher.hash_endless(edit self, cells: [Cell]) -> u64 {
 
   var hash: u64 = 0
   for address in different {
-    hash = splitmix.mix(hash +% hash_compound(cells, address, target => @hashes[target]))
+    hash = splitmix.mix(hash +% hash_compound(cells, address, (_, target) => @hashes[target]))
   }
 
   hash
@@ -79,40 +79,39 @@ fn Hasher.hash_endless(edit self, cells: [Cell]) -> u64 {
 
 // For each of the endless compounds, the position in `addresses` of the first that's the same term.
 fn Hasher.first_equals(self, cells: [Cell], addresses: [Int]) -> List<Int> {
-  labels = addresses.map(address => @label_of(cells, address))
-  partition.first_equals(labels, @edges_among(cells, addresses))
+  (labels, edges) = @graph_of(cells, addresses)
+  partition.first_equals(labels, edges)
 }
 
-// A hash of everything in a compound but its endless arguments, which are its edges.
-inline fn Hasher.label_of(self, cells: [Cell], address: Int) -> u64 {
-  hash_compound(cells, address, target => {
-    if @progress[target] is :finite { @hashes[target] } else { 0 }
-  })
-}
-
-// The edges from each endless compound to its endless arguments, by their positions in `addresses`.
-fn Hasher.edges_among(self, cells: [Cell], addresses: [Int]) -> List<partition.Edge> {
+// The endless compounds as a graph, whose nodes are their positions in `addresses`. A node has an
+// edge for each endless argument, and its label is a hash of all the rest. For speed, one pass over
+// the arguments finds both.
+inline fn Hasher.graph_of(
+  self,
+  cells: [Cell],
+  addresses: [Int],
+) -> (List<u64>, List<partition.Edge>) {
   var positions = List.filled(addresses[addresses.size - 1] + 1, 0)
   for position, address in addresses { positions[address] = position }
 
   var edges = List<partition.Edge>()
   edges.reserve(addresses.size)  // Each has at least one.
-  for source, address in addresses {
-    for index, held in arguments_at(cells, address) {
-      if held.is_compound() and @progress[held.address()] is :endless {
-        edges.push(partition.Edge { source, index, target: positions[held.address()] })
-      }
-    }
-  }
+  labels = List.filled_by(addresses.size, source => {
+    hash_compound(cells, addresses[source], (index, target) => {
+      if @progress[target] is :finite { return @hashes[target] }
+      edges.push(partition.Edge { source, index, target: positions[target] })
+      0
+    })
+  })
 
-  edges
+  (labels, edges)
 }
 
-// `hash_at` gives the hash of an argument that's a variable or a compound, by its address.
-inline fn hash_compound(cells: [Cell], address: Int, hash_at: fn(Int) -> u64) -> u64 {
+// `hash_at` hashes an argument that's a variable or a compound, given its index and its address.
+inline fn hash_compound(cells: [Cell], address: Int, hash_at: fn(Int, Int) -> u64) -> u64 {
   var hash = scrambled(cells[address])
-  for held in arguments_at(cells, address) {
-    argument = if held.is_pointer() { hash_at(held.address()) } else { scrambled(held) }
+  for index, held in arguments_at(cells, address) {
+    argument = if held.is_pointer() { hash_at(index, held.address()) } else { scrambled(held) }
     hash = splitmix.mix(hash +% argument)
   }
 
